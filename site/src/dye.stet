@@ -1,0 +1,181 @@
+// How dye gets into a patch, and how it turns blue. This knows nothing of folds or bands. It only
+// sees what each patch is in contact with.
+
+// The strength of the dye in the vat.
+pub const full_strength = 10_000
+pub const full_grip = 100
+
+pub type Strength = Int where 0 <= it <= full_strength
+
+// How hard a binding presses on a patch.
+pub type Grip = Int where 0 <= it <= full_grip
+
+// The strength that dye loses as it creeps into a patch from the next one in the weave.
+pub type Drag = Int where 1 <= it <= full_strength
+
+// How much air is blowing over a patch, as the thousandths of its green that turn in one moment.
+pub type Breeze = Int where 0 <= it <= 1000
+
+// Indigo leaves the vat yellow-green. Air turns it blue, and after that it never moves.
+pub data Dye { green: Strength = 0, blue: Int = 0 }
+
+// What one patch of a bundle is in contact with. Other patches are named by their indexes.
+pub data Contact {
+  // Its neighbors in the weave.
+  beside: List<Int> = [],
+  // The patches that lie on it and under it.
+  against: List<Int> = [],
+  is_outside: Bool = false,
+  grip: Grip = 0,
+  drag: Drag = 1000,
+}
+
+// Crossing to another layer costs this many times as much as creeping along the weave.
+const layer_drag = 4
+
+pub fn Contact.is_clamped(self) -> Bool {
+  claim result == (@grip == full_grip)
+
+  @grip >= full_grip
+}
+
+// Whether the vat or the air can get at the patch.
+pub fn Contact.is_exposed(self) -> Bool {
+  claim result == (@is_outside and @grip < full_grip)
+
+  @is_outside and not @is_clamped()
+}
+
+// Whether there's a contact for each patch, and each names only patches that exist.
+pub spec fn fits(contacts: [Contact], patch_count: Int) -> Bool {
+  contacts.size == patch_count and every contact in contacts {
+    (every other in contact.beside { 0 <= other < patch_count })
+      and (every other in contact.against { 0 <= other < patch_count })
+  }
+}
+
+// Whether the patch is in the vat's reach, or touches an unclamped patch that has more wet dye.
+pub spec fn has_source(dyes: [Dye], contacts: [Contact], patch: Int) -> Bool {
+  require fits(contacts, dyes.size) and 0 <= patch < dyes.size
+
+  contacts[patch].is_outside
+    or (any other in contacts[patch].beside {
+      contacts[other].grip < full_grip and dyes[other].green > dyes[patch].green
+    })
+    or (any other in contacts[patch].against {
+      contacts[other].grip < full_grip and dyes[other].green > dyes[patch].green
+    })
+}
+
+// The dye after one more moment in the vat, in a dip that has had so many squeezes.
+pub fn soaked(dyes: [Dye], contacts: [Contact], squeezes: u8) -> List<Dye> {
+  proved require fits(contacts, dyes.size)
+  claim result.size == dyes.size
+  claim every patch in 0..dyes.size {
+    result[patch].blue == dyes[patch].blue and result[patch].green >= dyes[patch].green
+  }
+
+  claim every patch in 0..dyes.size {
+    if result[patch].green > dyes[patch].green {
+      contacts[patch].grip < full_grip and has_source(dyes, contacts, patch)
+    }
+  }
+
+  // Bare cloth on the outside does take dye, until it's as strong as the vat.
+  claim every patch in 0..dyes.size {
+    if contacts[patch].is_outside and contacts[patch].grip == 0 {
+      result[patch].green > dyes[patch].green or result[patch].green == full_strength
+    }
+  }
+
+  List.filled_by(dyes.size, patch => {
+    Dye { green: soaked_green(dyes, contacts, patch, squeezes), blue: dyes[patch].blue }
+  })
+}
+
+// A patch closes a part of the gap between its own dye and the strongest that can reach it.
+fn soaked_green(dyes: [Dye], contacts: [Contact], patch: Int, squeezes: u8) -> Strength {
+  proved require fits(contacts, dyes.size) and 0 <= patch < dyes.size
+
+  contact = contacts[patch]
+  green = dyes[patch].green
+  if contact.is_clamped() { return green }
+
+  loss = loss_into(contact, squeezes)
+  from_vat = if contact.is_outside { full_strength - contact.grip * 100 } else { 0 }
+  from_weave = strongest(dyes, contacts, contact.beside) - loss
+  from_layers = strongest(dyes, contacts, contact.against) - loss * layer_drag
+  supply = max(from_vat, max(from_weave, from_layers))
+  if supply <= green { green } else { green + (supply - green + 3) / 4 }
+}
+
+// Pressed cloth resists the dye, and each squeeze pumps it a little further.
+fn loss_into(contact: Contact, squeezes: u8) -> Int {
+  claim result >= 0
+
+  (contact.drag + contact.grip * 60) * 6 / (Int(squeezes) + 4)
+}
+
+// The strongest wet dye that any of these patches can pass on.
+fn strongest(dyes: [Dye], contacts: [Contact], patches: [Int]) -> Strength {
+  proved require contacts.size == dyes.size and every patch in patches { 0 <= patch < dyes.size }
+  claim result == 0 or any patch in patches {
+    contacts[patch].grip < full_grip and dyes[patch].green == result
+  }
+
+  var found: Strength = 0
+  for patch in patches {
+    if dyes[patch].green > found and not contacts[patch].is_clamped() { found = dyes[patch].green }
+  }
+
+  found
+}
+
+// The dye after one more moment in the air.
+pub fn aired(dyes: [Dye], contacts: [Contact], breezes: [Breeze]) -> List<Dye> {
+  proved require contacts.size == dyes.size and breezes.size == dyes.size
+  claim result.size == dyes.size
+  claim every patch in 0..dyes.size {
+    result[patch].green + result[patch].blue == dyes[patch].green + dyes[patch].blue
+  }
+
+  claim every patch in 0..dyes.size {
+    if contacts[patch].is_outside and contacts[patch].grip < full_grip and dyes[patch].green > 0 {
+      result[patch].blue > dyes[patch].blue
+    } else {
+      result[patch] == dyes[patch]
+    }
+  }
+
+  List.filled_by(dyes.size, patch => {
+    dye = dyes[patch]
+    turned = if contacts[patch].is_exposed() { turned_by(breezes[patch], dye.green) } else { 0 }
+    Dye { green: dye.green - turned, blue: dye.blue + turned }
+  })
+}
+
+// A little turns even in still air, so that the last of the green doesn't linger.
+fn turned_by(breeze: Breeze, green: Strength) -> Strength { min(green, 8 + green * breeze / 1000) }
+
+// Take any part of the cloth that the vat can't reach, and that's walled in by clamped patches. If
+// it has no wet dye now, it gets none, whatever is on the far side of the wall.
+pub proof fn a_sealed_part_stays_dry(
+  dyes: [Dye],
+  contacts: [Contact],
+  squeezes: u8,
+  is_sealed: [Bool],
+) {
+  require fits(contacts, dyes.size) and is_sealed.size == dyes.size
+  require every patch, contact in contacts {
+    if is_sealed[patch] {
+      dyes[patch].green == 0
+        and not contact.is_outside
+        and (every other in contact.beside { is_sealed[other] or contacts[other].is_clamped() })
+        and (every other in contact.against { is_sealed[other] or contacts[other].is_clamped() })
+    }
+  }
+
+  claim every patch in 0..dyes.size {
+    if is_sealed[patch] { soaked(dyes, contacts, squeezes)[patch] == dyes[patch] }
+  }
+}

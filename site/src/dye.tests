@@ -1,0 +1,65 @@
+// A stack of single patches, of which only the first is on the outside.
+fn stack(layers: Int) -> List<Contact> {
+  List.filled_by(layers, layer => {
+    against = [layer - 1, layer + 1].filter(other => 0 <= other < layers)
+    Contact { against, is_outside: layer == 0, drag: 500 }
+  })
+}
+
+// A strip of cloth, of which only the first patch is on the outside.
+fn strip(length: Int) -> List<Contact> {
+  stack(length).map(contact => Contact { ..contact, beside: contact.against, against: [] })
+}
+
+fn greens_after(moments: Int, contacts: [Contact], squeezes: u8 = 0) -> List<Int> {
+  var dyes = List.filled(contacts.size, Dye {})
+  for _ in 0..moments { dyes = soaked(dyes, contacts, squeezes) }
+  dyes.map(dye => Int(dye.green))
+}
+
+test "dye moves one patch at a time" {
+  expect greens_after(1, strip(4)) == [2500, 0, 0, 0]
+  expect greens_after(2, strip(4)) == [4375, 438, 0, 0]
+}
+
+test "dye fades as it seeps inward, and faster through layers than along the weave" {
+  expect greens_after(200, strip(4)) == [10_000, 9250, 8500, 7750]
+  expect greens_after(200, stack(6)) == [10_000, 7000, 4000, 1000, 0, 0]
+}
+
+test "squeezing pumps it deeper" {
+  expect greens_after(200, stack(6), squeezes: 2) == [10_000, 8000, 6000, 4000, 2000, 0]
+}
+
+test "a tight band stops the dye however hard it's squeezed" (squeezes: u8) {
+  for loose in [strip(5), stack(5)] {
+    var contacts = copy loose
+    contacts[2].grip = full_grip
+    greens = greens_after(100, contacts, squeezes: squeezes)
+    expect greens[1] > 0 and greens[2..] == [0, 0, 0]
+  }
+}
+
+test "a loose band only weakens it" {
+  var contacts = strip(4)
+  contacts[1].grip = 50
+  expect greens_after(200, contacts) == [10_000, 4750, 4000, 3250]
+}
+
+test "dye that's already under a clamp doesn't leak out" {
+  var contacts = strip(3)
+  contacts[0].grip = full_grip
+  dyes = [Dye { green: 9000 }, Dye {}, Dye {}]
+  expect soaked(dyes, contacts, 9) == dyes
+}
+
+test "air turns only the patch that's outside and unclamped" {
+  contacts = [
+    Contact { is_outside: true },
+    Contact {},
+    Contact { is_outside: true, grip: full_grip },
+  ]
+  wet = Dye { green: 1000, blue: 50 }
+  expect aired([wet; 3], contacts, List<Breeze>.filled(3, 100))
+    == [Dye { green: 892, blue: 158 }, wet, wet]
+}
