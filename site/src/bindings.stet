@@ -1,0 +1,121 @@
+// Bands and blocks, and how hard they press on each patch.
+import math { tau }
+import ./dye { Grip, full_grip }
+import ./grid { neighbors_of, patch_count }
+import ./pile { Pile, Spot }
+import ./point { Point }
+
+// A band goes right around the pile, or around one tuft of it if `tuft` isn't 0.
+pub data Band { from: Point, to: Point, tuft: Int, is_tight: Bool }
+
+pub type Shape = round | square | triangle
+
+// A pair of blocks, one on each side of the pile. `corner` is a point on the outline.
+pub data Block { shape: Shape, center: Point, corner: Point }
+
+pub type Binding = band(Band) | block(Block)
+
+// This is wider than the slip between two layers that touch, so dye can't step over a band.
+pub const band_width = 2.6
+pub const string_width = 1.2
+const string_grip = 70.0
+const smallest_block = 4.0
+
+// The pressure dies away over this distance from a binding's edge.
+const falloff = 2.5
+
+// The band that a stroke ties, or none if its line misses the cloth. It's as long as the cloth is
+// wide there, however long the stroke was.
+pub fn band_across(pile: Pile, from: Point, to: Point, is_tight: Bool) -> Band? {
+  along = (to - from).direction()
+  crossed = pile.spots.filter(spot => (spot.at - from).dot(along.quarter_turned()).abs() < 1.0)
+  tuft = tuft_under(crossed, (from + to) / 2.0)
+  reaches = crossed.filter(spot => is_held(spot, tuft)).map(spot => (spot.at - from).dot(along))
+  Band {
+    from: from + along * ((try reaches.min()) - 1.0),
+    to: from + along * ((try reaches.max()) + 1.0),
+    tuft,
+    is_tight,
+  }
+}
+
+// The topmost tuft that's close to a point, or 0.
+fn tuft_under(spots: [Spot], point: Point) -> Int {
+  near = spots.filter(spot => spot.tuft != 0 and spot.at.distance_to(point) < 8.0)
+  near.max_by(spot => spot.layer)?.tuft else 0
+}
+
+fn is_held(spot: Spot, tuft: Int) -> Bool { tuft == 0 or spot.tuft == tuft }
+
+// The block that a stroke from its center sets, or none if it would miss the cloth.
+pub fn block_on(pile: Pile, shape: Shape, center: Point, to: Point) -> Block? {
+  corner = center + (to - center).direction() * max(center.distance_to(to), smallest_block)
+  block = Block { shape, center, corner }
+  outline = block.outline()
+  if pile.spots.any(spot => block.distance_to(outline, spot.at) <= 0.0) { block } else { none }
+}
+
+// The block's corners in order. A round one has none.
+pub fn Block.outline(self) -> List<Point> {
+  count = match @shape {
+    :round => 0
+    :square => 4
+    :triangle => 3
+  }
+
+  arm = @corner - @center
+  List.filled_by(count, i => {
+    @center + Point.toward(arm.angle() + tau * F64(i) / F64(count)) * arm.length()
+  })
+}
+
+// How far a point is outside the block. It's negative inside.
+fn Block.distance_to(self, outline: [Point], point: Point) -> F64 {
+  var previous =
+    outline.last() else return @center.distance_to(point) - @center.distance_to(@corner)
+
+  var distance = F64.min_value()
+  for corner in outline {
+    distance = max(distance, (corner - point).dot((corner - previous).direction().quarter_turned()))
+    previous = corner
+  }
+
+  distance
+}
+
+// How hard each patch is pressed, by whichever binding presses it hardest.
+pub fn grips_of(pile: Pile, bindings: [Binding]) -> List<Grip> {
+  var grips = List<Grip>.filled(patch_count, 0)
+  for binding in bindings {
+    added = match binding {
+      :band(band) => band.grips(pile)
+      :block(block) => block.grips(pile)
+    }
+
+    for patch, grip in added { grips[patch] = max(grips[patch], grip) }
+  }
+
+  grips
+}
+
+fn Block.grips(self, pile: Pile) -> List<Grip> {
+  outline = @outline()
+  pile.spots.map(spot => grip_at(@distance_to(outline, spot.at), F64(full_grip)))
+}
+
+fn Band.grips(self, pile: Pile) -> List<Grip> {
+  across = (@to - @from).direction().quarter_turned()
+  offsets = pile.spots.map(spot => (spot.at - @from).dot(across))
+  (width, grip) = if @is_tight { (band_width, F64(full_grip)) } else { (string_width, string_grip) }
+  List.filled_by(patch_count, patch => {
+    if not is_held(pile.spots[patch], @tuft) { return 0 }
+
+    // Where the cloth is stretched, a band can pass between two neighbors. It holds them both.
+    spans_band = neighbors_of(patch).any(other => (offsets[other] < 0.0) != (offsets[patch] < 0.0))
+    grip_at(if spans_band { 0.0 } else { offsets[patch].abs() - width / 2.0 }, grip)
+  })
+}
+
+fn grip_at(distance: F64, most: F64) -> Grip {
+  (most * (1.0 - distance / falloff).clamp(0.0, 1.0)).to_int_clamped(0, full_grip)
+}

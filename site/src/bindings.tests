@@ -1,0 +1,43 @@
+import ./folds { folded }
+import ./grid { patch_at }
+
+fn point(x: F64, y: F64) -> Point { Point { x, y } }
+
+fn in_half() -> Pile { folded(Pile.flat(), point(0.0, 0.0), point(127.0, 0.0)) }
+
+fn grips_of_band(pile: Pile, from: Point, to: Point, is_tight: Bool) -> List<Grip> {
+  grips_of(pile, [:band(band_across(pile, from, to, is_tight) else panic("it crosses the cloth"))])
+}
+
+fn clamped_by(shape: Shape, corner: Point) -> Int {
+  grips_of(Pile.flat(), [:block(Block { shape, center: point(63.5, 63.5), corner })])
+    .count(grip => grip == full_grip)
+}
+
+test "a short stroke ties a band right across the cloth" {
+  expect band_across(Pile.flat(), point(40.0, 60.0), point(40.0, 65.0), true)
+    == Band { from: point(40.0, -1.0), to: point(40.0, 128.0), tuft: 0, is_tight: true }
+}
+
+test "a band or a block that misses the cloth isn't tied" {
+  expect band_across(in_half(), point(20.0, 0.0), point(20.0, 90.0), true) is none
+  expect block_on(in_half(), :round, point(20.0, 50.0), point(40.0, 50.0)) is none
+  expect block_on(in_half(), :round, point(50.0, 50.0), point(70.0, 50.0)) is not none
+}
+
+test "a tight band clamps every layer, and eases off to each side" {
+  grips = grips_of_band(in_half(), point(100.0, 0.0), point(100.0, 9.0), true)
+  expect [100, 101, 102, 103, 104].map(column => Int(grips[patch_at(70, column)]))
+    == [100, 100, 72, 32, 0]
+  expect grips[patch_at(70, 27)] == full_grip
+}
+
+test "a string never clamps fully" {
+  expect grips_of_band(in_half(), point(100.0, 0.0), point(100.0, 9.0), false).max() == 70
+}
+
+test "a block clamps the area of its shape" {
+  expect (clamped_by(:round, point(83.5, 63.5)) - 1257).abs() < 15
+  expect clamped_by(:square, point(83.5, 83.5)) == 40 * 40
+  expect (clamped_by(:triangle, point(63.5, 33.5)) - 1169).abs() < 15
+}
