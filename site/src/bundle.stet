@@ -1,0 +1,36 @@
+// The cloth as it's tied up, which remembers each shape that it had on the way.
+import ./contacts { are_real, contacts_of }
+import ./dye { Contact }
+import ./moves { Layout, Move, Refusal }
+import ./pile { Pile }
+
+pub const most_moves = 20
+
+pub type Bundle {
+  pub readonly moves: List<Move>,
+  pub readonly layout: Layout,
+  pub readonly contacts: List<Contact>,
+  // The bundle as it was before its last move.
+  pub readonly before: Frozen<Bundle>?,
+}
+  claim are_real(@contacts, @layout.pile)
+  claim if @moves.is_empty() { @layout.pile.is_flat() and @layout.bindings.is_empty() }
+  claim match @before {
+    some(before) => @moves.size > 0 and identical(before.moves, @moves[..@moves.size - 1])
+    none => @moves.is_empty()
+  }
+
+pub fn Bundle.flat() -> Bundle {
+  claim result.moves.is_empty()
+
+  layout = Layout { pile: Frozen.of(Pile.flat()) }
+  Bundle { moves: [], contacts: contacts_of(layout), layout, before: none }
+}
+
+pub fn with_move(before: Frozen<Bundle>, move: Move) -> Bundle fails Refusal {
+  claim if succeeds { identical(result.moves, before.moves + [move]) }
+
+  if before.moves.size >= most_moves { fail Refusal.is_full }
+  layout = before.layout.after(move)
+  Bundle { moves: copy before.moves + [move], contacts: contacts_of(layout), layout, before }
+}

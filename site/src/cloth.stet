@@ -1,0 +1,74 @@
+// The cloth, and everything that can happen to it. No other file can change its dye.
+import ./bundle { Bundle, with_move }
+import ./dye { Breeze, Dye, aired, full_grip, has_source, soaked }
+import ./grid { patch_count }
+import ./moves { Move, Refusal }
+
+pub type Surroundings = vat(squeezes: u8) | air
+
+pub type Cloth { pub readonly dyes: List<Dye>, pub readonly bundle: Frozen<Bundle> }
+  claim @dyes.size == patch_count
+  // Nothing that's done to the cloth ever takes any blue out of a patch.
+  claim every method {
+    every patch in 0..patch_count { @dyes[patch].blue >= (old self).dyes[patch].blue }
+  }
+
+pub fn Cloth.new() -> Cloth {
+  claim result.is_open() and every dye in result.dyes { dye == Dye {} }
+
+  Cloth { dyes: List.filled(patch_count, Dye {}), bundle: Frozen.of(Bundle.flat()) }
+}
+
+pub fn Cloth.is_open(self) -> Bool { @bundle.moves.is_empty() }
+
+pub fn Cloth.tie(edit self, move: Move) fails Refusal {
+  claim @dyes == old @dyes
+  claim if fails {
+    identical(self, old self)
+  } else {
+    identical(@bundle.moves, old @bundle.moves + [move])
+  }
+
+  @bundle = Frozen.of(with_move(@bundle, move))
+}
+
+// Takes back the last move, if there is one.
+pub fn Cloth.untie(edit self) {
+  claim @dyes == old @dyes
+  claim @bundle.moves.size == max(old @bundle.moves.size - 1, 0)
+  claim if @is_open() {
+    @bundle.layout.pile.is_flat() and @bundle.layout.bindings.is_empty()
+  }
+
+  if @bundle.before is some(before) { @bundle = before }
+}
+
+// Lets one moment pass. The breezes say how fast the air works on each patch that it can reach.
+pub fn Cloth.wait_in(edit self, surroundings: Surroundings, breezes: [Breeze]) {
+  require breezes.size == patch_count
+  claim identical(@bundle, old @bundle)
+
+  // Dye enters a patch only from the vat or a patch that touches it, and never through a clamp.
+  claim every patch in 0..patch_count {
+    if @dyes[patch].green + @dyes[patch].blue
+        != (old @dyes)[patch].green + (old @dyes)[patch].blue {
+      surroundings is :vat(_)
+        and @bundle.contacts[patch].grip < full_grip
+        and has_source(old @dyes, @bundle.contacts, patch)
+    }
+  }
+
+  // A patch turns blue when it has green dye and the air can get at it, and at no other time.
+  claim every patch, contact in @bundle.contacts {
+    (@dyes[patch].blue != (old @dyes)[patch].blue)
+      == (surroundings == :air
+        and contact.is_outside
+        and contact.grip < full_grip
+        and (old @dyes)[patch].green > 0)
+  }
+
+  @dyes = match surroundings {
+    :vat(squeezes) => soaked(@dyes, @bundle.contacts, squeezes)
+    :air => aired(@dyes, @bundle.contacts, breezes)
+  }
+}

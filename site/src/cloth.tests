@@ -1,0 +1,100 @@
+import ./grid { patch_at, side }
+import ./moves { Tool }
+import ./point { Point }
+
+fn move(tool: Tool, from: (F64, F64), to: (F64, F64)) -> Move {
+  Move { tool, from: Point { x: from.0, y: from.1 }, to: Point { x: to.0, y: to.1 } }
+}
+
+fn tied(moves: [Move]) -> Cloth {
+  var cloth = Cloth()
+  for next in moves { cloth.tie(next) }
+  cloth
+}
+
+fn leave(edit cloth: Cloth, surroundings: Surroundings) {
+  breezes = List<Breeze>.filled(patch_count, 200)
+  for _ in 0..60 { cloth.wait_in(surroundings, breezes) }
+}
+
+fn open(edit cloth: Cloth) {
+  while not cloth.is_open() { cloth.untie() }
+}
+
+// This makes four leaves, each 32 columns wide.
+const four_pleats = move(:pleat, (-0.5, 0.0), (31.5, 0.0))
+
+test "out of the vat, a bundle turns blue outside and stays green inside until it's opened" {
+  var cloth = tied([four_pleats])
+  (outer, inner) = (patch_at(60, 16), patch_at(60, 48))
+  leave(edit cloth, :vat(4))
+  expect cloth.dyes.all(dye => dye.blue == 0)
+  wet = copy cloth.dyes
+  expect wet[outer].green > wet[inner].green > 0
+
+  leave(edit cloth, :air)
+  expect cloth.dyes[outer] == Dye { blue: wet[outer].green } and cloth.dyes[inner] == wet[inner]
+
+  open(edit cloth)
+  leave(edit cloth, :air)
+  expect cloth.dyes == wet.map(dye => Dye { blue: dye.green })
+}
+
+test "one block leaves a white mark in every leaf" {
+  var cloth = tied([four_pleats, move(:disc, (10.0, 30.0), (15.0, 30.0))])
+  leave(edit cloth, :vat(255))
+  open(edit cloth)
+  for column in 0..side {
+    is_white = cloth.dyes[patch_at(30, column)].green == 0
+    expect is_white == (column is 5..=15 | 48..=58 | 69..=79 | 112..=122)
+  }
+}
+
+test "each dip adds to the blue" {
+  var cloth = Cloth()
+  for dips in 1..=3 {
+    leave(edit cloth, :vat(0))
+    leave(edit cloth, :air)
+    expect cloth.dyes.all(dye => dye == Dye { blue: 10_000 * dips })
+  }
+}
+
+test "a move is refused if it misses, if it would fold a band, or if there are too many" {
+  band = move(:band, (5.0, 5.0), (9.0, 5.0))
+  expect tied([move(:fold, (-90.0, 0.0), (-50.0, 0.0))]) fails Refusal.misses
+  expect tied([band, four_pleats]) fails Refusal.is_bound
+  expect tied([band; 20]).bundle.moves.size == 20
+  expect tied([band; 21]) fails Refusal.is_full
+}
+
+type Coordinate = Int where -20 <= it <= 150
+data Stroke { tool: Tool, ends: [Coordinate; 4] }
+
+fn Stroke.move(self) -> Move {
+  move(@tool, (F64(@ends[0]), F64(@ends[1])), (F64(@ends[2]), F64(@ends[3])))
+}
+
+test "no contact reaches across a tight band" (strokes: [Stroke; 3], last: Stroke) {
+  var cloth = Cloth()
+  for stroke in strokes {
+    if not stroke.tool.is_binding {
+      cloth.tie(stroke.move()) catch _ {}
+    }
+  }
+
+  cloth.tie(Stroke { ..last, tool: :band }.move()) catch :misses { return }
+  (layout, contacts) = (cloth.bundle.layout, cloth.bundle.contacts)
+  :band(band) = layout.bindings[0] else panic("a band was tied")
+  across = (band.to - band.from).quarter_turned()
+  sides = layout.pile.spots.map(spot => (spot.at - band.from).dot(across) < 0.0)
+  is_free = List.filled_by(patch_count, patch => {
+    not contacts[patch].is_clamped()
+      and (band.tuft == 0 or layout.pile.spots[patch].tuft == band.tuft)
+  })
+
+  for patch, contact in contacts {
+    for other in contact.beside + contact.against {
+      if is_free[patch] and is_free[other] { expect sides[patch] == sides[other] }
+    }
+  }
+}

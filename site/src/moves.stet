@@ -1,0 +1,50 @@
+// The things that a hand can do to the cloth. Each is one stroke with one tool.
+import ./bindings { Binding, Shape, band_across, block_on }
+import ./folds { folded, pleated }
+import ./pile { Pile }
+import ./point { Point }
+
+pub table Tool | is_binding: Bool {
+  fold         | false
+  pleat        | false
+  band         | true
+  string       | true
+  disc         | true
+  square       | true
+  triangle     | true
+}
+
+pub data Move { tool: Tool, from: Point, to: Point }
+
+pub type Refusal = misses | is_bound | is_full
+
+// The shape that some moves have left the cloth in.
+pub data Layout { pile: Frozen<Pile>, bindings: List<Binding> = [] }
+
+pub fn Layout.after(self, move: Move) -> Layout fails Refusal {
+  if not move.tool.is_binding and not @bindings.is_empty() { fail Refusal.is_bound }
+  match move.tool {
+    :fold => @reshaped(folded(@pile, move.from, move.to))
+    :pleat => @reshaped(pleated(@pile, move.from, move.to))
+    :band => @banded(move, is_tight: true)
+    :string => @banded(move, is_tight: false)
+    :disc => @blocked(move, :round)
+    :square => @blocked(move, :square)
+    :triangle => @blocked(move, :triangle)
+  }
+}
+
+fn Layout.reshaped(self, take pile: Pile) -> Layout fails Refusal {
+  if pile.spots == @pile.spots { fail Refusal.misses }
+  Layout { pile: Frozen.of(pile) }
+}
+
+fn Layout.banded(self, move: Move, is_tight: Bool) -> Layout fails Refusal {
+  band = band_across(@pile, move.from, move.to, is_tight) else fail Refusal.misses
+  Layout { pile: @pile, bindings: copy @bindings + [Binding.band(band)] }
+}
+
+fn Layout.blocked(self, move: Move, shape: Shape) -> Layout fails Refusal {
+  block = block_on(@pile, shape, move.from, move.to) else fail Refusal.misses
+  Layout { pile: @pile, bindings: copy @bindings + [Binding.block(block)] }
+}
