@@ -108,7 +108,7 @@ fn Band.grips(self, pile: Pile) -> List<Grip> {
   offsets = pile.spots.map(spot => (spot.at - @from).dot(across))
   (width, grip) = if @is_tight { (band_width, F64(full_grip)) } else { (string_width, string_grip) }
   List.filled_by(patch_count, patch => {
-    if not is_held(pile.spots[patch], @tuft) { return 0 }
+    if not @holds(pile.spots[patch]) { return 0 }
 
     // Where the cloth is stretched, a band can pass between two neighbors. It holds them both.
     spans_band = neighbors_of(patch).any(other => (offsets[other] < 0.0) != (offsets[patch] < 0.0))
@@ -119,3 +119,5 @@ fn Band.grips(self, pile: Pile) -> List<Grip> {
 fn grip_at(distance: F64, most: F64) -> Grip {
   (most * (1.0 - distance / falloff).clamp(0.0, 1.0)).to_int_clamped(0, full_grip)
 }
+
+pub fn Band.holds(self, spot: Spot) -> Bool { is_held(spot, @tuft) }

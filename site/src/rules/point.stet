@@ -36,3 +36,12 @@ pub fn Bounds.height(self) -> F64 { @bottom - @top }
 pub fn Bounds.center(self) -> Point {
   Point { x: (@left + @right) / 2.0, y: (@top + @bottom) / 2.0 }
 }
+
+pub fn Bounds.cut_to(self, limit: Bounds) -> Bounds {
+  Bounds {
+    left: max(@left, limit.left),
+    top: max(@top, limit.top),
+    right: min(@right, limit.right),
+    bottom: min(@bottom, limit.bottom),
+  }
+}

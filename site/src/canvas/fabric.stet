@@ -1,0 +1,88 @@
+// Draws the cloth, and what it's bound with.
+import browser
+import ../picture/camera { Camera }
+import ../picture/color { color_of }
+import ../picture/mesh { Vertex, bounds_of, brightness_of }
+import ../picture/pose { cinch }
+import ../picture/raster { Raster, plain_weave }
+import ../rules/bindings { Band, Binding, Block, band_width, string_width }
+import ../rules/dye { Dye }
+import ../rules/grid { patch_count }
+import ../rules/point { Bounds, Point }
+import ./pen { Pen, put_pixels, spare_pen, stroke_path, trace_circle, trace_path, use_shadow }
+
+pub type Fabric { weave: List<F64>, spare: Pen }
+
+pub fn Fabric.new() -> Fabric { Fabric { weave: plain_weave(), spare: spare_pen() } }
+
+pub fn Fabric.draw(self, pen: Pen, stage: Bounds, mesh: [Vertex], dyes: [Dye], shadow: Str) {
+  brightness = brightness_of(mesh)
+  colors = List.filled_by(patch_count, patch => color_of(dyes[patch]) * brightness[patch])
+  var raster = Raster(bounds_of(mesh).cut_to(stage))
+  raster.paint(mesh, colors, @weave)
+  put_pixels(@spare, raster.pixels, raster.width, raster.height)
+
+  pen.save()
+  use_shadow(pen, 7.0, shadow)
+  pen.draw_image(@spare.canvas, raster.left, raster.top)
+  pen.restore()
+}
+
+pub fn draw_bindings(pen: Pen, bindings: [Binding], camera: Camera) {
+  for binding in bindings {
+    match binding {
+      :band(band) => draw_band(pen, band, camera)
+      :block(block) => draw_block(pen, block, camera)
+    }
+  }
+}
+
+fn draw_band(pen: Pen, band: Band, camera: Camera) {
+  ends = [band.from, band.to].map(end => camera.to_stage(end + cinch(band, end)))
+  width = camera.zoom * if band.is_tight { band_width } else { string_width }
+  (dark, light) = if band.is_tight { ("#a8392a", "#d65f45") } else { ("#94733f", "#d2b078") }
+  pen.save()
+  use_shadow(pen, 2.5, "rgb(20 10 0 / 0.55)")
+  stroke_path(pen, ends, width, dark)
+  pen.restore()
+
+  // The dashes are the twists of the cord.
+  pen.set_line_dash([width * 0.5, width * 0.75])
+  stroke_path(pen, ends.map(end => end - Point { x: 0.1, y: 0.1 } * width), width * 0.55, light)
+  pen.set_line_dash(List<F64>())
+}
+
+fn draw_block(pen: Pen, block: Block, camera: Camera) {
+  center = camera.to_stage(block.center)
+  radius = center.distance_to(camera.to_stage(block.corner))
+  if block.shape == :round {
+    trace_circle(pen, center, radius)
+  } else {
+    trace_path(pen, block.outline().map(corner => camera.to_stage(corner)))
+    pen.close_path()
+  }
+
+  pen.save()
+  use_shadow(pen, 5.0, "rgb(20 10 0 / 0.55)")
+  pen.fill_style = "#dbb27c"
+  pen.fill()
+  pen.restore()
+
+  pen.save()
+  pen.clip()
+  pen.line_width = 7
+  pen.stroke_style = "#b98b54"
+  pen.stroke()
+  draw_growth_rings(pen, center, radius)
+  pen.restore()
+}
+
+fn draw_growth_rings(pen: Pen, center: Point, radius: F64) {
+  heart = center + Point { x: -1.6, y: 0.7 } * radius
+  pen.stroke_style = "rgb(140 90 40 / 0.22)"
+  for ring in 5..22 {
+    trace_circle(pen, heart, radius * F64(ring) / 8.0)
+    pen.line_width = 1 + ring % 3
+    pen.stroke()
+  }
+}
