@@ -13,14 +13,20 @@ const deepest = Color { red: 10.0, green: 15.0, blue: 44.0 }
 // Dye is a filter. The blue takes red light first, and the green takes blue light, so a patch
 // that's half turned is emerald.
 pub fn color_of(dye: Dye) -> Color {
-  dips = F64(dye.blue) / F64(full_strength)
-  wet = F64(dye.green) / F64(full_strength)
+  dips = depth_of(dye.blue)
+  wet = depth_of(dye.green)
   left = cotton - deepest
   Color {
-    red: (deepest.red + left.red / (1.0 + dips * (3.4 + dips * 1.2))) / (1.0 + wet * 0.36),
-    green: (deepest.green + left.green / (1.0 + dips * (1.25 + dips * 0.4))) / (1.0 + wet * 0.24),
-    blue: (deepest.blue + left.blue / (1.0 + dips * (0.36 + dips * 0.2))) / (1.0 + wet * 2.6),
+    red: (deepest.red + left.red / (1.0 + dips * (4.2 + dips * 0.6))) / (1.0 + wet * 0.36),
+    green: (deepest.green + left.green / (1.0 + dips * (1.7 + dips * 0.25))) / (1.0 + wet * 0.24),
+    blue: (deepest.blue + left.blue / (1.0 + dips * (0.62 + dips * 0.16))) / (1.0 + wet * 2.6),
   }
+}
+
+// One full dip is 1. Weak dye shows less than its share, which gives a stain its pale halo.
+fn depth_of(amount: Int) -> F64 {
+  dips = F64(amount) / F64(full_strength)
+  2.0 * dips * dips / (1.0 + dips)
 }
 
 pub fn Color.css(self, opacity: F64 = 1.0) -> Text {
@@ -29,7 +35,7 @@ pub fn Color.css(self, opacity: F64 = 1.0) -> Text {
 
 expect color_of(Dye {}) == cotton
 expect color_of(Dye { green: full_strength }).css() == "rgb(182 198 66 / 1.00)"
-expect color_of(Dye { blue: full_strength }).css() == "rgb(53 102 167 / 1.00)"
+expect color_of(Dye { blue: full_strength }).css() == "rgb(51 93 152 / 1.00)"
 
 test "more blue is darker in every part" (blue: u16, more: u16) {
   before = color_of(Dye { blue })

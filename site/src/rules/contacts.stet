@@ -62,5 +62,5 @@ fn fiber_drag(patch: Int) -> Drag {
   weft = hills(home.x / 7.0, home.y, 2)
   cloud = hills(home.x / 9.0, home.y / 9.0, 3)
   unevenness = 0.2 * warp + 0.2 * weft + 0.3 * cloud + 0.15 * speckle(patch, 0, 4)
-  (1100.0 * (1.0 + unevenness)).to_int_clamped(1, 10_000)
+  (1800.0 * (1.0 + unevenness)).to_int_clamped(1, 10_000)
 }

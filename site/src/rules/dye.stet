@@ -31,7 +31,7 @@ pub data Contact {
 }
 
 // Crossing to another layer costs this many times as much as creeping along the weave.
-const layer_drag = 4
+const layer_drag = 3
 
 pub fn Contact.is_clamped(self) -> Bool {
   claim result == (@grip == full_grip)
@@ -113,7 +113,7 @@ fn soaked_green(dyes: [Dye], contacts: [Contact], patch: Int, squeezes: u8) -> S
 fn loss_into(contact: Contact, squeezes: u8) -> Int {
   claim result >= 0
 
-  (contact.drag + contact.grip * 60) * 6 / (Int(squeezes) + 4)
+  (contact.drag + contact.grip * 60) * 10 / (Int(squeezes) + 10)
 }
 
 // The strongest wet dye that any of these patches can pass on.

@@ -19,16 +19,17 @@ fn greens_after(moments: Int, contacts: [Contact], squeezes: u8 = 0) -> List<Int
 
 test "dye moves one patch at a time" {
   expect greens_after(1, strip(4)) == [2500, 0, 0, 0]
-  expect greens_after(2, strip(4)) == [4375, 438, 0, 0]
+  expect greens_after(2, strip(4)) == [4375, 500, 0, 0]
 }
 
 test "dye fades as it seeps inward, and faster through layers than along the weave" {
-  expect greens_after(200, strip(4)) == [10_000, 9250, 8500, 7750]
-  expect greens_after(200, stack(6)) == [10_000, 7000, 4000, 1000, 0, 0]
+  expect greens_after(200, strip(4)) == [10_000, 9500, 9000, 8500]
+  expect greens_after(200, stack(8)) == [10_000, 8500, 7000, 5500, 4000, 2500, 1000, 0]
 }
 
 test "squeezing pumps it deeper" {
-  expect greens_after(200, stack(6), squeezes: 2) == [10_000, 8000, 6000, 4000, 2000, 0]
+  expect greens_after(200, stack(8), squeezes: 10)
+    == [10_000, 9250, 8500, 7750, 7000, 6250, 5500, 4750]
 }
 
 test "a tight band stops the dye however hard it's squeezed" (squeezes: u8) {
@@ -43,7 +44,7 @@ test "a tight band stops the dye however hard it's squeezed" (squeezes: u8) {
 test "a loose band only weakens it" {
   var contacts = strip(4)
   contacts[1].grip = 50
-  expect greens_after(200, contacts) == [10_000, 4750, 4000, 3250]
+  expect greens_after(200, contacts) == [10_000, 6500, 6000, 5500]
 }
 
 test "dye that's already under a clamp doesn't leak out" {

@@ -4,11 +4,10 @@ import ./grid { patch_count }
 import ./pile { Pile }
 import ./point { Point }
 
-// A patch this near to the side of its layer is open to whatever is beside the pile.
+// A patch this near to the pile's outline is on the outside, whichever layer it's in.
 const edge_reach = 1.5
 
 const around = [
-  Point {},
   Point { x: edge_reach },
   Point { x: -edge_reach },
   Point { y: edge_reach },
@@ -22,13 +21,12 @@ pub data Stacking { under: List<Int?>, over: List<Int?>, is_outside: List<Bool> 
 
 pub fn stacking_of(pile: Pile) -> Stacking {
   layers = patches_by_layer(pile)
-  (under, from_above) = lay_down(pile, layers)
-  (over, from_below) = lay_down(pile, layers.reversed())
-  is_outside = pile.spots.map(spot => around.any(step => {
-    top = from_above.holder(spot.at + step) else return true
-    bottom = from_below.holder(spot.at + step) else return true
-    pile.spots[top].layer <= spot.layer or pile.spots[bottom].layer >= spot.layer
-  }))
+  (under, table) = lay_down(pile, layers)
+  (over, _) = lay_down(pile, layers.reversed())
+  is_outside = List.filled_by(patch_count, patch => {
+    is_at_edge = around.any(step => table.holder(pile.spots[patch].at + step) is none)
+    is_at_edge or under[patch] is none or over[patch] is none
+  })
 
   Stacking { under, over, is_outside }
 }

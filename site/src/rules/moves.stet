@@ -1,10 +1,14 @@
 // The things that a hand can do to the cloth. Each is one stroke with one tool.
 import ./bindings { Binding, Shape, band_across, block_on }
 import ./folds { folded, pleated }
+import ./gathers { pinched, scrunched, twisted }
 import ./pile { Pile }
 import ./point { Point }
 
 pub table Tool | is_binding: Bool {
+  scrunch      | false
+  pinch        | false
+  twist        | false
   fold         | false
   pleat        | false
   band         | true
@@ -24,6 +28,9 @@ pub data Layout { pile: Frozen<Pile>, bindings: List<Binding> = [] }
 pub fn Layout.after(self, move: Move) -> Layout fails Refusal {
   if not move.tool.is_binding and not @bindings.is_empty() { fail Refusal.is_bound }
   match move.tool {
+    :scrunch => @reshaped(scrunched(@pile, move.from, move.to))
+    :pinch => @reshaped(pinched(@pile, move.from, move.to))
+    :twist => @reshaped(twisted(@pile, move.from, move.to))
     :fold => @reshaped(folded(@pile, move.from, move.to))
     :pleat => @reshaped(pleated(@pile, move.from, move.to))
     :band => @banded(move, is_tight: true)

@@ -1,0 +1,57 @@
+import ./grid { home_of, neighbors_of, patch_at, patch_count }
+import ./layers { depths_of }
+
+const middle = Point { x: 64.0, y: 64.0 }
+
+fn right_of_middle(distance: F64) -> Point { middle + Point { x: distance } }
+fn area_of(pile: Pile) -> F64 { pile.bounds().width() * pile.bounds().height() }
+
+// The furthest apart that two neighbors in the weave have ended up.
+fn longest_thread(pile: Pile) -> F64 {
+  var longest = 0.0
+  for patch in 0..patch_count {
+    for other in neighbors_of(patch) {
+      longest = max(longest, pile.spots[patch].at.distance_to(pile.spots[other].at))
+    }
+  }
+
+  longest
+}
+
+test "a tuck runs forward, back, forward on top and back" {
+  expect [0.25, 0.4375, 0.75, 0.9375, 1.0].map(position => tuck(position, 0.75))
+    == [(0, 0.25), (1, 0.3125), (2, 0.5), (1, 0.5625), (0, 0.5)]
+}
+
+test "a longer scrunch makes a smaller and thicker wad" {
+  light = scrunched(Pile.flat(), middle, right_of_middle(15.0))
+  hard = scrunched(Pile.flat(), middle, right_of_middle(50.0))
+  expect area_of(hard) * 2.0 < area_of(light) < area_of(Pile.flat())
+  expect depths_of(hard).sum() > depths_of(light).sum() * 3
+}
+
+test "a pinch puts its tip under the hand, and each ring of cloth at one place along the tuft" {
+  pile = pinched(Pile.flat(), middle, right_of_middle(30.0))
+  expect pile.spots[patch_at(64, 64)].at == right_of_middle(30.0)
+  for patch, spot in pile.spots {
+    radius = home_of(patch).distance_to(middle)
+    if 0.0 < radius < 29.9 {
+      expect spot.tuft == 1 and spot.at.x.is_near(94.0 - radius, 1e-9)
+    }
+
+    if radius > 30.1 { expect spot.tuft == 0 }
+  }
+}
+
+test "a twist turns the hem further than the middle" {
+  pile = twisted(Pile.flat(), middle, right_of_middle(50.0))
+  turns = [70, 120].map(column => (pile.spots[patch_at(64, column)].at - middle).angle())
+  expect turns[1].floor_mod(tau) > turns[0] + 1.5
+}
+
+test "gathering doesn't tear the cloth" (reach: u8) {
+  to = right_of_middle(F64(reach) / 2.0)
+  expect longest_thread(scrunched(Pile.flat(), middle, to)) < 12.0
+  expect longest_thread(twisted(Pile.flat(), middle, to)) < 12.0
+  expect longest_thread(pinched(Pile.flat(), middle, to)) < 12.0
+}
