@@ -29,3 +29,60 @@ h1 { margin: 0; font-size: 1.85rem; font-weight: 500; color: var(--indigo) }
   height: 100%;
   touch-action: none;
 }
+
+.workshop > header p { margin: 0.25rem 0 0; color: var(--muted-foreground) }
+
+.hint {
+  position: absolute;
+  inset: auto 1rem 1rem;
+  width: fit-content;
+  margin: 0 auto;
+  padding: 0.5rem 1.1rem;
+  border-radius: 1.25rem;
+  background: rgb(14 18 36 / 0.78);
+  color: var(--paper);
+  font-size: 1rem;
+  text-align: center;
+  pointer-events: none;
+}
+
+.panel {
+  grid-area: panel;
+  display: flex;
+  flex-direction: column;
+  gap: 0.9rem;
+  padding: 1rem 1.5rem 1.25rem;
+  overflow-y: auto;
+}
+
+.panel p { margin: 0 }
+.panel fieldset { display: block; margin: 0; padding: 0; border: 0 }
+
+.panel legend {
+  margin-bottom: 0.4rem;
+  padding: 0;
+  font-size: 0.75rem;
+  font-weight: 600;
+  letter-spacing: 0.07em;
+  text-transform: uppercase;
+  color: var(--muted-foreground);
+}
+
+.tools { display: grid; grid-template-columns: repeat(5, 1fr); gap: 0.35rem }
+
+.tile {
+  display: grid;
+  justify-items: center;
+  justify-content: center;
+  gap: 0.25rem;
+  padding: 0.5rem 0 0.35rem;
+  border-radius: 0.6rem;
+  background: #ebe5d5;
+  color: var(--indigo);
+  font-size: 0.78rem;
+}
+
+.tile svg { width: 1.3rem; height: 1.3rem }
+.tile:hover { background: #e0d8c3 }
+.tile[aria-pressed="true"] { background: var(--indigo); color: var(--paper) }
+.tally p { color: var(--muted-foreground) }

@@ -1,9 +1,71 @@
-import test_tabs { css, open_tab, wait }
+import test_tabs { wait }
+import ./helpers { color, hint, hold, is_table, is_white, open_workshop, stage, tally, use_tool }
 
-test "a white cloth lies on a dark table" with test_tabs {
-  tab = open_tab("/")
-  wait(100ms)
-  box = tab.bounding_box(css("canvas"))
-  expect tab.color_at(css("canvas"), box.width / 2.0, box.height / 2.0).b > 190
-  expect tab.color_at(css("canvas"), 20.0, 20.0).b < 90
+with test_tabs
+
+test "a fold follows the hand, and can be undone" {
+  tab = open_workshop()
+  expect tally(tab) == "Lying flat" and tab.is_disabled("Undo")
+  expect is_white(color(tab, (-150.0, 0.0))) and is_table(color(tab, (-300.0, 0.0)))
+
+  tab.click("Fold")
+  hold(tab, (-250.0, 0.0), (250.0, 0.0))
+  expect is_table(color(tab, (-150.0, 0.0))) and is_white(color(tab, (150.0, 0.0)))
+  tab.pointer_up()
+  expect tally(tab) == "1 move, 2 layers thick"
+
+  use_tool(tab, "Pleat", (0.0, 0.0), (0.0, 135.0))
+  expect tally(tab) == "2 moves, 8 layers thick"
+  tab.click("Undo")
+  tab.click("Undo")
+  wait(2s)
+  expect tally(tab) == "Lying flat" and is_white(color(tab, (-200.0, -200.0)))
+}
+
+test "a band and a block are drawn where they were put" {
+  tab = open_workshop()
+  use_tool(tab, "Band", (100.0, -20.0), (100.0, 20.0))
+  use_tool(tab, "Disc", (-120.0, 0.0), (-60.0, 0.0))
+  (band, block) = (color(tab, (100.0, 180.0)), color(tab, (-120.0, 40.0)))
+  expect band.r > band.g + 80 and block.r > block.b + 70
+  expect is_white(color(tab, (140.0, 180.0))) and is_white(color(tab, (-120.0, 90.0)))
+}
+
+test "a stroke that does nothing says why" {
+  tab = open_workshop()
+  use_tool(tab, "Band", (0.0, 0.0), (1.0, 0.0))
+  expect hint(tab) == "Keep hold of the cloth, and drag."
+  use_tool(tab, "Band", (-330.0, 0.0), (-330.0, 90.0))
+  expect hint(tab) == "That missed the cloth. Try again across it."
+  use_tool(tab, "Band", (0.0, 0.0), (0.0, 90.0))
+  use_tool(tab, "Fold", (-200.0, 0.0), (200.0, 0.0))
+  expect hint(tab) == "It's bound now. Undo the bindings to shape it some more."
+  expect tally(tab) == "1 move, 1 layer thick"
+}
+
+test "Escape drops a stroke" {
+  tab = open_workshop()
+  hold(tab, (0.0, 0.0), (200.0, 0.0))
+  expect is_table(color(tab, (-220.0, -220.0)))
+  tab.press("escape")
+  tab.pointer_up()
+  wait(1s)
+  expect tally(tab) == "Lying flat" and is_white(color(tab, (-220.0, -220.0)))
+}
+
+test "a second finger is ignored, and a canceled touch makes no move" {
+  tab = open_workshop()
+  tab.click("Fold")
+  tab.finger_down(stage(), 150.0, 380.0)
+  tab.finger_move(stage(), 650.0, 380.0)
+  tab.finger_down(stage(), 300.0, 200.0, finger: 2)
+  tab.finger_up(finger: 2)
+  expect tally(tab) == "Lying flat"
+  tab.finger_up()
+  expect tally(tab) == "1 move, 2 layers thick"
+
+  tab.finger_down(stage(), 450.0, 150.0)
+  tab.finger_move(stage(), 450.0, 600.0)
+  tab.cancel_touch()
+  expect tally(tab) == "1 move, 2 layers thick"
 }

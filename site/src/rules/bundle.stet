@@ -1,6 +1,7 @@
 // The cloth as it's tied up, which remembers each shape that it had on the way.
 import ./contacts { are_real, contacts_of }
 import ./dye { Contact }
+import ./layers { depths_of }
 import ./moves { Layout, Move, Refusal }
 import ./pile { Pile }
 
@@ -10,6 +11,8 @@ pub type Bundle {
   pub readonly moves: List<Move>,
   pub readonly layout: Layout,
   pub readonly contacts: List<Contact>,
+  // How many layers it has at its thickest.
+  pub readonly thickness: Int,
   // The bundle as it was before its last move.
   pub readonly before: Frozen<Bundle>?,
 }
@@ -24,7 +27,7 @@ pub fn Bundle.flat() -> Bundle {
   claim result.moves.is_empty()
 
   layout = Layout { pile: Frozen.of(Pile.flat()) }
-  Bundle { moves: [], contacts: contacts_of(layout), layout, before: none }
+  Bundle { moves: [], contacts: contacts_of(layout), layout, thickness: 1, before: none }
 }
 
 pub fn with_move(before: Frozen<Bundle>, move: Move) -> Bundle fails Refusal {
@@ -32,5 +35,12 @@ pub fn with_move(before: Frozen<Bundle>, move: Move) -> Bundle fails Refusal {
 
   if before.moves.size >= most_moves { fail Refusal.is_full }
   layout = before.layout.after(move)
-  Bundle { moves: copy before.moves + [move], contacts: contacts_of(layout), layout, before }
+  thickness = 1 + (depths_of(layout.pile).max() else 0)
+  Bundle {
+    moves: copy before.moves + [move],
+    contacts: contacts_of(layout),
+    layout,
+    thickness,
+    before,
+  }
 }

@@ -1,0 +1,39 @@
+// Steps and questions that the page tests share.
+import test_tabs { BrowserTab, TestColor, css, open_tab, role, wait }
+
+// At this size, the stage is 760 pixels high, so a pixel is one of its own units.
+pub fn open_workshop() -> BrowserTab {
+  tab = open_tab("/")
+  tab.set_frame_rate(4)
+  tab.resize(1168, 760)
+  wait(500ms)
+  tab
+}
+
+pub fn stage() -> Text { css(".stage > canvas") }
+pub fn hint(tab: BrowserTab) -> Text { tab.texts(role(:status))[0] }
+pub fn tally(tab: BrowserTab) -> Text { tab.texts(css(".tally p"))[0] }
+
+// Positions are measured from the middle of the stage. A flat cloth reaches about 257 each way.
+pub fn point(tab: BrowserTab, at: (F64, F64)) { tab.point_at(stage(), 400.0 + at.0, 380.0 + at.1) }
+
+pub fn color(tab: BrowserTab, at: (F64, F64)) -> TestColor {
+  tab.color_at(stage(), 400.0 + at.0, 380.0 + at.1)
+}
+
+pub fn hold(tab: BrowserTab, from: (F64, F64), to: (F64, F64)) {
+  point(tab, from)
+  tab.pointer_down()
+  point(tab, to)
+  wait(500ms)
+}
+
+pub fn use_tool(tab: BrowserTab, tool: Str, from: (F64, F64), to: (F64, F64)) {
+  tab.click(tool)
+  hold(tab, from, to)
+  tab.pointer_up()
+  wait(1500ms)
+}
+
+pub fn is_white(color: TestColor) -> Bool { min(color.r, min(color.g, color.b)) > 170 }
+pub fn is_table(color: TestColor) -> Bool { color.b < color.g < color.r < 130 }

@@ -1,0 +1,57 @@
+// The controls for the cloth while it's on the table.
+import icons { Drawing, Icon }
+import ./rules/moves { Tool }
+import ./words { tool_name }
+import ./workshop
+
+pub view TyingPanel() {
+  live bundle = workshop.cloth.bundle
+
+  <Tools legend="Shape it" tools={Tool.all.filter(tool => not tool.is_binding)}/>
+  <Tools legend="Then bind it" tools={Tool.all.filter(tool => tool.is_binding)}/>
+  <div class="row tally">
+    <p>
+      if @bundle.moves.is_empty() {
+        "Lying flat"
+      } else {
+        "{@bundle.moves.size.with_noun("move", "moves")}, {@bundle.thickness.with_noun("layer", "layers")} thick"
+      }
+    </p>
+    <button class="ghost small end" disabled={@bundle.moves.is_empty()} on.click={workshop.undo()}>
+      <Icon name={icons.undo_2}/>"Undo"
+    </button>
+  </div>
+}
+
+view Tools(legend: Str, tools: [Tool]) {
+  <fieldset>
+    <legend>{legend}</legend>
+    <div class="tools">
+      for tool in tools {
+        <button
+          class="plain tile"
+          aria-pressed={tool == workshop.tool}
+          on.click={workshop.pick_up(tool)}
+        >
+          <Icon name={icon_of(tool)}/>
+          {tool_name(tool)}
+        </button>
+      }
+    </div>
+  </fieldset>
+}
+
+fn icon_of(tool: Tool) -> Drawing {
+  match tool {
+    :scrunch => icons.shrink
+    :pinch => icons.cone
+    :twist => icons.shell
+    :fold => icons.sticky_note
+    :pleat => icons.map
+    :band => icons.equal
+    :string => icons.spline
+    :disc => icons.circle
+    :square => icons.square
+    :triangle => icons.triangle
+  }
+}

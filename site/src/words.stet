@@ -1,0 +1,35 @@
+// What the page calls things, and what it says about them.
+import ./rules/bundle { most_moves }
+import ./rules/moves { Refusal, Tool }
+
+pub table tool_name(tool: Tool) -> Str {
+  :scrunch  => "Scrunch"
+  :pinch    => "Pinch"
+  :twist    => "Twist"
+  :fold     => "Fold"
+  :pleat    => "Pleat"
+  :band     => "Band"
+  :string   => "String"
+  :disc     => "Disc"
+  :square   => "Square"
+  :triangle => "Triangle"
+}
+
+pub table tool_hint(tool: Tool) -> Str {
+  :scrunch                      => "Drag on the cloth to scrunch it. The further you drag, the tighter the wad."
+  :pinch                        => "Drag a spot to pull it out into a tuft. Bands around a tuft leave rings."
+  :twist                        => "Drag outward from a spot to wind the cloth around it."
+  :fold                         => "Drag an edge or a corner to where it should land."
+  :pleat                        => "Drag as far as one pleat should be wide."
+  :band                         => "Drag across the cloth to tie a tight band. No dye gets under it."
+  :string                       => "Drag across the cloth to tie a loose string. It leaves a pale line."
+  :disc or :square or :triangle => "Drag outward from a spot to clamp a block there, through every layer."
+}
+
+pub fn refusal_text(refusal: Refusal) -> Text {
+  match refusal {
+    :misses => "That missed the cloth. Try again across it."
+    :is_bound => "It's bound now. Undo the bindings to shape it some more."
+    :is_full => "{most_moves} moves are all that this cloth will take. Undo one, or dip it."
+  }
+}
