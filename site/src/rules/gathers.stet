@@ -12,19 +12,24 @@ const full_stroke = 50.0
 pub fn scrunched(pile: Pile, from: Point, to: Point) -> Pile {
   amount = min(from.distance_to(to) / full_stroke, 1.0)
   seed = (from.x * 131.0 + from.y * 17.0).to_int_clamped(-1_000_000, 1_000_000)
-  var crumpled = rucked(pile, from, amount, 74.0, seed)
-  for i, spacing in [66.0, 58.0] {
-    crumpled = rucked(crumpled, from, amount * 0.8, spacing, seed + i + 1)
-  }
+  var wad = rucked(pile, from, amount * 0.9, 58.0, seed)
+  for i, spacing in [52.0, 44.0] { wad = rucked(wad, from, amount * 0.8, spacing, seed + i + 1) }
 
-  crumpled
+  // The fingers close around it, and press in whatever sticks out.
+  center = wad.bounds().center()
+  fist = 34.0 / max(amount, 0.01)
+  wad.rearranged(at => {
+    Landing {
+      at: center + (at - center).direction() * (fist * (center.distance_to(at) / fist).tanh()),
+    }
+  })
 }
 
 fn rucked(pile: Pile, center: Point, amount: F64, spacing: F64, seed: Int) -> Pile {
   along = Point.toward(F64(seed) * 1.95)
   pile.rearranged(at => {
     waver =
-      0.26 * hills(at.x / 24.0, at.y / 24.0, seed) + 0.05 * hills(at.x / 9.0, at.y / 9.0, seed)
+      0.17 * hills(at.x / 22.0, at.y / 22.0, seed) + 0.025 * hills(at.x / 9.0, at.y / 9.0, seed)
     position = (at - center).dot(along) / spacing + waver
     (sheet, landed) = tuck(position, amount)
     Landing { at: at + along * ((landed - position) * spacing), sheet, is_flipped: sheet == 1 }
