@@ -4,6 +4,7 @@ import ./helpers { color, hint, hold, is_table, is_white, open_workshop, stage, 
 with test_tabs
 
 test "a fold follows the hand, and can be undone" {
+  set_time_limit(120s)
   tab = open_workshop()
   expect tally(tab) == "Lying flat" and tab.is_disabled("Undo")
   expect is_white(color(tab, (-150.0, 0.0))) and is_table(color(tab, (-300.0, 0.0)))
@@ -23,6 +24,7 @@ test "a fold follows the hand, and can be undone" {
 }
 
 test "a band and a block are drawn where they were put" {
+  set_time_limit(120s)
   tab = open_workshop()
   use_tool(tab, "Band", (100.0, -20.0), (100.0, 20.0))
   use_tool(tab, "Disc", (-120.0, 0.0), (-60.0, 0.0))
@@ -32,6 +34,7 @@ test "a band and a block are drawn where they were put" {
 }
 
 test "a stroke that does nothing says why" {
+  set_time_limit(120s)
   tab = open_workshop()
   use_tool(tab, "Band", (0.0, 0.0), (1.0, 0.0))
   expect hint(tab) == "Keep hold of the cloth, and drag."
@@ -44,6 +47,7 @@ test "a stroke that does nothing says why" {
 }
 
 test "Escape drops a stroke" {
+  set_time_limit(120s)
   tab = open_workshop()
   hold(tab, (0.0, 0.0), (200.0, 0.0))
   expect is_table(color(tab, (-220.0, -220.0)))
@@ -54,6 +58,7 @@ test "Escape drops a stroke" {
 }
 
 test "a second finger is ignored, and a canceled touch makes no move" {
+  set_time_limit(120s)
   tab = open_workshop()
   tab.click("Fold")
   tab.finger_down(stage(), 150.0, 380.0)

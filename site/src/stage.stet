@@ -51,7 +51,7 @@ fn on_stage(event: PointerEvent) -> Point {
 
 fn animate(canvas: HTMLCanvasElement) {
   pen = canvas.get_context("2d") else return
-  fabric = Fabric()
+  var fabric = Fabric()
   var last_frame = await Window.next_frame()
   loop {
     now = await Window.next_frame()
@@ -59,7 +59,7 @@ fn animate(canvas: HTMLCanvasElement) {
     last_frame = now
     has_moved =
       @bench.advance(workshop.cloth.bundle, workshop.unfinished_move, workshop.is_stroking, seconds)
-    if fit(canvas) or has_moved { draw(pen, fabric) }
+    if fit(canvas) or has_moved { draw(pen, edit fabric) }
   }
 }
 
@@ -74,7 +74,7 @@ fn fit(canvas: HTMLCanvasElement) -> Bool {
   true
 }
 
-fn draw(pen: Pen, fabric: Fabric) {
+fn draw(pen: Pen, edit fabric: Fabric) {
   stage = stage_for(F64(pen.canvas.width), F64(pen.canvas.height))
   scale = F64(pen.canvas.width) / stage.width()
   pen.set_transform(scale, 0, 0, scale, -stage.left * scale, -stage.top * scale)

@@ -3,25 +3,22 @@ import browser
 import ../picture/camera { Camera }
 import ../picture/color { color_of }
 import ../picture/mesh { Vertex, bounds_of, brightness_of }
+import ../picture/painter { Painter }
 import ../picture/pose { cinch }
-import ../picture/raster { Raster, plain_weave }
+import ../picture/shading { plain_weave, shaded }
 import ../rules/bindings { Band, Binding, Block, band_width, string_width }
 import ../rules/dye { Dye }
-import ../rules/grid { patch_count }
 import ../rules/point { Bounds, Point }
 import ./pen { Pen, put_pixels, spare_pen, stroke_path, trace_circle, trace_path, use_shadow }
 
-pub type Fabric { weave: List<F64>, spare: Pen }
+pub type Fabric { painter: Painter, spare: Pen }
 
-pub fn Fabric.new() -> Fabric { Fabric { weave: plain_weave(), spare: spare_pen() } }
+pub fn Fabric.new() -> Fabric { Fabric { painter: Painter(), spare: spare_pen() } }
 
-pub fn Fabric.draw(self, pen: Pen, stage: Bounds, mesh: [Vertex], dyes: [Dye], shadow: Str) {
-  brightness = brightness_of(mesh)
-  colors = List.filled_by(patch_count, patch => color_of(dyes[patch]) * brightness[patch])
-  var raster = Raster(bounds_of(mesh).cut_to(stage))
-  raster.paint(mesh, colors, @weave)
-  put_pixels(@spare, raster.pixels, raster.width, raster.height)
-
+pub fn Fabric.draw(edit self, pen: Pen, stage: Bounds, mesh: [Vertex], dyes: [Dye], shadow: Str) {
+  @painter.shape(mesh, stage)
+  raster = @painter.raster
+  put_pixels(@spare, @painter.pixels(dyes), raster.width, raster.height)
   pen.save()
   use_shadow(pen, 7.0, shadow)
   pen.draw_image(@spare.canvas, raster.left, raster.top)
@@ -46,10 +43,13 @@ fn draw_band(pen: Pen, band: Band, camera: Camera) {
   stroke_path(pen, ends, width, dark)
   pen.restore()
 
-  // The dashes are the twists of the cord.
-  pen.set_line_dash([width * 0.5, width * 0.75])
-  stroke_path(pen, ends.map(end => end - Point { x: 0.1, y: 0.1 } * width), width * 0.55, light)
-  pen.set_line_dash(List<F64>())
+  // These are the twists of the cord.
+  along = (ends[1] - ends[0]).direction()
+  slant = (along + along.quarter_turned()) * (width * 0.26)
+  for twist in 0..=(ends[0].distance_to(ends[1]) / (width * 0.62)).to_int_clamped() {
+    middle = ends[0] + along * (F64(twist) * width * 0.62)
+    stroke_path(pen, [middle - slant, middle + slant], width * 0.3, light)
+  }
 }
 
 fn draw_block(pen: Pen, block: Block, camera: Camera) {

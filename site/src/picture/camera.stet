@@ -6,7 +6,7 @@ import ./mesh { Vertex }
 // The length of the stage's shorter side.
 pub const stage_span = 760.0
 
-const most_zoom = 7.5
+const most_zoom = 7.0
 
 // The stage on a canvas of this size.
 pub fn stage_for(width: F64, height: F64) -> Bounds {

@@ -13,25 +13,40 @@ pub fn pose_of(layout: Layout) -> List<Vertex> {
   grips = grips_of(layout.pile, layout.bindings)
   depths = depths_of(layout.pile)
   heights = smoothed(smoothed(List.filled_by(patch_count, patch => {
-    (F64(depths[patch] + 2).sqrt() * 2.2 + wrinkle(home_of(patch)))
-      * (1.0 - F64(grips[patch]) / 250.0)
+    home = home_of(patch)
+    thickness = F64(depths[patch]).sqrt()
+    relief = thickness * 2.6 + wrinkle(home) + min(thickness, 3.5) * crinkle(home)
+    relief * (1.0 - F64(grips[patch]) / 250.0)
   })))
 
+  // Smoothing rounds off the creases, which would otherwise show the patches as teeth.
+  places = List.filled_by(patch_count, patch => limp_place(layout, patch))
+  (xs, ys) = (smoothed(places.map(at => at.x)), smoothed(places.map(at => at.y)))
   List.filled_by(patch_count, patch => {
-    spot = layout.pile.spots[patch]
-    var at = spot.at + slack(spot.at, home_of(patch))
-    for binding in layout.bindings {
-      if binding is :band(band) and band.holds(spot) { at += cinch(band, spot.at) }
-    }
-
-    Vertex { x: at.x, y: at.y, height: heights[patch], order: F64(spot.layer) }
+    order = F64(layout.pile.spots[patch].layer)
+    Vertex { x: xs[patch], y: ys[patch], height: heights[patch], order }
   })
+}
+
+fn limp_place(layout: Layout, patch: Int) -> Point {
+  spot = layout.pile.spots[patch]
+  var at = spot.at + slack(spot.at, home_of(patch))
+  for binding in layout.bindings {
+    if binding is :band(band) and band.holds(spot) { at += cinch(band, spot.at) }
+  }
+
+  at
 }
 
 // Ridges are sharper than hollows, as they are in a cloth that has been dropped.
 pub fn wrinkle(home: Point) -> F64 {
   ridge = hills((home.x + home.y * 0.6) / 34.0, (home.y - home.x * 0.5) / 70.0, 11)
   2.6 * hills(home.x / 30.0, home.y / 24.0, 12) - 5.0 * (ridge * ridge + 0.004).sqrt()
+}
+
+// A thick bundle has finer wrinkles too.
+fn crinkle(home: Point) -> F64 {
+  -0.9 * hills((home.x - home.y * 0.7) / 17.0, (home.y + home.x * 0.4) / 11.0, 17).abs()
 }
 
 // All the layers wander together, and each wanders a little by itself.

@@ -1,139 +1,107 @@
-// Paints the mesh a pixel at a time. A 2D canvas has no way to draw thirty thousand shaded
-// triangles that hide each other, at least not in one frame.
+// Works out which part of the cloth shows at each pixel. A 2D canvas has no way to draw thirty
+// thousand shaded triangles that hide each other, at least not in one frame.
 import ../rules/grid { patch_at, side }
-import ../rules/noise { speckle }
 import ../rules/point { Bounds }
-import ./color { Color }
 import ./mesh { Vertex }
 
-const threads_a_patch = 4
-const weave_side = side * threads_a_patch
-const bare = -1e30
+// The order of a pixel that has no cloth.
+pub const bare = -1e30
 
-// A part of the stage, with four bytes for each pixel, as a canvas takes them.
+// A part of the stage. For each pixel, it has the order of the topmost cloth there, and the row and
+// column of the weave, with their fractions.
 pub type Raster {
-  pub readonly left: Int,
-  pub readonly top: Int,
-  pub readonly width: Int,
-  pub readonly height: Int,
-  pub readonly pixels: List<u8>,
-  // The order of the cloth that shows at each pixel.
-  orders: List<F64>,
+  pub readonly left: Int = 0,
+  pub readonly top: Int = 0,
+  pub readonly width: Int = 0,
+  pub readonly height: Int = 0,
+  pub readonly orders: List<F64> = [],
+  pub readonly rows: List<F64> = [],
+  pub readonly columns: List<F64> = [],
 }
 
-// A corner of a triangle, with its place in the weave.
-type Corner { vertex: Vertex, color: Color, warp: F64, weft: F64 }
+// A corner of a triangle, in the raster's own pixels.
+type Corner { x: F64, y: F64, order: F64, row: F64, column: F64 }
+Corner is vector
 
-// How much lighter or darker the threads make each small part of the cloth.
-pub fn plain_weave() -> List<F64> {
-  List.filled_by(weave_side * weave_side, i => {
-    (x, y) = (i % weave_side, i / weave_side)
-    slubs = speckle(x, y / 23, 5) + speckle(x / 23, y, 6)
-    0.014 * slubs + 0.022 * speckle(x, y, 7)
-  })
-}
+pub fn Raster.new() -> Raster { Raster {} }
 
-pub fn Raster.new(area: Bounds) -> Raster {
-  (left, top) = (area.left.floor().to_int_clamped(), area.top.floor().to_int_clamped())
-  width = max(area.width().to_int_clamped() + 2, 1)
-  height = max(area.height().to_int_clamped() + 2, 1)
-  Raster {
-    left,
-    top,
-    width,
-    height,
-    pixels: List.filled(width * height * 4, u8(0)),
-    orders: List.filled(width * height, bare),
-  }
-}
-
-pub fn Raster.paint(edit self, mesh: [Vertex], colors: [Color], weave: [F64]) {
-  var upper = corners_in(0, mesh, colors)
+pub fn Raster.draw(edit self, mesh: [Vertex], area: Bounds) {
+  @clear(area)
+  var upper = @corners_in(0, mesh)
   for row in 1..side {
-    lower = corners_in(row, mesh, colors)
+    lower = @corners_in(row, mesh)
     for column in 1..side {
-      @fill(upper[column - 1], upper[column], lower[column - 1], weave)
-      @fill(upper[column], lower[column], lower[column - 1], weave)
+      (a, b, c, d) = (upper[column - 1], upper[column], lower[column - 1], lower[column])
+      if @hides(a) and @hides(b) and @hides(c) and @hides(d) { continue }
+      @fill(a, b, c)
+      @fill(b, d, c)
     }
 
     upper = lower
   }
-
-  @cast_shadows()
 }
 
-fn corners_in(row: Int, mesh: [Vertex], colors: [Color]) -> List<Corner> {
-  List.filled_by(side, column => Corner {
-    vertex: mesh[patch_at(row, column)],
-    color: colors[patch_at(row, column)],
-    warp: F64(column * threads_a_patch),
-    weft: F64(row * threads_a_patch),
+// The lists are kept from one frame to the next, since they're large. There's a bare pixel to spare
+// on each side of the area.
+fn Raster.clear(edit self, area: Bounds) {
+  @left = area.left.floor().to_int_clamped() - 1
+  @top = area.top.floor().to_int_clamped() - 1
+  @width = area.width().to_int_clamped(0) + 4
+  @height = area.height().to_int_clamped(0) + 4
+  size = @width * @height
+  missing = max(size - @orders.size, 0)
+  @orders.grow_by(missing, bare)
+  @rows.grow_by(missing, 0.0)
+  @columns.grow_by(missing, 0.0)
+  for pixel in 0..size { @orders[pixel] = bare }
+}
+
+fn Raster.corners_in(self, row: Int, mesh: [Vertex]) -> List<Corner> {
+  List.filled_by(side, column => {
+    vertex = mesh[patch_at(row, column)]
+    (x, y) = (vertex.x - F64(@left), vertex.y - F64(@top))
+    Corner { x, y, order: vertex.order, row: F64(row), column: F64(column) }
   })
 }
 
-fn Raster.fill(edit self, a: Corner, b: Corner, c: Corner, weave: [F64]) {
-  (ax, ay) = (a.vertex.x - F64(@left), a.vertex.y - F64(@top))
-  (bx, by) = (b.vertex.x - a.vertex.x, b.vertex.y - a.vertex.y)
-  (cx, cy) = (c.vertex.x - a.vertex.x, c.vertex.y - a.vertex.y)
-  area = bx * cy - by * cx
+// Most of a wad is buried. A square whose corners are all well covered is taken to be hidden.
+fn Raster.hides(self, corner: Corner) -> Bool {
+  pixel = pixel_from(corner.y, @height - 1) * @width + pixel_from(corner.x, @width - 1)
+  @orders[pixel] > corner.order + 1.0
+}
+
+fn Raster.fill(edit self, a: Corner, b: Corner, c: Corner) {
+  if b.y < a.y { return @fill(b, a, c) }
+  if c.y < b.y { return @fill(a, c, b) }
+
+  // The corners now run from top to bottom.
+  (to_b, to_c) = (b - a, c - a)
+  area = to_b.x * to_c.y - to_b.y * to_c.x
   if area.abs() < 1e-6 { return }
 
-  (first_x, last_x) = pixels_between(ax, bx, cx, @width)
-  (first_y, last_y) = pixels_between(ay, by, cy, @height)
-  scale = 1.0 / area
-  for y in first_y..last_y {
-    for x in first_x..last_x {
-      // The pixel is a blend of the corners, and is inside if none has a negative share.
-      (dx, dy) = (F64(x) - ax, F64(y) - ay)
-      of_b = (dx * cy - dy * cx) * scale
-      of_c = (dy * bx - dx * by) * scale
-      of_a = 1.0 - of_b - of_c
-      if of_a < -1e-9 or of_b < -1e-9 or of_c < -1e-9 { continue }
-
-      pixel = y * @width + x
-      order = a.vertex.order * of_a + b.vertex.order * of_b + c.vertex.order * of_c
+  // This is how everything changes from one pixel to the next on its right, and to the next below.
+  across = (to_b * to_c.y - to_c * to_b.y) / area
+  down = (to_c * to_b.x - to_b * to_c.x) / area
+  for y in pixel_from(a.y, @height)..pixel_from(c.y, @height) {
+    long_edge = x_between(a, c, F64(y))
+    short_edge = if F64(y) < b.y { x_between(a, b, F64(y)) } else { x_between(b, c, F64(y)) }
+    first = pixel_from(min(long_edge, short_edge), @width)
+    end = pixel_from(max(long_edge, short_edge), @width)
+    dy = F64(y) - a.y
+    for x in first..end {
+      (pixel, dx) = (y * @width + x, F64(x) - a.x)
+      order = a.order + across.order * dx + down.order * dy
       if order < @orders[pixel] { continue }
-
       @orders[pixel] = order
-      warp = (a.warp * of_a + b.warp * of_b + c.warp * of_c).to_int_clamped(0, weave_side - 1)
-      weft = (a.weft * of_a + b.weft * of_b + c.weft * of_c).to_int_clamped(0, weave_side - 1)
-      grain = weave[weft * weave_side + warp] * 170.0
-      @pixels[pixel * 4] =
-        byte(a.color.red * of_a + b.color.red * of_b + c.color.red * of_c + grain)
-      @pixels[pixel * 4 + 1] =
-        byte(a.color.green * of_a + b.color.green * of_b + c.color.green * of_c + grain)
-      @pixels[pixel * 4 + 2] =
-        byte(a.color.blue * of_a + b.color.blue * of_b + c.color.blue * of_c + grain)
-      @pixels[pixel * 4 + 3] = 255
+      @rows[pixel] = a.row + across.row * dx + down.row * dy
+      @columns[pixel] = a.column + across.column * dx + down.column * dy
     }
   }
 }
 
-// The range of pixels that a triangle spans along one axis. Two corners are given from the first.
-fn pixels_between(first: F64, second: F64, third: F64, limit: Int) -> (Int, Int) {
-  low = first + min(0.0, min(second, third))
-  high = first + max(0.0, max(second, third))
-  (low.ceil().to_int_clamped(0, limit), (high + 1.0).to_int_clamped(0, limit))
+// Two triangles that share an edge get the very same answer here, so no gap opens between them.
+fn x_between(top: Corner, bottom: Corner, y: F64) -> F64 {
+  top.x + (bottom.x - top.x) * (y - top.y) / (bottom.y - top.y)
 }
 
-// Darkens each pixel that has a higher layer just beside it, which shows the edges of the folds.
-fn Raster.cast_shadows(edit self) {
-  for y in 6..@height - 2 {
-    for x in 6..@width - 2 {
-      pixel = y * @width + x
-      if @orders[pixel] == bare { continue }
-
-      above = @orders[pixel] + 0.6
-      var light = 1.0
-      if @orders[pixel - @width - 1] > above { light -= 0.07 }
-      if @orders[pixel - 3 * @width - 2] > above { light -= 0.08 }
-      if @orders[pixel - 6 * @width - 5] > above { light -= 0.06 }
-      if @orders[pixel + 2 * @width + 2] > above { light -= 0.07 }
-      if light == 1.0 { continue }
-
-      for part in pixel * 4..pixel * 4 + 3 { @pixels[part] = byte(F64(@pixels[part]) * light) }
-    }
-  }
-}
-
-fn byte(value: F64) -> u8 { u8(value.to_int_clamped(0, 255)) }
+fn pixel_from(position: F64, limit: Int) -> Int { position.ceil().to_int_clamped(0, limit) }

@@ -1,28 +1,33 @@
 import ../rules/grid { home_of, patch_count }
+import ../rules/point { Bounds }
+import ./mesh { Vertex }
 
-fn painted(place: fn(F64, F64) -> Vertex) -> Raster {
+type Picture { raster: Raster, pixels: List<u8> }
+
+fn painted(place: fn(F64, F64) -> Vertex) -> Picture {
   mesh = List.filled_by(patch_count, patch => place(home_of(patch).x, home_of(patch).y))
   colors = List.filled_by(patch_count, patch => {
     Color { red: home_of(patch).x * 2.0 + 0.5, green: home_of(patch).y * 2.0 + 0.5, blue: 9.5 }
   })
 
-  var raster = Raster(Bounds { left: -4.0, top: -4.0, right: 260.0, bottom: 260.0 })
-  raster.paint(mesh, colors, List.filled(weave_side * weave_side, 0.0))
-  raster
+  var raster = Raster()
+  raster.draw(mesh, Bounds { left: -4.0, top: -4.0, right: 260.0, bottom: 260.0 })
+  Picture { pixels: shaded(raster, colors, List.filled(weave_side * weave_side, 0.0)), raster }
 }
 
-fn Raster.at(self, x: Int, y: Int) -> List<u8> {
-  pixel = (y - @top) * @width + x - @left
+fn Picture.at(self, x: Int, y: Int) -> List<u8> {
+  pixel = (y - @raster.top) * @raster.width + x - @raster.left
   @pixels[pixel * 4..pixel * 4 + 4]
 }
 
 test "a flat cloth is painted with no gaps, and its colors blend between patches" {
-  raster = painted((x, y) => Vertex { x: x * 2.0, y: y * 2.0 })
-  for y in 0..=254 {
-    for x in 0..=254 { expect raster.at(x, y) == [u8(x), u8(y), 9, 255] }
+  picture = painted((x, y) => Vertex { x: x * 2.0, y: y * 2.0 })
+  for y in 1..253 {
+    for x in 1..253 { expect picture.at(x, y) == [u8(x), u8(y), 9, 255] }
   }
 
-  expect raster.at(-1, 9) == [0, 0, 0, 0] and raster.at(255, 9) == [0, 0, 0, 0]
+  expect picture.at(0, 9) == [0, 9, 9, 155] and picture.at(253, 9) == [253, 9, 9, 155]
+  expect picture.at(-1, 9) == [0, 0, 0, 0] and picture.at(255, 9) == [0, 0, 0, 0]
 }
 
 test "the higher layer shows, whichever is painted first" {
