@@ -1,0 +1,136 @@
+// The round of tying, dipping and opening, which moves on ten times a second.
+import ./cloth { Cloth }
+import ./dye { Breeze }
+import ./grid { home_of, patch_count, side }
+import ./moves { Move, Refusal }
+import ./noise { hills }
+
+pub const moment = 100ms
+
+// Each move takes this many moments to undo.
+const moments_a_move = 5
+
+pub type Phase = tying | soaking | lifted | opening | hanging
+
+pub type Studio {
+  pub readonly cloth: Cloth = Cloth(),
+  pub readonly phase: Phase = :tying,
+  pub readonly dips: Int = 0,
+  // How many times the bundle has been squeezed in this dip.
+  pub readonly squeezes: u8 = 0,
+  // This goes up whenever the dye may have changed.
+  pub readonly dye_version: Int = 0,
+  // All the green dye that's in the cloth, now and when it last left the vat.
+  green: Int = 0,
+  green_when_lifted: Int = 0,
+  moments_in_phase: Int = 0,
+  drafts: List<F64> = drafts(),
+}
+  // The cloth is only ever hung up with every patch back in its place.
+  claim if @phase == :hanging { @cloth.is_open() }
+
+pub fn Studio.new() -> Studio { Studio {} }
+
+pub fn Studio.tie(edit self, move: Move) fails Refusal {
+  if @phase == :tying { @cloth.tie(move) }
+}
+
+pub fn Studio.undo(edit self) {
+  if @phase == :tying { @cloth.untie() }
+}
+
+pub fn Studio.dip(edit self) {
+  if @phase is not (:tying | :lifted) { return }
+  @dips += 1
+  @squeezes = 0
+  @enter(:soaking)
+}
+
+pub fn Studio.squeeze(edit self) {
+  if @phase == :soaking and @squeezes < u8.max_value() { @squeezes += 1 }
+}
+
+pub fn Studio.lift(edit self) {
+  if @phase != :soaking { return }
+  @green_when_lifted = @green
+  @enter(:lifted)
+}
+
+pub fn Studio.shake_open(edit self) {
+  if @phase == :lifted { @enter(:opening) }
+}
+
+pub fn Studio.take_down(edit self) {
+  if @phase == :hanging { @enter(:tying) }
+}
+
+fn Studio.enter(edit self, phase: Phase) {
+  proved require phase != :hanging or @cloth.is_open()
+
+  @phase = phase
+  @moments_in_phase = 0
+}
+
+// Whether nothing would change if time passed.
+pub fn Studio.is_resting(self) -> Bool { @phase is :tying | :hanging and @green == 0 }
+
+// `shaking` is how hard the cloth is being flapped, from 0 to 1.
+pub fn Studio.pass_moment(edit self, shaking: F64 = 0.0) {
+  // Nothing turns blue in the vat, and no dye gets in anywhere else.
+  claim every patch in 0..patch_count {
+    (now, before) = (@cloth.dyes[patch], (old self).cloth.dyes[patch])
+    if old @phase == :soaking {
+      now.blue == before.blue
+    } else {
+      now.green + now.blue == before.green + before.blue
+    }
+  }
+
+  if @phase == :soaking or @green > 0 {
+    @cloth.wait_in(if @phase == :soaking { :vat(@squeezes) } else { :air }, @breezes(shaking))
+    @green = @cloth.dyes.sum(dye => Int(dye.green))
+    @dye_version += 1
+  }
+
+  @moments_in_phase += 1
+  if @phase == :opening and @moments_in_phase % moments_a_move == 1 {
+    if @cloth.is_open() { @enter(:hanging) } else { @cloth.untie() }
+  }
+}
+
+// On the line the wind gets up slowly, so there's time to see the green before it goes.
+fn Studio.breezes(self, shaking: F64) -> List<Breeze> {
+  wind = match @phase {
+    :hanging => (3.0 + F64(@moments_in_phase) * 0.45) * (1.0 + 2.0 * shaking)
+    :tying => 30.0
+    :lifted => 4.0 + F64(@moments_in_phase) * 0.3
+    :soaking | :opening => 3.0
+  }
+
+  @drafts.map(draft => (wind * draft).to_int_clamped(0, 1000))
+}
+
+// Air gets to the hems soonest, and to the rest in eddies.
+fn drafts() -> List<F64> {
+  List.filled_by(patch_count, patch => {
+    home = home_of(patch)
+    to_hem = min(min(home.x, home.y), F64(side) - max(home.x, home.y))
+    eddies =
+      0.75 * hills(home.x / 26.0, home.y / 26.0, 41) + 0.3 * hills(home.x / 9.0, home.y / 9.0, 42)
+    eddies.exp() + 1.2 * (-to_hem / 9.0).exp()
+  })
+}
+
+// The share of the patches that have wet dye in them.
+pub fn Studio.percent_reached(self) -> Int {
+  @cloth.dyes.count(dye => dye.green > 0) * 100 / patch_count
+}
+
+// The share of the last dip's dye that has turned blue. It's 100 only once all of it has.
+pub fn Studio.percent_turned(self) -> Int {
+  if @green_when_lifted == 0 {
+    100
+  } else {
+    (@green_when_lifted - @green) * 100 / @green_when_lifted
+  }
+}

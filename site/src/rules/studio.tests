@@ -1,0 +1,83 @@
+import ./dye { Dye }
+import ./grid { patch_at }
+import ./point { Point }
+
+// This makes four leaves, each 32 columns wide.
+const four_pleats = Move { tool: :pleat, from: Point { x: -0.5 }, to: Point { x: 31.5 } }
+
+fn Studio.wait(edit self, moments: Int, shaking: F64 = 0.0) {
+  for _ in 0..moments { @pass_moment(shaking: shaking) }
+}
+
+fn lifted(moves: [Move], squeezes: Int) -> Studio {
+  var studio = Studio()
+  for move in moves { studio.tie(move) }
+  studio.dip()
+  for _ in 0..squeezes { studio.squeeze() }
+  studio.wait(50)
+  studio.lift()
+  studio
+}
+
+test "a bundle comes undone a move at a time, and then all of its dye turns" {
+  fold = Move { tool: :fold, from: Point {}, to: Point { y: 127.0 } }
+  var studio = lifted([four_pleats, fold], 3)
+  wet = copy studio.cloth.dyes
+  expect studio.percent_turned() == 0
+
+  studio.shake_open()
+  for moves_left in [1, 0] {
+    studio.wait(5)
+    expect studio.phase == :opening and studio.cloth.bundle.moves.size == moves_left
+  }
+
+  studio.wait(1)
+  expect studio.phase == :hanging and studio.percent_turned() < 10 and not studio.is_resting()
+  studio.wait(250)
+  expect studio.percent_turned() == 100 and studio.is_resting()
+  expect studio.cloth.dyes == wet.map(dye => Dye { blue: dye.green })
+}
+
+test "left bundled, only the outside turns" {
+  var studio = lifted([four_pleats], 9)
+  studio.wait(300)
+  expect studio.cloth.dyes[patch_at(60, 16)] == Dye { blue: 10_000 }
+  expect studio.cloth.dyes[patch_at(60, 48)].blue == 0
+  expect 50 < studio.percent_turned() < 75
+}
+
+test "shaking turns it sooner" {
+  var still = lifted([], 0)
+  still.shake_open()
+  var shaken = copy still
+  still.wait(30)
+  shaken.wait(30, shaking: 1.0)
+  expect shaken.percent_turned() > still.percent_turned() + 20
+}
+
+test "the reach counts the patches that have dye" {
+  block = Move { tool: :square, from: Point { x: 63.5, y: 63.5 }, to: Point { x: 95.5, y: 95.5 } }
+  expect lifted([block], 0).percent_reached() == 75
+}
+
+test "each step is taken only in its turn" {
+  var studio = Studio()
+  studio.squeeze()
+  studio.lift()
+  studio.shake_open()
+  expect studio.phase == :tying and studio.squeezes == 0
+
+  studio.tie(four_pleats)
+  studio.dip()
+  studio.dip()
+  studio.undo()
+  studio.tie(four_pleats)
+  studio.take_down()
+  for _ in 0..300 { studio.squeeze() }
+  expect (studio.phase, studio.dips, studio.squeezes) == (Phase.soaking, 1, 255)
+  expect studio.cloth.bundle.moves == [four_pleats]
+
+  studio.lift()
+  studio.dip()
+  expect (studio.phase, studio.dips, studio.squeezes) == (Phase.soaking, 2, 0)
+}
