@@ -1,5 +1,6 @@
 import ./stage { Stage }
 import ./tying_panel { TyingPanel }
+import ./vat_panel { LiftedPanel, SoakingPanel }
 import ./workshop
 
 view Page() {
@@ -12,6 +13,12 @@ view Page() {
       <Stage/>
       <p class="hint" role="status">{workshop.hint}</p>
     </div>
-    <div class="panel"><TyingPanel/></div>
+    <div class="panel">
+      match workshop.phase {
+        :tying => <TyingPanel/>
+        :soaking => <SoakingPanel/>
+        :lifted | :opening | :hanging => <LiftedPanel/>
+      }
+    </div>
   </main>
 }

@@ -12,7 +12,7 @@ pub fn open_workshop() -> BrowserTab {
 
 pub fn stage() -> Text { css(".stage > canvas") }
 pub fn hint(tab: BrowserTab) -> Text { tab.texts(role(:status))[0] }
-pub fn tally(tab: BrowserTab) -> Text { tab.texts(css(".tally p"))[0] }
+pub fn tally(tab: BrowserTab) -> Text { tab.texts(css(".tally"))[0] }
 
 // Positions are measured from the middle of the stage. A flat cloth reaches about 257 each way.
 pub fn point(tab: BrowserTab, at: (F64, F64)) { tab.point_at(stage(), 400.0 + at.0, 380.0 + at.1) }
@@ -37,3 +37,10 @@ pub fn use_tool(tab: BrowserTab, tool: Str, from: (F64, F64), to: (F64, F64)) {
 
 pub fn is_white(color: TestColor) -> Bool { min(color.r, min(color.g, color.b)) > 170 }
 pub fn is_table(color: TestColor) -> Bool { color.b < color.g < color.r < 130 }
+pub fn is_green(color: TestColor) -> Bool { color.g > color.r and color.g > color.b + 70 }
+pub fn is_blue(color: TestColor) -> Bool { color.b > color.g + 30 and color.g > color.r }
+
+// The figure on the panel's gauge.
+pub fn percent(tab: BrowserTab) -> Int {
+  tab.texts(css(".gauge b"))[0].strip_suffix("%")?.to_int() else panic("a gauge shows a percentage")
+}

@@ -1,14 +1,12 @@
 // The canvas, which draws the workshop and hears the hand.
 import browser
-import ./canvas/fabric { Fabric, draw_bindings }
-import ./canvas/pen { Pen }
-import ./canvas/workbench { draw_table }
-import ./picture/bench { Bench }
+import ./canvas/easel { Easel }
 import ./picture/camera { stage_for }
+import ./picture/scene { Hand, Scene }
 import ./rules/point { Point }
 import ./workshop
 
-var bench = Bench(workshop.cloth.bundle)
+var scene = Scene(workshop.studio)
 
 // The pointer that has hold of the cloth. Any other is ignored until it lets go.
 var holder: Int? = none
@@ -28,7 +26,11 @@ pub view Stage() {
 fn press(event: PointerEvent) {
   if event.button != 0 or (@holder is not none and @holder != event.id) { return }
   @holder = event.id
-  workshop.begin_stroke(on_table(event))
+  match workshop.phase {
+    :tying => workshop.begin_stroke(on_table(event))
+    :soaking => workshop.squeeze()
+    :lifted | :opening | :hanging => {}
+  }
 }
 
 // Returns false if this pointer didn't have hold.
@@ -38,7 +40,7 @@ fn release(event: PointerEvent) -> Bool {
   true
 }
 
-fn on_table(event: PointerEvent) -> Point { @bench.camera.to_table(on_stage(event)) }
+fn on_table(event: PointerEvent) -> Point { @scene.bench.camera.to_table(on_stage(event)) }
 
 // A drag that leaves the canvas stays at its edge.
 fn on_stage(event: PointerEvent) -> Point {
@@ -50,41 +52,16 @@ fn on_stage(event: PointerEvent) -> Point {
 }
 
 fn animate(canvas: HTMLCanvasElement) {
-  pen = canvas.get_context("2d") else return
-  var fabric = Fabric()
+  var easel = Easel(canvas.get_context("2d") else return)
   var last_frame = await Window.next_frame()
   loop {
+    // A hidden tab gets no frames, so a long gap counts as a short one.
     now = await Window.next_frame()
     seconds = min(now - last_frame, 250.0) / 1000.0
     last_frame = now
-    has_moved =
-      @bench.advance(workshop.cloth.bundle, workshop.unfinished_move, workshop.is_stroking, seconds)
-    if fit(canvas) or has_moved { draw(pen, edit fabric) }
+
+    hand = Hand { is_down: workshop.is_stroking, unfinished: workshop.unfinished_move }
+    @scene.advance(workshop.studio, hand, seconds)
+    easel.show(@scene, workshop.studio)
   }
-}
-
-// Gives the canvas a pixel for each of the screen's. Returns true if that wiped it.
-fn fit(canvas: HTMLCanvasElement) -> Bool {
-  ratio = min(window.device_pixel_ratio, 2.0)
-  width = (F64(canvas.client_width) * ratio).to_int_clamped(1, 8192)
-  height = (F64(canvas.client_height) * ratio).to_int_clamped(1, 8192)
-  if canvas.width == width and canvas.height == height { return false }
-  canvas.width = width
-  canvas.height = height
-  true
-}
-
-fn draw(pen: Pen, edit fabric: Fabric) {
-  stage = stage_for(F64(pen.canvas.width), F64(pen.canvas.height))
-  scale = F64(pen.canvas.width) / stage.width()
-  pen.set_transform(scale, 0, 0, scale, -stage.left * scale, -stage.top * scale)
-  draw_table(pen, stage)
-  fabric.draw(
-    pen,
-    stage,
-    @bench.camera.view_of(@bench.pose()),
-    workshop.cloth.dyes,
-    "rgb(15 8 4 / 0.6)",
-  )
-  draw_bindings(pen, @bench.bindings, @bench.camera)
 }

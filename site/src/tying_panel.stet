@@ -5,12 +5,12 @@ import ./words { tool_name }
 import ./workshop
 
 pub view TyingPanel() {
-  live bundle = workshop.cloth.bundle
+  live bundle = workshop.studio.cloth.bundle
 
   <Tools legend="Shape it" tools={Tool.all.filter(tool => not tool.is_binding)}/>
   <Tools legend="Then bind it" tools={Tool.all.filter(tool => tool.is_binding)}/>
-  <div class="row tally">
-    <p>
+  <div class="row">
+    <p class="tally">
       if @bundle.moves.is_empty() {
         "Lying flat"
       } else {
@@ -21,6 +21,11 @@ pub view TyingPanel() {
       <Icon name={icons.undo_2}/>"Undo"
     </button>
   </div>
+  <footer>
+    <button class="primary" on.click={workshop.dip()}>
+      <Icon name={icons.droplet}/>"Dip it in the vat"
+    </button>
+  </footer>
 }
 
 view Tools(legend: Str, tools: [Tool]) {

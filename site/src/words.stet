@@ -1,6 +1,7 @@
 // What the page calls things, and what it says about them.
 import ./rules/bundle { most_moves }
 import ./rules/moves { Refusal, Tool }
+import ./rules/studio { Phase }
 
 pub table tool_name(tool: Tool) -> Str {
   :scrunch  => "Scrunch"
@@ -15,7 +16,15 @@ pub table tool_name(tool: Tool) -> Str {
   :triangle => "Triangle"
 }
 
-pub table tool_hint(tool: Tool) -> Str {
+pub fn phase_hint(phase: Phase, tool: Tool) -> Str {
+  match phase {
+    :tying => tool_hint(tool)
+    :soaking => "Tap the bundle to squeeze it. Each squeeze pumps the dye deeper."
+    :lifted | :opening | :hanging => "The outside is turning already."
+  }
+}
+
+table tool_hint(tool: Tool) -> Str {
   :scrunch                      => "Drag on the cloth to scrunch it. The further you drag, the tighter the wad."
   :pinch                        => "Drag a spot to pull it out into a tuft. Bands around a tuft leave rings."
   :twist                        => "Drag outward from a spot to wind the cloth around it."

@@ -1,20 +1,21 @@
 // What the page knows, and what a person can do about it.
-import ./rules/cloth { Cloth }
 import ./rules/moves { Tool }
 import ./rules/point { Point }
 import ./rules/stroke { move_of }
-import ./words { refusal_text, tool_hint }
+import ./rules/studio { Studio, moment }
+import ./words { phase_hint, refusal_text }
 
 // A drag that hasn't ended yet, as positions on the table.
 data Stroke { from: Point, to: Point }
 
-pub var cloth = Cloth()
+pub var studio = Studio()
 pub var tool = Tool.scrunch
 var stroke: Stroke? = none
 
 // Why the last stroke did nothing.
 var notice: Text? = none
 
+pub live phase = @studio.phase
 pub live is_stroking = @stroke is not none
 
 pub live unfinished_move = if @stroke is some(stroke) {
@@ -23,7 +24,16 @@ pub live unfinished_move = if @stroke is some(stroke) {
   none
 }
 
-pub live hint = @notice else tool_hint(@tool)
+pub live hint = @notice else phase_hint(@phase, @tool)
+
+task pass_time {
+  run while not @studio.is_resting()
+
+  loop {
+    await sleep(moment)
+    @studio.pass_moment()
+  }
+}
 
 pub fn pick_up(chosen: Tool) {
   let_go()
@@ -42,7 +52,7 @@ pub fn continue_stroke(to: Point) {
 pub fn end_stroke() {
   if not @is_stroking { return }
   if @unfinished_move is some(move) {
-    @cloth.tie(move) catch refusal { @notice = refusal_text(refusal) }
+    @studio.tie(move) catch refusal { @notice = refusal_text(refusal) }
   } else {
     @notice = "Keep hold of the cloth, and drag."
   }
@@ -58,5 +68,13 @@ pub fn let_go() {
 
 pub fn undo() {
   let_go()
-  @cloth.untie()
+  @studio.undo()
 }
+
+pub fn dip() {
+  let_go()
+  @studio.dip()
+}
+
+pub fn squeeze() { @studio.squeeze() }
+pub fn lift() { @studio.lift() }

@@ -10,6 +10,8 @@ pub const moment = 100ms
 // Each move takes this many moments to undo.
 const moments_a_move = 5
 
+const faintest_stain = 1500
+
 pub type Phase = tying | soaking | lifted | opening | hanging
 
 pub type Studio {
@@ -121,9 +123,9 @@ fn drafts() -> List<F64> {
   })
 }
 
-// The share of the patches that have wet dye in them.
+// The share of the patches that have enough wet dye in them to show.
 pub fn Studio.percent_reached(self) -> Int {
-  @cloth.dyes.count(dye => dye.green > 0) * 100 / patch_count
+  @cloth.dyes.count(dye => dye.green >= faintest_stain) * 100 / patch_count
 }
 
 // The share of the last dip's dye that has turned blue. It's 100 only once all of it has.

@@ -1,29 +1,10 @@
-// Draws the cloth, and what it's bound with.
+// Draws the cords and the wooden blocks.
 import browser
 import ../picture/camera { Camera }
-import ../picture/color { color_of }
-import ../picture/mesh { Vertex, bounds_of, brightness_of }
-import ../picture/painter { Painter }
 import ../picture/pose { cinch }
-import ../picture/shading { plain_weave, shaded }
 import ../rules/bindings { Band, Binding, Block, band_width, string_width }
-import ../rules/dye { Dye }
-import ../rules/point { Bounds, Point }
-import ./pen { Pen, put_pixels, spare_pen, stroke_path, trace_circle, trace_path, use_shadow }
-
-pub type Fabric { painter: Painter, spare: Pen }
-
-pub fn Fabric.new() -> Fabric { Fabric { painter: Painter(), spare: spare_pen() } }
-
-pub fn Fabric.draw(edit self, pen: Pen, stage: Bounds, mesh: [Vertex], dyes: [Dye], shadow: Str) {
-  @painter.shape(mesh, stage)
-  raster = @painter.raster
-  put_pixels(@spare, @painter.pixels(dyes), raster.width, raster.height)
-  pen.save()
-  use_shadow(pen, 7.0, shadow)
-  pen.draw_image(@spare.canvas, raster.left, raster.top)
-  pen.restore()
-}
+import ../rules/point { Point }
+import ./pen { Pen, stroke_path, trace_circle, trace_path, use_shadow }
 
 pub fn draw_bindings(pen: Pen, bindings: [Binding], camera: Camera) {
   for binding in bindings {

@@ -1,0 +1,80 @@
+// Keeps the canvas up to date with the scene.
+import browser
+import ../picture/camera { stage_for }
+import ../picture/painter { Painter }
+import ../picture/scene { Place, Scene }
+import ../rules/point { Bounds }
+import ../rules/studio { Studio }
+import ./bindings { draw_bindings }
+import ./pen { Pen, put_pixels, spare_pen, use_shadow }
+import ./vat { draw_vat, draw_water_above }
+import ./workbench { draw_table }
+
+pub type Easel {
+  pen: Pen,
+  painter: Painter = Painter(),
+  // This holds the picture of the cloth, which is kept until its shape or its dye changes.
+  cloth: Pen,
+  dye_version: Int = -1,
+}
+
+pub fn Easel.new(pen: Pen) -> Easel { Easel { pen, cloth: spare_pen() } }
+
+pub fn Easel.show(edit self, scene: Scene, studio: Studio) {
+  is_resized = fit(@pen.canvas)
+  stage = stage_for(F64(@pen.canvas.width), F64(@pen.canvas.height))
+  is_reshaped = is_resized or scene.is_reshaped
+  is_recolored = is_reshaped or studio.dye_version != @dye_version
+  if is_reshaped { @painter.shape(scene.mesh(), stage) }
+  if is_recolored {
+    raster = @painter.raster
+    put_pixels(@cloth, @painter.pixels(studio.cloth.dyes), raster.width, raster.height)
+    @dye_version = studio.dye_version
+  }
+
+  if is_recolored or scene.is_moving { @draw(scene, stage) }
+}
+
+// Gives the canvas a pixel for each of the screen's. Returns true if that wiped it.
+fn fit(canvas: HTMLCanvasElement) -> Bool {
+  ratio = min(window.device_pixel_ratio, 2.0)
+  width = (F64(canvas.client_width) * ratio).to_int_clamped(1, 8192)
+  height = (F64(canvas.client_height) * ratio).to_int_clamped(1, 8192)
+  if canvas.width == width and canvas.height == height { return false }
+  canvas.width = width
+  canvas.height = height
+  true
+}
+
+fn Easel.draw(self, scene: Scene, stage: Bounds) {
+  scale = F64(@pen.canvas.width) / stage.width()
+  @pen.set_transform(scale, 0, 0, scale, -stage.left * scale, -stage.top * scale)
+  if scene.fade > 0.0 { draw_place(@pen, scene.last_place, scene, stage) }
+  @pen.global_alpha = 1.0 - scene.fade
+  draw_place(@pen, scene.place, scene, stage)
+  @pen.global_alpha = 1.0
+  @draw_cloth(scene)
+
+  @pen.global_alpha = scene.share_of(:vat)
+  if scene.share_of(:vat) > 0.0 { draw_water_above(@pen, scene.water, scene.seconds) }
+  @pen.global_alpha = 1.0
+}
+
+fn draw_place(pen: Pen, place: Place, scene: Scene, stage: Bounds) {
+  match place {
+    :table => draw_table(pen, stage)
+    :vat => draw_vat(pen, stage, scene.water, scene.seconds)
+  }
+}
+
+fn Easel.draw_cloth(self, scene: Scene) {
+  @pen.save()
+  @pen.scale(scene.cloth_scale(), scene.cloth_scale())
+  @pen.rotate(scene.cloth_turn())
+  @pen.save()
+  use_shadow(@pen, 7.0, "rgb(10 8 8 / 0.6)")
+  @pen.draw_image(@cloth.canvas, @painter.raster.left, @painter.raster.top)
+  @pen.restore()
+  draw_bindings(@pen, scene.bench.bindings, scene.bench.camera)
+  @pen.restore()
+}

@@ -1,0 +1,33 @@
+// The controls for a bundle that's in the vat, or just out of it.
+import icons { Icon }
+import ./gauge { Gauge }
+import ./workshop
+
+pub view SoakingPanel() {
+  live studio = workshop.studio
+
+  <h2>"In the vat"</h2>
+  <p>
+    "The dye soaks the outside first, and then seeps through the layers. It's yellow-green, "
+    "because it has no oxygen in here."
+  </p>
+  <Gauge label="Dye has reached" percent={@studio.percent_reached()} is_green={true}/>
+  <p class="tally">
+    "Dip {@studio.dips}, {Int(@studio.squeezes).with_noun("squeeze", "squeezes")}"
+  </p>
+  <footer>
+    <button autofocus on.click={workshop.squeeze()}><Icon name={icons.grab}/>"Squeeze"</button>
+    <button class="primary" on.click={workshop.lift()}>
+      <Icon name={icons.arrow_up}/>"Lift it out"
+    </button>
+  </footer>
+}
+
+pub view LiftedPanel() {
+  <h2>"Dripping"</h2>
+  <p>"Air can only get at the outside, so that's all that turns. The inside is still green."</p>
+  <Gauge label="Turned blue" percent={workshop.studio.percent_turned()}/>
+  <footer>
+    <button on.click={workshop.dip()}><Icon name={icons.arrow_down}/>"Put it back"</button>
+  </footer>
+}

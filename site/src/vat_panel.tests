@@ -1,0 +1,42 @@
+import test_tabs { wait }
+import ./helpers { color, is_blue, is_green, open_workshop, percent, point, tally, use_tool }
+
+with test_tabs
+
+test "the cloth stays green under water, and turns blue once it's lifted" {
+  set_time_limit(120s)
+  tab = open_workshop()
+  use_tool(tab, "Square", (0.0, 0.0), (131.0, 131.0))
+  tab.click("Dip it in the vat")
+  wait(4s)
+
+  // The block covers half of the cloth's width and half of its height.
+  expect 73 <= percent(tab) <= 76
+  expect is_green(color(tab, (-160.0, 0.0)))
+  tab.click("Lift it out")
+  expect percent(tab) == 0
+  wait(11s)
+  expect is_blue(color(tab, (-180.0, 0.0))) and percent(tab) > 70
+}
+
+test "a tap or the button squeezes the bundle, and the dye gets further in" {
+  set_time_limit(120s)
+  tab = open_workshop()
+  use_tool(tab, "Pleat", (0.0, 0.0), (65.0, 0.0))
+  tab.click("Dip it in the vat")
+  wait(6s)
+  unsqueezed = percent(tab)
+  wait(1s)
+  expect percent(tab) == unsqueezed and tally(tab) == "Dip 1, 0 squeezes"
+
+  point(tab, (0.0, 0.0))
+  tab.pointer_down()
+  tab.pointer_up()
+  tab.double_click("Squeeze")
+  wait(2s)
+  expect percent(tab) > unsqueezed + 3 and tally(tab) == "Dip 1, 3 squeezes"
+
+  tab.click("Lift it out")
+  tab.click("Put it back")
+  expect tally(tab) == "Dip 2, 0 squeezes"
+}
