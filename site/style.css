@@ -87,10 +87,11 @@ h1 { margin: 0; font-size: 1.85rem; font-weight: 500; color: var(--indigo) }
 .tile[aria-pressed="true"] { background: var(--indigo); color: var(--paper) }
 .tally { color: var(--muted-foreground) }
 
-.panel h2 { margin: 0.25rem 0 -0.4rem; font-size: 1.4rem; font-weight: 500; color: var(--indigo) }
+.panel h2 { margin: 0.25rem 0 -0.4rem; font: 500 1.45rem var(--font-heading); color: var(--indigo) }
 .panel > footer { display: flex; flex-wrap: wrap; gap: 0.5rem; margin-top: auto }
 .panel > footer button { flex: 1 1 8rem; min-height: 2.75rem; font-size: 0.95rem }
 
 .gauge p { display: flex; justify-content: space-between; font-variant-numeric: tabular-nums }
 .gauge progress { width: 100%; accent-color: var(--primary) }
-.gauge.green { --primary: #93a52c }
+.gauge.green progress::-webkit-progress-value { background: #93a52c }
+.gauge.green progress::-moz-progress-bar { background: #93a52c }

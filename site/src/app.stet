@@ -1,3 +1,4 @@
+import ./line_panel { LinePanel }
 import ./stage { Stage }
 import ./tying_panel { TyingPanel }
 import ./vat_panel { LiftedPanel, SoakingPanel }
@@ -17,7 +18,8 @@ view Page() {
       match workshop.phase {
         :tying => <TyingPanel/>
         :soaking => <SoakingPanel/>
-        :lifted | :opening | :hanging => <LiftedPanel/>
+        :lifted => <LiftedPanel/>
+        :opening | :hanging => <LinePanel/>
       }
     </div>
   </main>

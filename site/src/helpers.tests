@@ -1,9 +1,11 @@
 // Steps and questions that the page tests share.
-import test_tabs { BrowserTab, TestColor, css, open_tab, role, wait }
+import test_tabs { BrowserTab, TestColor, css, open_blank_tab, role, wait }
 
 // At this size, the stage is 760 pixels high, so a pixel is one of its own units.
-pub fn open_workshop() -> BrowserTab {
-  tab = open_tab("/")
+pub fn open_workshop() -> BrowserTab { visit_workshop(open_blank_tab()) }
+
+fn visit_workshop(tab: BrowserTab) -> BrowserTab {
+  tab.visit("/")
   tab.set_frame_rate(4)
   tab.resize(1168, 760)
   wait(500ms)
@@ -43,4 +45,18 @@ pub fn is_blue(color: TestColor) -> Bool { color.b > color.g + 30 and color.g > 
 // The figure on the panel's gauge.
 pub fn percent(tab: BrowserTab) -> Int {
   tab.texts(css(".gauge b"))[0].strip_suffix("%")?.to_int() else panic("a gauge shows a percentage")
+}
+
+// Soaks the bundle, and shakes it open. It's on the line half a second later for each move.
+pub fn dye_and_open(tab: BrowserTab) {
+  wait(2s)
+  tab.click("Lift it out")
+  tab.click("Shake it open")
+}
+
+// This has no wind, so a hanging cloth keeps still.
+pub fn open_calm_workshop() -> BrowserTab {
+  tab = open_blank_tab()
+  tab.set_reduced_motion(true)
+  visit_workshop(tab)
 }

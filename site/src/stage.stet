@@ -6,10 +6,13 @@ import ./picture/scene { Hand, Scene }
 import ./rules/point { Point }
 import ./workshop
 
-var scene = Scene(workshop.studio)
+var scene = Scene(workshop.studio, window.match_media("(prefers-reduced-motion: reduce)").matches)
 
 // The pointer that has hold of the cloth. Any other is ignored until it lets go.
 var holder: Int? = none
+
+// Where the hand has hold of a cloth that's out in the air.
+var shakes_at: Point? = none
 
 pub view Stage() {
   <canvas
@@ -17,7 +20,7 @@ pub view Stage() {
     aria-label="The cloth"
     on.mount={await animate(element)}
     on.pointerdown={press(event)}
-    on.pointermove={if @holder == event.id { workshop.continue_stroke(on_table(event)) }}
+    on.pointermove={if @holder == event.id { drag(event) }}
     on.pointerup={if release(event) { workshop.end_stroke() }}
     on.pointercancel={if release(event) { workshop.let_go() }}
   ></canvas>
@@ -29,14 +32,20 @@ fn press(event: PointerEvent) {
   match workshop.phase {
     :tying => workshop.begin_stroke(on_table(event))
     :soaking => workshop.squeeze()
-    :lifted | :opening | :hanging => {}
+    :lifted => workshop.shake_open()
+    :opening | :hanging => @shakes_at = on_stage(event)
   }
+}
+
+fn drag(event: PointerEvent) {
+  workshop.continue_stroke(on_table(event))
+  if @shakes_at is not none { @shakes_at = on_stage(event) }
 }
 
 // Returns false if this pointer didn't have hold.
 fn release(event: PointerEvent) -> Bool {
   if @holder != event.id { return false }
-  @holder = none
+  (@holder, @shakes_at) = (none, none)
   true
 }
 
@@ -60,8 +69,14 @@ fn animate(canvas: HTMLCanvasElement) {
     seconds = min(now - last_frame, 250.0) / 1000.0
     last_frame = now
 
-    hand = Hand { is_down: workshop.is_stroking, unfinished: workshop.unfinished_move }
+    hand = Hand {
+      is_tying: workshop.is_stroking,
+      unfinished: workshop.unfinished_move,
+      shakes_at: @shakes_at,
+    }
+
     @scene.advance(workshop.studio, hand, seconds)
+    workshop.feel_shaking(@scene.vigor())
     easel.show(@scene, workshop.studio)
   }
 }

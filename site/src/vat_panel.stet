@@ -29,5 +29,8 @@ pub view LiftedPanel() {
   <Gauge label="Turned blue" percent={workshop.studio.percent_turned()}/>
   <footer>
     <button on.click={workshop.dip()}><Icon name={icons.arrow_down}/>"Put it back"</button>
+    <button class="primary" autofocus on.click={workshop.shake_open()}>
+      <Icon name={icons.wind}/>"Shake it open"
+    </button>
   </footer>
 }

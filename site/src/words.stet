@@ -20,7 +20,9 @@ pub fn phase_hint(phase: Phase, tool: Tool) -> Str {
   match phase {
     :tying => tool_hint(tool)
     :soaking => "Tap the bundle to squeeze it. Each squeeze pumps the dye deeper."
-    :lifted | :opening | :hanging => "The outside is turning already."
+    :lifted => "The outside is turning already. Tap the bundle to shake it open."
+    :opening => "Shaking it open…"
+    :hanging => "Grab the cloth and flap it. More air turns it sooner."
   }
 }
 

@@ -12,6 +12,9 @@ pub var studio = Studio()
 pub var tool = Tool.scrunch
 var stroke: Stroke? = none
 
+// How hard the cloth is flapping, from 0 to 1.
+var shaking = 0.0
+
 // Why the last stroke did nothing.
 var notice: Text? = none
 
@@ -31,7 +34,7 @@ task pass_time {
 
   loop {
     await sleep(moment)
-    @studio.pass_moment()
+    @studio.pass_moment(shaking: @shaking)
   }
 }
 
@@ -78,3 +81,6 @@ pub fn dip() {
 
 pub fn squeeze() { @studio.squeeze() }
 pub fn lift() { @studio.lift() }
+pub fn shake_open() { @studio.shake_open() }
+pub fn feel_shaking(vigor: F64) { @shaking = vigor }
+pub fn take_down() { @studio.take_down() }

@@ -9,6 +9,7 @@ import ./bindings { draw_bindings }
 import ./pen { Pen, put_pixels, spare_pen, use_shadow }
 import ./vat { draw_vat, draw_water_above }
 import ./workbench { draw_table }
+import ./yard { draw_drops, draw_pegs, draw_yard }
 
 pub type Easel {
   pen: Pen,
@@ -57,6 +58,9 @@ fn Easel.draw(self, scene: Scene, stage: Bounds) {
 
   @pen.global_alpha = scene.share_of(:vat)
   if scene.share_of(:vat) > 0.0 { draw_water_above(@pen, scene.water, scene.seconds) }
+  @pen.global_alpha = scene.pegs_shown()
+  draw_pegs(@pen)
+  draw_drops(@pen, scene.drops())
   @pen.global_alpha = 1.0
 }
 
@@ -64,6 +68,7 @@ fn draw_place(pen: Pen, place: Place, scene: Scene, stage: Bounds) {
   match place {
     :table => draw_table(pen, stage)
     :vat => draw_vat(pen, stage, scene.water, scene.seconds)
+    :yard => draw_yard(pen, stage, scene.seconds)
   }
 }
 
@@ -72,7 +77,10 @@ fn Easel.draw_cloth(self, scene: Scene) {
   @pen.scale(scene.cloth_scale(), scene.cloth_scale())
   @pen.rotate(scene.cloth_turn())
   @pen.save()
-  use_shadow(@pen, 7.0, "rgb(10 8 8 / 0.6)")
+  if scene.share_of(:yard) < 1.0 {
+    use_shadow(@pen, 7.0, "rgb(10 8 8 / {(0.6 - 0.6 * scene.share_of(:yard)).to_fixed(2)})")
+  }
+
   @pen.draw_image(@cloth.canvas, @painter.raster.left, @painter.raster.top)
   @pen.restore()
   draw_bindings(@pen, scene.bench.bindings, scene.bench.camera)

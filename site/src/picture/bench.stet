@@ -50,4 +50,4 @@ pub fn Bench.advance(
   is_moving
 }
 
-pub fn Bench.pose(self) -> List<Vertex> { @morph.pose() }
+pub fn Bench.mesh(self) -> List<Vertex> { @camera.view_of(@morph.pose()) }

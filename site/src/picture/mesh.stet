@@ -30,7 +30,10 @@ fn brightness(across: Vertex, down: Vertex) -> F64 {
 
   // The side that's lit is whichever faces the eye.
   length = (x * x + y * y + z * z + 1e-9).sqrt() * if z < 0.0 { -1.0 } else { 1.0 }
-  0.68 + (0.32 * z - 0.24 * x - 0.2 * y) / length
+  light = 0.68 + (0.32 * z - 0.24 * x - 0.2 * y) / length
+
+  // Cotton has no shine, so a slope that faces the light is only a little brighter.
+  if light > 1.0 { 1.0 + 0.3 * (light - 1.0) } else { light }
 }
 
 // Blends each patch's value with its neighbors'.

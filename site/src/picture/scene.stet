@@ -1,22 +1,31 @@
 // Everything on the stage that moves by itself. It follows the studio, and never changes it.
 import ../rules/moves { Move }
 import ../rules/noise { eased, mix }
+import ../rules/point { Point }
 import ../rules/studio { Phase, Studio }
 import ./bench { Bench }
+import ./drips { Drips, Drop }
+import ./flap { Flap }
 import ./mesh { Vertex }
 import ./water { Water }
 
-pub type Place = table | vat
+pub type Place = table | vat | yard
 
 table place_of(phase: Phase) -> Place {
-  :tying or :opening or :hanging => :table
-  :soaking or :lifted            => :vat
+  :tying               => :table
+  :soaking or :lifted  => :vat
+  :opening or :hanging => :yard
 }
 
 const fade_time = 0.5
+const peg_time = 0.4
+const wind = 620.0
 
 // What the hand is doing on the stage.
-pub data Hand { is_down: Bool, unfinished: Move? }
+pub data Hand { is_tying: Bool = false, unfinished: Move? = none, shakes_at: Point? = none }
+
+// The cloth while it's pegged up.
+data Hung { flap: Flap, drips: Drips }
 
 pub type Scene {
   pub readonly bench: Bench,
@@ -29,23 +38,58 @@ pub type Scene {
   // These say what the last frame changed, since a cloth at rest needn't be drawn again.
   pub readonly is_reshaped: Bool = true,
   pub readonly is_moving: Bool = true,
+  hung: Hung? = none,
+  // How far the cloth has got from the bench's pose to the line's, from 0 to 1.
+  pegged: F64 = 0.0,
+  // A calm scene leaves out the motion that's only for show.
+  is_calm: Bool,
 }
 
-pub fn Scene.new(studio: Studio) -> Scene { Scene { bench: Bench(studio.cloth.bundle) } }
+pub fn Scene.new(studio: Studio, is_calm: Bool) -> Scene {
+  Scene { bench: Bench(studio.cloth.bundle), is_calm }
+}
 
 pub fn Scene.advance(edit self, studio: Studio, hand: Hand, seconds: F64) {
   if place_of(studio.phase) != @place {
     (@last_place, @place, @fade) = (@place, place_of(studio.phase), 1.0)
   }
 
-  @is_reshaped = @bench.advance(studio.cloth.bundle, hand.unfinished, hand.is_down, seconds)
+  @is_reshaped = @bench.advance(studio.cloth.bundle, hand.unfinished, hand.is_tying, seconds)
+  if studio.phase == :hanging or @hung is not none { @hang(studio, hand, seconds) }
   @is_moving = @is_reshaped or @place != :table or @fade > 0.0
   @fade = max(@fade - seconds / fade_time, 0.0)
-  @seconds += seconds
+  if not @is_calm { @seconds += seconds }
   if @share_of(:vat) > 0.0 {
     @water.advance(studio.phase == :soaking, studio.squeezes, seconds)
   }
 }
+
+fn Scene.hang(edit self, studio: Studio, hand: Hand, seconds: F64) {
+  is_hanging = studio.phase == :hanging
+  if @hung is none {
+    @hung = Hung {
+      flap: Flap(if @is_calm { 0.0 } else { 1.0 }),
+      drips: Drips(not studio.is_resting()),
+    }
+  }
+
+  if edit @hung is some(hung) {
+    hung.flap.advance(hand.shakes_at, if @is_calm { 0.0 } else { wind }, seconds)
+    hung.drips.advance(hung.flap, studio.cloth.dyes, seconds)
+  }
+
+  @is_reshaped = true
+  @pegged = (@pegged + seconds / if is_hanging { peg_time } else { -peg_time }).clamp(0.0, 1.0)
+  if @pegged == 0.0 and not is_hanging { @hung = none }
+}
+
+pub fn Scene.pegs_shown(self) -> F64 { @pegged.powi(4) }
+
+pub fn Scene.drops(self) -> List<Drop> {
+  if @hung is some(hung) { hung.drips.drops } else { [] }
+}
+
+pub fn Scene.vigor(self) -> F64 { @hung?.flap.vigor() else 0.0 }
 
 // How much of a place is showing, from 0 to 1.
 pub fn Scene.share_of(self, place: Place) -> F64 {
@@ -53,7 +97,14 @@ pub fn Scene.share_of(self, place: Place) -> F64 {
     + (if place == @last_place { @fade } else { 0.0 })
 }
 
-pub fn Scene.mesh(self) -> List<Vertex> { @bench.camera.view_of(@bench.pose()) }
+pub fn Scene.mesh(self) -> List<Vertex> {
+  hung = @hung else return @bench.mesh()
+  on_line = hung.flap.mesh()
+  if @pegged == 1.0 { return on_line }
+
+  on_bench = @bench.mesh()
+  List.filled_by(on_line.size, i => on_bench[i] + (on_line[i] - on_bench[i]) * eased(@pegged))
+}
 
 // The bundle looks smaller as it sinks, and when it's squeezed.
 pub fn Scene.cloth_scale(self) -> F64 {
@@ -61,5 +112,8 @@ pub fn Scene.cloth_scale(self) -> F64 {
   mix(1.0, in_vat, eased(@share_of(:vat)))
 }
 
-// It also turns lazily there.
-pub fn Scene.cloth_turn(self) -> F64 { @share_of(:vat) * 0.07 * (@seconds * 0.7).sin() }
+// It turns lazily in the vat, and is shaken from side to side as it's opened.
+pub fn Scene.cloth_turn(self) -> F64 {
+  shaken = if @place == :yard { @share_of(:yard) * (1.0 - @pegged) } else { 0.0 }
+  @share_of(:vat) * 0.07 * (@seconds * 0.7).sin() + shaken * 0.09 * (@seconds * 13.0).sin()
+}

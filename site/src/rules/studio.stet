@@ -103,7 +103,7 @@ pub fn Studio.pass_moment(edit self, shaking: F64 = 0.0) {
 // On the line the wind gets up slowly, so there's time to see the green before it goes.
 fn Studio.breezes(self, shaking: F64) -> List<Breeze> {
   wind = match @phase {
-    :hanging => (3.0 + F64(@moments_in_phase) * 0.45) * (1.0 + 2.0 * shaking)
+    :hanging => (3.0 + F64(@moments_in_phase) * 0.36) * (1.0 + 2.0 * shaking)
     :tying => 30.0
     :lifted => 4.0 + F64(@moments_in_phase) * 0.3
     :soaking | :opening => 3.0

@@ -1,0 +1,26 @@
+// The controls for a cloth that's opening, or hanging on the line.
+import icons { Icon }
+import ./gauge { Gauge }
+import ./workshop
+
+pub view LinePanel() {
+  live studio = workshop.studio
+  live is_opening = @studio.phase == :opening
+
+  if @studio.percent_turned() < 100 {
+    <h2>"In the air"</h2>
+    <p>
+      "Oxygen turns the dye back into indigo, which is blue, and won't wash out of the threads."
+    </p>
+  } else {
+    <h2>"Indigo"</h2>
+    <p>"Every dip makes it darker. Tie it a new way, and the patterns will lie over each other."</p>
+  }
+  <Gauge label="Turned blue" percent={@studio.percent_turned()}/>
+  <p class="tally">"After {@studio.dips.with_noun("dip", "dips")}"</p>
+  <footer>
+    <button disabled={@is_opening} on.click={workshop.take_down()}>
+      <Icon name={icons.shrink}/>"Tie it a new way"
+    </button>
+  </footer>
+}

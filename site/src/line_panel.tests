@@ -1,0 +1,53 @@
+import test_tabs { wait }
+import ./helpers {
+  color, dye_and_open, hint, hold, is_blue, is_green, is_white, open_calm_workshop, percent, tally,
+  use_tool,
+}
+
+with test_tabs
+
+test "an opened cloth turns from green to blue, with its white marks where the block held it" {
+  set_time_limit(180s)
+  tab = open_calm_workshop()
+  use_tool(tab, "Fold", (-250.0, 0.0), (250.0, 0.0))
+  use_tool(tab, "Disc", (20.0, -150.0), (70.0, -150.0))
+  tab.click("Dip it in the vat")
+  dye_and_open(tab)
+  expect hint(tab) == "Shaking it open…" and tab.is_disabled("Tie it a new way")
+  wait(2s)
+  expect is_green(color(tab, (0.0, -100.0))) and percent(tab) < 20
+
+  wait(13s)
+  expect percent(tab) > 90 and tally(tab) == "After 1 dip"
+  for x in [-145.0, 145.0] {
+    expect is_white(color(tab, (x, -170.0))) and is_blue(color(tab, (x, 130.0)))
+  }
+
+  expect is_blue(color(tab, (0.0, -170.0)))
+
+  // The marks are in the same places when it's back on the table.
+  tab.click("Tie it a new way")
+  wait(1500ms)
+  expect tally(tab) == "Lying flat"
+  expect is_white(color(tab, (-150.0, -150.0))) and is_blue(color(tab, (-150.0, 150.0)))
+}
+
+test "the cloth moves with the hand, and flapping it turns it sooner" {
+  set_time_limit(180s)
+  turned = [false, true].map(is_flapped => {
+    tab = open_calm_workshop()
+    tab.click("Dip it in the vat")
+    dye_and_open(tab)
+    wait(500ms)
+    for x in [200.0, -200.0, 200.0, -200.0] {
+      if is_flapped { hold(tab, (x, 200.0), (0.0, 50.0)) } else { wait(500ms) }
+      if is_flapped { tab.pointer_up() }
+    }
+
+    figure = percent(tab)
+    tab.close()
+    figure
+  })
+
+  expect turned[1] > turned[0] + 5
+}
