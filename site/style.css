@@ -95,3 +95,10 @@ h1 { margin: 0; font-size: 1.85rem; font-weight: 500; color: var(--indigo) }
 .gauge progress { width: 100%; accent-color: var(--primary) }
 .gauge.green progress::-webkit-progress-value { background: #93a52c }
 .gauge.green progress::-moz-progress-bar { background: #93a52c }
+
+.swatch { display: block; width: 100%; aspect-ratio: 1; border-radius: 0.3rem; box-shadow: 0 1px 4px rgb(30 25 10 / 0.3) }
+
+.recipes { display: grid; grid-template-columns: repeat(3, 1fr); gap: 0.5rem 0.75rem }
+.recipe { display: grid; grid-template-columns: 100%; gap: 0.2rem; padding: 0; font-size: 0.78rem; text-align: center; color: var(--indigo) }
+.recipe .swatch { transition: rotate 0.15s, scale 0.15s }
+.recipe:hover .swatch { rotate: -2deg; scale: 1.04 }

@@ -74,3 +74,14 @@ test "a second finger is ignored, and a canceled touch makes no move" {
   tab.cancel_touch()
   expect tally(tab) == "1 move, 2 layers thick"
 }
+
+test "a recipe ties itself, and keeps the hand off until it's done" {
+  set_time_limit(120s)
+  tab = open_workshop()
+  tab.click("Moons")
+  expect hint(tab) == "Tying it for you…"
+  hold(tab, (0.0, 0.0), (200.0, 0.0))
+  wait(1500ms)
+  tab.pointer_up()
+  expect tally(tab) == "3 moves, 9 layers thick" and hint(tab) == "It's ready for the vat."
+}

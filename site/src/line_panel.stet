@@ -22,5 +22,8 @@ pub view LinePanel() {
     <button disabled={@is_opening} on.click={workshop.take_down()}>
       <Icon name={icons.shrink}/>"Tie it a new way"
     </button>
+    <button class="primary" disabled={@is_opening} on.click={workshop.dip_again()}>
+      <Icon name={icons.droplet}/>"Dip it again"
+    </button>
   </footer>
 }

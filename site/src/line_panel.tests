@@ -1,4 +1,4 @@
-import test_tabs { wait }
+import test_tabs { becomes_true, wait }
 import ./helpers {
   color, dye_and_open, hint, hold, is_blue, is_green, is_white, open_calm_workshop, percent, tally,
   use_tool,
@@ -50,4 +50,20 @@ test "the cloth moves with the hand, and flapping it turns it sooner" {
   })
 
   expect turned[1] > turned[0] + 5
+}
+
+test "a second dip is darker" {
+  set_time_limit(180s)
+  tab = open_calm_workshop()
+  tab.set_frame_rate(2)
+  blues = ["Dip it in the vat", "Dip it again"].map(button => {
+    tab.click(button)
+    dye_and_open(tab)
+    expect becomes_true(30s, () => tab.is_visible("It's done. Dip it again for a deeper blue."))
+    wait(1s)
+    color(tab, (100.0, 100.0))
+  })
+
+  expect is_blue(blues[0]) and is_blue(blues[1]) and blues[1].b < blues[0].b - 30
+  expect percent(tab) == 100 and tally(tab) == "After 2 dips"
 }

@@ -1,8 +1,22 @@
 // The controls for the cloth while it's on the table.
 import icons { Drawing, Icon }
+import worker
+import ./rules/dye { Dye }
 import ./rules/moves { Tool }
+import ./rules/recipes { Recipe }
+import ./swatch { Swatch }
 import ./words { tool_name }
 import ./workshop
+
+var samples = Map<Recipe, List<Dye>>()
+
+// The samples are really dyed, which takes a moment, so it's done off the page's own thread.
+task dye_samples {
+  for recipe in Recipe.all {
+    sample = await worker.run(() => recipe.sample()) else continue
+    @samples[recipe] = sample
+  }
+}
 
 pub view TyingPanel() {
   live bundle = workshop.studio.cloth.bundle
@@ -21,6 +35,7 @@ pub view TyingPanel() {
       <Icon name={icons.undo_2}/>"Undo"
     </button>
   </div>
+  <Recipes/>
   <footer>
     <button class="primary" on.click={workshop.dip()}>
       <Icon name={icons.droplet}/>"Dip it in the vat"
@@ -40,6 +55,24 @@ view Tools(legend: Str, tools: [Tool]) {
         >
           <Icon name={icon_of(tool)}/>
           {tool_name(tool)}
+        </button>
+      }
+    </div>
+  </fieldset>
+}
+
+view Recipes() {
+  <fieldset>
+    <legend>"Or have it tied for you"</legend>
+    <div class="recipes">
+      for recipe in Recipe.all {
+        <button class="plain recipe" on.click={workshop.follow(recipe)}>
+          if @samples.get(recipe) is some(sample) {
+            <Swatch dyes={sample}/>
+          } else {
+            <span class="swatch"></span>
+          }
+          {recipe.title}
         </button>
       }
     </div>

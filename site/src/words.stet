@@ -1,7 +1,7 @@
 // What the page calls things, and what it says about them.
 import ./rules/bundle { most_moves }
 import ./rules/moves { Refusal, Tool }
-import ./rules/studio { Phase }
+import ./rules/studio { Studio }
 
 pub table tool_name(tool: Tool) -> Str {
   :scrunch  => "Scrunch"
@@ -16,15 +16,20 @@ pub table tool_name(tool: Tool) -> Str {
   :triangle => "Triangle"
 }
 
-pub fn phase_hint(phase: Phase, tool: Tool) -> Str {
-  match phase {
+pub fn studio_hint(studio: Studio, tool: Tool) -> Str {
+  match studio.phase {
+    :tying if not studio.is_in_hand() => "Tying it for you…"
+    :tying if is_tied_off(studio) and not tool.is_binding => "It's ready for the vat."
     :tying => tool_hint(tool)
     :soaking => "Tap the bundle to squeeze it. Each squeeze pumps the dye deeper."
     :lifted => "The outside is turning already. Tap the bundle to shake it open."
     :opening => "Shaking it open…"
+    :hanging if studio.is_resting() => "It's done. Dip it again for a deeper blue."
     :hanging => "Grab the cloth and flap it. More air turns it sooner."
   }
 }
+
+fn is_tied_off(studio: Studio) -> Bool { not studio.cloth.bundle.layout.bindings.is_empty() }
 
 table tool_hint(tool: Tool) -> Str {
   :scrunch                      => "Drag on the cloth to scrunch it. The further you drag, the tighter the wad."

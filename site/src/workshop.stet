@@ -1,9 +1,10 @@
 // What the page knows, and what a person can do about it.
 import ./rules/moves { Tool }
 import ./rules/point { Point }
+import ./rules/recipes { Recipe }
 import ./rules/stroke { move_of }
 import ./rules/studio { Studio, moment }
-import ./words { phase_hint, refusal_text }
+import ./words { studio_hint, refusal_text }
 
 // A drag that hasn't ended yet, as positions on the table.
 data Stroke { from: Point, to: Point }
@@ -27,7 +28,7 @@ pub live unfinished_move = if @stroke is some(stroke) {
   none
 }
 
-pub live hint = @notice else phase_hint(@phase, @tool)
+pub live hint = @notice else studio_hint(@studio, @tool)
 
 task pass_time {
   run while not @studio.is_resting()
@@ -44,6 +45,7 @@ pub fn pick_up(chosen: Tool) {
 }
 
 pub fn begin_stroke(at: Point) {
+  if not @studio.is_in_hand() { return }
   @stroke = Stroke { from: at, to: at }
   @notice = none
 }
@@ -74,6 +76,11 @@ pub fn undo() {
   @studio.undo()
 }
 
+pub fn follow(recipe: Recipe) {
+  let_go()
+  @studio.follow(recipe.moves())
+}
+
 pub fn dip() {
   let_go()
   @studio.dip()
@@ -84,3 +91,4 @@ pub fn lift() { @studio.lift() }
 pub fn shake_open() { @studio.shake_open() }
 pub fn feel_shaking(vigor: F64) { @shaking = vigor }
 pub fn take_down() { @studio.take_down() }
+pub fn dip_again() { @studio.dip_again() }

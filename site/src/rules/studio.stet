@@ -7,7 +7,7 @@ import ./noise { hills }
 
 pub const moment = 100ms
 
-// Each move takes this many moments to undo.
+// Each move takes this many moments to make from a plan, or to undo.
 const moments_a_move = 5
 
 const faintest_stain = 1500
@@ -25,6 +25,11 @@ pub type Studio {
   // All the green dye that's in the cloth, now and when it last left the vat.
   green: Int = 0,
   green_when_lifted: Int = 0,
+  // The moves that the studio has still to make by itself, and whether it then dips the bundle.
+  plan: List<Move> = [],
+  dips_after_plan: Bool = false,
+  // How the cloth was tied for its last dip.
+  last_moves: List<Move> = [],
   moments_in_phase: Int = 0,
   drafts: List<F64> = drafts(),
 }
@@ -33,19 +38,47 @@ pub type Studio {
 
 pub fn Studio.new() -> Studio { Studio {} }
 
+// Whether the cloth is on the table, and free for a hand to work on.
+pub fn Studio.is_in_hand(self) -> Bool {
+  @phase == :tying and @plan.is_empty() and not @dips_after_plan
+}
+
 pub fn Studio.tie(edit self, move: Move) fails Refusal {
-  if @phase == :tying { @cloth.tie(move) }
+  if @is_in_hand() { @cloth.tie(move) }
 }
 
+// Undoing also gives up any plan.
 pub fn Studio.undo(edit self) {
-  if @phase == :tying { @cloth.untie() }
+  if @phase != :tying { return }
+  (@plan, @dips_after_plan) = ([], false)
+  @cloth.untie()
 }
 
+// Lays the cloth flat on the table, and starts to tie it by these moves.
+pub fn Studio.follow(edit self, take moves: List<Move>) {
+  if @phase is not (:tying | :hanging) { return }
+  @enter(:tying)
+  while not @cloth.is_open() { @cloth.untie() }
+  (@plan, @dips_after_plan) = (moves, false)
+}
+
+// A bundle that's still being tied goes in once it's done.
 pub fn Studio.dip(edit self) {
   if @phase is not (:tying | :lifted) { return }
+  @dips_after_plan = not @plan.is_empty()
+  if @dips_after_plan { return }
+
   @dips += 1
   @squeezes = 0
+  @last_moves = @cloth.bundle.moves
   @enter(:soaking)
+}
+
+// Takes the cloth off the line, ties it just as it was, and dips it.
+pub fn Studio.dip_again(edit self) {
+  if @phase != :hanging { return }
+  @follow(@last_moves)
+  @dip()
 }
 
 pub fn Studio.squeeze(edit self) {
@@ -74,7 +107,7 @@ fn Studio.enter(edit self, phase: Phase) {
 }
 
 // Whether nothing would change if time passed.
-pub fn Studio.is_resting(self) -> Bool { @phase is :tying | :hanging and @green == 0 }
+pub fn Studio.is_resting(self) -> Bool { (@is_in_hand() or @phase == :hanging) and @green == 0 }
 
 // `shaking` is how hard the cloth is being flapped, from 0 to 1.
 pub fn Studio.pass_moment(edit self, shaking: F64 = 0.0) {
@@ -95,8 +128,20 @@ pub fn Studio.pass_moment(edit self, shaking: F64 = 0.0) {
   }
 
   @moments_in_phase += 1
-  if @phase == :opening and @moments_in_phase % moments_a_move == 1 {
+  if @moments_in_phase % moments_a_move == 1 { @make_next_move() }
+}
+
+fn Studio.make_next_move(edit self) {
+  claim @cloth.dyes == old @cloth.dyes
+
+  if @phase == :opening {
     if @cloth.is_open() { @enter(:hanging) } else { @cloth.untie() }
+  } else if @phase == :tying and not @plan.is_empty() {
+    @cloth.tie(@plan.remove(0)) catch _ {
+      panic("a plan's moves have all been made from flat before")
+    }
+  } else if @dips_after_plan {
+    @dip()
   }
 }
 

@@ -1,6 +1,7 @@
 import ./dye { Dye }
 import ./grid { patch_at }
 import ./point { Point }
+import ./recipes { Recipe }
 
 // This makes four leaves, each 32 columns wide.
 const four_pleats = Move { tool: :pleat, from: Point { x: -0.5 }, to: Point { x: 31.5 } }
@@ -80,4 +81,43 @@ test "each step is taken only in its turn" {
   studio.lift()
   studio.dip()
   expect (studio.phase, studio.dips, studio.squeezes) == (Phase.soaking, 2, 0)
+}
+
+test "a recipe replaces whatever was tied, and is then dipped if that was asked for" {
+  for recipe in Recipe.all {
+    var studio = Studio()
+    studio.tie(four_pleats)
+    studio.follow(recipe.moves())
+    studio.tie(four_pleats)
+    studio.dip()
+    expect studio.phase == :tying and not studio.is_resting()
+    studio.wait(30)
+    expect (studio.phase, studio.dips) == (Phase.soaking, 1)
+    expect studio.cloth.bundle.moves == recipe.moves()
+  }
+}
+
+test "undoing stops a recipe, and the dip that was to follow it" {
+  var studio = Studio()
+  studio.follow(Recipe.spiderweb.moves())
+  studio.dip()
+  studio.wait(6)
+  studio.undo()
+  studio.wait(30)
+  expect studio.is_in_hand() and studio.cloth.bundle.moves == Recipe.spiderweb.moves()[..1]
+}
+
+test "dipping again the same way doubles the blue in every patch" {
+  var studio = lifted(Recipe.moons.moves(), 0)
+  studio.shake_open()
+  studio.wait(300)
+  once = copy studio.cloth.dyes
+
+  studio.dip_again()
+  while studio.phase != :soaking { studio.pass_moment() }
+  studio.wait(50)
+  studio.lift()
+  studio.shake_open()
+  studio.wait(300)
+  expect studio.cloth.dyes == once.map(dye => Dye { blue: 2 * dye.blue })
 }
