@@ -102,3 +102,6 @@ h1 { margin: 0; font-size: 1.85rem; font-weight: 500; color: var(--indigo) }
 .recipe { display: grid; grid-template-columns: 100%; gap: 0.2rem; padding: 0; font-size: 0.78rem; text-align: center; color: var(--indigo) }
 .recipe .swatch { transition: rotate 0.15s, scale 0.15s }
 .recipe:hover .swatch { rotate: -2deg; scale: 1.04 }
+
+.peek { flex: 0 1 20rem; min-height: 6rem; container-type: size }
+.peek .swatch { width: 100cqmin }

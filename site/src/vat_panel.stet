@@ -1,7 +1,10 @@
 // The controls for a bundle that's in the vat, or just out of it.
 import icons { Icon }
 import ./gauge { Gauge }
+import ./swatch { Swatch }
 import ./workshop
+
+var is_peeking = true
 
 pub view SoakingPanel() {
   live studio = workshop.studio
@@ -15,9 +18,10 @@ pub view SoakingPanel() {
   <p class="tally">
     "Dip {@studio.dips}, {Int(@studio.squeezes).with_noun("squeeze", "squeezes")}"
   </p>
+  <Peek/>
   <footer>
     <button autofocus on.click={workshop.squeeze()}><Icon name={icons.grab}/>"Squeeze"</button>
-    <button class="primary" on.click={workshop.lift()}>
+    <button class="primary" disabled={not @studio.can_lift()} on.click={workshop.lift()}>
       <Icon name={icons.arrow_up}/>"Lift it out"
     </button>
   </footer>
@@ -27,10 +31,24 @@ pub view LiftedPanel() {
   <h2>"Dripping"</h2>
   <p>"Air can only get at the outside, so that's all that turns. The inside is still green."</p>
   <Gauge label="Turned blue" percent={workshop.studio.percent_turned()}/>
+  <Peek/>
   <footer>
     <button on.click={workshop.dip()}><Icon name={icons.arrow_down}/>"Put it back"</button>
     <button class="primary" autofocus on.click={workshop.shake_open()}>
       <Icon name={icons.wind}/>"Shake it open"
     </button>
   </footer>
+}
+
+view Peek() {
+  <label><input type="checkbox" role="switch" checked={edit @is_peeking}/>"Peek inside"</label>
+  if @is_peeking {
+    <div class="peek">
+      <Swatch
+        dyes={workshop.studio.cloth.dyes}
+        version={workshop.studio.dye_version}
+        label="The cloth as if it were laid flat"
+      />
+    </div>
+  }
 }

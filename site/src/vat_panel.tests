@@ -1,5 +1,7 @@
-import test_tabs { wait }
-import ./helpers { color, is_blue, is_green, open_workshop, percent, point, tally, use_tool }
+import test_tabs { css, wait }
+import ./helpers {
+  color, is_blue, is_green, is_white, open_workshop, percent, point, tally, use_tool,
+}
 
 with test_tabs
 
@@ -39,4 +41,25 @@ test "a tap or the button squeezes the bundle, and the dye gets further in" {
   tab.click("Lift it out")
   tab.click("Put it back")
   expect tally(tab) == "Dip 2, 0 squeezes"
+}
+
+test "the peek shows the dye in every leaf, and can be turned off" {
+  set_time_limit(120s)
+  tab = open_workshop()
+  use_tool(tab, "Pleat", (0.0, 0.0), (65.0, 0.0))
+  use_tool(tab, "Band", (-20.0, -130.0), (20.0, -130.0))
+  tab.click("Dip it in the vat")
+  expect tab.is_disabled("Lift it out")
+  wait(2s)
+
+  // The band is a quarter of the way down, and the middle column is a crease.
+  peek = css(".peek canvas")
+  size = tab.bounding_box(peek).width
+  for across in [0.1, 0.5, 0.9] {
+    expect is_white(tab.color_at(peek, size * across, size * 0.25))
+  }
+
+  expect is_green(tab.color_at(peek, size * 0.5, size * 0.75))
+  tab.click("Peek inside")
+  expect tab.count(peek) == 0
 }

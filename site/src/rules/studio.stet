@@ -10,6 +10,7 @@ pub const moment = 100ms
 // Each move takes this many moments to make from a plan, or to undo.
 const moments_a_move = 5
 
+const moments_to_sink = 8
 const faintest_stain = 1500
 
 pub type Phase = tying | soaking | lifted | opening | hanging
@@ -85,8 +86,11 @@ pub fn Studio.squeeze(edit self) {
   if @phase == :soaking and @squeezes < u8.max_value() { @squeezes += 1 }
 }
 
+// The bundle has to sink first, so a double click can't dip it and lift it still white.
+pub fn Studio.can_lift(self) -> Bool { @phase == :soaking and @moments_in_phase >= moments_to_sink }
+
 pub fn Studio.lift(edit self) {
-  if @phase != :soaking { return }
+  if not @can_lift() { return }
   @green_when_lifted = @green
   @enter(:lifted)
 }

@@ -74,10 +74,12 @@ test "each step is taken only in its turn" {
   studio.undo()
   studio.tie(four_pleats)
   studio.take_down()
+  studio.lift()
   for _ in 0..300 { studio.squeeze() }
   expect (studio.phase, studio.dips, studio.squeezes) == (Phase.soaking, 1, 255)
   expect studio.cloth.bundle.moves == [four_pleats]
 
+  studio.wait(8)
   studio.lift()
   studio.dip()
   expect (studio.phase, studio.dips, studio.squeezes) == (Phase.soaking, 2, 0)
