@@ -87,7 +87,8 @@ h1 { margin: 0; font-size: 1.85rem; font-weight: 500; color: var(--indigo) }
 .tile[aria-pressed="true"] { background: var(--indigo); color: var(--paper) }
 .tally { color: var(--muted-foreground) }
 
-.panel h2 { margin: 0.25rem 0 -0.4rem; font: 500 1.45rem var(--font-heading); color: var(--indigo) }
+h2 { font: 500 1.45rem var(--font-heading); color: var(--indigo) }
+.panel h2 { margin: 0.25rem 0 -0.4rem }
 .panel > footer { display: flex; flex-wrap: wrap; gap: 0.5rem; margin-top: auto }
 .panel > footer button { flex: 1 1 8rem; min-height: 2.75rem; font-size: 0.95rem }
 
@@ -105,3 +106,12 @@ h1 { margin: 0; font-size: 1.85rem; font-weight: 500; color: var(--indigo) }
 
 .peek { flex: 0 1 20rem; min-height: 6rem; container-type: size }
 .peek .swatch { width: 100cqmin }
+
+.cloth-buttons { position: absolute; inset: 0.75rem 0.75rem auto; display: flex; justify-content: space-between; pointer-events: none }
+.cloth-buttons button { border-radius: 1.25rem; background: rgb(14 18 36 / 0.7); color: var(--paper); pointer-events: auto }
+.cloth-buttons button:hover { background: var(--indigo) }
+
+dialog.shelf { width: min(46rem, 94vw); max-width: none; background: var(--paper) }
+.shelf ul { display: grid; grid-template-columns: repeat(auto-fill, minmax(12.5rem, 1fr)); gap: 1.25rem; margin: 0; padding: 0 }
+.shelf li { display: flex; flex-wrap: wrap; align-items: center; align-content: start; gap: 0.5rem 0.25rem; margin: 0 }
+.shelf li p { margin: 0 auto 0 0; color: var(--muted-foreground) }

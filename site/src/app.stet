@@ -1,4 +1,8 @@
+import icons { Icon }
+import widgets/dialog
 import ./line_panel { LinePanel }
+import ./shelf
+import ./shelf_dialog { ShelfDialog }
 import ./stage { Stage }
 import ./tying_panel { TyingPanel }
 import ./vat_panel { LiftedPanel, SoakingPanel }
@@ -12,6 +16,7 @@ view Page() {
     </header>
     <div class="stage">
       <Stage/>
+      <ClothButtons/>
       <p class="hint" role="status">{workshop.hint}</p>
     </div>
     <div class="panel">
@@ -22,5 +27,19 @@ view Page() {
         :opening | :hanging => <LinePanel/>
       }
     </div>
+    <dialog.ConfirmDialog/>
   </main>
+}
+
+view ClothButtons() {
+  var is_shelf_open = false
+
+  <div class="cloth-buttons">
+    <button on.click={workshop.new_cloth()}><Icon name={icons.plus}/>"New cloth"</button>
+    <button on.click={@is_shelf_open = true}>
+      <Icon name={icons.layout_grid}/>
+      if shelf.count == 0 { "Shelf" } else { "Shelf ({shelf.count})" }
+    </button>
+  </div>
+  if @is_shelf_open { <ShelfDialog on.close={@is_shelf_open = false}/> }
 }

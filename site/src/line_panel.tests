@@ -65,5 +65,6 @@ test "a second dip is darker" {
   })
 
   expect is_blue(blues[0]) and is_blue(blues[1]) and blues[1].b < blues[0].b - 30
+  expect tab.is_visible("Shelf (1)")
   expect percent(tab) == 100 and tally(tab) == "After 2 dips"
 }

@@ -1,9 +1,14 @@
 // What the page knows, and what a person can do about it.
+import page
+import ./rules/cloth { Cloth }
+import ./rules/dye { Dye }
+import ./rules/kept { Kept }
 import ./rules/moves { Tool }
 import ./rules/point { Point }
 import ./rules/recipes { Recipe }
 import ./rules/stroke { move_of }
 import ./rules/studio { Studio, moment }
+import ./shelf
 import ./words { studio_hint, refusal_text }
 
 // A drag that hasn't ended yet, as positions on the table.
@@ -12,6 +17,10 @@ data Stroke { from: Point, to: Point }
 pub var studio = Studio()
 pub var tool = Tool.scrunch
 var stroke: Stroke? = none
+
+// The cloth's key on the shelf, and the version of its dye that was last put there.
+var cloth_id = page.uuid()
+var kept_version = 0
 
 // How hard the cloth is flapping, from 0 to 1.
 var shaking = 0.0
@@ -37,6 +46,12 @@ task pass_time {
     await sleep(moment)
     @studio.pass_moment(shaking: @shaking)
   }
+}
+
+task keep_when_turned {
+  run while @studio.is_resting()
+
+  keep()
 }
 
 pub fn pick_up(chosen: Tool) {
@@ -92,3 +107,25 @@ pub fn shake_open() { @studio.shake_open() }
 pub fn feel_shaking(vigor: F64) { @shaking = vigor }
 pub fn take_down() { @studio.take_down() }
 pub fn dip_again() { @studio.dip_again() }
+
+pub fn new_cloth() { change_cloth(page.uuid(), Cloth(), 0) }
+
+// The shelf's copy of the cloth that's already out may be behind, so that one just stays out.
+pub fn take_out(id: Str, dyes: [Dye], dips: Int) {
+  if id == @cloth_id { return take_down() }
+  change_cloth(id, Cloth.dyed(dyes), dips)
+}
+
+fn change_cloth(id: Str, take cloth: Cloth, dips: Int) {
+  let_go()
+  keep()
+  @studio.start_on(cloth, dips)
+  @cloth_id = id
+  @kept_version = @studio.dye_version
+}
+
+fn keep() {
+  if @kept_version == @studio.dye_version { return }
+  shelf.put(@cloth_id, Kept.of(@studio.cloth.dyes, @studio.dips, Clock.now()))
+  @kept_version = @studio.dye_version
+}

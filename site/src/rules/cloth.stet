@@ -19,6 +19,14 @@ pub fn Cloth.new() -> Cloth {
   Cloth { dyes: List.filled(patch_count, Dye {}), bundle: Frozen.of(Bundle.flat()) }
 }
 
+// A cloth that was dyed some other day.
+pub fn Cloth.dyed(take dyes: List<Dye>) -> Cloth {
+  require dyes.size == patch_count
+  claim result.is_open() and result.dyes == dyes
+
+  Cloth { dyes, bundle: Frozen.of(Bundle.flat()) }
+}
+
 pub fn Cloth.is_open(self) -> Bool { @bundle.moves.is_empty() }
 
 pub fn Cloth.tie(edit self, move: Move) fails Refusal {

@@ -39,6 +39,13 @@ pub type Studio {
 
 pub fn Studio.new() -> Studio { Studio {} }
 
+// Puts another cloth on the table, whatever was happening to the last one.
+pub fn Studio.start_on(edit self, take cloth: Cloth, dips: Int) {
+  self = Studio { green: green_in(cloth), cloth, dips, dye_version: @dye_version + 1 }
+}
+
+fn green_in(cloth: Cloth) -> Int { cloth.dyes.sum(dye => Int(dye.green)) }
+
 // Whether the cloth is on the table, and free for a hand to work on.
 pub fn Studio.is_in_hand(self) -> Bool {
   @phase == :tying and @plan.is_empty() and not @dips_after_plan
@@ -127,7 +134,7 @@ pub fn Studio.pass_moment(edit self, shaking: F64 = 0.0) {
 
   if @phase == :soaking or @green > 0 {
     @cloth.wait_in(if @phase == :soaking { :vat(@squeezes) } else { :air }, @breezes(shaking))
-    @green = @cloth.dyes.sum(dye => Int(dye.green))
+    @green = green_in(@cloth)
     @dye_version += 1
   }
 

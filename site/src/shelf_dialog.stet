@@ -1,0 +1,57 @@
+import icons { Icon }
+import widgets/dialog
+import ./shelf { Entry }
+import ./swatch { Swatch }
+import ./workshop
+
+pub view ShelfDialog(on.close) {
+  <dialog.Dialog class="shelf" aria-label="Your shelf" on.close={on.close()}>
+    <header class="row">
+      <h2>"Your shelf"</h2>
+      <button class="ghost icon end" aria-label="Close" on.click={on.close()}>
+        <Icon name={icons.x}/>
+      </button>
+    </header>
+    if shelf.count == 0 {
+      <p>"There's nothing here yet. Each cloth that you dye is kept here, in this browser."</p>
+    }
+    <ul tabindex="-1">
+      for entry in shelf.newest_first { <KeptCloth entry={entry} on.take={on.close()}/> }
+    </ul>
+  </dialog.Dialog>
+}
+
+view KeptCloth(entry: Entry, on.take) {
+  live dyes = entry.kept.unpacked()
+  live dips = Int(entry.kept.dips).with_noun("dip", "dips")
+
+  <li>
+    if @dyes is some(dyes) {
+      <Swatch dyes={dyes} version={entry.kept.kept_at.ms()} label="A cloth that has had {@dips}"/>
+      <p>{@dips}</p>
+      <button
+        class="small"
+        on.click={
+          workshop.take_out(entry.id, dyes, entry.kept.dips)
+          on.take()
+        }
+      >
+        "Dye it again"
+      </button>
+    } else {
+      <span class="swatch"></span>
+      <p>"This one can't be read."</p>
+    }
+    <button class="ghost icon small" aria-label="Throw it away" on.click={throw_away(entry.id)}>
+      <Icon name={icons.trash_2}/>
+    </button>
+  </li>
+}
+
+action throw_away(id: Text) {
+  skip if running
+
+  if await dialog.confirm("Throw this cloth away?", accept: "Throw away", is_destructive: true) {
+    shelf.remove(id)
+  }
+}
