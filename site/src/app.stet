@@ -1,5 +1,6 @@
 import icons { Icon }
 import widgets/dialog
+import widgets/toasts
 import ./line_panel { LinePanel }
 import ./shelf
 import ./shelf_dialog { ShelfDialog }
@@ -27,6 +28,7 @@ view Page() {
         :opening | :hanging => <LinePanel/>
       }
     </div>
+    <toasts.ToastList/>
     <dialog.ConfirmDialog/>
   </main>
 }

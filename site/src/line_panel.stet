@@ -1,6 +1,7 @@
 // The controls for a cloth that's opening, or hanging on the line.
 import icons { Icon }
 import ./gauge { Gauge }
+import ./save_button { SaveButton }
 import ./workshop
 
 pub view LinePanel() {
@@ -18,6 +19,7 @@ pub view LinePanel() {
   }
   <Gauge label="Turned blue" percent={@studio.percent_turned()}/>
   <p class="tally">"After {@studio.dips.with_noun("dip", "dips")}"</p>
+  <SaveButton dyes={@studio.cloth.dyes}/>
   <footer>
     <button disabled={@is_opening} on.click={workshop.take_down()}>
       <Icon name={icons.shrink}/>"Tie it a new way"

@@ -68,3 +68,16 @@ test "a second dip is darker" {
   expect tab.is_visible("Shelf (1)")
   expect percent(tab) == 100 and tally(tab) == "After 2 dips"
 }
+
+test "a picture of the cloth can be saved" {
+  set_time_limit(120s)
+  tab = open_calm_workshop()
+  tab.click("Dip it in the vat")
+  dye_and_open(tab)
+  tab.click("Save a picture")
+  expect becomes_true(5s, () => tab.downloads().size == 1)
+
+  file = tab.downloads()[0]
+  expect file.name == "indigo.png" and file.body[1..4] == "PNG".bytes
+  expect (file.body.be32(16), file.body.be32(20)) == (some(1020), some(1020))
+}

@@ -1,5 +1,6 @@
 import icons { Icon }
 import widgets/dialog
+import ./save_button { SaveButton }
 import ./shelf { Entry }
 import ./swatch { Swatch }
 import ./workshop
@@ -38,6 +39,7 @@ view KeptCloth(entry: Entry, on.take) {
       >
         "Dye it again"
       </button>
+      <SaveButton dyes={dyes} is_small={true}/>
     } else {
       <span class="swatch"></span>
       <p>"This one can't be read."</p>
