@@ -20,7 +20,7 @@ body { margin: 0; background: var(--paper) }
 .workshop > header { grid-area: title; padding: 1.25rem 1.5rem 0 }
 h1 { margin: 0; font-size: 1.85rem; font-weight: 500; color: var(--indigo) }
 
-.stage { grid-area: stage; position: relative; background: #3d2b1e }
+.stage { grid-area: stage; position: relative; container-type: size; background: #3d2b1e }
 
 .stage > canvas {
   position: absolute;
@@ -28,11 +28,29 @@ h1 { margin: 0; font-size: 1.85rem; font-weight: 500; color: var(--indigo) }
   width: 100%;
   height: 100%;
   touch-action: none;
+  cursor: grab;
+  outline-offset: -3px;
 }
+
+.stage > canvas:active { cursor: grabbing }
+
+.key-hand {
+  position: absolute;
+  width: 1.75rem;
+  aspect-ratio: 1;
+  translate: -50% -50%;
+  border: 3px solid #d65f45;
+  border-radius: 50%;
+  box-shadow: 0 0 0 2px white;
+  pointer-events: none;
+}
+
+.key-hand.closed { background: #d65f45 }
+.stage > canvas:not(:focus-visible) ~ :is(.key-hand, #key-help) { display: none }
 
 .workshop > header p { margin: 0.25rem 0 0; color: var(--muted-foreground) }
 
-.hint {
+.hint, #key-help {
   position: absolute;
   inset: auto 1rem 1rem;
   width: fit-content;
@@ -45,6 +63,8 @@ h1 { margin: 0; font-size: 1.85rem; font-weight: 500; color: var(--indigo) }
   text-align: center;
   pointer-events: none;
 }
+
+#key-help { inset: 3.5rem 1rem auto }
 
 .panel {
   grid-area: panel;

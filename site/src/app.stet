@@ -1,5 +1,6 @@
 import icons { Icon }
 import widgets/dialog
+import widgets/shortcuts
 import widgets/toasts
 import ./line_panel { LinePanel }
 import ./shelf
@@ -9,8 +10,24 @@ import ./tying_panel { TyingPanel }
 import ./vat_panel { LiftedPanel, SoakingPanel }
 import ./workshop
 
+type Shortcut = undo | let_go
+
+const commands = [
+  shortcuts.Command { id: Shortcut.undo, label: "Undo", keys: "mod+z" },
+  shortcuts.Command { id: Shortcut.let_go, label: "Let go", keys: "escape" },
+]
+
 view Page() {
-  <main class="workshop" on.keydown.escape={workshop.let_go()}>
+  var listener = shortcuts.Listener()
+
+  <main
+    class="workshop"
+    on.keydown={match @listener.press(event, commands) {
+      some(:undo) => workshop.undo()
+      some(:let_go) => workshop.let_go()
+      none => {}
+    }}
+  >
     <header>
       <h1>"Out of the Indigo Vat"</h1>
       <p>"Tie a cloth, dip it, and watch the air turn it blue."</p>

@@ -85,3 +85,25 @@ test "a recipe ties itself, and keeps the hand off until it's done" {
   tab.pointer_up()
   expect tally(tab) == "3 moves, 9 layers thick" and hint(tab) == "It's ready for the vat."
 }
+
+test "the keys can tie the cloth, undo it and squeeze it" {
+  set_time_limit(120s)
+  tab = open_workshop()
+  tab.click("Pleat")
+  for key in ["space", "right", "right", "right", "escape", "space"] { tab.press_in(stage(), key) }
+  expect tally(tab) == "Lying flat"
+
+  // Seven steps are a little over a quarter of the cloth.
+  for _ in 0..3 { tab.press("left") }
+  tab.press("escape")
+  tab.press("space")
+  for _ in 0..7 { tab.press("right") }
+  tab.press("space")
+  expect tally(tab) == "1 move, 4 layers thick"
+  tab.press("ctrl+z")
+  expect tally(tab) == "Lying flat"
+
+  tab.click("Dip it in the vat")
+  for _ in 0..2 { tab.press_in(stage(), "space") }
+  expect tally(tab) == "Dip 1, 2 squeezes"
+}

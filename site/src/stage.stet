@@ -1,63 +1,109 @@
 // The canvas, which draws the workshop and hears the hand.
 import browser
 import ./canvas/easel { Easel }
-import ./picture/camera { stage_for }
+import ./picture/camera { stage_for, stage_span }
 import ./picture/scene { Hand, Scene }
-import ./rules/point { Point }
+import ./rules/point { Bounds, Point }
+import ./words { picture_description }
 import ./workshop
+
+const key_step = 20.0
+
+type Holder = pointer(id: Int) | keys
 
 var scene = Scene(workshop.studio, window.match_media("(prefers-reduced-motion: reduce)").matches)
 
-// The pointer that has hold of the cloth. Any other is ignored until it lets go.
-var holder: Int? = none
+// What has hold of the cloth. Anything else is ignored until it lets go.
+var holder: Holder? = none
 
 // Where the hand has hold of a cloth that's out in the air.
 var shakes_at: Point? = none
 
+// The hand that the arrow keys move.
+var key_hand = Point {}
+
 pub view Stage() {
   <canvas
-    role="img"
-    aria-label="The cloth"
+    role="application"
+    tabindex="0"
+    aria-label={picture_description(workshop.phase)}
+    aria-describedby="key-help"
     on.mount={await animate(element)}
-    on.pointerdown={press(event)}
-    on.pointermove={if @holder == event.id { drag(event) }}
-    on.pointerup={if release(event) { workshop.end_stroke() }}
-    on.pointercancel={if release(event) { workshop.let_go() }}
+    on.pointerdown={if event.button == 0 { press(:pointer(event.id), on_stage(event)) }}
+    on.pointermove={drag(:pointer(event.id), on_stage(event))}
+    on.pointerup={if release(:pointer(event.id)) { workshop.end_stroke() }}
+    on.pointercancel={if release(:pointer(event.id)) { workshop.let_go() }}
+    on.keydown={press_key(event)}
+    on.blur={if release(:keys) { workshop.let_go() }}
   ></canvas>
+  <div
+    class="key-hand"
+    class.closed={@holder == :keys}
+    style.left="calc(50% + {@key_hand.x / stage_span * 100.0}cqmin)"
+    style.top="calc(50% + {@key_hand.y / stage_span * 100.0}cqmin)"
+  ></div>
+  <p id="key-help">"The arrow keys move the hand. Space takes hold, and lets go."</p>
 }
 
-fn press(event: PointerEvent) {
-  if event.button != 0 or (@holder is not none and @holder != event.id) { return }
-  @holder = event.id
+fn press(by: Holder, at: Point) {
+  if @holder is not none and @holder != by { return }
+  @holder = by
   match workshop.phase {
-    :tying => workshop.begin_stroke(on_table(event))
+    :tying => workshop.begin_stroke(@scene.bench.camera.to_table(at))
     :soaking => workshop.squeeze()
     :lifted => workshop.shake_open()
-    :opening | :hanging => @shakes_at = on_stage(event)
+    :opening | :hanging => @shakes_at = at
   }
 }
 
-fn drag(event: PointerEvent) {
-  workshop.continue_stroke(on_table(event))
-  if @shakes_at is not none { @shakes_at = on_stage(event) }
+fn drag(by: Holder, to: Point) {
+  if @holder != by { return }
+  workshop.continue_stroke(@scene.bench.camera.to_table(to))
+  if @shakes_at is not none { @shakes_at = to }
 }
 
-// Returns false if this pointer didn't have hold.
-fn release(event: PointerEvent) -> Bool {
-  if @holder != event.id { return false }
+// Returns false if it was something else that had hold.
+fn release(by: Holder) -> ignorable Bool {
+  if @holder != by { return false }
   (@holder, @shakes_at) = (none, none)
   true
 }
 
-fn on_table(event: PointerEvent) -> Point { @scene.bench.camera.to_table(on_stage(event)) }
-
 // A drag that leaves the canvas stays at its edge.
 fn on_stage(event: PointerEvent) -> Point {
   stage = stage_for(event.width, event.height)
-  Point {
-    x: stage.left + stage.width() * (event.x / max(event.width, 1.0)).clamp(0.0, 1.0),
-    y: stage.top + stage.height() * (event.y / max(event.height, 1.0)).clamp(0.0, 1.0),
+  at = Point { x: event.x, y: event.y } * (stage.width() / max(event.width, 1.0))
+  stage.nearest_to(Point { x: stage.left, y: stage.top } + at)
+}
+
+fn press_key(event: KeyEvent) {
+  match event.key {
+    "ArrowLeft" => move_key_hand(Point { x: -key_step })
+    "ArrowRight" => move_key_hand(Point { x: key_step })
+    "ArrowUp" => move_key_hand(Point { y: -key_step })
+    "ArrowDown" => move_key_hand(Point { y: key_step })
+    " " | "Enter" => if not event.repeat { open_or_close_key_hand() }
+    else => return
   }
+
+  event.prevent_default()
+}
+
+fn move_key_hand(step: Point) {
+  @key_hand = stage_for(1.0, 1.0).nearest_to(@key_hand + step)
+  drag(:keys, @key_hand)
+}
+
+fn open_or_close_key_hand() {
+  if release(:keys) { return workshop.end_stroke() }
+  press(:keys, @key_hand)
+}
+
+// The keys keep hold only while there's something to hold, so one press is enough for a squeeze.
+task open_empty_key_hand {
+  run while @holder == :keys and not workshop.is_stroking and @shakes_at is none
+
+  release(:keys)
 }
 
 fn animate(canvas: HTMLCanvasElement) {

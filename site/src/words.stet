@@ -1,7 +1,7 @@
 // What the page calls things, and what it says about them.
 import ./rules/bundle { most_moves }
 import ./rules/moves { Refusal, Tool }
-import ./rules/studio { Studio }
+import ./rules/studio { Phase, Studio }
 
 pub table tool_name(tool: Tool) -> Str {
   :scrunch  => "Scrunch"
@@ -48,4 +48,12 @@ pub fn refusal_text(refusal: Refusal) -> Text {
     :is_bound => "It's bound now. Undo the bindings to shape it some more."
     :is_full => "{most_moves} moves are all that this cloth will take. Undo one, or dip it."
   }
+}
+
+pub table picture_description(phase: Phase) -> Str {
+  :tying => "The cloth, on a wooden table"
+  :soaking => "The bundle, under the green water of the vat"
+  :lifted => "The bundle, dripping over the vat"
+  :opening => "The bundle, coming undone"
+  :hanging => "The cloth, pegged on a line"
 }

@@ -45,3 +45,7 @@ pub fn Bounds.cut_to(self, limit: Bounds) -> Bounds {
     bottom: min(@bottom, limit.bottom),
   }
 }
+
+pub fn Bounds.nearest_to(self, point: Point) -> Point {
+  Point { x: point.x.clamp(@left, @right), y: point.y.clamp(@top, @bottom) }
+}
