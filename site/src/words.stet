@@ -45,6 +45,7 @@ table tool_hint(tool: Tool) -> Str {
 pub fn refusal_text(refusal: Refusal) -> Text {
   match refusal {
     :misses => "That missed the cloth. Try again across it."
+    :no_hold => "Start on the cloth itself, and drag from there."
     :is_bound => "It's bound now. Undo the bindings to shape it some more."
     :is_full => "{most_moves} moves are all that this cloth will take. Undo one, or dip it."
   }

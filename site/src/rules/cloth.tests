@@ -62,6 +62,7 @@ test "each dip adds to the blue" {
 test "a move is refused if it misses, if it would fold a band, or if there are too many" {
   band = move(:band, (5.0, 5.0), (9.0, 5.0))
   expect tied([move(:fold, (-90.0, 0.0), (-50.0, 0.0))]) fails Refusal.misses
+  expect tied([move(:twist, (-9.0, 0.0), (50.0, 0.0))]) fails Refusal.no_hold
   expect tied([band, four_pleats]) fails Refusal.is_bound
   expect tied([band; 20]).bundle.moves.size == 20
   expect tied([band; 21]) fails Refusal.is_full
@@ -97,4 +98,23 @@ test "no contact reaches across a tight band" (strokes: [Stroke; 3], last: Strok
       if is_free[patch] and is_free[other] { expect sides[patch] == sides[other] }
     }
   }
+}
+
+// Each stroke starts on a patch, as a hand's would, and may be as long as a wide screen allows.
+data Grab { tool: Tool, patch: u16, x: i8, y: i8 }
+
+test "any tying stays small, and opens with each patch in its place" (grabs: [Grab; 6]) {
+  set_time_limit(120s)
+  var cloth = Cloth()
+  for grab in grabs {
+    from = cloth.bundle.layout.pile.spots[Int(grab.patch) % patch_count].at
+    to = from + Point { x: F64(grab.x), y: F64(grab.y) } * 2.0
+    cloth.tie(Move { tool: grab.tool, from, to }) catch _ {}
+    bounds = cloth.bundle.layout.pile.bounds()
+    expect bounds.width() < 500.0 and bounds.height() < 500.0
+  }
+
+  open(edit cloth)
+  expect cloth.bundle.layout.pile.spots[patch_at(3, 100)].at == Point { x: 100.0, y: 3.0 }
+  expect cloth.bundle.contacts.all(contact => contact.is_exposed())
 }

@@ -20,13 +20,15 @@ pub table Tool | is_binding: Bool {
 
 pub data Move { tool: Tool, from: Point, to: Point }
 
-pub type Refusal = misses | is_bound | is_full
+pub type Refusal = misses | no_hold | is_bound | is_full
 
 // The shape that some moves have left the cloth in.
 pub data Layout { pile: Frozen<Pile>, bindings: List<Binding> = [] }
 
 pub fn Layout.after(self, move: Move) -> Layout fails Refusal {
   if not move.tool.is_binding and not @bindings.is_empty() { fail Refusal.is_bound }
+  if move.tool is :scrunch | :pinch | :twist and not @pile.is_near(move.from) { fail Refusal.no_hold }
+
   match move.tool {
     :scrunch => @reshaped(scrunched(@pile, move.from, move.to))
     :pinch => @reshaped(pinched(@pile, move.from, move.to))
