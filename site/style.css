@@ -7,6 +7,7 @@
   --font-heading: "Iowan Old Style", "Palatino Linotype", Palatino, Georgia, "Liberation Serif", serif;
   --paper: #f6f2e8;
   --indigo: #1b2c57;
+  --margin: 1.5rem;
 }
 
 body { margin: 0; background: var(--paper) }
@@ -17,7 +18,7 @@ body { margin: 0; background: var(--paper) }
   height: 100dvh;
 }
 
-.workshop > header { grid-area: title; padding: 1.25rem 1.5rem 0 }
+.workshop > header { grid-area: title; padding: 1.25rem var(--margin) 0 }
 h1 { margin: 0; font-size: 1.85rem; font-weight: 500; color: var(--indigo) }
 
 .stage { grid-area: stage; position: relative; container-type: size; background: #3d2b1e }
@@ -71,10 +72,11 @@ h1 { margin: 0; font-size: 1.85rem; font-weight: 500; color: var(--indigo) }
   display: flex;
   flex-direction: column;
   gap: 0.9rem;
-  padding: 1rem 1.5rem 1.25rem;
+  padding: 1rem var(--margin) 0;
   overflow-y: auto;
 }
 
+.panel > * { flex: none }
 .panel p { margin: 0 }
 .panel fieldset { display: block; margin: 0; padding: 0; border: 0 }
 
@@ -109,7 +111,20 @@ h1 { margin: 0; font-size: 1.85rem; font-weight: 500; color: var(--indigo) }
 
 h2 { font: 500 1.45rem var(--font-heading); color: var(--indigo) }
 .panel h2 { margin: 0.25rem 0 -0.4rem }
-.panel > footer { display: flex; flex-wrap: wrap; gap: 0.5rem; margin-top: auto }
+
+/* The next step stays in view, however short the window is. */
+.panel > footer {
+  position: sticky;
+  bottom: 0;
+  display: flex;
+  flex-wrap: wrap;
+  gap: 0.5rem;
+  margin: auto calc(-1 * var(--margin)) 0;
+  padding: 0.5rem var(--margin) var(--margin);
+  background: var(--paper);
+}
+
+.panel > button, .panel > footer button:not(.primary), .shelf li button:not(.ghost) { background: #e6dfcc }
 .panel > footer button { flex: 1 1 8rem; min-height: 2.75rem; font-size: 0.95rem }
 
 .gauge p { display: flex; justify-content: space-between; font-variant-numeric: tabular-nums }
@@ -124,7 +139,7 @@ h2 { font: 500 1.45rem var(--font-heading); color: var(--indigo) }
 .recipe .swatch { transition: rotate 0.15s, scale 0.15s }
 .recipe:hover .swatch { rotate: -2deg; scale: 1.04 }
 
-.peek { flex: 0 1 20rem; min-height: 6rem; container-type: size }
+.panel > .peek { flex: 0 1 20rem; min-height: 6rem; container-type: size }
 .peek .swatch { width: 100cqmin }
 
 .cloth-buttons { position: absolute; inset: 0.75rem 0.75rem auto; display: flex; justify-content: space-between; pointer-events: none }
@@ -135,3 +150,26 @@ dialog.shelf { width: min(46rem, 94vw); max-width: none; background: var(--paper
 .shelf ul { display: grid; grid-template-columns: repeat(auto-fill, minmax(12.5rem, 1fr)); gap: 1.25rem; margin: 0; padding: 0 }
 .shelf li { display: flex; flex-wrap: wrap; align-items: center; align-content: start; gap: 0.5rem 0.25rem; margin: 0 }
 .shelf li p { margin: 0 auto 0 0; color: var(--muted-foreground) }
+
+@media (max-width: 46rem) and (orientation: portrait) {
+  :root { --margin: 0.85rem }
+
+  .workshop { grid-template: "title" auto "stage" min(104vw, 48dvh) "panel" minmax(0, 1fr) / 100% }
+  .workshop > header { padding-block: 0.5rem }
+  .recipes { grid-template-columns: repeat(6, 1fr); gap: 0.35rem }
+  .recipe { font-size: 0.66rem }
+}
+
+@media ((max-width: 46rem) and (orientation: portrait)), (max-height: 32rem) {
+  h1 { font-size: 1.35rem }
+  .workshop > header p { display: none }
+  .panel { gap: 0.45rem; padding-top: 0.6rem }
+  .panel legend { margin-bottom: 0.2rem }
+  .panel h2 { margin: 0 }
+  .panel .lore { display: none }
+  .tile { gap: 0.1rem; padding: 0.35rem 0 0.2rem }
+  .panel > footer { padding-bottom: 0.6rem }
+  .hint { inset: auto 0.5rem 0.4rem; padding: 0.3rem 0.8rem; font-size: 0.8rem }
+  .cloth-buttons { inset: 0.4rem 0.4rem auto }
+  .cloth-buttons button { min-height: 1.9rem; font-size: 0.8rem }
+}

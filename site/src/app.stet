@@ -21,7 +21,7 @@ view Page() {
   var listener = shortcuts.Listener()
 
   <main
-    class="workshop"
+    class="workshop light"
     on.keydown={match @listener.press(event, commands) {
       some(:undo) => workshop.undo()
       some(:let_go) => workshop.let_go()

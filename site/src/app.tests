@@ -1,4 +1,4 @@
-import test_tabs { wait }
+import test_tabs { css, wait }
 import ./helpers { color, hint, hold, is_table, is_white, open_workshop, stage, tally, use_tool }
 
 with test_tabs
@@ -106,4 +106,18 @@ test "the keys can tie the cloth, undo it and squeeze it" {
   tab.click("Dip it in the vat")
   for _ in 0..2 { tab.press_in(stage(), "space") }
   expect tally(tab) == "Dip 1, 2 squeezes"
+}
+
+test "on a phone, the cloth and the next step are both in view" {
+  set_time_limit(120s)
+  tab = open_workshop()
+  for (width, height) in [(360, 640), (740, 360)] {
+    tab.resize(width, height)
+    expect not tab.overflows_horizontally(css("html"))
+      and not tab.overflows_horizontally(css(".panel"))
+    for target in [stage(), "Dip it in the vat"] {
+      box = tab.bounding_box(target)
+      expect box.y >= 0.0 and box.y + box.height <= F64(height)
+    }
+  }
 }

@@ -10,12 +10,12 @@ pub view LinePanel() {
 
   if @studio.percent_turned() < 100 {
     <h2>"In the air"</h2>
-    <p>
+    <p class="lore">
       "Oxygen turns the dye back into indigo, which is blue, and won't wash out of the threads."
     </p>
   } else {
     <h2>"Indigo"</h2>
-    <p>"Every dip makes it darker. Tie it a new way, and the patterns will lie over each other."</p>
+    <p class="lore">"Every dip makes it darker. Tie it a new way, and the patterns will lie over each other."</p>
   }
   <Gauge label="Turned blue" percent={@studio.percent_turned()}/>
   <p class="tally">"After {@studio.dips.with_noun("dip", "dips")}"</p>

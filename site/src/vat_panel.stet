@@ -10,7 +10,7 @@ pub view SoakingPanel() {
   live studio = workshop.studio
 
   <h2>"In the vat"</h2>
-  <p>
+  <p class="lore">
     "The dye soaks the outside first, and then seeps through the layers. It's yellow-green, "
     "because it has no oxygen in here."
   </p>
@@ -29,7 +29,7 @@ pub view SoakingPanel() {
 
 pub view LiftedPanel() {
   <h2>"Dripping"</h2>
-  <p>"Air can only get at the outside, so that's all that turns. The inside is still green."</p>
+  <p class="lore">"Air can only get at the outside, so that's all that turns. The inside is still green."</p>
   <Gauge label="Turned blue" percent={workshop.studio.percent_turned()}/>
   <Peek/>
   <footer>
