@@ -142,6 +142,12 @@ h2 { font: 500 1.45rem var(--font-heading); color: var(--indigo) }
 .panel > .peek { flex: 0 1 20rem; min-height: 6rem; container-type: size }
 .peek .swatch { width: 100cqmin }
 
+.shades { display: grid; grid-template-columns: repeat(5, 1fr); gap: 0.5rem; margin: 0.25rem 0 0; padding: 0; list-style: none }
+.shades li { margin: 0; font-size: 0.78rem; text-align: center; color: var(--muted-foreground) }
+.shades div { height: clamp(2rem, 9dvh, 5rem); margin-bottom: 0.35rem; border-radius: 0.3rem }
+.shades [aria-current="true"] { font-weight: 700; color: var(--indigo) }
+.shades [aria-current="true"] div { outline: 2px solid #d65f45; outline-offset: 2px }
+
 .cloth-buttons { position: absolute; inset: 0.75rem 0.75rem auto; display: flex; justify-content: space-between; pointer-events: none }
 .cloth-buttons button { border-radius: 1.25rem; background: rgb(14 18 36 / 0.7); color: var(--paper); pointer-events: auto }
 .cloth-buttons button:hover { background: var(--indigo) }

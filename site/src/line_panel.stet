@@ -1,6 +1,8 @@
 // The controls for a cloth that's opening, or hanging on the line.
 import icons { Icon }
 import ./gauge { Gauge }
+import ./picture/color { color_of }
+import ./rules/shades { Shade, deepest_shade }
 import ./save_button { SaveButton }
 import ./workshop
 
@@ -15,17 +17,42 @@ pub view LinePanel() {
     </p>
   } else {
     <h2>"Indigo"</h2>
-    <p class="lore">"Every dip makes it darker. Tie it a new way, and the patterns will lie over each other."</p>
+    <p class="lore">
+      "Every dip makes it darker. Tie it a new way, and the patterns will lie over each other."
+    </p>
   }
   <Gauge label="Turned blue" percent={@studio.percent_turned()}/>
   <p class="tally">"After {@studio.dips.with_noun("dip", "dips")}"</p>
+  <Shades/>
   <SaveButton dyes={@studio.cloth.dyes}/>
   <footer>
     <button disabled={@is_opening} on.click={workshop.take_down()}>
       <Icon name={icons.shrink}/>"Tie it a new way"
     </button>
-    <button class="primary" disabled={@is_opening} on.click={workshop.dip_again()}>
+    <button
+      class="primary"
+      autofocus={not @is_opening}
+      disabled={@is_opening}
+      on.click={workshop.dip_again()}
+    >
       <Icon name={icons.droplet}/>"Dip it again"
     </button>
   </footer>
+}
+
+view Shades() {
+  live deepest = deepest_shade(workshop.studio.cloth.dyes)
+
+  <fieldset>
+    <legend>"Its deepest blue, by the dyers' names"</legend>
+    <ol class="shades">
+      for shade in Shade.all {
+        color = color_of(shade.dye())
+        <li aria-current={@deepest == shade}>
+          <div style.background-color="rgb({color.red} {color.green} {color.blue})"></div>
+          {shade.title}
+        </li>
+      }
+    </ol>
+  </fieldset>
 }

@@ -1,4 +1,4 @@
-import test_tabs { becomes_true, wait }
+import test_tabs { becomes_true, css, wait }
 import ./helpers {
   color, dye_and_open, hint, hold, is_blue, is_green, is_white, open_calm_workshop, percent, tally,
   use_tool,
@@ -65,7 +65,7 @@ test "a second dip is darker" {
   })
 
   expect is_blue(blues[0]) and is_blue(blues[1]) and blues[1].b < blues[0].b - 30
-  expect tab.is_visible("Shelf (1)")
+  expect tab.texts(css(".shades [aria-current=true]")) == ["Ai"] and tab.is_visible("Shelf (1)")
   expect percent(tab) == 100 and tally(tab) == "After 2 dips"
 }
 
