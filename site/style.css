@@ -16,6 +16,7 @@ body { margin: 0; background: var(--paper) }
   display: grid;
   grid-template: "stage title" auto "stage panel" minmax(0, 1fr) / minmax(0, 1fr) 23rem;
   height: 100dvh;
+  background: var(--paper);
 }
 
 .workshop > header { grid-area: title; padding: 1.25rem var(--margin) 0 }
