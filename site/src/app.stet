@@ -1,4 +1,5 @@
 import icons { Icon }
+import site
 import widgets/dialog
 import widgets/shortcuts
 import widgets/toasts
@@ -9,6 +10,8 @@ import ./stage { Stage }
 import ./tying_panel { TyingPanel }
 import ./vat_panel { LiftedPanel, SoakingPanel }
 import ./workshop
+
+const config = site.Config { wasm: ["site/src/picture/painter"] }
 
 type Shortcut = undo | let_go
 

@@ -12,7 +12,13 @@ pub view SaveButton(dyes: [Dye], is_small: Bool = false) {
     }
   }
 
-  <button class.ghost={is_small} class.icon={is_small} class.small={is_small} aria-label="Save a picture" on.click={await save()}>
+  <button
+    class.ghost={is_small}
+    class.icon={is_small}
+    class.small={is_small}
+    aria-label="Save a picture"
+    on.click={await save()}
+  >
     <Icon name={icons.download}/>
     if not is_small { "Save a picture" }
   </button>

@@ -29,7 +29,9 @@ pub view SoakingPanel() {
 
 pub view LiftedPanel() {
   <h2>"Dripping"</h2>
-  <p class="lore">"Air can only get at the outside, so that's all that turns. The inside is still green."</p>
+  <p class="lore">
+    "Air can only get at the outside, so that's all that turns. The inside is still green."
+  </p>
   <Gauge label="Turned blue" percent={workshop.studio.percent_turned()}/>
   <Peek/>
   <footer>

@@ -52,9 +52,9 @@ pub fn refusal_text(refusal: Refusal) -> Text {
 }
 
 pub table picture_description(phase: Phase) -> Str {
-  :tying => "The cloth, on a wooden table"
+  :tying   => "The cloth, on a wooden table"
   :soaking => "The bundle, under the green water of the vat"
-  :lifted => "The bundle, dripping over the vat"
+  :lifted  => "The bundle, dripping over the vat"
   :opening => "The bundle, coming undone"
   :hanging => "The cloth, pegged on a line"
 }

@@ -1,9 +1,9 @@
 // Keeps the canvas up to date with the scene.
 import browser
 import ../picture/camera { stage_for }
-import ../picture/painter { Painter }
+import ../picture/painter { Painter, new_painter, paint, set_shape }
 import ../picture/scene { Place, Scene }
-import ../rules/point { Bounds }
+import ../rules/point { Bounds, Point }
 import ../rules/studio { Studio }
 import ./bindings { draw_bindings }
 import ./pen { Pen, put_pixels, spare_pen, use_shadow }
@@ -13,23 +13,28 @@ import ./yard { draw_drops, draw_pegs, draw_yard }
 
 pub type Easel {
   pen: Pen,
-  painter: Painter = Painter(),
+  painter: Painter,
   // This holds the picture of the cloth, which is kept until its shape or its dye changes.
   cloth: Pen,
+  cloth_corner: Point = Point {},
   dye_version: Int = -1,
 }
 
-pub fn Easel.new(pen: Pen) -> Easel { Easel { pen, cloth: spare_pen() } }
+pub fn Easel.new(pen: Pen) -> Easel { Easel { pen, painter: new_painter(), cloth: spare_pen() } }
 
 pub fn Easel.show(edit self, scene: Scene, studio: Studio) {
   is_resized = fit(@pen.canvas)
   stage = stage_for(F64(@pen.canvas.width), F64(@pen.canvas.height))
   is_reshaped = is_resized or scene.is_reshaped
   is_recolored = is_reshaped or studio.dye_version != @dye_version
-  if is_reshaped { @painter.shape(scene.mesh(), stage) }
+  if is_reshaped {
+    set_shape(edit @painter, scene.mesh(), stage, scene.stride())
+  }
+
   if is_recolored {
-    raster = @painter.raster
-    put_pixels(@cloth, @painter.pixels(studio.cloth.dyes), raster.width, raster.height)
+    picture = paint(@painter, studio.cloth.dyes)
+    put_pixels(@cloth, picture.pixels, picture.width, picture.height)
+    @cloth_corner = Point { x: F64(picture.left), y: F64(picture.top) }
     @dye_version = studio.dye_version
   }
 
@@ -81,7 +86,7 @@ fn Easel.draw_cloth(self, scene: Scene) {
     use_shadow(@pen, 7.0, "rgb(10 8 8 / {(0.6 - 0.6 * scene.share_of(:yard)).to_fixed(2)})")
   }
 
-  @pen.draw_image(@cloth.canvas, @painter.raster.left, @painter.raster.top)
+  @pen.draw_image(@cloth.canvas, @cloth_corner.x, @cloth_corner.y)
   @pen.restore()
   draw_bindings(@pen, scene.bench.bindings, scene.bench.camera)
   @pen.restore()

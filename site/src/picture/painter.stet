@@ -1,4 +1,4 @@
-// Turns the cloth's mesh and dye into pixels.
+// Turns the cloth's mesh and dye into pixels. This is most of a frame's work, so it runs as Wasm.
 import ../rules/dye { Dye }
 import ../rules/grid { patch_count }
 import ../rules/point { Bounds }
@@ -7,19 +7,29 @@ import ./mesh { Vertex, bounds_of, brightness_of }
 import ./raster { Raster }
 import ./shading { plain_weave, shaded }
 
-pub type Painter { pub readonly raster: Raster, brightness: List<F64>, weave: List<F64> }
+pub unique type Painter { raster: Raster, brightness: List<F64>, weave: List<F64> }
 
-pub fn Painter.new() -> Painter {
+// A picture of the cloth, and where it goes on the stage.
+pub data Picture { left: Int, top: Int, width: Int, height: Int, pixels: List<u8> }
+
+export fn new_painter() -> Painter {
   Painter { raster: Raster(), brightness: List.filled(patch_count, 1.0), weave: plain_weave() }
 }
 
-// This is the slow half, and isn't needed while only the dye is changing.
-pub fn Painter.shape(edit self, mesh: [Vertex], stage: Bounds) {
-  @brightness = brightness_of(mesh)
-  @raster.draw(mesh, bounds_of(mesh).cut_to(stage))
+// This isn't needed again while only the dye is changing.
+export fn set_shape(edit painter: Painter, mesh: [Vertex], stage: Bounds, stride: Int) {
+  painter.brightness = brightness_of(mesh)
+  painter.raster = Raster.of(mesh, bounds_of(mesh).cut_to(stage), stride)
 }
 
-pub fn Painter.pixels(self, dyes: [Dye]) -> List<u8> {
-  colors = List.filled_by(patch_count, patch => color_of(dyes[patch]) * @brightness[patch])
-  shaded(@raster, colors, @weave)
+export fn paint(painter: Painter, dyes: [Dye]) -> Picture {
+  colors = List.filled_by(patch_count, patch => color_of(dyes[patch]) * painter.brightness[patch])
+  raster = painter.raster
+  Picture {
+    left: raster.left,
+    top: raster.top,
+    width: raster.width,
+    height: raster.height,
+    pixels: shaded(raster, colors, painter.weave),
+  }
 }

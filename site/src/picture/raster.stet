@@ -25,12 +25,19 @@ Corner is vector
 
 pub fn Raster.new() -> Raster { Raster {} }
 
-pub fn Raster.draw(edit self, mesh: [Vertex], area: Bounds) {
-  @clear(area)
-  var upper = @corners_in(0, mesh)
-  for row in 1..side {
-    lower = @corners_in(row, mesh)
-    for column in 1..side {
+// A triangle spans `stride` patches each way.
+pub fn Raster.of(mesh: [Vertex], area: Bounds, stride: Int) -> Raster {
+  var raster = Raster.bare_around(area)
+  raster.draw(mesh, stride)
+  raster
+}
+
+fn Raster.draw(edit self, mesh: [Vertex], stride: Int) {
+  lines = List.filled_by((side - 1).ceil_div(stride) + 1, i => min(i * stride, side - 1))
+  var upper = @corners_in(0, lines, mesh)
+  for row in lines[1..] {
+    lower = @corners_in(row, lines, mesh)
+    for column in 1..lines.size {
       (a, b, c, d) = (upper[column - 1], upper[column], lower[column - 1], lower[column])
       if @hides(a) and @hides(b) and @hides(c) and @hides(d) { continue }
       @fill(a, b, c)
@@ -41,23 +48,22 @@ pub fn Raster.draw(edit self, mesh: [Vertex], area: Bounds) {
   }
 }
 
-// The lists are kept from one frame to the next, since they're large. There's a bare pixel to spare
-// on each side of the area.
-fn Raster.clear(edit self, area: Bounds) {
-  @left = area.left.floor().to_int_clamped() - 1
-  @top = area.top.floor().to_int_clamped() - 1
-  @width = area.width().to_int_clamped(0) + 4
-  @height = area.height().to_int_clamped(0) + 4
-  size = @width * @height
-  missing = max(size - @orders.size, 0)
-  @orders.grow_by(missing, bare)
-  @rows.grow_by(missing, 0.0)
-  @columns.grow_by(missing, 0.0)
-  for pixel in 0..size { @orders[pixel] = bare }
+// There's a pixel to spare on each side of the area.
+fn Raster.bare_around(area: Bounds) -> Raster {
+  (width, height) = (area.width().to_int_clamped(0) + 4, area.height().to_int_clamped(0) + 4)
+  Raster {
+    left: area.left.floor().to_int_clamped() - 1,
+    top: area.top.floor().to_int_clamped() - 1,
+    width,
+    height,
+    orders: List.filled(width * height, bare),
+    rows: List.filled(width * height, 0.0),
+    columns: List.filled(width * height, 0.0),
+  }
 }
 
-fn Raster.corners_in(self, row: Int, mesh: [Vertex]) -> List<Corner> {
-  List.filled_by(side, column => {
+fn Raster.corners_in(self, row: Int, columns: [Int], mesh: [Vertex]) -> List<Corner> {
+  columns.map(column => {
     vertex = mesh[patch_at(row, column)]
     (x, y) = (vertex.x - F64(@left), vertex.y - F64(@top))
     Corner { x, y, order: vertex.order, row: F64(row), column: F64(column) }

@@ -97,6 +97,11 @@ pub fn Scene.share_of(self, place: Place) -> F64 {
     + (if place == @last_place { @fade } else { 0.0 })
 }
 
+// A cloth on the line has no creases, so fewer and larger triangles will do for it.
+pub fn Scene.stride(self) -> Int {
+  if @pegged == 1.0 { 3 } else { 1 }
+}
+
 pub fn Scene.mesh(self) -> List<Vertex> {
   hung = @hung else return @bench.mesh()
   on_line = hung.flap.mesh()

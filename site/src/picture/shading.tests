@@ -4,14 +4,13 @@ import ./mesh { Vertex }
 
 type Picture { raster: Raster, pixels: List<u8> }
 
-fn painted(place: fn(F64, F64) -> Vertex) -> Picture {
+fn painted(place: fn(F64, F64) -> Vertex, stride: Int = 1) -> Picture {
   mesh = List.filled_by(patch_count, patch => place(home_of(patch).x, home_of(patch).y))
   colors = List.filled_by(patch_count, patch => {
     Color { red: home_of(patch).x * 2.0 + 0.5, green: home_of(patch).y * 2.0 + 0.5, blue: 9.5 }
   })
 
-  var raster = Raster()
-  raster.draw(mesh, Bounds { left: -4.0, top: -4.0, right: 260.0, bottom: 260.0 })
+  raster = Raster.of(mesh, Bounds { left: -4.0, top: -4.0, right: 260.0, bottom: 260.0 }, stride)
   Picture { pixels: shaded(raster, colors, List.filled(weave_side * weave_side, 0.0)), raster }
 }
 
@@ -21,7 +20,7 @@ fn Picture.at(self, x: Int, y: Int) -> List<u8> {
 }
 
 test "a flat cloth is painted with no gaps, and its colors blend between patches" {
-  picture = painted((x, y) => Vertex { x: x * 2.0, y: y * 2.0 })
+  picture = painted((x, y) => Vertex { x: x * 2.0, y: y * 2.0 }, stride: each(1, 3))
   for y in 1..253 {
     for x in 1..253 { expect picture.at(x, y) == [u8(x), u8(y), 9, 255] }
   }

@@ -27,7 +27,9 @@ pub data Layout { pile: Frozen<Pile>, bindings: List<Binding> = [] }
 
 pub fn Layout.after(self, move: Move) -> Layout fails Refusal {
   if not move.tool.is_binding and not @bindings.is_empty() { fail Refusal.is_bound }
-  if move.tool is :scrunch | :pinch | :twist and not @pile.is_near(move.from) { fail Refusal.no_hold }
+  if move.tool is :scrunch | :pinch | :twist and not @pile.is_near(move.from) {
+    fail Refusal.no_hold
+  }
 
   match move.tool {
     :scrunch => @reshaped(scrunched(@pile, move.from, move.to))

@@ -37,7 +37,9 @@ pub fn Pile.bounds(self) -> Bounds {
 }
 
 // Whether a hand at this point could take hold of the cloth.
-pub fn Pile.is_near(self, point: Point) -> Bool { @spots.any(spot => spot.at.distance_to(point) < 4.0) }
+pub fn Pile.is_near(self, point: Point) -> Bool {
+  @spots.any(spot => spot.at.distance_to(point) < 4.0)
+}
 
 // The pile after a move that sends each position on the table to a landing.
 pub fn Pile.rearranged(self, land: fn(Point) -> Landing) -> Pile {
