@@ -121,3 +121,19 @@ test "on a phone, the cloth and the next step are both in view" {
     }
   }
 }
+
+test "a new cloth stops whatever was under way" {
+  set_time_limit(120s)
+  tab = open_workshop()
+  tab.click("Spiderweb")
+  tab.click("Dip it in the vat")
+  wait(1s)
+  tab.click("New cloth")
+  wait(3s)
+  expect tally(tab) == "Lying flat" and is_white(color(tab, (-200.0, -200.0)))
+}
+
+test "pressing things at random breaks nothing" {
+  set_time_limit(300s)
+  open_workshop().run_random_steps(40)
+}

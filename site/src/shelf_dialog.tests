@@ -46,3 +46,17 @@ test "a cloth is thrown away only after asking" {
   tab.click("Throw away")
   expect tab.count(css(".shelf li")) == 0 and tab.has_text(css(".shelf"), "nothing here yet")
 }
+
+test "the newest cloth is first, and changing to another keeps the one that was out" {
+  set_time_limit(120s)
+  tab = soak_a_cloth()
+  tab.click("Lift it out")
+  tab.click("Put it back")
+  tab.click("New cloth")
+  tab.click("Dip it in the vat")
+  wait(1s)
+  tab.click("Shelf (1)")
+  tab.click("Dye it again")
+  tab.click("Shelf (2)")
+  expect tab.texts(css(".shelf li p")) == ["1 dip", "2 dips"]
+}
