@@ -1,5 +1,6 @@
 import ./folds { folded }
-import ./grid { patch_at }
+import ./gathers { pinched }
+import ./grid { home_of, patch_at }
 
 fn point(x: F64, y: F64) -> Point { Point { x, y } }
 
@@ -40,4 +41,15 @@ test "a block clamps the area of its shape" {
   expect (clamped_by(:round, point(83.5, 63.5)) - 1257).abs() < 15
   expect clamped_by(:square, point(83.5, 83.5)) == 40 * 40
   expect (clamped_by(:triangle, point(63.5, 33.5)) - 1169).abs() < 15
+}
+
+test "a band around a tuft clamps a ring, and not the cloth that the tuft lies on" {
+  middle = point(64.0, 64.0)
+  pile = pinched(Pile.flat(), middle, point(94.0, 64.0))
+  grips = grips_of_band(pile, point(74.0, 60.0), point(74.0, 68.0), true)
+  for patch, grip in grips {
+    off_ring = (home_of(patch).distance_to(middle) - 20.0).abs()
+    if off_ring < 1.2 { expect grip == full_grip }
+    if off_ring > 4.0 { expect grip == 0 }
+  }
 }

@@ -50,6 +50,13 @@ test "one block leaves a white mark in every leaf" {
   }
 }
 
+test "a band leaves a white line, and a string a pale one" {
+  var cloth = tied([move(:band, (30.0, 0.0), (30.0, 9.0)), move(:string, (90.0, 0.0), (90.0, 9.0))])
+  leave(edit cloth, :vat(0))
+  expect [30, 60, 90].map(column => Int(cloth.dyes[patch_at(50, column)].green))
+    == [0, 10_000, 3000]
+}
+
 test "each dip adds to the blue" {
   var cloth = Cloth()
   for dips in 1..=3 {

@@ -123,3 +123,9 @@ test "dipping again the same way doubles the blue in every patch" {
   studio.wait(300)
   expect studio.cloth.dyes == once.map(dye => Dye { blue: 2 * dye.blue })
 }
+
+test "another cloth has a new version of its dye, so that it's drawn" {
+  var studio = Studio()
+  studio.start_on(Cloth.dyed(List.filled(patch_count, Dye { blue: 9000 })), 1)
+  expect studio.dye_version != Studio().dye_version and studio.is_resting()
+}
