@@ -83,8 +83,12 @@ fn draw_skin(pen: Pen, seconds: F64) {
       Point.toward(angle) * (radius + 22.0 * hills(angle * 2.5, radius / 60.0 + seconds * 0.1, 53))
     })
 
-    color = if streak % 3 == 0 { "rgb(130 110 200 / 0.1)" } else { "rgb(205 130 75 / 0.11)" }
-    stroke_path(pen, points, 7.0 + 6.0 * speckle(streak, 3, 52), color)
+    // Faint strokes that get shorter and wider add up to one with soft ends.
+    color = if streak % 3 == 0 { "rgb(130 110 200 / 0.04)" } else { "rgb(215 135 80 / 0.04)" }
+    width = 4.0 + 3.0 * speckle(streak, 3, 52)
+    for trim in 0..4 {
+      stroke_path(pen, points[trim * 2..16 - trim * 2], width * F64(trim + 1), color)
+    }
   }
 }
 

@@ -39,7 +39,7 @@ fn Raster.draw(edit self, mesh: [Vertex], stride: Int) {
     lower = @corners_in(row, lines, mesh)
     for column in 1..lines.size {
       (a, b, c, d) = (upper[column - 1], upper[column], lower[column - 1], lower[column])
-      if @hides(a) and @hides(b) and @hides(c) and @hides(d) { continue }
+      if @hides(a) and @hides(b) and @hides(c) and @hides(d) and @hides((a + d) / 2.0) { continue }
       @fill(a, b, c)
       @fill(b, d, c)
     }
@@ -70,7 +70,8 @@ fn Raster.corners_in(self, row: Int, columns: [Int], mesh: [Vertex]) -> List<Cor
   })
 }
 
-// Most of a wad is buried. A square whose corners are all well covered is taken to be hidden.
+// Most of a wad is buried. A square whose corners and middle are well covered is taken to be
+// hidden.
 fn Raster.hides(self, corner: Corner) -> Bool {
   pixel = pixel_from(corner.y, @height - 1) * @width + pixel_from(corner.x, @width - 1)
   @orders[pixel] > corner.order + 1.0
