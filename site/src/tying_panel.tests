@@ -1,0 +1,96 @@
+import test_tabs { BrowserTab, TestColor, css, wait }
+import ./helpers { color, hint, hold, is_green, open_workshop, percent, point, tally }
+
+with test_tabs
+
+const too_thick = "That would make it too thick. Try a shorter drag, or bind it and dip it."
+
+// The figures below depend on the pause, since the camera is still closing in on the new shape.
+fn drag_long(tab: BrowserTab, tool: Str, times: Int = 1) {
+  tab.click(tool)
+  for _ in 0..times {
+    hold(tab, (0.0, 0.0), (350.0, 0.0))
+    tab.pointer_up()
+    wait(1s)
+  }
+}
+
+// The colors along a line through the middle of the stage.
+fn cross_section(tab: BrowserTab) -> List<TestColor> {
+  List.filled_by(9, i => color(tab, (F64(i - 4) * 40.0, 0.0)))
+}
+
+test "a third long scrunch is refused, and the wad keeps its white" {
+  set_time_limit(120s)
+  tab = open_workshop()
+  drag_long(tab, "Scrunch", times: 2)
+  expect tally(tab) == "2 moves, 286 layers thick" and hint(tab) != too_thick
+  drag_long(tab, "Scrunch")
+  expect tally(tab) == "2 moves, 286 layers thick" and hint(tab) == too_thick
+
+  drag_long(tab, "Scrunch", times: 2)
+  tab.click("Dip it in the vat")
+  wait(5s)
+  expect percent(tab) == 66
+}
+
+test "six long twists leave a wad that stays green inside" {
+  set_time_limit(120s)
+  tab = open_workshop()
+  drag_long(tab, "Twist", times: 6)
+  expect tally(tab) == "2 moves, 77 layers thick"
+  tab.click("Dip it in the vat")
+  wait(5s)
+  expect percent(tab) == 77
+  tab.click("Lift it out")
+  wait(25s)
+  expect percent(tab) == 16
+
+  peek = css(".peek canvas")
+  size = tab.bounding_box(peek).width
+  expect is_green(tab.color_at(peek, size * 0.5, size * 0.5))
+}
+
+test "a second long pinch is refused" {
+  set_time_limit(120s)
+  tab = open_workshop()
+  drag_long(tab, "Pinch", times: 2)
+  expect tally(tab) == "1 move, 22 layers thick" and hint(tab) == too_thick
+}
+
+test "Undo after a refused scrunch takes back the one before it" {
+  set_time_limit(120s)
+  tab = open_workshop()
+  drag_long(tab, "Scrunch", times: 3)
+  tab.click("Undo")
+  expect tally(tab) == "1 move, 27 layers thick"
+}
+
+test "a wad that's too thick to scrunch can still be bound" {
+  set_time_limit(120s)
+  tab = open_workshop()
+  drag_long(tab, "Scrunch", times: 3)
+  drag_long(tab, "Band")
+  expect tally(tab) == "3 moves, 286 layers thick"
+  drag_long(tab, "Scrunch")
+  expect hint(tab) == "It's bound now. Undo the bindings to shape it some more."
+}
+
+test "the cloth follows a drag only while it's thin enough" {
+  set_time_limit(120s)
+  tab = open_workshop()
+  drag_long(tab, "Twist", times: 2)
+  wait(1s)
+  at_rest = cross_section(tab)
+
+  hold(tab, (0.0, 0.0), (40.0, 0.0))
+  expect cross_section(tab) != at_rest
+  point(tab, (350.0, 0.0))
+  wait(500ms)
+  expect cross_section(tab) == at_rest
+  point(tab, (40.0, 0.0))
+  wait(500ms)
+  expect cross_section(tab) != at_rest
+  tab.pointer_up()
+  expect tally(tab).starts_with("3 moves")
+}
