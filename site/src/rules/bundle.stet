@@ -2,8 +2,7 @@
 import ./contacts { are_real, contacts_of }
 import ./dye { Contact }
 import ./layers { depths_of }
-import ./moves { Layout, Move, Refusal }
-import ./pile { Pile }
+import ./moves { Layout, Move, Refusal, most_layers }
 
 pub const most_moves = 20
 
@@ -16,6 +15,7 @@ pub type Bundle {
   // The bundle as it was before its last move.
   pub readonly before: Frozen<Bundle>?,
 }
+  claim @thickness <= most_layers
   claim are_real(@contacts, @layout.pile)
   claim if @moves.is_empty() { @layout.pile.is_flat() and @layout.bindings.is_empty() }
   claim match @before {
@@ -26,7 +26,7 @@ pub type Bundle {
 pub fn Bundle.flat() -> Bundle {
   claim result.moves.is_empty()
 
-  layout = Layout { pile: Frozen.of(Pile.flat()) }
+  layout = Layout.flat()
   Bundle { moves: [], contacts: contacts_of(layout), layout, thickness: 1, before: none }
 }
 

@@ -110,7 +110,7 @@ test "no contact reaches across a tight band" (strokes: [Stroke; 3], last: Strok
 // Each stroke starts on a patch, as a hand's would, and may be as long as a wide screen allows.
 data Grab { tool: Tool, patch: u16, x: i8, y: i8 }
 
-test "any tying stays small, and opens with each patch in its place" (grabs: [Grab; 6]) {
+test "any tying stays small and thin, and opens with each patch in its place" (grabs: [Grab; 6]) {
   set_time_limit(120s)
   var cloth = Cloth()
   for grab in grabs {
@@ -119,6 +119,7 @@ test "any tying stays small, and opens with each patch in its place" (grabs: [Gr
     cloth.tie(Move { tool: grab.tool, from, to }) catch _ {}
     bounds = cloth.bundle.layout.pile.bounds()
     expect bounds.width() < 500.0 and bounds.height() < 500.0
+    expect cloth.bundle.thickness <= 300
   }
 
   open(edit cloth)

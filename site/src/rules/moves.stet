@@ -2,8 +2,11 @@
 import ./bindings { Binding, Shape, band_across, block_on }
 import ./folds { folded, pleated }
 import ./gathers { pinched, scrunched, twisted }
+import ./layers { depths_of }
 import ./pile { Pile }
 import ./point { Point }
+
+pub const most_layers = 300
 
 pub table Tool | is_binding: Bool {
   scrunch      | false
@@ -23,7 +26,11 @@ pub data Move { tool: Tool, from: Point, to: Point }
 pub type Refusal = misses | no_hold | is_bound | is_full
 
 // The shape that some moves have left the cloth in.
-pub data Layout { pile: Frozen<Pile>, bindings: List<Binding> = [] }
+pub type Layout { pub readonly pile: Frozen<Pile>, pub readonly bindings: List<Binding> = [] }
+  // The cloth is only ever tied or drawn from a layout, so this limits both.
+  claim every depth in depths_of(@pile) { depth < most_layers }
+
+pub fn Layout.flat() -> Layout { Layout { pile: Frozen.of(Pile.flat()) } }
 
 pub fn Layout.after(self, move: Move) -> Layout fails Refusal {
   if not move.tool.is_binding and not @bindings.is_empty() { fail Refusal.is_bound }
