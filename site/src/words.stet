@@ -48,6 +48,7 @@ pub fn refusal_text(refusal: Refusal) -> Text {
     :no_hold => "Start on the cloth itself, and drag from there."
     :is_bound => "It's bound now. Undo the bindings to shape it some more."
     :is_full => "{most_moves} moves are all that this cloth will take. Undo one, or dip it."
+    :too_thick => "That would make it too thick. Try a shorter drag, or bind it and dip it."
   }
 }
 

@@ -2,7 +2,6 @@
 import math { pi }
 import ../rules/bindings { Band, grips_of }
 import ../rules/grid { home_of, patch_count }
-import ../rules/layers { depths_of }
 import ../rules/moves { Layout }
 import ../rules/noise { eased, hills }
 import ../rules/point { Point }
@@ -11,10 +10,9 @@ import ./mesh { Vertex, smoothed }
 // The rules see flat layers with straight edges. This makes them limp.
 pub fn pose_of(layout: Layout) -> List<Vertex> {
   grips = grips_of(layout.pile, layout.bindings)
-  depths = depths_of(layout.pile)
   heights = smoothed(smoothed(List.filled_by(patch_count, patch => {
     home = home_of(patch)
-    thickness = F64(depths[patch]).sqrt()
+    thickness = F64(layout.depths[patch]).sqrt()
     relief = thickness * 2.6 + wrinkle(home) + min(thickness, 3.5) * crinkle(home)
     relief * (1.0 - F64(grips[patch]) / 250.0)
   })))

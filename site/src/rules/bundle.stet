@@ -1,7 +1,6 @@
 // The cloth as it's tied up, which remembers each shape that it had on the way.
 import ./contacts { are_real, contacts_of }
 import ./dye { Contact }
-import ./layers { depths_of }
 import ./moves { Layout, Move, Refusal, most_layers }
 
 pub const most_moves = 20
@@ -35,7 +34,7 @@ pub fn with_move(before: Frozen<Bundle>, move: Move) -> Bundle fails Refusal {
 
   if before.moves.size >= most_moves { fail Refusal.is_full }
   layout = before.layout.after(move)
-  thickness = 1 + (depths_of(layout.pile).max() else 0)
+  thickness = 1 + (layout.depths.max() else 0)
   Bundle {
     moves: copy before.moves + [move],
     contacts: contacts_of(layout),

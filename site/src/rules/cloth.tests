@@ -75,6 +75,76 @@ test "a move is refused if it misses, if it would fold a band, or if there are t
   expect tied([band; 21]) fails Refusal.is_full
 }
 
+// Folds the cloth exactly in half, across and down by turns.
+fn halvings(count: Int) -> List<Move> {
+  List.filled_by(count, i => {
+    near_edge = 127.5 - 128.0 / F64(1 << (i / 2))
+    if i % 2 == 0 {
+      move(:fold, (near_edge, 127.5), (127.5, 127.5))
+    } else {
+      move(:fold, (127.5, near_edge), (127.5, 127.5))
+    }
+  })
+}
+
+test "the cloth can be folded in half eight times, but not nine" {
+  expect tied(halvings(8)).bundle.thickness == 256
+  expect tied(halvings(9)) fails Refusal.too_thick
+}
+
+test "300 layers are allowed, and 301 aren't" {
+  // This is 20 leaves across by 15 down.
+  var cloth = tied([
+    move(:pleat, (-0.5, 0.0), (12.3, 0.0)),
+    move(:fold, (-0.5, 0.0), (12.3, 0.0)),
+    move(:pleat, (0.0, -0.5), (0.0, 25.1)),
+    move(:pleat, (0.0, 7.3), (0.0, 17.3)),
+  ])
+  expect cloth.bundle.thickness == 300
+
+  for tool in Tool.all.filter(tool => tool.is_binding) {
+    cloth.tie(move(tool, (9.0, 9.0), (9.0, 15.0)))
+  }
+
+  expect cloth.bundle.moves.size == 9 and cloth.bundle.thickness == 300
+
+  scrunch = move(:scrunch, (64.0, 64.0), (114.0, 64.0))
+  expect tied([scrunch, move(:scrunch, (55.0, 63.0), (105.0, 63.0))]).bundle.thickness == 300
+
+  // This one would make 301.
+  expect tied([scrunch, move(:scrunch, (58.0, 69.0), (108.0, 69.0))]) fails Refusal.too_thick
+}
+
+test "every way of shaping can be too thick, but any other refusal comes first" {
+  set_time_limit(120s)
+
+  // A crease that's beyond the cloth only turns it over, so these use up moves and add no layers.
+  turnovers = List.filled_by(12, i => {
+    if i % 2 == 0 {
+      move(:fold, (0.0, 0.0), (400.0, 0.0))
+    } else {
+      move(:fold, (400.0, 0.0), (0.0, 0.0))
+    }
+  })
+
+  var thick = tied(halvings(8))
+  var bound = tied(halvings(8) + [move(:band, (123.0, 120.0), (123.0, 127.0))])
+  var full = tied(turnovers + halvings(8))
+  for tool in Tool.all.filter(tool => not tool.is_binding) {
+    shaping = if tool == :fold {
+      halvings(9)[8]
+    } else {
+      move(tool, (123.5, 123.5), (173.5, 123.5))
+    }
+
+    expect thick.tie(shaping) fails Refusal.too_thick
+    expect bound.tie(shaping) fails Refusal.is_bound
+    expect full.tie(shaping) fails Refusal.is_full
+  }
+
+  expect thick.tie(move(:twist, (110.0, 123.5), (160.0, 123.5))) fails Refusal.no_hold
+}
+
 type Coordinate = Int where -20 <= it <= 150
 data Stroke { tool: Tool, ends: [Coordinate; 4] }
 

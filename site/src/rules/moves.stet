@@ -23,16 +23,40 @@ pub table Tool | is_binding: Bool {
 
 pub data Move { tool: Tool, from: Point, to: Point }
 
-pub type Refusal = misses | no_hold | is_bound | is_full
+pub type Refusal = misses | no_hold | is_bound | is_full | too_thick
 
 // The shape that some moves have left the cloth in.
-pub type Layout { pub readonly pile: Frozen<Pile>, pub readonly bindings: List<Binding> = [] }
+pub type Layout {
+  pub readonly pile: Frozen<Pile>,
+  // How many layers lie under each patch.
+  pub readonly depths: List<Int>,
+  pub readonly bindings: List<Binding> = [],
+}
+  claim @depths == depths_of(@pile)
   // The cloth is only ever tied or drawn from a layout, so this limits both.
   claim every depth in depths_of(@pile) { depth < most_layers }
 
-pub fn Layout.flat() -> Layout { Layout { pile: Frozen.of(Pile.flat()) } }
+pub fn Layout.flat() -> Layout {
+  claim result.pile.is_flat() and result.bindings.is_empty()
+
+  Layout.of(Pile.flat()) catch _ { panic("a flat cloth is one layer thick") }
+}
+
+fn Layout.of(take pile: Pile) -> Layout fails Refusal {
+  claim succeeds == every depth in depths_of(pile) { depth < most_layers }
+  claim if succeeds {
+    identical(result.pile.value, pile) and result.bindings.is_empty()
+  }
+
+  depths = depths_of(pile)
+  if depths.any(depth => depth >= most_layers) { fail Refusal.too_thick }
+  Layout { pile: Frozen.of(pile), depths }
+}
 
 pub fn Layout.after(self, move: Move) -> Layout fails Refusal {
+  // Only shaping a cloth that isn't bound can be refused as too thick.
+  claim if fails :too_thick { not move.tool.is_binding and @bindings.is_empty() }
+
   if not move.tool.is_binding and not @bindings.is_empty() { fail Refusal.is_bound }
   if move.tool is :scrunch | :pinch | :twist and not @pile.is_near(move.from) {
     fail Refusal.no_hold
@@ -54,15 +78,15 @@ pub fn Layout.after(self, move: Move) -> Layout fails Refusal {
 
 fn Layout.reshaped(self, take pile: Pile) -> Layout fails Refusal {
   if pile.spots == @pile.spots { fail Refusal.misses }
-  Layout { pile: Frozen.of(pile) }
+  Layout.of(pile)
 }
 
 fn Layout.banded(self, move: Move, is_tight: Bool) -> Layout fails Refusal {
   band = band_across(@pile, move.from, move.to, is_tight) else fail Refusal.misses
-  Layout { pile: @pile, bindings: copy @bindings + [Binding.band(band)] }
+  Layout { ..copy self, bindings: copy @bindings + [Binding.band(band)] }
 }
 
 fn Layout.blocked(self, move: Move, shape: Shape) -> Layout fails Refusal {
   block = block_on(@pile, shape, move.from, move.to) else fail Refusal.misses
-  Layout { pile: @pile, bindings: copy @bindings + [Binding.block(block)] }
+  Layout { ..copy self, bindings: copy @bindings + [Binding.block(block)] }
 }

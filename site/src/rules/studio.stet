@@ -52,6 +52,8 @@ pub fn Studio.is_in_hand(self) -> Bool {
 }
 
 pub fn Studio.tie(edit self, move: Move) fails Refusal {
+  claim if fails { identical(self, old self) }
+
   if @is_in_hand() { @cloth.tie(move) }
 }
 
