@@ -24,6 +24,10 @@ stroke, and Ctrl+Z or ⌘Z undoes a move.
 A few things that you may run into:
 
 - A bound cloth can't be shaped any more until its bindings are undone, and a bundle takes 20 moves.
+- A bundle can be up to 300 layers thick, as the panel counts them. A scrunch, pinch, twist, fold or pleat
+  that would make it thicker is refused. While a drag would be too thick, the cloth lies as it did
+  before the drag. A binding is never refused for thickness.
+- The creases of a lifted wad may stay green until it's opened, even where you can see them.
 - A band goes right across the cloth, however short the stroke. On a pinched tuft, it holds only that.
 - A patch holds one dip's worth of green at most, so a dip darkens it only as far as the last has turned.
 - A cloth goes on the shelf, in this browser, when it has all turned or you change to another. A reload
@@ -46,11 +50,18 @@ dye, and nothing that's done to a cloth takes blue out of it.
 tying and untying change no patch's dye, that each untying takes off one move, that a cloth with no
 moves left has every patch in its own row and column, and that only such a cloth is hung up.
 
-Those proofs go by each patch's contacts. **Working out the contacts is only tested:** where a move
-sends each patch, finding all the layers that touch, which patches are outside, and which ones a band
-or a block clamps. So are these:
+**However you shape it, the bundle is never more than 300 layers thick.** It's proved that no bundle is
+thicker, and nor is any shape that's worked out for a drag, since each one's layers are counted as it's
+made. It's proved too that a binding is never refused as too thick.
+
+**A refused move changes nothing.** It's proved that it leaves the bundle, its dye and its moves as they were.
+
+Those proofs go by each patch's contacts, and by the count of layers under it. **Working those out is
+only tested:** where a move sends each patch, finding all the layers that touch and counting them, which
+patches are outside, and which ones a band or a block clamps. So are these:
 
 - Squeezing pumps the dye deeper, and more blue looks darker.
+- A move that leaves exactly 300 layers is taken, and which refusal is shown when several apply.
 - A cloth comes off the shelf as it went on.
 - The controls, the figures and the picture. Page tests read back the canvas's pixels.
 
@@ -62,7 +73,7 @@ It's all in site/src.
 
 | Where | What |
 |-|-|
-| rules/ | Plain values and functions. Start with cloth.stet, which has the three rules, and dye.stet |
+| rules/ | Plain values and functions. Start with cloth.stet, which has the first three rules, and dye.stet. The limit on layers is in moves.stet |
 | picture/ | How the cloth looks and moves, with no browser in it. painter.stet runs as Wasm |
 | canvas/ | The calls that draw on the 2D canvas |
 | workshop.stet, shelf.stet | The page's state |
