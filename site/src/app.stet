@@ -4,6 +4,7 @@ import widgets/dialog
 import widgets/shortcuts
 import widgets/toasts
 import ./line_panel { LinePanel }
+import ./rules/studio
 import ./shelf
 import ./shelf_dialog { ShelfDialog }
 import ./stage { Stage }
@@ -12,6 +13,9 @@ import ./vat_panel { LiftedPanel, SoakingPanel }
 import ./workshop
 
 const config = site.Config { wasm: ["site/src/picture/painter"] }
+
+// Only New cloth and the shelf hand the studio another cloth.
+claim never uses studio.Studio.start_on except [workshop.new_cloth, workshop.take_out]
 
 type Shortcut = undo | let_go
 

@@ -1,7 +1,7 @@
 import test_tabs { becomes_true, css, wait }
 import ./helpers {
-  color, dye_and_open, hint, hold, is_blue, is_green, is_white, open_calm_workshop, percent, tally,
-  use_tool,
+  color, dye_and_open, hint, hold, is_blue, is_green, is_white, open_calm_workshop, percent, stage,
+  tally, use_tool,
 }
 
 with test_tabs
@@ -80,4 +80,29 @@ test "a picture of the cloth can be saved" {
   file = tab.downloads()[0]
   expect file.name == "indigo.png" and file.body[1..4] == "PNG".bytes
   expect (file.body.be32(16), file.body.be32(20)) == (some(1020), some(1020))
+}
+
+// The claims stop at the studio, so this tries the controls that could swap it for another.
+test "no control but New cloth takes the dye out of the cloth" {
+  set_time_limit(180s)
+  tab = open_calm_workshop()
+  tab.set_frame_rate(2)
+  use_tool(tab, "Disc", (-130.0, -130.0), (-50.0, -130.0))
+  tab.click("Dip it in the vat")
+  dye_and_open(tab)
+  expect becomes_true(30s, () => tab.is_visible("It's done. Dip it again for a deeper blue."))
+  tab.click("Tie it a new way")
+  wait(2s)
+  places = [(-130.0, -130.0), (130.0, -130.0), (130.0, 130.0)]
+  dyed = places.map(at => color(tab, at))
+  expect is_white(dyed[0]) and is_blue(dyed[1]) and is_blue(dyed[2])
+
+  for key in ["ctrl+z", "escape"] { tab.press_in(stage(), key) }
+  tab.click("Moons")
+  wait(2s)
+  for _ in 0..3 { tab.click("Undo") }
+  tab.click("Shelf (1)")
+  tab.click("Dye it again")
+  wait(3s)
+  expect tally(tab) == "Lying flat" and places.map(at => color(tab, at)) == dyed
 }

@@ -1,6 +1,6 @@
 // The cloth, and everything that can happen to it. No other file can change its dye.
 import ./bundle { Bundle, with_move }
-import ./dye { Breeze, Dye, aired, full_grip, has_source, soaked }
+import ./dye { Breeze, Dye, aired, full_grip, full_strength, has_source, soaked }
 import ./grid { patch_count }
 import ./moves { Move, Refusal }
 
@@ -12,6 +12,34 @@ pub type Cloth { pub readonly dyes: List<Dye>, pub readonly bundle: Frozen<Bundl
   claim every method {
     every patch in 0..patch_count { @dyes[patch].blue >= (old self).dyes[patch].blue }
   }
+  claim every method except [wait_in] { @dyes == old @dyes }
+
+// Dye enters a patch only from the vat or a patch that touches it, and never through a clamp. No
+// patch loses any or turns blue, and bare cloth on the outside does take it.
+pub spec fn soaks_only_by_touch(before: Cloth, dyes: [Dye]) -> Bool {
+  dyes.size == patch_count and every patch, contact in before.bundle.contacts {
+    (was, now) = (before.dyes[patch], dyes[patch])
+    now.blue == was.blue
+      and if now.green > was.green {
+        contact.grip < full_grip and has_source(before.dyes, before.bundle.contacts, patch)
+      } else {
+        now.green == was.green
+          and (now.green == full_strength or not contact.is_outside or contact.grip > 0)
+      }
+  }
+}
+
+// A patch turns blue when it has green dye and the air can get at it, and at no other time.
+pub spec fn airs_only_the_exposed(before: Cloth, dyes: [Dye]) -> Bool {
+  dyes.size == patch_count and every patch, contact in before.bundle.contacts {
+    (was, now) = (before.dyes[patch], dyes[patch])
+    if contact.is_outside and contact.grip < full_grip and was.green > 0 {
+      now.blue > was.blue and now.green + now.blue == was.green + was.blue
+    } else {
+      now == was
+    }
+  }
+}
 
 pub fn Cloth.new() -> Cloth {
   claim result.is_open() and every dye in result.dyes { dye == Dye {} }
@@ -30,7 +58,6 @@ pub fn Cloth.dyed(take dyes: List<Dye>) -> Cloth {
 pub fn Cloth.is_open(self) -> Bool { @bundle.moves.is_empty() }
 
 pub fn Cloth.tie(edit self, move: Move) fails Refusal {
-  claim @dyes == old @dyes
   claim if fails {
     identical(self, old self)
   } else {
@@ -42,7 +69,6 @@ pub fn Cloth.tie(edit self, move: Move) fails Refusal {
 
 // Takes back the last move, if there is one.
 pub fn Cloth.untie(edit self) {
-  claim @dyes == old @dyes
   claim @bundle.moves.size == max(old @bundle.moves.size - 1, 0)
   claim if @is_open() {
     @bundle.layout.pile.is_flat() and @bundle.layout.bindings.is_empty()
@@ -55,24 +81,9 @@ pub fn Cloth.untie(edit self) {
 pub fn Cloth.wait_in(edit self, surroundings: Surroundings, breezes: [Breeze]) {
   require breezes.size == patch_count
   claim identical(@bundle, old @bundle)
-
-  // Dye enters a patch only from the vat or a patch that touches it, and never through a clamp.
-  claim every patch in 0..patch_count {
-    if @dyes[patch].green + @dyes[patch].blue
-        != (old @dyes)[patch].green + (old @dyes)[patch].blue {
-      surroundings is :vat(_)
-        and @bundle.contacts[patch].grip < full_grip
-        and has_source(old @dyes, @bundle.contacts, patch)
-    }
-  }
-
-  // A patch turns blue when it has green dye and the air can get at it, and at no other time.
-  claim every patch, contact in @bundle.contacts {
-    (@dyes[patch].blue != (old @dyes)[patch].blue)
-      == (surroundings == :air
-        and contact.is_outside
-        and contact.grip < full_grip
-        and (old @dyes)[patch].green > 0)
+  claim match surroundings {
+    :vat(_) => soaks_only_by_touch(old self, @dyes)
+    :air => airs_only_the_exposed(old self, @dyes)
   }
 
   @dyes = match surroundings {

@@ -1,5 +1,5 @@
 // The round of tying, dipping and opening, which moves on ten times a second.
-import ./cloth { Cloth }
+import ./cloth { Cloth, airs_only_the_exposed, soaks_only_by_touch }
 import ./dye { Breeze }
 import ./grid { home_of, patch_count, side }
 import ./moves { Move, Refusal }
@@ -36,11 +36,25 @@ pub type Studio {
 }
   // The cloth is only ever hung up with every patch back in its place.
   claim if @phase == :hanging { @cloth.is_open() }
+  claim @green == green_in(@cloth)
+  // Only time changes a patch's dye. Nothing that a hand does can, short of changing cloths.
+  claim every method except [start_on, pass_moment] { @cloth.dyes == (old self).cloth.dyes }
+  // The picture and the shelf go by the version, so neither can miss a change.
+  claim every method {
+    @dye_version >= old @dye_version
+      and (@dye_version > old @dye_version or @cloth.dyes == (old self).cloth.dyes)
+  }
+  // A bundle stays tied just as it is, from when it's dipped until it's shaken open.
+  claim every method except [start_on] {
+    if old @phase is :soaking | :lifted { identical(@cloth.bundle, (old self).cloth.bundle) }
+  }
 
 pub fn Studio.new() -> Studio { Studio {} }
 
 // Puts another cloth on the table, whatever was happening to the last one.
 pub fn Studio.start_on(edit self, take cloth: Cloth, dips: Int) {
+  claim identical(@cloth, cloth) and @dips == dips and @is_in_hand()
+
   self = Studio { green: green_in(cloth), cloth, dips, dye_version: @dye_version + 1 }
 }
 
@@ -134,6 +148,12 @@ pub fn Studio.pass_moment(edit self, shaking: F64 = 0.0) {
     }
   }
 
+  claim if old @phase == :soaking {
+    soaks_only_by_touch((old self).cloth, @cloth.dyes)
+  } else {
+    airs_only_the_exposed((old self).cloth, @cloth.dyes)
+  }
+
   if @phase == :soaking or @green > 0 {
     @cloth.wait_in(if @phase == :soaking { :vat(@squeezes) } else { :air }, @breezes(shaking))
     @green = green_in(@cloth)
@@ -145,8 +165,6 @@ pub fn Studio.pass_moment(edit self, shaking: F64 = 0.0) {
 }
 
 fn Studio.make_next_move(edit self) {
-  claim @cloth.dyes == old @cloth.dyes
-
   if @phase == :opening {
     if @cloth.is_open() { @enter(:hanging) } else { @cloth.untie() }
   } else if @phase == :tying and not @plan.is_empty() {

@@ -129,3 +129,15 @@ test "another cloth has a new version of its dye, so that it's drawn" {
   studio.start_on(Cloth.dyed(List.filled(patch_count, Dye { blue: 9000 })), 1)
   expect studio.dye_version != Studio().dye_version and studio.is_resting()
 }
+
+test "undoing an open cloth, or changing its plan, leaves its dye alone" {
+  dyes = List.filled_by(patch_count, patch => Dye { green: patch % 9000, blue: patch })
+  var studio = Studio()
+  studio.start_on(Cloth.dyed(dyes), 1)
+  studio.undo()
+  studio.tie(four_pleats)
+  studio.follow(Recipe.moons.moves())
+  studio.dip()
+  studio.undo()
+  expect studio.cloth.is_open() and studio.cloth.dyes == dyes
+}
