@@ -85,25 +85,58 @@ fn Block.distance_to(self, outline: [Point], point: Point) -> F64 {
 
 // How hard each patch is pressed, by whichever binding presses it hardest.
 pub fn grips_of(pile: Pile, bindings: [Binding]) -> List<Grip> {
+  claim result.size == patch_count
+  claim every patch, grip in result { is_hardest(grip, pile, bindings, patch) }
+
   var grips = List<Grip>.filled(patch_count, 0)
   for binding in bindings {
-    added = match binding {
-      :band(band) => band.grips(pile)
-      :block(block) => block.grips(pile)
-    }
-
-    for patch, grip in added { grips[patch] = max(grips[patch], grip) }
+    for patch, grip in binding.grips(pile) { grips[patch] = max(grips[patch], grip) }
   }
 
   grips
 }
 
+// Whether this is the grip of the binding that presses the patch hardest, or 0 if there's none.
+pub spec fn is_hardest(grip: Grip, pile: Pile, bindings: [Binding], patch: Int) -> Bool {
+  require 0 <= patch < patch_count
+
+  (every binding in bindings { binding.grips(pile)[patch] <= grip })
+    and (grip == 0 or any binding in bindings { binding.grips(pile)[patch] == grip })
+}
+
+// How hard this binding would press each patch by itself.
+pub fn Binding.grips(self, pile: Pile) -> List<Grip> {
+  claim result.size == patch_count
+
+  match self {
+    :band(band) => band.grips(pile)
+    :block(block) => block.grips(pile)
+  }
+}
+
 fn Block.grips(self, pile: Pile) -> List<Grip> {
+  claim result.size == patch_count
+
+  // Whatever is inside the outline is fully clamped, in every layer.
+  claim every patch, spot in pile.spots {
+    if @distance_to(@outline(), spot.at) <= 0.0 { result[patch] == full_grip }
+  }
+
   outline = @outline()
   pile.spots.map(spot => grip_at(@distance_to(outline, spot.at), F64(full_grip)))
 }
 
 fn Band.grips(self, pile: Pile) -> List<Grip> {
+  claim result.size == patch_count
+
+  // Whatever a tight band holds is fully clamped for the band's whole width, in every layer.
+  claim every patch, spot in pile.spots {
+    offset = (spot.at - @from).dot((@to - @from).direction().quarter_turned())
+    if @is_tight and @holds(spot) and offset.abs() <= band_width / 2.0 {
+      result[patch] == full_grip
+    }
+  }
+
   across = (@to - @from).direction().quarter_turned()
   offsets = pile.spots.map(spot => (spot.at - @from).dot(across))
   (width, grip) = if @is_tight { (band_width, F64(full_grip)) } else { (string_width, string_grip) }
@@ -117,6 +150,8 @@ fn Band.grips(self, pile: Pile) -> List<Grip> {
 }
 
 fn grip_at(distance: F64, most: F64) -> Grip {
+  claim if distance <= 0.0 and most == 100.0 { result == full_grip }
+
   (most * (1.0 - distance / falloff).clamp(0.0, 1.0)).to_int_clamped(0, full_grip)
 }
 

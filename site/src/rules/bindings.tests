@@ -53,3 +53,14 @@ test "a band around a tuft clamps a ring, and not the cloth that the tuft lies o
     if off_ring > 4.0 { expect grip == 0 }
   }
 }
+
+test "where two bindings cross, the harder one holds, whichever came first" {
+  band = Band { from: point(60.0, -1.0), to: point(60.0, 128.0), tuft: 0, is_tight: true }
+  string = Band { from: point(-1.0, 60.0), to: point(128.0, 60.0), tuft: 0, is_tight: false }
+  disc = Block { shape: :round, center: point(20.0, 60.0), corner: point(30.0, 60.0) }
+  bindings = [Binding.band(band), :block(disc), :band(string)]
+  for order in [bindings[..], bindings.reversed()[..]] {
+    grips = grips_of(Pile.flat(), order)
+    expect [20, 60, 100].map(column => Int(grips[patch_at(60, column)])) == [100, 100, 70]
+  }
+}

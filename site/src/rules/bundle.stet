@@ -1,6 +1,7 @@
 // The cloth as it's tied up, which remembers each shape that it had on the way.
-import ./contacts { are_real, contacts_of }
+import ./contacts { are_bound_by, are_real, contacts_of }
 import ./dye { Contact }
+import ./grid { patch_count }
 import ./moves { Layout, Move, Refusal, most_layers }
 
 pub const most_moves = 20
@@ -16,6 +17,7 @@ pub type Bundle {
 }
   claim @thickness <= most_layers
   claim are_real(@contacts, @layout.pile)
+  claim are_bound_by(@contacts, @layout)
   claim if @moves.is_empty() { @layout.pile.is_flat() and @layout.bindings.is_empty() }
   claim match @before {
     some(before) => @moves.size > 0 and identical(before.moves, @moves[..@moves.size - 1])
@@ -31,6 +33,10 @@ pub fn Bundle.flat() -> Bundle {
 
 pub fn with_move(before: Frozen<Bundle>, move: Move) -> Bundle fails Refusal {
   claim if succeeds { identical(result.moves, before.moves + [move]) }
+  claim if succeeds { identical(result.before, some(before)) }
+  claim if succeeds {
+    every patch in 0..patch_count { result.contacts[patch].grip >= before.contacts[patch].grip }
+  }
 
   if before.moves.size >= most_moves { fail Refusal.is_full }
   layout = before.layout.after(move)

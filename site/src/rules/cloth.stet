@@ -64,12 +64,20 @@ pub fn Cloth.tie(edit self, move: Move) fails Refusal {
     identical(@bundle.moves, old @bundle.moves + [move])
   }
 
+  // No move loosens any patch, so what's clamped stays clamped until a move is taken back.
+  claim every patch in 0..patch_count {
+    @bundle.contacts[patch].grip >= (old self).bundle.contacts[patch].grip
+  }
+
+  claim if succeeds { identical(@bundle.before, some(old @bundle)) }
+
   @bundle = Frozen.of(with_move(@bundle, move))
 }
 
 // Takes back the last move, if there is one.
 pub fn Cloth.untie(edit self) {
   claim @bundle.moves.size == max(old @bundle.moves.size - 1, 0)
+  claim identical(@bundle, (old self).bundle.before else (old self).bundle)
   claim if @is_open() {
     @bundle.layout.pile.is_flat() and @bundle.layout.bindings.is_empty()
   }

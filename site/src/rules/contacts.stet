@@ -1,5 +1,5 @@
 // Turns a layout into the contacts that dye and air go by.
-import ./bindings { grips_of }
+import ./bindings { grips_of, is_hardest }
 import ./dye { Contact, Drag, fits }
 import ./grid { are_neighbors, home_of, neighbors_of, patch_count }
 import ./layers { stacking_of }
@@ -23,8 +23,15 @@ pub spec fn are_real(contacts: [Contact], pile: Pile) -> Bool {
   }
 }
 
+// Whether every patch is pressed just as hard as the hardest of the bindings presses it.
+pub spec fn are_bound_by(contacts: [Contact], layout: Layout) -> Bool {
+  contacts.size == patch_count and every patch, contact in contacts {
+    is_hardest(contact.grip, layout.pile, layout.bindings, patch)
+  }
+}
+
 pub fn contacts_of(layout: Layout) -> List<Contact> {
-  claim are_real(result, layout.pile)
+  claim are_real(result, layout.pile) and are_bound_by(result, layout)
 
   stacking = stacking_of(layout.pile)
   grips = grips_of(layout.pile, layout.bindings)

@@ -57,6 +57,17 @@ pub fn Layout.after(self, move: Move) -> Layout fails Refusal {
   // Only shaping a cloth that isn't bound can be refused as too thick.
   claim if fails :too_thick { not move.tool.is_binding and @bindings.is_empty() }
 
+  // A binding is added to the others and moves no cloth, and bound cloth is never reshaped.
+  claim if succeeds {
+    if move.tool.is_binding {
+      identical(result.pile, @pile)
+        and result.bindings.size == @bindings.size + 1
+        and identical(result.bindings[..@bindings.size], @bindings)
+    } else {
+      @bindings.is_empty() and result.bindings.is_empty()
+    }
+  }
+
   if not move.tool.is_binding and not @bindings.is_empty() { fail Refusal.is_bound }
   if move.tool is :scrunch | :pinch | :twist and not @pile.is_near(move.from) {
     fail Refusal.no_hold
