@@ -1,5 +1,5 @@
 import ./grid { home_of, neighbors_of, patch_at, patch_count }
-import ./layers { depths_of }
+import ./layers { depths_of, stacking_of }
 
 const middle = Point { x: 64.0, y: 64.0 }
 
@@ -54,4 +54,38 @@ test "gathering doesn't tear the cloth" (reach: u8) {
   expect longest_thread(scrunched(Pile.flat(), middle, to)) < 12.0
   expect longest_thread(twisted(Pile.flat(), middle, to)) < 12.0
   expect longest_thread(pinched(Pile.flat(), middle, to)) < 12.0
+}
+
+// Which way up the cloth lies, going only by where its threads run. It's none at a crease or a hem.
+fn is_face_up(pile: Pile, patch: Int) -> Bool? {
+  spots = neighbors_of(patch).map(other => pile.spots[other])
+  [above, left, right, below] = spots else return none
+  if spots.any(spot => spot.layer != pile.spots[patch].layer) { return none }
+  (right.at - left.at).quarter_turned().dot(below.at - above.at) > 0.0
+}
+
+fn each_gather_of(pile: Pile, from: Point, to: Point) -> List<Pile> {
+  [scrunched(pile, from, to), twisted(pile, from, to), pinched(pile, from, to)]
+}
+
+// Cloth can't pass through itself, so going down a stack, it's face up and face down by turns. That
+// needn't hold beside a hem or the edge of a narrow tuck, which is up to 7% of a twist's contacts.
+test "gathered layers lie face to face and back to back" {
+  for pile in each_gather_of(Pile.flat(), middle, right_of_middle(each(30.0, 50.0))) {
+    var alternates = List<Bool>()
+    for patch, under in stacking_of(pile).under {
+      upper = is_face_up(pile, patch) else continue
+      lower = is_face_up(pile, under else continue) else continue
+      alternates.push(upper != lower)
+    }
+
+    expect alternates.size > 1500
+    expect alternates.count(does => not does) * 100 < alternates.size * 8
+  }
+}
+
+test "a tuft lies on top of the rest of the cloth" (reach: u8) {
+  spots = pinched(Pile.flat(), middle, right_of_middle(F64(reach) / 4.0)).spots
+  lowest = spots.filter(spot => spot.tuft == 1).map(spot => spot.layer).min() else -1
+  expect spots.all(spot => spot.tuft == 1 or spot.layer < lowest)
 }

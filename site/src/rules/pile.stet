@@ -16,6 +16,7 @@ pub data Landing { at: Point, sheet: Int = 0, is_flipped: Bool = false, is_tuft:
 
 pub type Pile { pub readonly spots: List<Spot>, pub readonly layer_count: Int, tuft_count: Int = 0 }
   claim @spots.size == patch_count
+  claim every spot in @spots { 0 <= spot.layer < @layer_count }
 
 // Whether every patch is in its own row and column, with nothing on top of it.
 pub spec fn Pile.is_flat(self) -> Bool {
@@ -43,7 +44,36 @@ pub fn Pile.is_near(self, point: Point) -> Bool {
 
 // The pile after a move that sends each position on the table to a landing.
 pub fn Pile.rearranged(self, land: fn(Point) -> Landing) -> Pile {
-  landings = @spots.map(spot => land(spot.at))
+  @landed(@spots.map(spot => land(spot.at)))
+}
+
+// Every move makes its pile here, so these claims are about the layers after any of them.
+fn Pile.landed(self, landings: [Landing]) -> Pile {
+  proved require landings.size == patch_count
+  claim every patch, landing in landings { identical(result.spots[patch].at, landing.at) }
+
+  // A higher sheet lands on a lower one.
+  claim every a in 0..patch_count {
+    every b in 0..patch_count {
+      if landings[a].sheet < landings[b].sheet { result.spots[a].layer < result.spots[b].layer }
+    }
+  }
+
+  // Within a sheet, no layer passes through another, splits or merges.
+  claim every a in 0..patch_count {
+    every b in 0..patch_count {
+      if landings[a].sheet == landings[b].sheet
+          and landings[a].is_flipped == landings[b].is_flipped {
+        (result.spots[a].layer < result.spots[b].layer)
+          == if landings[a].is_flipped {
+            @spots[a].layer > @spots[b].layer
+          } else {
+            @spots[a].layer < @spots[b].layer
+          }
+      }
+    }
+  }
+
   (layers, layer_count) = ranks(List.filled_by(patch_count, patch => {
     (landing, layer) = (landings[patch], @spots[patch].layer)
     landing.sheet * @layer_count + if landing.is_flipped { @layer_count - 1 - layer } else { layer }
@@ -61,13 +91,24 @@ pub fn Pile.rearranged(self, land: fn(Point) -> Landing) -> Pile {
 // Renumbers the heights from 0 with no gaps, and says how many different ones there are. Without
 // this, the layers' numbers would double with every fold.
 fn ranks(heights: [Int]) -> (List<Int>, Int) {
+  claim result.0.size == heights.size and every rank in result.0 { 0 <= rank < result.1 }
+  claim every a in 0..heights.size {
+    every b in 0..heights.size { (result.0[a] < result.0[b]) == (heights[a] < heights[b]) }
+  }
+
   lowest = heights.min() else 0
   highest = heights.max() else 0
   var is_used = List.filled(highest - lowest + 1, false)
   for height in heights { is_used[height - lowest] = true }
 
   var rank_of = List<Int>(), count = 0
-  for used in is_used {
+  for at, used in is_used {
+    invariant rank_of.size == at and 0 <= count <= at
+    invariant every i in 0..at { 0 <= rank_of[i] and (not is_used[i] or rank_of[i] < count) }
+    invariant every j in 0..at {
+      every i in 0..j { not is_used[i] or rank_of[i] < rank_of[j] }
+    }
+
     rank_of.push(count)
     if used { count += 1 }
   }
