@@ -70,7 +70,8 @@ pub fn pinched(pile: Pile, from: Point, to: Point) -> Pile {
     Landing {
       at: from + along * (length - radius) + along.quarter_turned() * ((across - 0.5) * width),
       sheet: leaf + 1,
-      is_flipped: leaf % 2 != 0,
+      // The bottom leaf lies face down, since the cloth's upper side is outside all the way around.
+      is_flipped: leaf % 2 == 0,
       is_tuft: true,
     }
   })

@@ -1,3 +1,4 @@
+import ./folds { folded }
 import ./grid { home_of, neighbors_of, patch_at, patch_count }
 import ./layers { depths_of, stacking_of }
 
@@ -88,4 +89,33 @@ test "a tuft lies on top of the rest of the cloth" (reach: u8) {
   spots = pinched(Pile.flat(), middle, right_of_middle(F64(reach) / 4.0)).spots
   lowest = spots.filter(spot => spot.tuft == 1).map(spot => spot.layer).min() else -1
   expect spots.all(spot => spot.tuft == 1 or spot.layer < lowest)
+}
+
+// A tuck's line wavers, and here and there it doubles back, which turns up to 3% of a twist over.
+test "two layers that are gathered together swap places just where they're turned over" {
+  half = folded(Pile.flat(), Point {}, Point { x: 127.0 })
+  from = Point { x: 95.0, y: 64.0 }
+  for pile in each_gather_of(half, from, from + Point { y: each(15.0, 30.0, 50.0) }) {
+    var agrees = List<Bool>()
+    for row in 0..128 {
+      for column in 64..128 {
+        (lower, upper) = (patch_at(row, column), patch_at(row, 127 - column))
+        is_up = is_face_up(pile, lower) else continue
+        agrees.push(is_up == (pile.spots[lower].layer < pile.spots[upper].layer))
+      }
+    }
+
+    expect agrees.size > 3000
+    expect agrees.count(does => not does) * 100 < agrees.size * 3
+  }
+}
+
+test "the cloth that was on top is on the outside of a tuft" {
+  half = folded(Pile.flat(), Point {}, Point { x: 127.0 })
+  pile = pinched(half, Point { x: 95.0, y: 64.0 }, Point { x: 95.0, y: 94.0 })
+  tuft = List
+    .filled_by(patch_count, patch => patch)
+    .filter(patch => pile.spots[patch].tuft == 1)
+    .sorted_by(patch => pile.spots[patch].layer)
+  expect half.spots[tuft[0]].layer == 1 and half.spots[tuft[tuft.size - 1]].layer == 1
 }

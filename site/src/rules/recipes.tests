@@ -9,7 +9,7 @@ test "each sample keeps its thickness and its pattern" {
     (Recipe.stars, 32, 2_684_635_533),
     (Recipe.moons, 9, 3_141_859_882),
     (Recipe.whirlpool, 9, 3_277_263_273),
-    (Recipe.rings, 104, 1_044_502_575),
+    (Recipe.rings, 104, 1_881_791_210),
   ] {
     var cloth = Cloth()
     for move in recipe.moves() { cloth.tie(move) }
