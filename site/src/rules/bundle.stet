@@ -1,5 +1,5 @@
 // The cloth as it's tied up, which remembers each shape that it had on the way.
-import ./contacts { are_bound_by, are_real, contacts_of }
+import ./contacts { are_bound_by, are_real, are_stacked_as, contacts_of }
 import ./dye { Contact }
 import ./grid { patch_count }
 import ./moves { Layout, Move, Refusal, most_layers }
@@ -17,8 +17,13 @@ pub type Bundle {
 }
   claim @thickness <= most_layers
   claim are_real(@contacts, @layout.pile)
+  claim are_stacked_as(@contacts, @layout.pile)
   claim are_bound_by(@contacts, @layout)
   claim if @moves.is_empty() { @layout.pile.is_flat() and @layout.bindings.is_empty() }
+  // Air reaches the whole of an open cloth.
+  claim if @moves.is_empty() {
+    every contact in @contacts { contact.is_outside and contact.grip == 0 }
+  }
   claim match @before {
     some(before) => @moves.size > 0 and identical(before.moves, @moves[..@moves.size - 1])
     none => @moves.is_empty()

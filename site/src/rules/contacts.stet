@@ -1,8 +1,9 @@
 // Turns a layout into the contacts that dye and air go by.
 import ./bindings { grips_of, is_hardest }
 import ./dye { Contact, Drag, fits }
+import ./footprints { footprints_of }
 import ./grid { are_neighbors, home_of, neighbors_of, patch_count }
-import ./layers { stacking_of }
+import ./layers { is_on_outside, lies_against, stacking_of }
 import ./moves { Layout }
 import ./noise { hills, speckle }
 import ./pile { Pile, Spot }
@@ -23,6 +24,15 @@ pub spec fn are_real(contacts: [Contact], pile: Pile) -> Bool {
   }
 }
 
+// Whether no contact passes through a layer, and the outside is just what has nothing covering it.
+pub spec fn are_stacked_as(contacts: [Contact], pile: Pile) -> Bool {
+  footprints = footprints_of(pile)
+  contacts.size == footprints.size == patch_count and every patch, contact in contacts {
+    contact.is_outside == is_on_outside(pile, footprints, patch)
+      and every other in contact.against { lies_against(pile, footprints, patch, other) }
+  }
+}
+
 // Whether every patch is pressed just as hard as the hardest of the bindings presses it.
 pub spec fn are_bound_by(contacts: [Contact], layout: Layout) -> Bool {
   contacts.size == patch_count and every patch, contact in contacts {
@@ -32,8 +42,9 @@ pub spec fn are_bound_by(contacts: [Contact], layout: Layout) -> Bool {
 
 pub fn contacts_of(layout: Layout) -> List<Contact> {
   claim are_real(result, layout.pile) and are_bound_by(result, layout)
+  claim are_stacked_as(result, layout.pile)
 
-  stacking = stacking_of(layout.pile)
+  stacking = stacking_of(layout.pile, footprints_of(layout.pile))
   grips = grips_of(layout.pile, layout.bindings)
   List.filled_by(patch_count, patch => Contact {
     beside: neighbors_of(patch),
@@ -50,6 +61,8 @@ fn overlapping(pile: Pile, patch: Int, proposed: [Int?]) -> List<Int> {
   claim every other in result {
     0 <= other < patch_count and overlap(pile.spots[patch], pile.spots[other])
   }
+
+  claim every other in result { proposed.has(some(other)) }
 
   var found = List<Int>()
   for candidate in proposed {

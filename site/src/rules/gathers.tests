@@ -1,4 +1,5 @@
 import ./folds { folded }
+import ./footprints { footprints_of }
 import ./grid { home_of, neighbors_of, patch_at, patch_count }
 import ./layers { depths_of, stacking_of }
 
@@ -74,7 +75,7 @@ fn each_gather_of(pile: Pile, from: Point, to: Point) -> List<Pile> {
 test "gathered layers lie face to face and back to back" {
   for pile in each_gather_of(Pile.flat(), middle, right_of_middle(each(30.0, 50.0))) {
     var alternates = List<Bool>()
-    for patch, under in stacking_of(pile).under {
+    for patch, under in stacking_of(pile, footprints_of(pile)).under {
       upper = is_face_up(pile, patch) else continue
       lower = is_face_up(pile, under else continue) else continue
       alternates.push(upper != lower)

@@ -1,16 +1,19 @@
 import ./folds { folded, pleated }
 import ./grid { patch_at }
+import ./point { Point }
+
+fn stacked(pile: Pile) -> Stacking { stacking_of(pile, footprints_of(pile)) }
 
 fn four_pleats() -> Pile { pleated(Pile.flat(), Point { x: -0.5 }, Point { x: 31.5 }) }
 
 test "all of a flat cloth is outside, and nothing lies against it" {
-  stacking = stacking_of(Pile.flat())
+  stacking = stacked(Pile.flat())
   expect stacking.is_outside.all(is_outside => is_outside)
   expect (stacking.under + stacking.over).all(other => other is none)
 }
 
 test "in a stack of pleats, a patch lies against its mirror images in the next leaves" {
-  stacking = stacking_of(four_pleats())
+  stacking = stacked(four_pleats())
   stack = [10, 53, 74, 117].map(column => patch_at(40, column))
   expect stack.map(patch => stacking.under[patch]) == [none, stack[0], stack[1], stack[2]]
   expect stack.map(patch => stacking.over[patch]) == [stack[1], stack[2], stack[3], none]
@@ -21,7 +24,7 @@ test "in a stack of pleats, a patch lies against its mirror images in the next l
 }
 
 test "an inner leaf is open only at its creases and its hems" {
-  is_outside = stacking_of(four_pleats()).is_outside
+  is_outside = stacked(four_pleats()).is_outside
   expect is_outside[patch_at(40, 63)] and is_outside[patch_at(0, 53)]
   expect not is_outside[patch_at(40, 59)] and not is_outside[patch_at(4, 53)]
 }
@@ -30,7 +33,7 @@ test "an inner leaf is open only at its creases and its hems" {
 test "a patch is buried if other layers overlap it on both sides" (seeds: [u8; 8], sample: u8) {
   points = List.filled_by(4, i => Point { x: F64(seeds[2 * i] / 2), y: F64(seeds[2 * i + 1] / 2) })
   pile = pleated(folded(Pile.flat(), points[0], points[1]), points[2], points[3])
-  stacking = stacking_of(pile)
+  stacking = stacked(pile)
   for patch in Int(sample)..patch_count by 2003 {
     spot = pile.spots[patch]
     near = pile.spots.filter(other => other.at.distance_to(spot.at) < 2.2).map(other => other.layer)
