@@ -1,6 +1,6 @@
 // Finds which patches of a pile lie against which, and which are on its outside. It lays the pile
 // down a layer at a time on a table of cells, each of which remembers the last patch to cover it.
-import ./footprints { Footprint, Table, footprints_of }
+import ./footprints { Footprint, Table, unstretched_footprints_of }
 import ./grid { patch_count }
 import ./pile { Pile }
 
@@ -72,10 +72,11 @@ pub fn stacking_of(pile: Pile, footprints: [Footprint]) -> Stacking {
   Stacking { under, over, is_outside }
 }
 
-// How many layers of cloth lie under each patch.
+// How many layers of cloth lie under each patch. This runs for each frame of a drag, and leaves out
+// a layer that's stretched too thin to have a patch there.
 pub fn depths_of(pile: Pile) -> List<Int> {
   layers = patches_by_layer(pile, false)
-  (under, _) = lay_down(footprints_of(pile), Table(pile).cell_count, layers)
+  (under, _) = lay_down(unstretched_footprints_of(pile), Table(pile).cell_count, layers)
   var depths = List.filled(patch_count, 0)
   for layer in layers.patches {
     for patch in layer {

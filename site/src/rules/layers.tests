@@ -1,4 +1,5 @@
 import ./folds { folded, pleated }
+import ./footprints { footprints_of }
 import ./grid { patch_at }
 import ./point { Point }
 

@@ -4,11 +4,11 @@ import fnv
 test "each sample keeps its thickness and its pattern" {
   set_time_limit(120s)
   for (recipe, layers, hash) in [
-    (Recipe.clouds, 27, 1_930_192_017),
+    (Recipe.clouds, 27, 3_182_721_173),
     (Recipe.spiderweb, 22, 1_756_589_756),
     (Recipe.stars, 32, 2_684_635_533),
     (Recipe.moons, 9, 3_141_859_882),
-    (Recipe.whirlpool, 9, 3_277_263_273),
+    (Recipe.whirlpool, 9, 1_407_331_920),
     (Recipe.rings, 104, 1_881_791_210),
   ] {
     var cloth = Cloth()

@@ -16,7 +16,7 @@ const faintest_stain = 1500
 pub type Phase = tying | soaking | lifted | opening | hanging
 
 pub type Studio {
-  pub readonly cloth: Cloth = Cloth(),
+  pub readonly cloth: Cloth,
   pub readonly phase: Phase = :tying,
   pub readonly dips: Int = 0,
   // How many times the bundle has been squeezed in this dip.
@@ -49,7 +49,7 @@ pub type Studio {
     if old @phase is :soaking | :lifted { identical(@cloth.bundle, (old self).cloth.bundle) }
   }
 
-pub fn Studio.new() -> Studio { Studio {} }
+pub fn Studio.new() -> Studio { Studio { cloth: Cloth() } }
 
 // Puts another cloth on the table, whatever was happening to the last one.
 pub fn Studio.start_on(edit self, take cloth: Cloth, dips: Int) {

@@ -1,0 +1,105 @@
+// These hold the contacts up to the cloth as one unbroken surface, without using footprints.
+import ./grid { patch_at, side }
+import ./moves { Move, Tool }
+import ./point { Point }
+import ./recipes { Recipe }
+
+// Half of a square of the weave, all in one layer.
+data Triangle { corners: [Point; 3], layer: Int }
+
+fn area_of(a: Point, b: Point, c: Point) -> F64 {
+  ((b.x - a.x) * (c.y - a.y) - (b.y - a.y) * (c.x - a.x)).abs() / 2.0
+}
+
+fn Triangle.has(self, at: Point) -> Bool {
+  [a, b, c] = @corners
+  whole = area_of(a, b, c)
+  whole > 1e-3 and area_of(at, b, c) + area_of(a, at, c) + area_of(a, b, at) < whole * (1.0 + 1e-11)
+}
+
+fn whole(number: F64) -> Int { (number + 0.5).floor().to_int_clamped() }
+
+// The layers that the surface has at each point whose x and y are whole numbers.
+fn layers_at_points(pile: Pile) -> Map<(Int, Int), List<Int>> {
+  var layers = Map<(Int, Int), List<Int>>()
+  for row in 1..side {
+    for column in 1..side {
+      (right, below) = (patch_at(row - 1, column), patch_at(row, column - 1))
+      for third in [patch_at(row - 1, column - 1), patch_at(row, column)] {
+        (a, b, c) = (pile.spots[right], pile.spots[below], pile.spots[third])
+        if a.layer != b.layer or a.layer != c.layer { continue }
+
+        triangle = Triangle { corners: [a.at, b.at, c.at], layer: a.layer }
+        for x in whole(min(a.at.x, min(b.at.x, c.at.x)))..=whole(max(a.at.x, max(b.at.x, c.at.x))) {
+          for y in whole(min(a.at.y, min(b.at.y, c.at.y)))..=whole(
+            max(a.at.y, max(b.at.y, c.at.y))
+          ) {
+            if triangle.has(Point { x: F64(x), y: F64(y) }) {
+              layers.get_or_insert((x, y), []).push(a.layer)
+            }
+          }
+        }
+      }
+    }
+  }
+
+  layers
+}
+
+fn layers_at(layers: Map<(Int, Int), List<Int>>, at: Point) -> List<Int> {
+  layers.get((whole(at.x), whole(at.y))) else []
+}
+
+const sides = [Point { x: 1.5 }, Point { x: -1.5 }, Point { y: 1.5 }, Point { y: -1.5 }]
+
+// Counts the contacts that pass through a layer, and the buried patches that are called outside.
+fn faults_in(layout: Layout) -> (Int, Int) {
+  (spots, layers) = (layout.pile.spots, layers_at_points(layout.pile))
+  var through = 0, buried = 0
+  for patch, contact in contacts_of(layout) {
+    own = spots[patch].layer
+    here = layers_at(layers, spots[patch].at)
+    through += contact.against.count(other => {
+      here.any(layer => min(own, spots[other].layer) < layer < max(own, spots[other].layer))
+    })
+
+    if contact.is_outside
+        and here.any(layer => layer < own)
+        and here.any(layer => layer > own)
+        and sides.all(step => not layers_at(layers, spots[patch].at + step).is_empty()) {
+      buried += 1
+    }
+  }
+
+  (through, buried)
+}
+
+test "in a sample, no contact passes through a layer, and no buried patch is outside" {
+  var layout = Layout.flat()
+  for move in each(Recipe.all).moves() { layout = layout.after(move) }
+  expect faults_in(layout) == (0, 0)
+}
+
+// Each stroke starts on a patch, as a hand's would.
+data Grab { tool: Tool, patch: u16, x: i8, y: i8 } where not tool.is_binding
+
+fn shaped(grabs: [Grab]) -> Layout {
+  var layout = Layout.flat()
+  for grab in grabs {
+    from = layout.pile.spots[Int(grab.patch) % patch_count].at
+    move = Move { tool: grab.tool, from, to: from + Point { x: F64(grab.x), y: F64(grab.y) } }
+    layout = layout.after(move) catch _ { continue }
+  }
+
+  layout
+}
+
+test "nor after two long twists" {
+  twist = Grab { tool: :twist, patch: 8256, x: 60, y: 0 }
+  expect faults_in(shaped([twist, twist])) == (0, 0)
+}
+
+test "nor after any shaping" (grabs: [Grab; 3]) {
+  set_time_limit(120s)
+  expect faults_in(shaped(grabs)) == (0, 0)
+}
