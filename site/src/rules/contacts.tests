@@ -103,3 +103,45 @@ test "nor after any shaping" (grabs: [Grab; 3]) {
   set_time_limit(120s)
   expect faults_in(shaped(grabs)) == (0, 0)
 }
+
+// The proofs would still hold if no contact were found, or if every footprint were far too large.
+test "contacts agree with a search of every patch" (grabs: [Grab; 3], sample: u8) {
+  set_time_limit(120s)
+  layout = shaped(grabs)
+  (spots, contacts) = (layout.pile.spots, contacts_of(layout))
+  layers = layers_at_points(layout.pile)
+  for patch in Int(sample)..patch_count by 1009 {
+    (own, at) = (spots[patch].layer, spots[patch].at)
+    on = spots.filter(other => other.at.distance_to(at) < 0.5).map(other => other.layer)
+    near = spots.filter(other => other.at.distance_to(at) < 2.2).map(other => other.layer)
+    stretched = layers_at(layers, at)
+    touched = contacts[patch].against.map(other => spots[other].layer)
+    for way in [-1, 1] {
+      if not contacts[patch].is_outside {
+        expect (near + stretched).any(layer => (layer - own) * way > 0)
+      }
+
+      // It touches the next layer that's on it or a nearer one, unless stretched cloth is in the
+      // way.
+      for layer in on.filter(layer => (layer - own) * way > 0) {
+        expect (touched + stretched).any(next => 0 < (next - own) * way <= (layer - own) * way)
+      }
+    }
+  }
+}
+
+test "where layers line up, each patch touches the ones that touch it" {
+  var layout = Layout.flat()
+  for (from, to) in [
+    (Point { x: -0.5 }, Point { x: 31.5 }),
+    (Point { y: -0.5 }, Point { y: 31.5 }),
+  ] {
+    layout = layout.after(Move { tool: :pleat, from, to })
+  }
+
+  contacts = contacts_of(layout)
+  expect contacts.sum(contact => contact.against.size) == 2 * 15 * 32 * 32
+  for patch, contact in contacts {
+    expect contact.against.all(other => contacts[other].against.has(patch))
+  }
+}

@@ -18,6 +18,9 @@ pub spec fn are_neighbors(a: Int, b: Int) -> Bool {
 pub fn neighbors_of(patch: Int) -> List<Int> {
   proved require 0 <= patch < patch_count
   claim every other in result { 0 <= other < patch_count and are_neighbors(patch, other) }
+  claim every other in 0..patch_count {
+    if are_neighbors(patch, other) { result.has(other) }
+  }
 
   var neighbors = List<Int>()
   if patch >= side { neighbors.push(patch - side) }
