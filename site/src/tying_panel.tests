@@ -94,3 +94,23 @@ test "the cloth follows a drag only while it's thin enough" {
   tab.pointer_up()
   expect tally(tab).starts_with("3 moves")
 }
+
+// The colors at 81 places, which are all on a twice-twisted wad.
+fn face(tab: BrowserTab) -> List<TestColor> {
+  List.filled_by(81, i => color(tab, (F64(i % 9 - 4) * 10.0, F64(i / 9 - 4) * 10.0)))
+}
+
+test "the face of a twisted wad is dyed in the vat, and turns blue once it's lifted" {
+  set_time_limit(180s)
+  tab = open_workshop()
+  drag_long(tab, "Twist", times: 2)
+  tab.set_frame_rate(1)
+  tab.click("Dip it in the vat")
+  wait(5s)
+
+  // The wad's hollows are dark, so this asks only for the hue.
+  expect face(tab).all(color => color.g > color.r and color.g * 2 > color.b * 3)
+  tab.click("Lift it out")
+  wait(25s)
+  expect face(tab).all(color => color.b > color.g > color.r and color.b > color.r * 2)
+}

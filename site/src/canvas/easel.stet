@@ -18,6 +18,7 @@ pub type Easel {
   cloth: Pen,
   cloth_corner: Point = Point {},
   dye_version: Int = -1,
+  place: Place = :table,
 }
 
 pub fn Easel.new(pen: Pen) -> Easel { Easel { pen, painter: new_painter(), cloth: spare_pen() } }
@@ -26,16 +27,20 @@ pub fn Easel.show(edit self, scene: Scene, studio: Studio) {
   is_resized = fit(@pen.canvas)
   stage = stage_for(F64(@pen.canvas.width), F64(@pen.canvas.height))
   is_reshaped = is_resized or scene.is_reshaped
-  is_recolored = is_reshaped or studio.dye_version != @dye_version
+  is_recolored = is_reshaped or studio.dye_version != @dye_version or scene.place != @place
   if is_reshaped {
     set_shape(edit @painter, scene.mesh(), stage, scene.stride())
   }
 
   if is_recolored {
-    picture = paint(@painter, studio.cloth.dyes)
+    picture = match scene.surface {
+      some(surface) => paint(@painter, surface.dyes_shown(studio.cloth.dyes))
+      none => paint(@painter, studio.cloth.dyes)
+    }
+
     put_pixels(@cloth, picture.pixels, picture.width, picture.height)
     @cloth_corner = Point { x: F64(picture.left), y: F64(picture.top) }
-    @dye_version = studio.dye_version
+    (@dye_version, @place) = (studio.dye_version, scene.place)
   }
 
   if is_recolored or scene.is_moving { @draw(scene, stage) }

@@ -7,6 +7,7 @@ import ./bench { Bench }
 import ./drips { Drips, Drop }
 import ./flap { Flap }
 import ./mesh { Vertex }
+import ./surface { Surface }
 import ./water { Water }
 
 pub type Place = table | vat | yard
@@ -38,6 +39,8 @@ pub type Scene {
   // These say what the last frame changed, since a cloth at rest needn't be drawn again.
   pub readonly is_reshaped: Bool = true,
   pub readonly is_moving: Bool = true,
+  // Away from the vat this is none, and every patch shows its own dye.
+  pub readonly surface: Surface? = none,
   hung: Hung? = none,
   // How far the cloth has got from the bench's pose to the line's, from 0 to 1.
   pegged: F64 = 0.0,
@@ -52,6 +55,12 @@ pub fn Scene.new(studio: Studio, is_calm: Bool) -> Scene {
 pub fn Scene.advance(edit self, studio: Studio, hand: Hand, seconds: F64) {
   if place_of(studio.phase) != @place {
     (@last_place, @place, @fade) = (@place, place_of(studio.phase), 1.0)
+  }
+
+  if @place != :vat {
+    @surface = none
+  } else if @surface?.moves != studio.cloth.bundle.moves {
+    @surface = Surface(studio.cloth.bundle)
   }
 
   @is_reshaped = @bench.advance(studio.cloth.bundle, hand.unfinished, hand.is_tying, seconds)
