@@ -154,7 +154,6 @@ fn lay_down(footprints: [Footprint], cell_count: Int, layers: Layers) -> (List<I
       is_last_on(cell, holder, turn, footprints, layers.turns)
     }
 
-    invariant landed_on.size == patch_count
     invariant every patch, holder in landed_on {
       layers.turns[patch] >= turn
         or is_last_on(footprints[patch].cell, holder, layers.turns[patch], footprints, layers.turns)

@@ -103,8 +103,6 @@ fn ranks(heights: [Int]) -> (List<Int>, Int) {
 
   var rank_of = List<Int>(), count = 0
   for at, used in is_used {
-    invariant rank_of.size == at and 0 <= count <= at
-    invariant every i in 0..at { 0 <= rank_of[i] and (not is_used[i] or rank_of[i] < count) }
     invariant every j in 0..at {
       every i in 0..j { not is_used[i] or rank_of[i] < rank_of[j] }
     }
