@@ -46,8 +46,20 @@ fn layers_at_points(pile: Pile) -> Map<(Int, Int), List<Int>> {
   layers
 }
 
+// A point that's a hair short of halfway to the next whole number may be rounded either way.
+fn readings_at(layers: Map<(Int, Int), List<Int>>, at: Point) -> List<List<Int>> {
+  var readings = List<List<Int>>()
+  for x in whole(at.x)..=whole(at.x + 1e-9) {
+    for y in whole(at.y)..=whole(at.y + 1e-9) { readings.push(layers.get((x, y)) else []) }
+  }
+
+  readings
+}
+
+// The layers that are at a point, however it's rounded.
 fn layers_at(layers: Map<(Int, Int), List<Int>>, at: Point) -> List<Int> {
-  layers.get((whole(at.x), whole(at.y))) else []
+  readings = readings_at(layers, at)
+  readings[0].filter(layer => readings.all(reading => reading.has(layer)))
 }
 
 const sides = [Point { x: 1.5 }, Point { x: -1.5 }, Point { y: 1.5 }, Point { y: -1.5 }]
@@ -99,6 +111,11 @@ test "nor after two long twists" {
   expect faults_in(shaped([twist, twist])) == (0, 0)
 }
 
+test "nor where a patch is halfway between two cells" {
+  grabs = [Tool.twist, :pleat, :pleat].map(tool => Grab { tool, patch: 0, x: 0, y: 0 })
+  expect faults_in(shaped(grabs)) == (0, 0)
+}
+
 test "nor after any shaping" (grabs: [Grab; 3]) {
   set_time_limit(120s)
   expect faults_in(shaped(grabs)) == (0, 0)
@@ -114,7 +131,7 @@ test "contacts agree with a search of every patch" (grabs: [Grab; 3], sample: u8
     (own, at) = (spots[patch].layer, spots[patch].at)
     on = spots.filter(other => other.at.distance_to(at) < 0.5).map(other => other.layer)
     near = spots.filter(other => other.at.distance_to(at) < 2.2).map(other => other.layer)
-    stretched = layers_at(layers, at)
+    stretched = readings_at(layers, at).flat_map(reading => reading)
     touched = contacts[patch].against.map(other => spots[other].layer)
     for way in [-1, 1] {
       if not contacts[patch].is_outside {
