@@ -27,7 +27,8 @@ A few things that you may run into:
 - A bundle can be up to 300 layers thick, as the panel counts them. A scrunch, pinch, twist, fold or pleat
   that would make it thicker is refused. While a drag would be too thick, the cloth lies as it did
   before the drag. A binding is never refused for thickness.
-- The creases of a lifted wad may stay green until it's opened, even where you can see them.
+- The creases of a lifted wad may stay green until it's opened. At the vat, any that show between the
+  outer layers are painted with the dye of the cloth above them, so use the peek to see their own.
 - A band goes right across the cloth, however short the stroke. On a pinched tuft, it holds only that.
 - A patch holds one dip's worth of green at most, so a dip darkens it only as far as the last has turned.
 - A cloth goes on the shelf, in this browser, when it has all turned or you change to another. A reload
@@ -35,20 +36,30 @@ A few things that you may run into:
 
 ## The rules that it keeps
 
+The table is divided into cells the size of a patch. A patch *lies against* one in another layer that
+covers its cell, with no cloth between them there. It's *outside* if its cell has no cloth over it or none
+under it, or if there's bare table a patch and a half to one side.
+
 **Dye enters a patch only from the vat or a patch touching it, and never through a fully clamped
-spot.** It's proved that a patch gains dye only in the vat, only if it isn't fully clamped, and only if
-it's on the outside or touches an unclamped patch that has more wet dye. So a dry inner part that's walled
-in by clamps stays dry, which is proved too, as is that bare cloth on the outside does take dye.
-Patches that touch are proved to be neighbors in the weave, or else to have passed the check
-`overlap`, which asks for different layers at the same place.
+spot.** It's proved that:
+
+- A patch gains dye only in the vat, only if it isn't fully clamped, and only if it's outside or touches an
+  unclamped patch that has more wet dye. So a dry inner part that's walled in by clamps stays dry. Bare
+  cloth on the outside does take dye.
+- A patch touches only its neighbors in the weave, and patches that it lies against, at most 2.2 patches
+  out of line.
+- A patch is gripped as hard as the hardest binding grips it, and no later move loosens it. A block fully
+  clamps what's inside its outline, and a tight band what it holds within its width.
+- A bundle stays tied as it is from when it's dipped until it's shaken open, or changed for another cloth.
 
 **Only patches exposed to air turn blue.** It's proved that a patch turns exactly when it has green
-dye, is out of the vat, is on the outside and isn't fully clamped. Turning neither makes nor loses
-dye, and nothing that's done to a cloth takes blue out of it.
+dye, is out of the vat, is outside and isn't fully clamped, and that all of an open cloth is outside and
+unclamped. Turning neither makes nor loses dye, and nothing that's done to a cloth takes blue out of it.
 
 **Unfolding returns every patch to its original row and column, with its color.** It's proved that
-tying and untying change no patch's dye, that each untying takes off one move, that a cloth with no
-moves left has every patch in its own row and column, and that only such a cloth is hung up.
+untying gives back the very bundle that there was before the last move, that a cloth with no moves left
+has every patch in its own row and column, and that only such a cloth is hung up. Only the passing of time
+changes a patch's dye. Tying, undoing, following a sample, dipping, lifting and taking down never do.
 
 **However you shape it, the bundle is never more than 300 layers thick.** It's proved that no bundle is
 thicker, and nor is any shape that's worked out for a drag, since each one's layers are counted as it's
@@ -56,16 +67,41 @@ made. It's proved too that a binding is never refused as too thick.
 
 **A refused move changes nothing.** It's proved that it leaves the bundle, its dye and its moves as they were.
 
-Those proofs go by each patch's contacts, and by the count of layers under it. **Working those out is
-only tested:** where a move sends each patch, finding all the layers that touch and counting them, which
-patches are outside, and which ones a band or a block clamps. So are these:
+**Layers keep their order.** A move cuts the pile into sheets. It's proved that a higher sheet lands on
+a lower one, and that each keeps its own layers in order, or in reverse where it's flipped.
 
+### Where the proofs stop
+
+They cover `Studio`, which is what the page calls, including any method that's added to it. The one
+exception is changing cloths, and the compiler checks that only "New cloth" and the shelf ask for that. They
+say nothing of a call that panics. These are **only tested:**
+
+- **Which cells a patch covers, and that no contact is missed.** After any kind of shaping, the contacts
+  and the outside are compared with a search of every patch, and with the cloth as an unbroken surface.
+  Neither the rules nor that surface see cloth that's stretched across a crease.
+- **Where a move sends each patch, in which sheet, and whether it's flipped.** A scrunch, a twist and a
+  pinch are held up to the way that their threads run. The tests let 3% of patches and 8% of contacts
+  disagree, since tucks waver and have edges.
+- Where a stroke puts a band or a block, how far a point is from one, how its grip eases off, that a string
+  never clamps fully, and that no contact reaches across a tight band.
+- Counting the layers, which leaves out one that's stretched too thin to have a patch there. A move that
+  leaves exactly 300 is taken, and the older refusals come first.
 - Squeezing pumps the dye deeper, and more blue looks darker.
-- A move that leaves exactly 300 layers is taken, and which refusal is shown when several apply.
 - A cloth comes off the shelf as it went on.
-- The controls, the figures and the picture. Page tests read back the canvas's pixels.
+- That the controls call the right method of the studio, and don't replace it. Page tests read back the
+  figures and the canvas's pixels.
+- **The picture.** At least 90% of the cloth that the rules have on top is drawn on top, in the samples and
+  a twice-twisted wad. Much covered cloth is drawn beside it, which is most of that wad's face. It's proved
+  that the dye chosen for such a patch at the vat is an outer patch's, or its own if it's clamped, and
+  tested that it comes from just above.
 
 The bubbles, the ripples and the scenery were only looked at.
+
+### An open question
+
+Should dye cross every contact both ways? A patch draws dye from one patch over it and one under it. In
+bunched cloth many lie on the same one, so about half of a wad's contacts go one way. That breaks none of
+these rules. Making them mutual would take the dye about 2% further into a wad, so it's been left.
 
 ## The code
 
@@ -73,7 +109,7 @@ It's all in site/src.
 
 | Where | What |
 |-|-|
-| rules/ | Plain values and functions. Start with cloth.stet, which has the first three rules, and dye.stet. The limit on layers is in moves.stet |
+| rules/ | Plain values and functions. Start with cloth.stet, which has the first three rules, and dye.stet. What touches what is in layers.stet, and the limit on layers is in moves.stet |
 | picture/ | How the cloth looks and moves, with no browser in it. painter.stet runs as Wasm |
 | canvas/ | The calls that draw on the 2D canvas |
 | workshop.stet, shelf.stet | The page's state |
