@@ -60,3 +60,54 @@ test "the newest cloth is first, and changing to another keeps the one that was 
   tab.click("Shelf (2)")
   expect tab.texts(css(".shelf li p")) == ["1 dip", "2 dips"]
 }
+
+// Gives the cloth that's on the table some more dips, and puts it aside.
+fn dip_and_put_aside(tab: BrowserTab, dips: Int) {
+  tab.click("Dip it in the vat")
+  wait(1s)
+  for _ in 1..dips {
+    tab.click("Lift it out")
+    tab.click("Put it back")
+    wait(1s)
+  }
+
+  tab.click("New cloth")
+  wait(1s)
+}
+
+fn open_shelf(tab: BrowserTab) { tab.click(css(".cloth-buttons button:last-child")) }
+
+fn take_out_newest(tab: BrowserTab) {
+  open_shelf(tab)
+  tab.click(css(".shelf li:first-child button", text: "Dye it again"))
+}
+
+fn dips_on_shelf(tab: BrowserTab) -> List<Text> {
+  open_shelf(tab)
+  dips = tab.texts(css(".shelf li p"))
+  tab.click("Close")
+  dips
+}
+
+test "two tabs that dye the same cloth both keep their work" {
+  set_time_limit(180s)
+  (first, second) = (open_calm_workshop(), open_calm_workshop())
+  for tab in [first, second] { tab.set_frame_rate(1) }
+  dip_and_put_aside(first, 1)
+  for tab in [first, second] { take_out_newest(tab) }
+  dip_and_put_aside(first, 3)
+  dip_and_put_aside(second, 1)
+  for tab in [first, second] { expect dips_on_shelf(tab) == ["2 dips", "4 dips"] }
+}
+
+test "a cloth that another tab has dyed comes off the shelf with that dye" {
+  set_time_limit(180s)
+  (first, second) = (open_calm_workshop(), open_calm_workshop())
+  for tab in [first, second] { tab.set_frame_rate(1) }
+  dip_and_put_aside(first, 1)
+  for tab in [first, second] { take_out_newest(tab) }
+  dip_and_put_aside(second, 2)
+  take_out_newest(first)
+  first.click("Dip it in the vat")
+  expect tally(first) == "Dip 4, 0 squeezes"
+}
