@@ -89,15 +89,28 @@ fn dips_on_shelf(tab: BrowserTab) -> List<Text> {
   dips
 }
 
-test "two tabs that dye the same cloth both keep their work" {
-  set_time_limit(180s)
-  (first, second) = (open_calm_workshop(), open_calm_workshop())
-  for tab in [first, second] { tab.set_frame_rate(1) }
-  dip_and_put_aside(first, 1)
-  for tab in [first, second] { take_out_newest(tab) }
-  dip_and_put_aside(first, 3)
-  dip_and_put_aside(second, 1)
-  for tab in [first, second] { expect dips_on_shelf(tab) == ["2 dips", "4 dips"] }
+// A tab's first turn takes out the newest cloth, and its second dyes that and puts it aside. These
+// are all the orders, and tab 0 dips twice where tab 1 dips once.
+test "two tabs that dye the same cloth both keep their work, in any order" {
+  set_time_limit(300s)
+  (turns, expected) = each(
+    ([0, 0, 1, 1], "4 dips"),
+    ([0, 1, 0, 1], "2 dips, 3 dips"),
+    ([0, 1, 1, 0], "3 dips, 2 dips"),
+  )
+
+  tabs = [open_calm_workshop(), open_calm_workshop()]
+  for tab in tabs { tab.set_frame_rate(1) }
+  dip_and_put_aside(tabs[0], 1)
+  for at, turn in turns {
+    if turns[..at].has(turn) {
+      dip_and_put_aside(tabs[turn], 2 - turn)
+    } else {
+      take_out_newest(tabs[turn])
+    }
+  }
+
+  for tab in tabs { expect dips_on_shelf(tab).join(", ") == expected }
 }
 
 test "a cloth that another tab has dyed comes off the shelf with that dye" {
