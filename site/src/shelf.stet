@@ -1,4 +1,5 @@
 // The cloths that have been dyed in this browser.
+import page
 import storage
 import ./rules/kept { Kept }
 
@@ -11,5 +12,13 @@ pub live count = @records.all.size
 pub live newest_first =
   @records.all.map((id, kept) => Entry { id, kept }).sorted_by(entry => -entry.kept.kept_at.ms())
 
-pub fn put(id: Str, kept: Kept) { @records.set(id, kept) }
+// Returns the id of the new copy. None is ever written over, so if two tabs dye the same cloth, the
+// shelf ends up with both. The browser stores the new copy and drops the old one in a single step.
+pub fn put(kept: Kept, in_place_of: Str?) -> Text {
+  id = page.uuid()
+  @records.set(id, kept)
+  if in_place_of is some(older) { @records.remove(older) }
+  id
+}
+
 pub fn remove(id: Str) { @records.remove(id) }

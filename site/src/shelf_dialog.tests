@@ -124,3 +124,16 @@ test "a cloth that another tab has dyed comes off the shelf with that dye" {
   first.click("Dip it in the vat")
   expect tally(first) == "Dip 4, 0 squeezes"
 }
+
+test "a save that fails leaves the cloth's older copy on the shelf" {
+  set_time_limit(120s)
+  tab = open_calm_workshop()
+  tab.set_frame_rate(1)
+  dip_and_put_aside(tab, 1)
+  take_out_newest(tab)
+  tab.set_storage_full(true)
+  dip_and_put_aside(tab, 1)
+  tab.reload()
+  wait(500ms)
+  expect dips_on_shelf(tab) == ["1 dip"]
+}

@@ -1,5 +1,4 @@
 // What the page knows, and what a person can do about it.
-import page
 import ./rules/cloth { Cloth }
 import ./rules/dye { Dye }
 import ./rules/kept { Kept }
@@ -18,8 +17,8 @@ pub var studio = Studio()
 pub var tool = Tool.scrunch
 var stroke: Stroke? = none
 
-// The cloth's key on the shelf, and the version of its dye that was last put there.
-var cloth_id = page.uuid()
+// The id of the cloth's copy on the shelf, and the version of the dye that's in that copy.
+var kept_id: Text? = none
 var kept_version = 0
 
 // How hard the cloth is flapping, from 0 to 1.
@@ -108,24 +107,24 @@ pub fn feel_shaking(vigor: F64) { @shaking = vigor }
 pub fn take_down() { @studio.take_down() }
 pub fn dip_again() { @studio.dip_again() }
 
-pub fn new_cloth() { change_cloth(page.uuid(), Cloth(), 0) }
+pub fn new_cloth() { change_cloth(none, Cloth(), 0) }
 
 // The shelf's copy of the cloth that's already out may be behind, so that one just stays out.
 pub fn take_out(id: Str, dyes: [Dye], dips: Int) {
-  if id == @cloth_id { return take_down() }
+  if @kept_id == id { return take_down() }
   change_cloth(id, Cloth.dyed(dyes), dips)
 }
 
-fn change_cloth(id: Str, take cloth: Cloth, dips: Int) {
+fn change_cloth(take id: Text?, take cloth: Cloth, dips: Int) {
   let_go()
   keep()
   @studio.start_on(cloth, dips)
-  @cloth_id = id
+  @kept_id = id
   @kept_version = @studio.dye_version
 }
 
 fn keep() {
   if @kept_version == @studio.dye_version { return }
-  shelf.put(@cloth_id, Kept.of(@studio.cloth.dyes, @studio.dips, Clock.now()))
+  @kept_id = shelf.put(Kept.of(@studio.cloth.dyes, @studio.dips, Clock.now()), @kept_id)
   @kept_version = @studio.dye_version
 }
