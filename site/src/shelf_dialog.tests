@@ -1,5 +1,5 @@
 import test_tabs { BrowserTab, css, wait }
-import ./helpers { color, is_blue, is_white, open_calm_workshop, tally, use_tool }
+import ./helpers { color, dye_and_open, is_blue, is_white, open_calm_workshop, tally, use_tool }
 
 with test_tabs
 
@@ -136,4 +136,20 @@ test "a save that fails leaves the cloth's older copy on the shelf" {
   tab.reload()
   wait(500ms)
   expect dips_on_shelf(tab) == ["1 dip"]
+}
+
+test "a cloth that's still turning on the line outlasts a reload" {
+  set_time_limit(120s)
+  tab = open_calm_workshop()
+  tab.set_frame_rate(1)
+  tab.click("Dip it in the vat")
+  dye_and_open(tab)
+  wait(2s)
+  tab.reload()
+  wait(500ms)
+  expect dips_on_shelf(tab) == ["1 dip"]
+
+  take_out_newest(tab)
+  wait(14s)
+  expect is_blue(color(tab, (130.0, 130.0)))
 }
