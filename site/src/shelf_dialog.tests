@@ -153,3 +153,32 @@ test "a cloth that's still turning on the line outlasts a reload" {
   wait(14s)
   expect is_blue(color(tab, (130.0, 130.0)))
 }
+
+// This goes on into a second dip, before any of the first has finished turning.
+test "at every step of the round, a reload either keeps the work or asks first" {
+  set_time_limit(300s)
+
+  // Each button, whether the browser should then ask, and what should be on the shelf.
+  round = [
+    ("New cloth", false, ""),
+    ("Clouds", true, ""),
+    ("Dip it in the vat", true, ""),
+    ("Lift it out", false, "1 dip"),
+    ("Shake it open", false, "1 dip"),
+    ("Dip it again", true, "1 dip"),
+    ("Lift it out", false, "2 dips"),
+  ]
+
+  last = each(0..round.size)
+  tab = open_calm_workshop()
+  tab.set_frame_rate(1)
+  for (button, _, _) in round[..last + 1] {
+    tab.click(button)
+    wait(1200ms)
+  }
+
+  tab.reload()
+  wait(500ms)
+  (_, asks, dips) = round[last]
+  expect (tab.browser_messages() == ["Leave site?"], dips_on_shelf(tab).join(", ")) == (asks, dips)
+}
