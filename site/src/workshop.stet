@@ -1,4 +1,5 @@
 // What the page knows, and what a person can do about it.
+import router
 import ./rules/cloth { Cloth }
 import ./rules/dye { Dye }
 import ./rules/kept { Kept }
@@ -53,6 +54,13 @@ task keep_when_turned {
   keep()
 }
 
+// The shelf has no folds, and nothing of a dip until it's over.
+task ask_before_losing_work {
+  run while @phase == :soaking or (@phase == :tying and not @studio.cloth.is_open())
+
+  await router.ask_before_leaving("Leave this cloth half done?")
+}
+
 pub fn pick_up(chosen: Tool) {
   let_go()
   @tool = chosen
@@ -100,8 +108,13 @@ pub fn dip() {
   @studio.dip()
 }
 
+// The cloth now has all the dye that this dip will give it, and can turn blue on another day.
+pub fn lift() {
+  @studio.lift()
+  keep()
+}
+
 pub fn squeeze() { @studio.squeeze() }
-pub fn lift() { @studio.lift() }
 pub fn shake_open() { @studio.shake_open() }
 pub fn feel_shaking(vigor: F64) { @shaking = vigor }
 pub fn take_down() { @studio.take_down() }

@@ -21,7 +21,7 @@ pub type Studio {
   pub readonly dips: Int = 0,
   // How many times the bundle has been squeezed in this dip.
   pub readonly squeezes: u8 = 0,
-  // This goes up whenever the dye may have changed.
+  // This goes up whenever the dye or the count of dips may have changed.
   pub readonly dye_version: Int = 0,
   // All the green dye that's in the cloth, now and when it last left the vat.
   green: Int = 0,
@@ -42,7 +42,8 @@ pub type Studio {
   // The picture and the shelf go by the version, so neither can miss a change.
   claim every method {
     @dye_version >= old @dye_version
-      and (@dye_version > old @dye_version or @cloth.dyes == (old self).cloth.dyes)
+      and (@dye_version > old @dye_version
+        or (@cloth.dyes == (old self).cloth.dyes and @dips == old @dips))
   }
   // A bundle stays tied just as it is, from when it's dipped until it's shaken open.
   claim every method except [start_on] {
@@ -93,6 +94,7 @@ pub fn Studio.dip(edit self) {
   if @dips_after_plan { return }
 
   @dips += 1
+  @dye_version += 1
   @squeezes = 0
   @last_moves = @cloth.bundle.moves
   @enter(:soaking)
