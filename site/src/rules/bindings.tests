@@ -64,3 +64,32 @@ test "where two bindings cross, the harder one holds, whichever came first" {
     expect [20, 60, 100].map(column => Int(grips[patch_at(60, column)])) == [100, 100, 70]
   }
 }
+
+// The tuft runs from (64, 64) to (94, 64).
+fn tufted() -> Pile { pinched(Pile.flat(), point(64.0, 64.0), point(94.0, 64.0)) }
+
+test "a band goes right across the cloth if the tuft that's there is hidden" {
+  // The first fold covers the tuft, and the second turns the cloth over on it.
+  (from, to) = each((point(74.0, 0.0), point(74.0, 100.0)), (point(74.0, 0.0), point(74.0, 400.0)))
+  pile = folded(tufted(), from, to)
+  tip = pile.spots[patch_at(64, 64)].at
+  grips = grips_of_band(pile, point(74.0, tip.y - 4.0), point(74.0, tip.y + 4.0), true)
+  for patch, spot in pile.spots {
+    if (spot.at.x - 74.0).abs() < 1.0 { expect grips[patch] == full_grip }
+  }
+}
+
+test "a band around a tuft that's half covered holds what covers it, and doesn't go right across" {
+  // The tuft is from 60 to 68 down, and this lays the top hem on it as far as 65.
+  before = tufted()
+  pile = folded(before, point(74.0, 0.0), point(74.0, 84.0))
+  grips = grips_of_band(pile, point(74.0, 60.0), point(74.0, 68.0), true)
+  var covering = List<Grip>()
+  for patch, spot in pile.spots {
+    is_lifted = before.spots[patch].at.y < 42.0
+    if is_lifted and spot.at.distance_to(point(74.0, 62.0)) < 1.0 { covering.push(grips[patch]) }
+    if (spot.at.y - 64.0).abs() > 6.0 and spot.tuft == 0 { expect grips[patch] == 0 }
+  }
+
+  expect covering.min() == full_grip
+}
