@@ -1,5 +1,6 @@
 import ./grid { patch_at, side }
 import ./moves { Tool }
+import ./pile { Spot }
 import ./point { Point }
 
 fn move(tool: Tool, from: (F64, F64), to: (F64, F64)) -> Move {
@@ -195,4 +196,39 @@ test "any tying stays small and thin, and opens with each patch in its place" (g
   open(edit cloth)
   expect cloth.bundle.layout.pile.spots[patch_at(3, 100)].at == Point { x: 100.0, y: 3.0 }
   expect cloth.bundle.contacts.all(contact => contact.is_exposed())
+}
+
+// A band can go under a tuft, but it's drawn on top of everything. So whatever lies between it and
+// the cloth that it clamps is clamped too.
+test "no band passes through cloth" (pinch: Grab, grabs: [Grab; 2], band: Grab) {
+  set_time_limit(120s)
+  var cloth = Cloth()
+  for grab in [Grab { ..pinch, tool: :pinch }] + grabs.filter(grab => not grab.tool.is_binding) {
+    from = cloth.bundle.layout.pile.spots[Int(grab.patch) % patch_count].at
+    to = from + Point { x: F64(grab.x), y: F64(grab.y) } / 3.0
+    cloth.tie(Move { tool: grab.tool, from, to }) catch _ {}
+  }
+
+  spots = copy cloth.bundle.layout.pile.spots
+  tufts = spots.filter(spot => spot.tuft != 0)
+  middle = tufts[Int(band.patch) % tufts.size].at
+  along = Point { x: F64(band.x), y: F64(band.y) }.direction()
+  cloth.tie(Move { tool: :band, from: middle - along * 2.0, to: middle + along * 2.0 })
+
+  :band(tied) = cloth.bundle.layout.bindings[0] else panic("a band was tied")
+  var clamped = List<Spot>(), free = List<Spot>()
+  for patch, spot in spots {
+    offset = spot.at - (tied.from + tied.to) / 2.0
+    if offset.dot(along.quarter_turned()).abs() < 0.9
+        and offset.dot(along).abs() < tied.from.distance_to(tied.to) / 2.0 - 0.1 {
+      if cloth.bundle.contacts[patch].is_clamped() { clamped.push(spot) } else { free.push(spot) }
+    }
+  }
+
+  expect not clamped.is_empty()
+  for upper in free {
+    expect not clamped.any(
+      lower => lower.layer < upper.layer and lower.at.distance_to(upper.at) < 1.0
+    )
+  }
 }
