@@ -5,8 +5,9 @@ import ./grid { neighbors_of, patch_count }
 import ./pile { Pile, Spot }
 import ./point { Point }
 
-// A band goes right around the pile, or around one tuft of it if `tuft` isn't 0.
-pub data Band { from: Point, to: Point, tuft: Int, is_tight: Bool }
+// A band goes right around the pile, or around one tuft of it if `tuft` isn't 0. Then it passes
+// under the tuft's `lowest_layer`, and so also holds any cloth that lies over the tuft there.
+pub data Band { from: Point, to: Point, tuft: Int, lowest_layer: Int = 0, is_tight: Bool }
 
 pub type Shape = round | square | triangle
 
@@ -29,23 +30,28 @@ const falloff = 2.5
 pub fn band_across(pile: Pile, from: Point, to: Point, is_tight: Bool) -> Band? {
   along = (to - from).direction()
   crossed = pile.spots.filter(spot => (spot.at - from).dot(along.quarter_turned()).abs() < 1.0)
-  tuft = tuft_under(crossed, (from + to) / 2.0)
-  reaches = crossed.filter(spot => is_held(spot, tuft)).map(spot => (spot.at - from).dot(along))
+  tuft = tuft_showing(crossed, (from + to) / 2.0, along)
+  held = crossed.filter(spot => tuft == 0 or spot.tuft == tuft)
+  reaches = held.map(spot => (spot.at - from).dot(along))
   Band {
     from: from + along * ((try reaches.min()) - 1.0),
     to: from + along * ((try reaches.max()) + 1.0),
     tuft,
+    lowest_layer: if tuft == 0 { 0 } else { try held.map(spot => spot.layer).min() },
     is_tight,
   }
 }
 
-// The topmost tuft that's close to a point, or 0.
-fn tuft_under(spots: [Spot], point: Point) -> Int {
-  near = spots.filter(spot => spot.tuft != 0 and spot.at.distance_to(point) < 8.0)
-  near.max_by(spot => spot.layer)?.tuft else 0
-}
+// The topmost tuft that can be seen along a line, within eight patches of a point on it, or 0.
+fn tuft_showing(crossed: [Spot], point: Point, along: Point) -> Int {
+  var on_top = List<Spot>()
+  for step in -7..=7 {
+    here = crossed.filter(spot => ((spot.at - point).dot(along) - F64(step)).abs() < 1.0)
+    on_top.push(here.max_by(spot => spot.layer) else continue)
+  }
 
-fn is_held(spot: Spot, tuft: Int) -> Bool { tuft == 0 or spot.tuft == tuft }
+  on_top.filter(spot => spot.tuft != 0).max_by(spot => spot.layer)?.tuft else 0
+}
 
 // The block that a stroke from its center sets, or none if it would miss the cloth.
 pub fn block_on(pile: Pile, shape: Shape, center: Point, to: Point) -> Block? {
@@ -155,4 +161,8 @@ fn grip_at(distance: F64, most: F64) -> Grip {
   (most * (1.0 - distance / falloff).clamp(0.0, 1.0)).to_int_clamped(0, full_grip)
 }
 
-pub fn Band.holds(self, spot: Spot) -> Bool { is_held(spot, @tuft) }
+pub fn Band.holds(self, spot: Spot) -> Bool {
+  if @tuft == 0 or spot.tuft == @tuft { return true }
+  span = @to - @from
+  spot.layer > @lowest_layer and 0.0 <= (spot.at - @from).dot(span) <= span.dot(span)
+}
