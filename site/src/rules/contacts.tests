@@ -121,6 +121,16 @@ test "nor after any shaping" (grabs: [Grab; 3]) {
   expect faults_in(shaped(grabs)) == (0, 0)
 }
 
+test "a patch that's under a stretched crease isn't outside" {
+  contacts = contacts_of(shaped([
+    Grab { tool: :pinch, patch: 1280, x: -1, y: -3 },
+    Grab { tool: :twist, patch: 2558, x: 24, y: 21 },
+    Grab { tool: :twist, patch: 16_051, x: -3, y: 62 },
+  ]))
+
+  expect [4985, 5755, 10_423].all(patch => not contacts[patch].is_outside)
+}
+
 // The proofs would still hold if no contact were found, or if every footprint were far too large.
 test "contacts agree with a search of every patch" (grabs: [Grab; 3], sample: u8) {
   set_time_limit(120s)
