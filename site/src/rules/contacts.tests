@@ -4,8 +4,11 @@ import ./moves { Move, Tool }
 import ./point { Point }
 import ./recipes { Recipe }
 
-// Half of a square of the weave, all in one layer.
-data Triangle { corners: [Point; 3], layer: Int }
+// Half of a square of the weave.
+data Triangle { corners: [Point; 3] }
+
+// The layers that a triangle's corners are in. They differ where it goes around a crease.
+type Level = [Int; 3]
 
 fn area_of(a: Point, b: Point, c: Point) -> F64 {
   ((b.x - a.x) * (c.y - a.y) - (b.y - a.y) * (c.x - a.x)).abs() / 2.0
@@ -19,23 +22,21 @@ fn Triangle.has(self, at: Point) -> Bool {
 
 fn whole(number: F64) -> Int { (number + 0.5).floor().to_int_clamped() }
 
-// The layers that the surface has at each point whose x and y are whole numbers.
-fn layers_at_points(pile: Pile) -> Map<(Int, Int), List<Int>> {
-  var layers = Map<(Int, Int), List<Int>>()
+// The levels that the surface has at each point whose x and y are whole numbers.
+fn levels_at_points(pile: Pile) -> Map<(Int, Int), List<Level>> {
+  var levels = Map<(Int, Int), List<Level>>()
   for row in 1..side {
     for column in 1..side {
       (right, below) = (patch_at(row - 1, column), patch_at(row, column - 1))
       for third in [patch_at(row - 1, column - 1), patch_at(row, column)] {
         (a, b, c) = (pile.spots[right], pile.spots[below], pile.spots[third])
-        if a.layer != b.layer or a.layer != c.layer { continue }
-
-        triangle = Triangle { corners: [a.at, b.at, c.at], layer: a.layer }
+        triangle = Triangle { corners: [a.at, b.at, c.at] }
         for x in whole(min(a.at.x, min(b.at.x, c.at.x)))..=whole(max(a.at.x, max(b.at.x, c.at.x))) {
           for y in whole(min(a.at.y, min(b.at.y, c.at.y)))..=whole(
             max(a.at.y, max(b.at.y, c.at.y))
           ) {
             if triangle.has(Point { x: F64(x), y: F64(y) }) {
-              layers.get_or_insert((x, y), []).push(a.layer)
+              levels.get_or_insert((x, y), []).push([a.layer, b.layer, c.layer])
             }
           }
         }
@@ -43,42 +44,43 @@ fn layers_at_points(pile: Pile) -> Map<(Int, Int), List<Int>> {
     }
   }
 
-  layers
+  levels
 }
 
 // A point that's a hair short of halfway to the next whole number may be rounded either way.
-fn readings_at(layers: Map<(Int, Int), List<Int>>, at: Point) -> List<List<Int>> {
-  var readings = List<List<Int>>()
+fn readings_at(levels: Map<(Int, Int), List<Level>>, at: Point) -> List<List<Level>> {
+  var readings = List<List<Level>>()
   for x in whole(at.x)..=whole(at.x + 1e-9) {
-    for y in whole(at.y)..=whole(at.y + 1e-9) { readings.push(layers.get((x, y)) else []) }
+    for y in whole(at.y)..=whole(at.y + 1e-9) { readings.push(levels.get((x, y)) else []) }
   }
 
   readings
 }
 
-// The layers that are at a point, however it's rounded.
-fn layers_at(layers: Map<(Int, Int), List<Int>>, at: Point) -> List<Int> {
-  readings = readings_at(layers, at)
-  readings[0].filter(layer => readings.all(reading => reading.has(layer)))
+// The levels that are at a point, however it's rounded.
+fn levels_at(levels: Map<(Int, Int), List<Level>>, at: Point) -> List<Level> {
+  readings = readings_at(levels, at)
+  readings[0].filter(level => readings.all(reading => reading.has(level)))
 }
 
 const sides = [Point { x: 1.5 }, Point { x: -1.5 }, Point { y: 1.5 }, Point { y: -1.5 }]
 
 // Counts the contacts that pass through a layer, and the buried patches that are called outside.
 fn faults_in(layout: Layout) -> (Int, Int) {
-  (spots, layers) = (layout.pile.spots, layers_at_points(layout.pile))
+  (spots, levels) = (layout.pile.spots, levels_at_points(layout.pile))
   var through = 0, buried = 0
   for patch, contact in contacts_of(layout) {
     own = spots[patch].layer
-    here = layers_at(layers, spots[patch].at)
+    here = levels_at(levels, spots[patch].at)
     through += contact.against.count(other => {
-      here.any(layer => min(own, spots[other].layer) < layer < max(own, spots[other].layer))
+      (low, high) = (min(own, spots[other].layer), max(own, spots[other].layer))
+      here.any(level => level.all(layer => low < layer < high))
     })
 
     if contact.is_outside
-        and here.any(layer => layer < own)
-        and here.any(layer => layer > own)
-        and sides.all(step => not layers_at(layers, spots[patch].at + step).is_empty()) {
+        and here.any(level => level.all(layer => layer < own))
+        and here.any(level => level.all(layer => layer > own))
+        and sides.all(step => not levels_at(levels, spots[patch].at + step).is_empty()) {
       buried += 1
     }
   }
@@ -136,12 +138,12 @@ test "contacts agree with a search of every patch" (grabs: [Grab; 3], sample: u8
   set_time_limit(120s)
   layout = shaped(grabs)
   (spots, contacts) = (layout.pile.spots, contacts_of(layout))
-  layers = layers_at_points(layout.pile)
+  levels = levels_at_points(layout.pile)
   for patch in Int(sample)..patch_count by 1009 {
     (own, at) = (spots[patch].layer, spots[patch].at)
     on = spots.filter(other => other.at.distance_to(at) < 0.5).map(other => other.layer)
     near = spots.filter(other => other.at.distance_to(at) < 2.2).map(other => other.layer)
-    stretched = readings_at(layers, at).flat_map(reading => reading)
+    stretched = readings_at(levels, at).flat_map(reading => reading).flat_map(level => level)
     touched = contacts[patch].against.map(other => spots[other].layer)
     for way in [-1, 1] {
       if not contacts[patch].is_outside {
