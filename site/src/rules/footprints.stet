@@ -77,11 +77,9 @@ pub fn footprints_of(pile: Pile) -> List<Footprint> {
   footprints
 }
 
-// Gives each cell between three patches to the nearest of them, unless there's a crease there.
+// Gives each cell between three patches to the nearest of them, even across a crease.
 fn stretch(edit footprints: [Footprint], table: Table, pile: Pile, patches: [Int; 3]) {
   (a, b, c) = (pile.spots[patches[0]], pile.spots[patches[1]], pile.spots[patches[2]])
-  if a.layer != b.layer or a.layer != c.layer { return }
-
   var bounds = Bounds.at(a.at)
   bounds.include(b.at)
   bounds.include(c.at)
