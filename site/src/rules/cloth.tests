@@ -76,6 +76,10 @@ test "a move is refused if it misses, if it would fold a band, or if there are t
   expect tied([band; 21]) fails Refusal.is_full
 }
 
+test "a pleat that's wider than the cloth misses it" {
+  expect tied([move(:pleat, (-8.3, 0.0), (145.0, 0.0))]) fails Refusal.misses
+}
+
 // Folds the cloth exactly in half, across and down by turns.
 fn halvings(count: Int) -> List<Move> {
   List.filled_by(count, i => {
