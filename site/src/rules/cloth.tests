@@ -1,4 +1,4 @@
-import ./grid { patch_at, side }
+import ./grid { home_of, patch_at, side }
 import ./moves { Tool }
 import ./pile { Spot }
 import ./point { Point }
@@ -235,4 +235,17 @@ test "no band passes through cloth" (pinch: Grab, grabs: [Grab; 2], band: Grab) 
       lower => lower.layer < upper.layer and lower.at.distance_to(upper.at) < 1.0
     )
   }
+}
+
+// The stroke starts off the cloth, and is long enough that it often has no crease on it.
+test "a shaping that's taken moves some cloth" (tool: Tool, start: u8, reach: u8, slant: i8) {
+  if tool.is_binding { return }
+  from = (-1.0 - F64(start) / 7.0, 64.0)
+  cloth = tied([move(tool, from, (100.0 + F64(reach), 64.0 + F64(slant) / 7.0))]) catch _ { return }
+  var furthest = 0.0
+  for patch, spot in cloth.bundle.layout.pile.spots {
+    furthest = max(furthest, spot.at.distance_to(home_of(patch)))
+  }
+
+  expect furthest > 1e-9
 }
