@@ -116,6 +116,10 @@ test "nor after two long twists" {
 test "nor where a patch is halfway between two cells" {
   grabs = [Tool.twist, :pleat, :pleat].map(tool => Grab { tool, patch: 0, x: 0, y: 0 })
   expect faults_in(shaped(grabs)) == (0, 0)
+
+  slanting = Grab { tool: :pleat, patch: 0, x: 1, y: 1 }
+  upright = Grab { tool: :pleat, patch: 2, x: 0, y: 0 }
+  expect faults_in(shaped([slanting, upright, slanting])) == (0, 0)
 }
 
 test "nor after any shaping" (grabs: [Grab; 3]) {

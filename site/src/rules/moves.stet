@@ -88,7 +88,7 @@ pub fn Layout.after(self, move: Move) -> Layout fails Refusal {
 }
 
 fn Layout.reshaped(self, take pile: Pile) -> Layout fails Refusal {
-  if pile.spots == @pile.spots { fail Refusal.misses }
+  if pile.lies_as(@pile) { fail Refusal.misses }
   Layout.of(pile)
 }
 

@@ -42,6 +42,15 @@ pub fn Pile.is_near(self, point: Point) -> Bool {
   @spots.any(spot => spot.at.distance_to(point) < 4.0)
 }
 
+// Whether each patch is at the same place in both piles, but for how the sums round.
+pub fn Pile.lies_as(self, other: Pile) -> Bool {
+  for patch, spot in @spots {
+    if spot.at.distance_to(other.spots[patch].at) > 1e-6 { return false }
+  }
+
+  true
+}
+
 // The pile after a move that sends each position on the table to a landing.
 pub fn Pile.rearranged(self, land: fn(Point) -> Landing) -> Pile {
   @landed(@spots.map(spot => land(spot.at)))
