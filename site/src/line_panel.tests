@@ -106,3 +106,16 @@ test "no control but New cloth takes the dye out of the cloth" {
   wait(3s)
   expect tally(tab) == "Lying flat" and places.map(at => color(tab, at)) == dyed
 }
+
+test "the keys that shook the cloth open can go on to flap it" {
+  set_time_limit(120s)
+  tab = open_calm_workshop()
+  tab.set_frame_rate(1)
+  tab.click("Dip it in the vat")
+  wait(1s)
+  tab.click("Lift it out")
+  tab.press_in(stage(), "space")
+  wait(1s)
+  tab.press("space")
+  expect tally(tab) == "After 1 dip" and tab.count(css(".key-hand.closed")) == 1
+}
