@@ -1,5 +1,6 @@
 // The controls for a cloth that's opening, or hanging on the line.
 import icons { Icon }
+import ./focus { offer_focus }
 import ./gauge { Gauge }
 import ./picture/color { color_of }
 import ./rules/shades { Shade, deepest_shade }
@@ -9,6 +10,12 @@ import ./workshop
 pub view LinePanel() {
   live studio = workshop.studio
   live is_opening = @studio.phase == :opening
+
+  task offer_next_step {
+    run while not @is_opening
+
+    await offer_focus("dip-again")
+  }
 
   if @studio.percent_turned() < 100 {
     <h2>"In the air"</h2>
@@ -29,12 +36,7 @@ pub view LinePanel() {
     <button disabled={@is_opening} on.click={workshop.take_down()}>
       <Icon name={icons.shrink}/>"Tie it a new way"
     </button>
-    <button
-      class="primary"
-      autofocus={not @is_opening}
-      disabled={@is_opening}
-      on.click={workshop.dip_again()}
-    >
+    <button id="dip-again" class="primary" disabled={@is_opening} on.click={workshop.dip_again()}>
       <Icon name={icons.droplet}/>"Dip it again"
     </button>
   </footer>

@@ -1,5 +1,6 @@
 // The controls for a bundle that's in the vat, or just out of it.
 import icons { Icon }
+import ./focus { offer_focus }
 import ./gauge { Gauge }
 import ./swatch { Swatch }
 import ./workshop
@@ -8,6 +9,8 @@ var is_peeking = true
 
 pub view SoakingPanel() {
   live studio = workshop.studio
+
+  task offer_next_step { await offer_focus("squeeze") }
 
   <h2>"In the vat"</h2>
   <p class="lore">
@@ -20,7 +23,7 @@ pub view SoakingPanel() {
   </p>
   <Peek/>
   <footer>
-    <button autofocus on.click={workshop.squeeze()}><Icon name={icons.grab}/>"Squeeze"</button>
+    <button id="squeeze" on.click={workshop.squeeze()}><Icon name={icons.grab}/>"Squeeze"</button>
     <button class="primary" disabled={not @studio.can_lift()} on.click={workshop.lift()}>
       <Icon name={icons.arrow_up}/>"Lift it out"
     </button>
