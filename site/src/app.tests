@@ -1,4 +1,4 @@
-import test_tabs { css, wait }
+import test_tabs { TestColor, css, wait }
 import ./helpers { color, hint, hold, is_table, is_white, open_workshop, stage, tally, use_tool }
 
 with test_tabs
@@ -29,7 +29,7 @@ test "a band and a block are drawn where they were put" {
   use_tool(tab, "Band", (100.0, -20.0), (100.0, 20.0))
   use_tool(tab, "Disc", (-120.0, 0.0), (-60.0, 0.0))
   (band, block) = (color(tab, (100.0, 180.0)), color(tab, (-120.0, 40.0)))
-  expect band.r > band.g + 80 and block.r > block.b + 70
+  expect is_band(band) and block.r > block.b + 70
   expect is_white(color(tab, (140.0, 180.0))) and is_white(color(tab, (-120.0, 90.0)))
 }
 
@@ -106,6 +106,18 @@ test "the keys can tie the cloth, undo it and squeeze it" {
   tab.click("Dip it in the vat")
   for _ in 0..2 { tab.press_in(stage(), "space") }
   expect tally(tab) == "Dip 1, 2 squeezes"
+}
+
+fn is_band(color: TestColor) -> Bool { color.r > color.g + 80 }
+
+test "the keys can put a band between two of the hand's long steps" {
+  set_time_limit(120s)
+  tab = open_workshop()
+  tab.click("Band")
+  for _ in 0..5 { tab.press_in(stage(), "shift+right") }
+  for key in ["space", "down", "space"] { tab.press(key) }
+  wait(1s)
+  expect [0.0, 10.0, 20.0].map(x => is_band(color(tab, (x, 180.0)))) == [false, true, false]
 }
 
 test "on a phone, the cloth and the next step are both in view" {
