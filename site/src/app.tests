@@ -1,4 +1,4 @@
-import test_tabs { TestColor, css, wait }
+import test_tabs { BrowserTab, TestColor, css, wait }
 import ./helpers { color, hint, hold, is_table, is_white, open_workshop, stage, tally, use_tool }
 
 with test_tabs
@@ -118,6 +118,42 @@ test "the keys can put a band between two of the hand's long steps" {
   for key in ["space", "down", "space"] { tab.press(key) }
   wait(1s)
   expect [0.0, 10.0, 20.0].map(x => is_band(color(tab, (x, 180.0)))) == [false, true, false]
+}
+
+// Moves the keys' hand by an even number of pixels each way.
+fn walk(tab: BrowserTab, by: (F64, F64)) {
+  for (distance, back, forth) in [(by.0, "left", "right"), (by.1, "up", "down")] {
+    (pixels, key) = (distance.abs().to_int_clamped(), if distance < 0.0 { back } else { forth })
+    for _ in 0..pixels / 20 { tab.press_in(stage(), key) }
+    for _ in 0..pixels % 20 / 2 { tab.press_in(stage(), "shift+{key}") }
+  }
+}
+
+test "a stroke with the keys ties what the same stroke with the pointer does" {
+  set_time_limit(300s)
+  (tool, from, to) =
+    each(("Fold", (-86.0, -28.0), (34.0, 46.0)), ("Triangle", (14.0, -6.0), (-48.0, -52.0)))
+
+  pictures = [false, true].map(is_by_keys => {
+    tab = open_workshop()
+    if is_by_keys {
+      tab.click(tool)
+      walk(tab, from)
+      tab.press("space")
+      walk(tab, (to.0 - from.0, to.1 - from.1))
+      tab.press("space")
+    } else {
+      use_tool(tab, tool, from, to)
+    }
+
+    wait(3s)
+    expect tally(tab).starts_with("1 move")
+    picture = List.filled_by(25, i => color(tab, (F64(i % 5 - 2) * 30.0, F64(i / 5 - 2) * 30.0)))
+    tab.close()
+    picture
+  })
+
+  expect pictures[0] == pictures[1]
 }
 
 test "on a phone, the cloth and the next step are both in view" {
