@@ -9,6 +9,9 @@ import ./workshop
 
 const key_step = 20.0
 
+// This is less than a third of a patch, however close the camera is.
+const fine_key_step = 2.0
+
 type Holder = pointer(id: Int) | keys
 
 var scene = Scene(workshop.studio, window.match_media("(prefers-reduced-motion: reduce)").matches)
@@ -42,7 +45,7 @@ pub view Stage() {
     style.left="calc(50% + {@key_hand.x / stage_span * 100.0}cqmin)"
     style.top="calc(50% + {@key_hand.y / stage_span * 100.0}cqmin)"
   ></div>
-  <p id="key-help">"The arrow keys move the hand. Space takes hold, and lets go."</p>
+  <p id="key-help">"The arrow keys move the hand, finely with Shift. Space takes hold, and lets go."</p>
 }
 
 fn press(by: Holder, at: Point) {
@@ -77,11 +80,12 @@ fn on_stage(event: PointerEvent) -> Point {
 }
 
 fn press_key(event: KeyEvent) {
+  step = if event.shift { fine_key_step } else { key_step }
   match event.key {
-    "ArrowLeft" => move_key_hand(Point { x: -key_step })
-    "ArrowRight" => move_key_hand(Point { x: key_step })
-    "ArrowUp" => move_key_hand(Point { y: -key_step })
-    "ArrowDown" => move_key_hand(Point { y: key_step })
+    "ArrowLeft" => move_key_hand(Point { x: -step })
+    "ArrowRight" => move_key_hand(Point { x: step })
+    "ArrowUp" => move_key_hand(Point { y: -step })
+    "ArrowDown" => move_key_hand(Point { y: step })
     " " | "Enter" => if not event.repeat { open_or_close_key_hand() }
     else => return
   }
