@@ -18,8 +18,8 @@ It's written in Stet, whose pages are experimental. It has only been tried in Ch
 3. **Lift it out and shake it open.** On the line, drag the cloth to flap it.
 4. **Dip it again,** tied the same way or a new way. You can save a picture of it too.
 
-With the canvas focused, the arrow keys move a hand and Space takes hold or lets go. Escape drops a
-stroke, and Ctrl+Z or ⌘Z undoes a move.
+With the canvas focused, the arrow keys move a hand, in fine steps with Shift, and Space takes hold or
+lets go. Escape drops a stroke, and Ctrl+Z or ⌘Z undoes a move.
 
 A few things that you may run into:
 
@@ -29,10 +29,14 @@ A few things that you may run into:
   before the drag. A binding is never refused for thickness.
 - The creases of a lifted wad may stay green until it's opened. At the vat, any that show between the
   outer layers are painted with the dye of the cloth above them, so use the peek to see their own.
-- A band goes right across the cloth, however short the stroke. On a pinched tuft, it holds only that.
+- A band goes right across the cloth, however short the stroke. On a pinched tuft that shows, it holds
+  only the tuft and any cloth that lies over it there.
 - A patch holds one dip's worth of green at most, so a dip darkens it only as far as the last has turned.
-- A cloth goes on the shelf, in this browser, when it has all turned or you change to another. A reload
-  loses the folds, and any dye that isn't on the shelf yet.
+- A cloth goes on the shelf, in this browser, when it's lifted, when it has all turned, and when you change
+  to another. The shelf keeps no folds, so the browser asks before you leave a cloth that's tied on the
+  table or is in the vat.
+- If two tabs dye the same cloth, the shelf keeps both results. If you throw away the cloth that's out, it
+  goes back on the shelf once its dye has changed.
 
 ## The rules that it keeps
 
@@ -49,7 +53,8 @@ spot.** It's proved that:
 - A patch touches only its neighbors in the weave, and patches that it lies against, at most 2.2 patches
   out of line.
 - A patch is gripped as hard as the hardest binding grips it, and no later move loosens it. A block fully
-  clamps what's inside its outline, and a tight band what it holds within its width.
+  clamps what's inside its outline, and a tight band what it holds within its width. Which cloth a band
+  holds is only tested.
 - A bundle stays tied as it is from when it's dipped until it's shaken open, or changed for another cloth.
 
 **Only patches exposed to air turn blue.** It's proved that a patch turns exactly when it has green
@@ -62,8 +67,8 @@ has every patch in its own row and column, and that only such a cloth is hung up
 changes a patch's dye. Tying, undoing, following a sample, dipping, lifting and taking down never do.
 
 **However you shape it, the bundle is never more than 300 layers thick.** It's proved that no bundle is
-thicker, and nor is any shape that's worked out for a drag, since each one's layers are counted as it's
-made. It's proved too that a binding is never refused as too thick.
+counted as thicker, and nor is any shape that's worked out for a drag. The counting is only tested.
+It's proved too that a binding is never refused as too thick.
 
 **A refused move changes nothing.** It's proved that it leaves the bundle, its dye and its moves as they were.
 
@@ -77,17 +82,20 @@ exception is changing cloths, and the compiler checks that only "New cloth" and 
 say nothing of a call that panics. These are **only tested:**
 
 - **Which cells a patch covers, and that no contact is missed.** After any kind of shaping, the contacts
-  and the outside are compared with a search of every patch, and with the cloth as an unbroken surface.
-  Neither the rules nor that surface see cloth that's stretched across a crease.
+  and the outside are compared with a search of every patch, and with the cloth as an unbroken surface,
+  creases and all.
 - **Where a move sends each patch, in which sheet, and whether it's flipped.** A scrunch, a twist and a
   pinch are held up to the way that their threads run. The tests let 3% of patches and 8% of contacts
   disagree, since tucks waver and have edges.
 - Where a stroke puts a band or a block, how far a point is from one, how its grip eases off, that a string
-  never clamps fully, and that no contact reaches across a tight band.
+  never clamps fully, that no contact reaches across a tight band, and that no band passes through cloth.
+- That a move is taken when it should be, and that a shaping that moves nothing is refused.
 - Counting the layers, which leaves out one that's stretched too thin to have a patch there. A move that
   leaves exactly 300 is taken, and the older refusals come first.
-- Squeezing pumps the dye deeper, and more blue looks darker.
-- A cloth comes off the shelf as it went on.
+- That dye seeps inward at all, and fades as it goes. The proofs say only where it may not go. Squeezing
+  pumps it deeper, and more blue looks darker.
+- A cloth comes off the shelf as it went on. Neither a second tab nor a failed save takes one off it, and
+  a reload asks first or keeps the dye.
 - That the controls call the right method of the studio, and don't replace it. Page tests read back the
   figures and the canvas's pixels.
 - **The picture.** At least 90% of the cloth that the rules have on top is drawn on top, in the samples and
@@ -97,11 +105,24 @@ say nothing of a call that panics. These are **only tested:**
 
 The bubbles, the ripples and the scenery were only looked at.
 
-### An open question
+### Open questions
 
-Should dye cross every contact both ways? A patch draws dye from one patch over it and one under it. In
-bunched cloth many lie on the same one, so about half of a wad's contacts go one way. That breaks none of
-these rules. Making them mutual would take the dye about 2% further into a wad, so it's been left.
+1. **Should a bundle be refused as too narrow?** Make the narrowest pleats, and fold the strip in half
+   lengthwise three times. It's 77 layers thick and about a patch wide, so all of it is outside. It dyes
+   right through, and turns 100% blue unopened, while the panel says that the inside is still green.
+2. **Should the picture at the vat borrow dye?** Covered cloth that shows there is painted with the dye
+   above it, so it looks blue once it's lifted, though no air has reached it, and shows its own color again
+   as it's opened. That's about a third of the face of Clouds, Whirlpool or Rings, and 85% of a
+   twice-twisted wad's. With its own dye, much of that wad's face would look undyed.
+3. **Should a dip count if the last hasn't turned?** "Dip it again" as soon as the cloth is hung, or "Put
+   it back" at once, counts as a dip and adds about 1% more blue. After five seconds on the line it adds
+   half a dip. The buttons could wait, or the page could say so.
+4. **Should a sample or "New cloth" ask first?** Each drops a tying that was made by hand, and Undo doesn't
+   bring it back. The dye is kept.
+5. **Should dye cross every contact both ways?** A patch draws dye from one patch over it and one under
+   it. In bunched cloth many lie on the same one, so about half of a wad's contacts go one way. That breaks
+   none of these rules. Making them mutual would take the dye up to 2% further into a wad, and a few of the
+   new contacts would pass through a layer.
 
 ## The code
 
