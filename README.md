@@ -94,8 +94,8 @@ say nothing of a call that panics. These are **only tested:**
   leaves exactly 300 is taken, and the older refusals come first.
 - That dye seeps inward at all, and fades as it goes. The proofs say only where it may not go. Squeezing
   pumps it deeper, and more blue looks darker.
-- A cloth comes off the shelf as it went on. Neither a second tab nor a failed save takes one off it, and
-  a reload asks first or keeps the dye.
+- A cloth comes off the shelf as it went on. Two tabs don't write over each other's work, a failed save
+  leaves the older copy, and a reload asks first or keeps the dye.
 - That the controls call the right method of the studio, and don't replace it. Page tests read back the
   figures and the canvas's pixels.
 - **The picture.** At least 90% of the cloth that the rules have on top is drawn on top, in the samples and

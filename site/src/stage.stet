@@ -45,7 +45,9 @@ pub view Stage() {
     style.left="calc(50% + {@key_hand.x / stage_span * 100.0}cqmin)"
     style.top="calc(50% + {@key_hand.y / stage_span * 100.0}cqmin)"
   ></div>
-  <p id="key-help">"The arrow keys move the hand, finely with Shift. Space takes hold, and lets go."</p>
+  <p id="key-help">
+    "The arrow keys move the hand, finely with Shift. Space takes hold, and lets go."
+  </p>
 }
 
 fn press(by: Holder, at: Point) {
