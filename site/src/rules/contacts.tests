@@ -145,7 +145,7 @@ test "contacts agree with a search of every patch" (grabs: [Grab; 3], sample: u8
   levels = levels_at_points(layout.pile)
   for patch in Int(sample)..patch_count by 1009 {
     (own, at) = (spots[patch].layer, spots[patch].at)
-    on = spots.filter(other => other.at.distance_to(at) < 0.5).map(other => other.layer)
+    on = spots.filter(other => other.at.distance_to(at) < 0.5 - 1e-9).map(other => other.layer)
     near = spots.filter(other => other.at.distance_to(at) < 2.2).map(other => other.layer)
     stretched = readings_at(levels, at).flat_map(reading => reading).flat_map(level => level)
     touched = contacts[patch].against.map(other => spots[other].layer)

@@ -30,15 +30,20 @@ test "an inner leaf is open only at its creases and its hems" {
   expect not is_outside[patch_at(40, 59)] and not is_outside[patch_at(4, 53)]
 }
 
+// A patch that's halfway between two cells may be put in either, however the sums round.
+const under_half = 0.5 - 1e-9
+
 // This compares with a search of every patch, on folds at any slant.
-test "a patch is buried if other layers overlap it on both sides" (seeds: [u8; 8], sample: u8) {
+fn expect_as_searched(seeds: [u8; 8], sample: u8) {
   points = List.filled_by(4, i => Point { x: F64(seeds[2 * i] / 2), y: F64(seeds[2 * i + 1] / 2) })
   pile = pleated(folded(Pile.flat(), points[0], points[1]), points[2], points[3])
   stacking = stacked(pile)
   for patch in Int(sample)..patch_count by 2003 {
     spot = pile.spots[patch]
     near = pile.spots.filter(other => other.at.distance_to(spot.at) < 2.2).map(other => other.layer)
-    on = pile.spots.filter(other => other.at.distance_to(spot.at) < 0.5).map(other => other.layer)
+    on = pile.spots
+      .filter(other => other.at.distance_to(spot.at) < under_half)
+      .map(other => other.layer)
     if stacking.under[patch] is some(under) {
       layer = pile.spots[under].layer
       expect near.has(layer) and layer < spot.layer
@@ -55,4 +60,12 @@ test "a patch is buried if other layers overlap it on both sides" (seeds: [u8; 8
       expect stacking.is_outside[patch] and not on.any(other => other > spot.layer)
     }
   }
+}
+
+test "a patch is buried if other layers overlap it on both sides" (seeds: [u8; 8], sample: u8) {
+  expect_as_searched(seeds, sample)
+}
+
+test "the search agrees where a patch is halfway between two cells" {
+  expect_as_searched([2, 2, 0, 0, 2, 2, 2, 2], 0)
 }
