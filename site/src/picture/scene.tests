@@ -1,6 +1,8 @@
 import ../rules/cloth { Cloth }
 import ../rules/dye { Dye }
 import ../rules/grid { patch_at, patch_count }
+import ../rules/moves { Tool }
+import ../rules/recipes { Recipe }
 
 // This makes four leaves, each 32 columns wide.
 const four_pleats = Move { tool: :pleat, from: Point { x: -0.5 }, to: Point { x: 31.5 } }
@@ -12,7 +14,7 @@ fn Scene.column_shown(edit self, studio: Studio) -> Int? {
   (try @surface).dyes_shown(dyes)[patch_at(40, 53)].blue
 }
 
-test "a patch shows another's dye only at the vat, and only for the bundle that's there" {
+test "a patch shows another's dye only from the vat to the line, and only for that bundle" {
   var studio = Studio()
   var scene = Scene(studio, true)
   studio.tie(four_pleats)
@@ -28,5 +30,65 @@ test "a patch shows another's dye only at the vat, and only for the bundle that'
   while not studio.can_lift() { studio.pass_moment() }
   studio.lift()
   studio.shake_open()
+  studio.pass_moment()
   expect scene.column_shown(studio) is none
+}
+
+// Each patch has its own amount of blue, so the amount that's shown on it says whose dye that is.
+const numbered = List.filled_by(patch_count, patch => Dye { blue: patch * 1000 })
+
+fn Scene.blues_in_next_frame(edit self, studio: Studio) -> List<Int> {
+  @advance(studio, Hand {}, 0.1)
+  (@surface?.dyes_shown(numbered) else numbered).map(dye => dye.blue)
+}
+
+fn lifted(moves: [Move]) -> Studio {
+  var studio = Studio()
+  for move in moves { studio.tie(move) }
+  studio.dip()
+  while not studio.can_lift() { studio.pass_moment() }
+  studio.lift()
+  studio
+}
+
+fn expect_gradual_opening(moves: [Move]) {
+  var studio = lifted(moves)
+  var scene = Scene(studio, true)
+  tied = copy studio.cloth.bundle.layout.pile
+  at_vat = scene.blues_in_next_frame(studio)
+  var last = copy at_vat
+  studio.shake_open()
+  loop {
+    now = scene.blues_in_next_frame(studio)
+    has_moved = not studio.cloth.bundle.layout.pile.lies_as(tied)
+    for patch, own in numbered {
+      step = (last[patch] - own.blue).abs() - (now[patch] - own.blue).abs()
+      expect 0 <= step <= if has_moved { (at_vat[patch] - own.blue).abs() / 3 } else { 0 }
+    }
+
+    last = now
+    if studio.phase == :hanging { break }
+    studio.pass_moment()
+  }
+
+  expect last == numbered.map(dye => dye.blue)
+}
+
+test "a sample's face holds until the cloth moves, and then goes by steps to its own dye" {
+  set_time_limit(120s)
+  expect_gradual_opening(each(Recipe.all).moves())
+}
+
+data Grab { tool: Tool, patch: u16, x: i8, y: i8 }
+
+test "and so does the face of any bundle" (grabs: [Grab; 3]) {
+  set_time_limit(120s)
+  var cloth = Cloth()
+  for grab in grabs {
+    from = cloth.bundle.layout.pile.spots[Int(grab.patch) % patch_count].at
+    to = from + Point { x: F64(grab.x), y: F64(grab.y) }
+    cloth.tie(Move { tool: grab.tool, from, to }) catch _ {}
+  }
+
+  expect_gradual_opening(cloth.bundle.moves)
 }
