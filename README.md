@@ -28,7 +28,9 @@ A few things that you may run into:
   that would make it thicker is refused. While a drag would be too thick, the cloth lies as it did
   before the drag. A binding is never refused for thickness.
 - The creases of a lifted wad may stay green until it's opened. At the vat, any that show between the
-  outer layers are painted with the dye of the cloth above them, so use the peek to see their own.
+  outer layers are painted with the dye of the cloth above them, so use the peek to see their own. They
+  keep that until the cloth itself starts to come undone, and then fade to their own as they're uncovered.
+  On the line, every patch shows its own.
 - A band goes right across the cloth, however short the stroke. On a pinched tuft that shows, it holds
   only the tuft and any cloth that lies over it there.
 - A patch holds one dip's worth of green at most, so a dip darkens it only as far as the last has turned.
@@ -101,7 +103,7 @@ say nothing of a call that panics. These are **only tested:**
 - **The picture.** At least 90% of the cloth that the rules have on top is drawn on top, in the samples and
   a twice-twisted wad. Much covered cloth is drawn beside it, which is most of that wad's face. It's proved
   that the dye chosen for such a patch at the vat is an outer patch's, or its own if it's clamped, and
-  tested that it comes from just above.
+  tested that it comes from just above. How it fades as the bundle opens is only tested.
 
 The bubbles, the ripples and the scenery were only looked at.
 
@@ -110,16 +112,12 @@ The bubbles, the ripples and the scenery were only looked at.
 1. **Should a bundle be refused as too narrow?** Make the narrowest pleats, and fold the strip in half
    lengthwise three times. It's 77 layers thick and about a patch wide, so all of it is outside. It dyes
    right through, and turns 100% blue unopened, while the panel says that the inside is still green.
-2. **Should the picture at the vat borrow dye?** Covered cloth that shows there is painted with the dye
-   above it, so it looks blue once it's lifted, though no air has reached it, and shows its own color again
-   as it's opened. That's about a third of the face of Clouds, Whirlpool or Rings, and 85% of a
-   twice-twisted wad's. With its own dye, much of that wad's face would look undyed.
-3. **Should a dip count if the last hasn't turned?** "Dip it again" as soon as the cloth is hung, or "Put
+2. **Should a dip count if the last hasn't turned?** "Dip it again" as soon as the cloth is hung, or "Put
    it back" at once, counts as a dip and adds about 1% more blue. After five seconds on the line it adds
    half a dip. The buttons could wait, or the page could say so.
-4. **Should a sample or "New cloth" ask first?** Each drops a tying that was made by hand, and Undo doesn't
+3. **Should a sample or "New cloth" ask first?** Each drops a tying that was made by hand, and Undo doesn't
    bring it back. The dye is kept.
-5. **Should dye cross every contact both ways?** A patch draws dye from one patch over it and one under
+4. **Should dye cross every contact both ways?** A patch draws dye from one patch over it and one under
    it. In bunched cloth many lie on the same one, so about half of a wad's contacts go one way. That breaks
    none of these rules. Making them mutual would take the dye up to 2% further into a wad, and a few of the
    new contacts would pass through a layer.

@@ -50,4 +50,7 @@ pub fn Bench.advance(
   is_moving
 }
 
+// While the bundle is being opened, this counts a part of the move that's still coming undone.
+pub fn Bench.moves_left(self) -> F64 { F64(@moves.size + 1) - @morph.part_done() }
+
 pub fn Bench.mesh(self) -> List<Vertex> { @camera.view_of(@morph.pose()) }

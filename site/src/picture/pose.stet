@@ -86,8 +86,12 @@ pub fn Morph.advance(edit self, seconds: F64) {
 
 pub fn Morph.is_done(self) -> Bool { @progress == 1.0 }
 
+pub fn Morph.part_done(self) -> F64 {
+  if @is_by_hand { @progress } else { eased(@progress) }
+}
+
 pub fn Morph.pose(self) -> List<Vertex> {
-  part = if @is_by_hand { @progress } else { eased(@progress) }
+  part = @part_done()
   swing = if @is_by_hand { 0.0 } else { (part * pi).sin() }
   List.filled_by(patch_count, patch => {
     journey = @to[patch] - @from[patch]

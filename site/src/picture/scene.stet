@@ -39,7 +39,7 @@ pub type Scene {
   // These say what the last frame changed, since a cloth at rest needn't be drawn again.
   pub readonly is_reshaped: Bool = true,
   pub readonly is_moving: Bool = true,
-  // Away from the vat this is none, and every patch shows its own dye.
+  // On the table and the line this is none, and every patch shows its own dye.
   pub readonly surface: Surface? = none,
   hung: Hung? = none,
   // How far the cloth has got from the bench's pose to the line's, from 0 to 1.
@@ -57,13 +57,15 @@ pub fn Scene.advance(edit self, studio: Studio, hand: Hand, seconds: F64) {
     (@last_place, @place, @fade) = (@place, place_of(studio.phase), 1.0)
   }
 
-  if @place != :vat {
+  @is_reshaped = @bench.advance(studio.cloth.bundle, hand.unfinished, hand.is_tying, seconds)
+  if studio.phase == :opening {
+    if edit @surface is some(surface) { surface.open_to(@bench.moves_left()) }
+  } else if @place != :vat {
     @surface = none
   } else if @surface?.moves != studio.cloth.bundle.moves {
     @surface = Surface(studio.cloth.bundle)
   }
 
-  @is_reshaped = @bench.advance(studio.cloth.bundle, hand.unfinished, hand.is_tying, seconds)
   if studio.phase == :hanging or @hung is not none { @hang(studio, hand, seconds) }
   @is_moving = @is_reshaped or @place != :table or @fade > 0.0
   @fade = max(@fade - seconds / fade_time, 0.0)

@@ -92,3 +92,21 @@ test "and so does the face of any bundle" (grabs: [Grab; 3]) {
 
   expect_gradual_opening(cloth.bundle.moves)
 }
+
+test "a patch shows its own dye once it's uncovered, though others are still covered" {
+  var studio = lifted([four_pleats, Move { tool: :fold, from: Point {}, to: Point { y: 127.0 } }])
+  var scene = Scene(studio, true)
+
+  // These are in the top leaf and the second, in the half that the fold covers.
+  (upper, lower, cover) = (patch_at(100, 117), patch_at(100, 53), patch_at(27, 10))
+  var blues = scene.blues_in_next_frame(studio)
+  expect blues[upper] == blues[lower] == cover * 1000
+
+  studio.shake_open()
+  for _ in 0..5 {
+    studio.pass_moment()
+    blues = scene.blues_in_next_frame(studio)
+  }
+
+  expect blues[upper] == upper * 1000 and blues[lower] == (cover + lower) * 500
+}

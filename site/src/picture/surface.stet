@@ -2,16 +2,24 @@
 //
 // The picture draws cloth with no bulk, so a gathered layer is a sliver, with deeper ones showing
 // on each side of it. To the rules, those are covered. So at the vat, each is painted with the dye
-// of the cloth that covers it, and the face of the wad is what the vat and the air got at.
+// of the cloth that covers it, and the face of the wad is what the vat and the air got at. As the
+// bundle is opened, each fades to its own dye, and has got there by the time that it's uncovered.
 import ../rules/bundle { Bundle }
 import ../rules/dye { Contact, Dye }
 import ../rules/footprints { footprints_of }
 import ../rules/grid { patch_count }
 import ../rules/layers { stacking_of }
 import ../rules/moves { Move }
+import ../rules/noise { mix }
 
-// For each patch of the bundle that these moves make, the patch whose dye it's painted with.
-pub type Surface { pub readonly moves: List<Move>, shown: List<Int> }
+pub type Surface {
+  pub readonly moves: List<Move>,
+  // For each patch of the bundle that these moves make, the patch whose dye it's painted with.
+  shown: List<Int>,
+  // How many shapings have to be undone to uncover each patch, and how many have been so far.
+  covers: List<Int>,
+  undone: F64 = 0.0,
+}
 
 pub fn Surface.new(bundle: Bundle) -> Surface {
   claim result.shown.size == patch_count
@@ -34,7 +42,16 @@ pub fn Surface.new(bundle: Bundle) -> Surface {
     }
   })
 
-  Surface { moves: bundle.moves, shown }
+  Surface { moves: bundle.moves, shown, covers: covers_of(bundle) }
+}
+
+fn covers_of(bundle: Bundle) -> List<Int> {
+  before = bundle.before else return List.filled(patch_count, 0)
+  earlier = covers_of(before)
+  if not bundle.layout.bindings.is_empty() { return earlier }
+  List.filled_by(patch_count, patch => {
+    if bundle.contacts[patch].is_outside { 0 } else { earlier[patch] + 1 }
+  })
 }
 
 // Goes up through the layers from a patch, as far as the outside.
@@ -50,4 +67,22 @@ fn outer_patch(contacts: [Contact], over: [Int?], patch: Int) -> Int {
   outer
 }
 
-pub fn Surface.dyes_shown(self, dyes: [Dye]) -> List<Dye> { @shown.map(patch => dyes[patch]) }
+// The bindings come off first, and that moves no cloth.
+pub fn Surface.open_to(edit self, moves_left: F64) {
+  @undone = max(F64(@moves.count(move => not move.tool.is_binding)) - moves_left, 0.0)
+}
+
+pub fn Surface.dyes_shown(self, dyes: [Dye]) -> List<Dye> {
+  if @undone == 0.0 { return @shown.map(patch => dyes[patch]) }
+  List.filled_by(patch_count, patch => {
+    (own, covers) = (dyes[patch], F64(@covers[patch]))
+    if @undone >= covers { own } else { blend(dyes[@shown[patch]], own, @undone / covers) }
+  })
+}
+
+fn blend(from: Dye, to: Dye, part: F64) -> Dye {
+  Dye {
+    green: mix(F64(from.green), F64(to.green), part).to_int_clamped(),
+    blue: mix(F64(from.blue), F64(to.blue), part).to_int_clamped(),
+  }
+}
