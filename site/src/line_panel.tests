@@ -136,3 +136,31 @@ test "the next step takes the focus only if no other control has it" {
     expect tab.is_enabled(next) and tab.is_focused(chosen else next)
   }
 }
+
+const let_it_turn = "Let it turn blue before the next dip. Flap it to hurry it."
+
+test "Dip it again waits until the gauge reads 90%, and then darkens the cloth" {
+  set_time_limit(180s)
+  tab = open_calm_workshop()
+  tab.set_frame_rate(1)
+  tab.click("Dip it in the vat")
+  wait(3s)
+  dye_and_open(tab)
+  wait(5s)
+  expect tab.is_disabled("Dip it again") and tab.is_enabled("Tie it a new way")
+  expect 45 <= percent(tab) <= 55 and hint(tab) == let_it_turn
+
+  wait(4s)
+  while percent(tab) < 89 { wait(100ms) }
+  expect percent(tab) == 89 and tab.is_disabled("Dip it again") and hint(tab) == let_it_turn
+  while percent(tab) < 90 { wait(100ms) }
+  expect percent(tab) == 90 and tab.is_enabled("Dip it again") and tab.is_focused("Dip it again")
+  expect hint(tab) == "Grab the cloth and flap it. More air turns it sooner."
+
+  tab.press("enter")
+  wait(3s)
+  dye_and_open(tab)
+  wait(25s)
+  expect percent(tab) == 100 and tally(tab) == "After 2 dips"
+  expect tab.texts(css(".shades [aria-current=true]")) == ["Ai"]
+}

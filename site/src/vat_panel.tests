@@ -63,3 +63,37 @@ test "the peek shows the dye in every leaf, and can be turned off" {
   tab.click("Peek inside")
   expect tab.count(peek) == 0
 }
+
+test "a cloth that's put back carries on its dip, unless it has turned" {
+  set_time_limit(120s)
+  tab = open_workshop()
+  tab.set_frame_rate(1)
+  tab.click("Dip it in the vat")
+  tab.double_click("Squeeze")
+  wait(5s)
+  tab.click("Lift it out")
+  tab.click("Put it back")
+  expect tally(tab) == "Dip 1, 2 squeezes"
+
+  wait(5s)
+  tab.click("Lift it out")
+  wait(15s)
+  expect percent(tab) > 90
+  tab.click("Put it back")
+  expect tally(tab) == "Dip 2, 0 squeezes"
+}
+
+test "a wad never turns enough to be put back for a new dip" {
+  set_time_limit(120s)
+  tab = open_workshop()
+  tab.set_frame_rate(1)
+  tab.click("Clouds")
+  wait(1s)
+  tab.click("Dip it in the vat")
+  wait(5s)
+  tab.click("Lift it out")
+  wait(20s)
+  expect percent(tab) == 44
+  tab.click("Put it back")
+  expect tally(tab) == "Dip 1, 0 squeezes"
+}
