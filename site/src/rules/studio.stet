@@ -37,6 +37,7 @@ pub type Studio {
   // The cloth is only ever hung up with every patch back in its place.
   claim if @phase == :hanging { @cloth.is_open() }
   claim @green == green_in(@cloth)
+  claim @phase == :tying or (@plan.is_empty() and not @dips_after_plan)
   // Only time changes a patch's dye. Nothing that a hand does can, short of changing cloths.
   claim every method except [start_on, pass_moment] { @cloth.dyes == (old self).cloth.dyes }
   // The picture and the shelf go by the version, so neither can miss a change.
@@ -48,6 +49,19 @@ pub type Studio {
   // A bundle stays tied just as it is, from when it's dipped until it's shaken open.
   claim every method except [start_on] {
     if old @phase is :soaking | :lifted { identical(@cloth.bundle, (old self).cloth.bundle) }
+  }
+  // While over a tenth of the last dip is still green, nothing begins another from the air. The
+  // cloth can only go back to finish that dip, and only if it hasn't been shaken open.
+  claim every method except [start_on, enter] {
+    if old @phase is :lifted | :opening | :hanging and old @green * 10 > old @green_when_lifted {
+      (@dips, @squeezes, @dips_after_plan) == (old @dips, old @squeezes, old @dips_after_plan)
+        and (@phase != :soaking or old @phase == :lifted)
+    }
+  }
+  // The last dip is all the wet dye that the cloth had as it left the vat.
+  claim every method except [start_on, enter] {
+    has_left_vat = old @phase == :soaking and @phase != :soaking
+    @green_when_lifted == if has_left_vat { @green } else { old @green_when_lifted }
   }
 
 pub fn Studio.new() -> Studio { Studio { cloth: Cloth() } }
@@ -130,6 +144,7 @@ pub fn Studio.take_down(edit self) {
 
 fn Studio.enter(edit self, phase: Phase) {
   proved require phase != :hanging or @cloth.is_open()
+  proved require phase == :tying or (@plan.is_empty() and not @dips_after_plan)
 
   @phase = phase
   @moments_in_phase = 0
