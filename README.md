@@ -34,6 +34,11 @@ A few things that you may run into:
 - A band goes right across the cloth, however short the stroke. On a pinched tuft that shows, it holds
   only the tuft and any cloth that lies over it there.
 - A patch holds one dip's worth of green at most, so a dip darkens it only as far as the last has turned.
+  "Dip it again" waits until the gauge reads 90%, and then takes the focus if no other control has it.
+- "Put it back" never waits. Below 90% it carries on the same dip, with its number and its squeezes, and from
+  90% it starts a new one. The gauge starts from 0 at each lifting.
+- "Tie it a new way" and "Dip it in the vat" don't wait. So a cloth that's taken down and dipped while it's
+  still green counts a new dip, which may add very little blue.
 - A cloth goes on the shelf, in this browser, when it's lifted, when it has all turned, and when you change
   to another. The shelf keeps no folds, so the browser asks before you leave a cloth that's tied on the
   table or is in the vat.
@@ -71,6 +76,11 @@ changes a patch's dye. Tying, undoing, following a sample, dipping, lifting and 
 **However you shape it, the bundle is never more than 300 layers thick.** It's proved that no bundle is
 counted as thicker, and nor is any shape that's worked out for a drag. The counting is only tested.
 It's proved too that a binding is never refused as too thick.
+
+**"Dip it again" never takes a cloth whose last dip is less than 90% turned.** It's proved that while over a
+tenth of the wet dye that a cloth was lifted with is still green, no single step starts a new dip from the
+air, or sends it from the line to the vat. It's proved too that "Put it back" is always taken, and starts a
+new dip exactly from 90%. That "Dip it again" is taken from 90% is only tested.
 
 **A refused move changes nothing.** It's proved that it leaves the bundle, its dye and its moves as they were.
 
@@ -112,12 +122,9 @@ The bubbles, the ripples and the scenery were only looked at.
 1. **Should a bundle be refused as too narrow?** Make the narrowest pleats, and fold the strip in half
    lengthwise three times. It's 77 layers thick and about a patch wide, so all of it is outside. It dyes
    right through, and turns 100% blue unopened, while the panel says that the inside is still green.
-2. **Should a dip count if the last hasn't turned?** "Dip it again" as soon as the cloth is hung, or "Put
-   it back" at once, counts as a dip and adds about 1% more blue. After five seconds on the line it adds
-   half a dip. The buttons could wait, or the page could say so.
-3. **Should a sample or "New cloth" ask first?** Each drops a tying that was made by hand, and Undo doesn't
+2. **Should a sample or "New cloth" ask first?** Each drops a tying that was made by hand, and Undo doesn't
    bring it back. The dye is kept.
-4. **Should dye cross every contact both ways?** A patch draws dye from one patch over it and one under
+3. **Should dye cross every contact both ways?** A patch draws dye from one patch over it and one under
    it. In bunched cloth many lie on the same one, so about half of a wad's contacts go one way. That breaks
    none of these rules. Making them mutual would take the dye up to 2% further into a wad, and a few of the
    new contacts would pass through a layer.

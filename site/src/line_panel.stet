@@ -9,10 +9,9 @@ import ./workshop
 
 pub view LinePanel() {
   live studio = workshop.studio
-  live is_opening = @studio.phase == :opening
 
   task offer_next_step {
-    run while not @is_opening
+    run while @studio.can_dip_again()
 
     await offer_focus("dip-again")
   }
@@ -33,10 +32,15 @@ pub view LinePanel() {
   <Shades/>
   <SaveButton dyes={@studio.cloth.dyes}/>
   <footer>
-    <button disabled={@is_opening} on.click={workshop.take_down()}>
+    <button disabled={@studio.phase == :opening} on.click={workshop.take_down()}>
       <Icon name={icons.shrink}/>"Tie it a new way"
     </button>
-    <button id="dip-again" class="primary" disabled={@is_opening} on.click={workshop.dip_again()}>
+    <button
+      id="dip-again"
+      class="primary"
+      disabled={not @studio.can_dip_again()}
+      on.click={workshop.dip_again()}
+    >
       <Icon name={icons.droplet}/>"Dip it again"
     </button>
   </footer>

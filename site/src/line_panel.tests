@@ -120,19 +120,19 @@ test "the keys that shook the cloth open can go on to flap it" {
   expect tally(tab) == "After 1 dip" and tab.count(css(".key-hand.closed")) == 1
 }
 
-// A sample is dipped by itself once it's tied, and an opened cloth is hung up by itself.
+// A sample is dipped by itself once it's tied, and an opened cloth turns by itself.
 test "the next step takes the focus only if no other control has it" {
   set_time_limit(300s)
   tab = open_calm_workshop()
   tab.set_frame_rate(1)
   chosen = each(none, some(stage()), some("New cloth"))
-  for (buttons, next) in [
-    (["Moons", "Dip it in the vat"], "Squeeze"),
-    (["Lift it out", "Shake it open"], "Dip it again"),
+  for (buttons, next, delay) in [
+    (["Moons", "Dip it in the vat"], "Squeeze", 3s),
+    (["Lift it out", "Shake it open"], "Dip it again", 14s),
   ] {
     for button in buttons { tab.press_in(button, "enter") }
     if chosen is some(control) { tab.focus(control) }
-    wait(3s)
+    wait(delay)
     expect tab.is_enabled(next) and tab.is_focused(chosen else next)
   }
 }

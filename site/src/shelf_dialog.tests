@@ -1,4 +1,4 @@
-import test_tabs { BrowserTab, css, wait }
+import test_tabs { BrowserTab, becomes_true, css, wait }
 import ./helpers { color, dye_and_open, is_blue, is_white, open_calm_workshop, tally, use_tool }
 
 with test_tabs
@@ -47,11 +47,19 @@ test "a cloth is thrown away only after asking" {
   expect tab.count(css(".shelf li")) == 0 and tab.has_text(css(".shelf"), "nothing here yet")
 }
 
+// This is the quickest way from one dip to the next.
+fn dip_from_the_table(tab: BrowserTab) {
+  tab.click("Lift it out")
+  tab.click("Shake it open")
+  expect becomes_true(1s, () => tab.is_enabled("Tie it a new way"))
+  tab.click("Tie it a new way")
+  tab.click("Dip it in the vat")
+}
+
 test "the newest cloth is first, and changing to another keeps the one that was out" {
   set_time_limit(120s)
   tab = soak_a_cloth()
-  tab.click("Lift it out")
-  tab.click("Put it back")
+  dip_from_the_table(tab)
   tab.click("New cloth")
   tab.click("Dip it in the vat")
   wait(1s)
@@ -66,8 +74,7 @@ fn dip_and_put_aside(tab: BrowserTab, dips: Int) {
   tab.click("Dip it in the vat")
   wait(1s)
   for _ in 1..dips {
-    tab.click("Lift it out")
-    tab.click("Put it back")
+    dip_from_the_table(tab)
     wait(1s)
   }
 
@@ -154,7 +161,7 @@ test "a cloth that's still turning on the line outlasts a reload" {
   expect is_blue(color(tab, (130.0, 130.0)))
 }
 
-// This goes on into a second dip, before any of the first has finished turning.
+// This goes on into a second dip, before the first has finished turning.
 test "at every step of the round, a reload either keeps the work or asks first" {
   set_time_limit(300s)
 
@@ -173,6 +180,7 @@ test "at every step of the round, a reload either keeps the work or asks first" 
   tab = open_calm_workshop()
   tab.set_frame_rate(1)
   for (button, _, _) in round[..last + 1] {
+    if button == "Dip it again" { expect becomes_true(12s, () => tab.is_enabled(button)) }
     tab.click(button)
     wait(1200ms)
   }

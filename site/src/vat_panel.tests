@@ -40,7 +40,7 @@ test "a tap or the button squeezes the bundle, and the dye gets further in" {
 
   tab.click("Lift it out")
   tab.click("Put it back")
-  expect tally(tab) == "Dip 2, 0 squeezes"
+  expect tally(tab) == "Dip 1, 3 squeezes"
 }
 
 test "the peek shows the dye in every leaf, and can be turned off" {

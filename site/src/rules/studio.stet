@@ -101,22 +101,40 @@ pub fn Studio.follow(edit self, take moves: List<Move>) {
   (@plan, @dips_after_plan) = (moves, false)
 }
 
-// A bundle that's still being tied goes in once it's done.
+// A bundle that's still being tied goes in once it's done. One that's put back before it has turned
+// carries on with the same dip.
 pub fn Studio.dip(edit self) {
+  claim if old @is_in_hand() or old @phase == :lifted { @phase == :soaking }
+  claim if old @is_in_hand() or (old @phase == :lifted and old @has_turned()) {
+    @dips == old @dips + 1 and @squeezes == 0
+  }
+
   if @phase is not (:tying | :lifted) { return }
   @dips_after_plan = not @plan.is_empty()
   if @dips_after_plan { return }
 
-  @dips += 1
+  if @phase == :tying or @has_turned() {
+    @dips += 1
+    @squeezes = 0
+  }
+
   @dye_version += 1
-  @squeezes = 0
   @last_moves = @cloth.bundle.moves
   @enter(:soaking)
 }
 
+// Whether enough of the last dip has turned blue for another to darken the cloth.
+pub fn Studio.has_turned(self) -> Bool {
+  claim if 0 <= @green <= @green_when_lifted { result == (@percent_turned() >= 90) }
+
+  @green * 10 <= @green_when_lifted
+}
+
+pub fn Studio.can_dip_again(self) -> Bool { @phase == :hanging and @has_turned() }
+
 // Takes the cloth off the line, ties it just as it was, and dips it.
 pub fn Studio.dip_again(edit self) {
-  if @phase != :hanging { return }
+  if not @can_dip_again() { return }
   @follow(@last_moves)
   @dip()
 }

@@ -82,7 +82,7 @@ test "each step is taken only in its turn" {
   studio.wait(8)
   studio.lift()
   studio.dip()
-  expect (studio.phase, studio.dips, studio.squeezes) == (Phase.soaking, 2, 0)
+  expect (studio.phase, studio.dips, studio.squeezes) == (Phase.soaking, 1, 255)
 }
 
 test "a recipe replaces whatever was tied, and is then dipped if that was asked for" {
@@ -140,4 +140,27 @@ test "undoing an open cloth, or changing its plan, leaves its dye alone" {
   studio.dip()
   studio.undo()
   expect studio.cloth.is_open() and studio.cloth.dyes == dyes
+}
+
+test "the soonest second dip from the line adds nine tenths as much blue again" {
+  var studio = lifted([], 0)
+  studio.shake_open()
+  while studio.phase != :soaking {
+    studio.pass_moment()
+    studio.dip_again()
+  }
+
+  studio.wait(50)
+  studio.lift()
+  studio.wait(300)
+  expect studio.dips == 2 and studio.cloth.dyes.sum(dye => dye.blue) / patch_count / 100 == 190
+}
+
+test "a cloth that's taken down still green can be dipped at once" {
+  var studio = lifted([], 2)
+  studio.shake_open()
+  studio.wait(1)
+  studio.take_down()
+  studio.dip()
+  expect (studio.phase, studio.dips, studio.squeezes) == (Phase.soaking, 2, 0)
 }
