@@ -1,0 +1,69 @@
+import test_tabs { BrowserTab, wait }
+import ./helpers { open_calm_workshop, tally, use_tool }
+
+with test_tabs
+
+const question = "Undo your tying?"
+
+fn open_slow_workshop() -> BrowserTab {
+  tab = open_calm_workshop()
+  tab.set_frame_rate(1)
+  tab
+}
+
+// Folds the cloth roughly in half, across and down by turns.
+fn fold_by_hand(tab: BrowserTab, times: Int) {
+  for i in 0..times {
+    (x, y) = if i % 2 == 0 { (150.0, 0.0) } else { (0.0, 150.0) }
+    use_tool(tab, "Fold", (-x, -y), (x, y))
+  }
+}
+
+test "a sample asks before it replaces three folds, and Cancel keeps each of them" {
+  set_time_limit(120s)
+  tab = open_slow_workshop()
+  fold_by_hand(tab, 3)
+  tab.click("Stars")
+  expect tab.is_visible(question)
+  tab.click("Cancel")
+  wait(2s)
+  for left in ["3 moves, 8 layers thick", "2 moves, 4 layers thick", "1 move, 2 layers thick"] {
+    expect tally(tab) == left
+    tab.click("Undo")
+  }
+
+  expect tally(tab) == "Lying flat"
+}
+
+fn expect_moons_unasked(tab: BrowserTab) {
+  tab.click("Moons")
+  expect not tab.is_visible(question)
+  wait(2s)
+  expect tally(tab) == "3 moves, 9 layers thick"
+}
+
+test "Untie it goes ahead, and the sample's own moves don't count" {
+  set_time_limit(120s)
+  tab = open_slow_workshop()
+  fold_by_hand(tab, 3)
+  tab.click("Stars")
+  tab.click("Untie it")
+  wait(2s)
+  expect tally(tab) == "3 moves, 32 layers thick"
+  expect_moons_unasked(tab)
+
+  tab.click("Stars")
+  wait(4s)
+  use_tool(tab, "Band", (0.0, 0.0), (0.0, 90.0))
+  expect tally(tab) == "4 moves, 32 layers thick"
+  expect_moons_unasked(tab)
+}
+
+test "nothing is asked about two folds, even if a third was undone" {
+  set_time_limit(120s)
+  tab = open_slow_workshop()
+  folds = each(2, 3)
+  fold_by_hand(tab, folds)
+  if folds == 3 { tab.click("Undo") }
+  expect_moons_unasked(tab)
+}
