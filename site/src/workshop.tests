@@ -1,5 +1,5 @@
-import test_tabs { BrowserTab, wait }
-import ./helpers { open_calm_workshop, tally, use_tool }
+import test_tabs { BrowserTab, css, wait }
+import ./helpers { color, open_calm_workshop, tally, use_tool }
 
 with test_tabs
 
@@ -66,4 +66,41 @@ test "nothing is asked about two folds, even if a third was undone" {
   fold_by_hand(tab, folds)
   if folds == 3 { tab.click("Undo") }
   expect_moons_unasked(tab)
+}
+
+// Leaves a dyed cloth on the shelf, and a new one on the table with three folds in it.
+fn shelve_one_and_fold_another() -> BrowserTab {
+  tab = open_slow_workshop()
+  tab.click("Dip it in the vat")
+  wait(1s)
+  tab.click("New cloth")
+  fold_by_hand(tab, 3)
+  tab
+}
+
+// This finds the buttons on the page, so it also tries any that's added.
+test "no button but Undo or the vat's changes a tying by hand, unless it's told to go ahead" {
+  set_time_limit(180s)
+  tab = shelve_one_and_fold_another()
+  wait(8s)
+  places = List.filled_by(5, i => (F64(i - 2) * 130.0, 0.0))
+  picture = places.map(at => color(tab, at))
+  is_by_escape = each(false, true)
+  buttons = tab.texts(css("button"))
+    .filter(button => button is not ("Undo" | "Dip it in the vat" | "Shelf (1)"))
+
+  var questions = 0
+  for button in buttons + ["Shelf (1)", "Dye it again"] {
+    tab.click(button)
+    if tab.is_visible(question) {
+      questions += 1
+      tab.press("ctrl+z")
+      if is_by_escape { tab.press("escape") } else { tab.click("Cancel") }
+    }
+
+    wait(1s)
+    expect tally(tab) == "3 moves, 8 layers thick" and places.map(at => color(tab, at)) == picture
+  }
+
+  expect questions == 8
 }
