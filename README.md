@@ -39,6 +39,9 @@ A few things that you may run into:
   90% it starts a new one. The gauge starts from 0 at each lifting.
 - "Tie it a new way" and "Dip it in the vat" don't wait. So a cloth that's taken down and dipped while it's
   still green counts a new dip, which may add very little blue.
+- If the bundle on the table has three or more moves made by hand, the page asks "Undo your tying?" before a
+  sample, "New cloth" or another cloth from the shelf replaces it. Moves that were undone don't count, nor do
+  those that a sample or "Dip it again" made. Nothing is asked once the bundle has gone into the vat.
 - A cloth goes on the shelf, in this browser, when it's lifted, when it has all turned, and when you change
   to another. The shelf keeps no folds, so the browser asks before you leave a cloth that's tied on the
   table or is in the vat.
@@ -82,7 +85,9 @@ tenth of the wet dye that a cloth was lifted with is still green, no single step
 air, or sends it from the line to the vat. It's proved too that "Put it back" is always taken, and starts a
 new dip exactly from 90%. That "Dip it again" is taken from 90% is only tested.
 
-**A refused move changes nothing.** It's proved that it leaves the bundle, its dye and its moves as they were.
+**A refused move or a canceled question leaves your tying just as it was.** It's proved that a refused move
+leaves the bundle, its dye and its moves as they were. When the question is asked, and that canceling it
+changes nothing, are only tested, for every button at the table.
 
 **Layers keep their order.** A move cuts the pile into sheets. It's proved that a higher sheet lands on
 a lower one, and that each keeps its own layers in order, or in reverse where it's flipped.
@@ -122,9 +127,7 @@ The bubbles, the ripples and the scenery were only looked at.
 1. **Should a bundle be refused as too narrow?** Make the narrowest pleats, and fold the strip in half
    lengthwise three times. It's 77 layers thick and about a patch wide, so all of it is outside. It dyes
    right through, and turns 100% blue unopened, while the panel says that the inside is still green.
-2. **Should a sample or "New cloth" ask first?** Each drops a tying that was made by hand, and Undo doesn't
-   bring it back. The dye is kept.
-3. **Should dye cross every contact both ways?** A patch draws dye from one patch over it and one under
+2. **Should dye cross every contact both ways?** A patch draws dye from one patch over it and one under
    it. In bunched cloth many lie on the same one, so about half of a wad's contacts go one way. That breaks
    none of these rules. Making them mutual would take the dye up to 2% further into a wad, and a few of the
    new contacts would pass through a layer.

@@ -33,8 +33,7 @@ view KeptCloth(entry: Entry, on.take) {
       <button
         class="small"
         on.click={
-          workshop.take_out(entry.id, dyes, entry.kept.dips)
-          on.take()
+          if await workshop.take_out(entry.id, dyes, entry.kept.dips) { await on.take() }
         }
       >
         "Dye it again"

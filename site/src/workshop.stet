@@ -1,5 +1,6 @@
 // What the page knows, and what a person can do about it.
 import router
+import widgets/dialog
 import ./rules/cloth { Cloth }
 import ./rules/dye { Dye }
 import ./rules/kept { Kept }
@@ -10,6 +11,8 @@ import ./rules/stroke { move_of }
 import ./rules/studio { Studio, moment }
 import ./shelf
 import ./words { studio_hint, refusal_text }
+
+const fewest_moves_to_ask_about = 3
 
 // A drag that hasn't ended yet, as positions on the table.
 data Stroke { from: Point, to: Point }
@@ -98,9 +101,15 @@ pub fn undo() {
   @studio.undo()
 }
 
-pub fn follow(recipe: Recipe) {
+// Whether the bundle on the table may be replaced. Undo couldn't bring it back.
+fn may_untie() -> Bool {
   let_go()
-  @studio.follow(recipe.moves())
+  if @studio.hand_moves < fewest_moves_to_ask_about { return true }
+  await dialog.confirm("Undo your tying?", accept: "Untie it", is_destructive: true)
+}
+
+pub fn follow(recipe: Recipe) {
+  if await may_untie() { @studio.follow(recipe.moves()) }
 }
 
 pub fn dip() {
@@ -120,16 +129,24 @@ pub fn feel_shaking(vigor: F64) { @shaking = vigor }
 pub fn take_down() { @studio.take_down() }
 pub fn dip_again() { @studio.dip_again() }
 
-pub fn new_cloth() { change_cloth(none, Cloth(), 0) }
+pub fn new_cloth() {
+  if await may_untie() { change_cloth(none, Cloth(), 0) }
+}
 
 // The shelf's copy of the cloth that's already out may be behind, so that one just stays out.
-pub fn take_out(id: Str, dyes: [Dye], dips: Int) {
-  if @kept_id == id { return take_down() }
-  change_cloth(id, Cloth.dyed(dyes), dips)
+// Returns false if the person would rather keep their tying.
+pub fn take_out(id: Text, dyes: List<Dye>, dips: Int) -> Bool {
+  if @kept_id == id {
+    take_down()
+  } else {
+    if not await may_untie() { return false }
+    change_cloth(id, Cloth.dyed(dyes), dips)
+  }
+
+  true
 }
 
 fn change_cloth(take id: Text?, take cloth: Cloth, dips: Int) {
-  let_go()
   keep()
   @studio.start_on(cloth, dips)
   @kept_id = id

@@ -96,6 +96,7 @@ test "no button but Undo or the vat's changes a tying by hand, unless it's told 
       questions += 1
       tab.press("ctrl+z")
       if is_by_escape { tab.press("escape") } else { tab.click("Cancel") }
+      expect tab.is_focused(button)
     }
 
     wait(1s)
@@ -103,4 +104,30 @@ test "no button but Undo or the vat's changes a tying by hand, unless it's told 
   }
 
   expect questions == 8
+}
+
+test "Untie it goes ahead with a new cloth, or with one from the shelf" {
+  set_time_limit(120s)
+  tab = shelve_one_and_fold_another()
+  is_new = each(true, false)
+  if not is_new { tab.click("Shelf (1)") }
+  tab.click(if is_new { "New cloth" } else { "Dye it again" })
+  tab.click("Untie it")
+  expect tally(tab) == "Lying flat" and tab.count(css("dialog")) == 0
+  tab.click("Dip it in the vat")
+  expect tally(tab) == "Dip {if is_new { 1 } else { 2 }}, 0 squeezes"
+}
+
+test "nothing is asked for the cloth that's already out, or once it has left the table" {
+  set_time_limit(120s)
+  tab = open_slow_workshop()
+  for button in ["Dip it in the vat", "New cloth", "Shelf (1)", "Dye it again"] {
+    tab.click(button)
+  }
+
+  fold_by_hand(tab, 3)
+  for button in ["Shelf (1)", "Dye it again"] { tab.click(button) }
+  expect tab.count(css("dialog")) == 0 and tally(tab) == "3 moves, 8 layers thick"
+  for button in ["Dip it in the vat", "New cloth"] { tab.click(button) }
+  expect tab.count(css("dialog")) == 0 and tally(tab) == "Lying flat"
 }

@@ -21,6 +21,9 @@ pub type Studio {
   pub readonly dips: Int = 0,
   // How many times the bundle has been squeezed in this dip.
   pub readonly squeezes: u8 = 0,
+  // How many of the moves of the bundle on the table were made by hand. They're its last ones,
+  // since a plan starts from flat.
+  pub readonly hand_moves: Int = 0,
   // This goes up whenever the dye or the count of dips may have changed.
   pub readonly dye_version: Int = 0,
   // All the green dye that's in the cloth, now and when it last left the vat.
@@ -37,6 +40,7 @@ pub type Studio {
   // The cloth is only ever hung up with every patch back in its place.
   claim if @phase == :hanging { @cloth.is_open() }
   claim @green == green_in(@cloth)
+  claim 0 <= @hand_moves <= if @phase == :tying { @cloth.bundle.moves.size } else { 0 }
   claim @phase == :tying or (@plan.is_empty() and not @dips_after_plan)
   // Only time changes a patch's dye. Nothing that a hand does can, short of changing cloths.
   claim every method except [start_on, pass_moment] { @cloth.dyes == (old self).cloth.dyes }
@@ -83,13 +87,16 @@ pub fn Studio.is_in_hand(self) -> Bool {
 pub fn Studio.tie(edit self, move: Move) fails Refusal {
   claim if fails { identical(self, old self) }
 
-  if @is_in_hand() { @cloth.tie(move) }
+  if not @is_in_hand() { return }
+  @cloth.tie(move)
+  @hand_moves += 1
 }
 
 // Undoing also gives up any plan.
 pub fn Studio.undo(edit self) {
   if @phase != :tying { return }
   (@plan, @dips_after_plan) = ([], false)
+  @hand_moves = max(@hand_moves - 1, 0)
   @cloth.untie()
 }
 
@@ -97,6 +104,7 @@ pub fn Studio.undo(edit self) {
 pub fn Studio.follow(edit self, take moves: List<Move>) {
   if @phase is not (:tying | :hanging) { return }
   @enter(:tying)
+  @hand_moves = 0
   while not @cloth.is_open() { @cloth.untie() }
   (@plan, @dips_after_plan) = (moves, false)
 }
@@ -120,6 +128,7 @@ pub fn Studio.dip(edit self) {
 
   @dye_version += 1
   @last_moves = @cloth.bundle.moves
+  @hand_moves = 0
   @enter(:soaking)
 }
 
@@ -162,7 +171,7 @@ pub fn Studio.take_down(edit self) {
 
 fn Studio.enter(edit self, phase: Phase) {
   proved require phase != :hanging or @cloth.is_open()
-  proved require phase == :tying or (@plan.is_empty() and not @dips_after_plan)
+  proved require phase == :tying or (@plan.is_empty() and not @dips_after_plan and @hand_moves == 0)
 
   @phase = phase
   @moments_in_phase = 0

@@ -164,3 +164,34 @@ test "a cloth that's taken down still green can be dipped at once" {
   studio.dip()
   expect (studio.phase, studio.dips, studio.squeezes) == (Phase.soaking, 2, 0)
 }
+
+type Step = band | miss | undo | sample | wait
+
+// The model says, of each move that the bundle has, whether it was made by hand.
+test "only the moves that a hand made, and that are still there, are counted" (steps: [Step; 7]) {
+  set_time_limit(120s)
+  band = Move { tool: :band, from: Point { x: 20.0 }, to: Point { x: 20.0, y: 9.0 } }
+  var studio = Studio(), model = List<Bool>()
+  for step in steps {
+    match step {
+      :band => studio.tie(band)
+      :miss => studio.tie(Move { ..band, tool: :twist, from: Point { x: -99.0 } }) catch _ {}
+      :undo => studio.undo()
+      :sample => studio.follow([four_pleats, band])
+      :wait => studio.wait(5)
+    }
+
+    moves = studio.cloth.bundle.moves.size
+    model = List.filled_by(moves, i => model.get(i) else (step == :band))
+    expect studio.hand_moves == model.count(is_by_hand => is_by_hand)
+  }
+}
+
+test "the moves that Dip it again makes weren't made by hand" {
+  var studio = lifted(Recipe.moons.moves(), 0)
+  studio.shake_open()
+  studio.wait(200)
+  studio.dip_again()
+  studio.wait(11)
+  expect (studio.phase, studio.cloth.bundle.moves.size, studio.hand_moves) == (Phase.tying, 3, 0)
+}
