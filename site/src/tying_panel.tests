@@ -1,7 +1,7 @@
 import math { pi }
 import test_tabs { BrowserTab, TestColor, css, wait }
 import ./helpers {
-  color, hint, hold, is_green, open_calm_workshop, open_workshop, percent, point, tally,
+  color, hint, hold, is_green, open_calm_workshop, open_workshop, percent, point, tally, use_tool,
 }
 
 with test_tabs
@@ -96,6 +96,29 @@ test "the cloth follows a drag only while it's thin enough" {
   expect cross_section(tab) != at_rest
   tab.pointer_up()
   expect tally(tab).starts_with("3 moves")
+}
+
+test "the cloth follows a drag only while it's wide enough, and says when it isn't" {
+  set_time_limit(120s)
+  tab = open_workshop()
+
+  // The narrowest pleats make a strip that's about 40 pixels wide.
+  use_tool(tab, "Pleat", (0.0, 0.0), (20.0, 0.0))
+  use_tool(tab, "Fold", (20.0, 0.0), (-20.0, 0.0))
+  wait(1s)
+  places = List.filled_by(9, i => (F64(i - 4) * 4.0, 0.0))
+  (at_rest, moves) = (places.map(at => color(tab, at)), tally(tab))
+  expect moves.starts_with("2 moves")
+
+  // A crease beyond the strip turns it over, and one down its middle would halve it.
+  hold(tab, (40.0, 0.0), (-100.0, 0.0))
+  expect places.map(at => color(tab, at)) != at_rest
+  point(tab, (-40.0, 0.0))
+  wait(500ms)
+  expect places.map(at => color(tab, at)) == at_rest
+  tab.pointer_up()
+  expect hint(tab) == "That would make it too narrow. Shape it another way, or bind it and dip it."
+  expect tally(tab) == moves
 }
 
 // The colors at 81 places, which are all on a twice-twisted wad.

@@ -1,3 +1,4 @@
+import math { pi }
 import ./grid { home_of, patch_at, side }
 import ./moves { Tool }
 import ./pile { Spot }
@@ -148,6 +149,31 @@ test "every way of shaping can be too thick, but any other refusal comes first" 
   }
 
   expect thick.tie(move(:twist, (110.0, 123.5), (160.0, 123.5))) fails Refusal.no_hold
+}
+
+// Pleats the cloth from its middle, and then folds the strip in half lengthwise twice.
+fn narrowings(pleat: F64, angle: F64 = 0.0) -> List<Move> {
+  (middle, across) = (Point { x: 63.5, y: 63.5 }, Point.toward(angle) * pleat)
+  [
+    Move { tool: :pleat, from: middle, to: middle + across },
+    Move { tool: :fold, from: middle + across, to: middle },
+    Move { tool: :fold, from: middle + across / 2.0, to: middle },
+  ]
+}
+
+test "a strip that's 5 wide can't be halved, whichever way it lies, but can be bound" {
+  angle = each(0.0, pi / 4.0)
+  moves = narrowings(10.0, angle: angle)
+  var cloth = tied(moves[..2])
+  expect cloth.tie(moves[2]) fails _
+  expect cloth.bundle.moves == moves[..2] and (angle != 0.0 or cloth.bundle.thickness == 26)
+  for tool in Tool.all.filter(tool => tool.is_binding) { cloth.tie(Move { ..moves[0], tool }) }
+  expect cloth.bundle.moves.size == 7
+}
+
+test "a strip may be exactly 4 wide, but not 3.75" {
+  expect tied(narrowings(16.0)).bundle.thickness == 32
+  expect tied(narrowings(15.0)) fails _
 }
 
 type Coordinate = Int where -20 <= it <= 150
