@@ -275,3 +275,24 @@ test "a shaping that's taken moves some cloth" (tool: Tool, start: u8, reach: u8
 
   expect furthest > 1e-9
 }
+
+// How far the cloth reaches in a direction.
+fn span_of(spots: [Spot], along: Point) -> F64 {
+  reaches = spots.map(spot => spot.at.dot(along))
+  (reaches.max() else 0.0) - (reaches.min() else 0.0)
+}
+
+// A strip is already nearly too narrow, so this shapes one with strokes that run across it.
+test "no shaping leaves a strip less than 4 wide" (slant: i8, pleat: u8, grabs: [Grab; 4]) {
+  set_time_limit(120s)
+  across = Point.toward(F64(slant) / 40.0)
+  var cloth = tied(narrowings(10.0 + F64(pleat) / 32.0, angle: across.angle())[..2])
+  for grab in grabs.filter(grab => not grab.tool.is_binding) {
+    from = cloth.bundle.layout.pile.spots[Int(grab.patch) % patch_count].at
+    cloth.tie(Move { tool: grab.tool, from, to: from + across * (F64(grab.x) / 3.0) }) catch _ {}
+    for turn in 0..12 {
+      along = Point.toward(across.angle() + F64(turn) * pi / 12.0)
+      expect span_of(cloth.bundle.layout.pile.spots, along) > 4.0 - 1e-9
+    }
+  }
+}
