@@ -27,6 +27,9 @@ A few things that you may run into:
 - A bundle can be up to 300 layers thick, as the panel counts them. A scrunch, pinch, twist, fold or pleat
   that would make it thicker is refused. While a drag would be too thick, the cloth lies as it did
   before the drag. A binding is never refused for thickness.
+- A bundle has to stay at least 4 patches wide. Its width is the least gap between two parallel lines, at any
+  angle, that hold the middle of every patch. A shaping that would leave less is refused, unless another
+  refusal applies, and its drag shows the cloth as it was. A binding is never refused for width.
 - The creases of a lifted wad may stay green until it's opened. At the vat, any that show between the
   outer layers are painted with the dye of the cloth above them, so use the peek to see their own. They
   keep that until the cloth itself starts to come undone, and then fade to their own as they're uncovered.
@@ -80,6 +83,10 @@ changes a patch's dye. Tying, undoing, following a sample, dipping, lifting and 
 counted as thicker, and nor is any shape that's worked out for a drag. The counting is only tested.
 It's proved too that a binding is never refused as too thick.
 
+**However you shape it, the bundle is never less than 4 patches wide.** It's proved that no bundle, and no
+shape that's worked out for a drag, is measured as narrower, but for a billionth of a patch of rounding.
+The measuring is only tested. It's proved too that a binding is never refused as too narrow.
+
 **"Dip it again" never takes a cloth whose last dip is less than 90% turned.** It's proved that while over a
 tenth of the wet dye that a cloth was lifted with is still green, no single step starts a new dip from the
 air, or sends it from the line to the vat. It's proved too that "Put it back" is always taken, and starts a
@@ -109,6 +116,7 @@ say nothing of a call that panics. These are **only tested:**
 - That a move is taken when it should be, and that a shaping that moves nothing is refused.
 - Counting the layers, which leaves out one that's stretched too thin to have a patch there. A move that
   leaves exactly 300 is taken, and the older refusals come first.
+- Measuring the width, which is compared with a search of every two points. Exactly 4 is taken at any angle.
 - That dye seeps inward at all, and fades as it goes. The proofs say only where it may not go. Squeezing
   pumps it deeper, and more blue looks darker.
 - A cloth comes off the shelf as it went on. Two tabs don't write over each other's work, a failed save
@@ -124,10 +132,7 @@ The bubbles, the ripples and the scenery were only looked at.
 
 ### Open questions
 
-1. **Should a bundle be refused as too narrow?** Make the narrowest pleats, and fold the strip in half
-   lengthwise three times. It's 77 layers thick and about a patch wide, so all of it is outside. It dyes
-   right through, and turns 100% blue unopened, while the panel says that the inside is still green.
-2. **Should dye cross every contact both ways?** A patch draws dye from one patch over it and one under
+1. **Should dye cross every contact both ways?** A patch draws dye from one patch over it and one under
    it. In bunched cloth many lie on the same one, so about half of a wad's contacts go one way. That breaks
    none of these rules. Making them mutual would take the dye up to 2% further into a wad, and a few of the
    new contacts would pass through a layer.

@@ -50,6 +50,7 @@ pub fn refusal_text(refusal: Refusal) -> Text {
     :is_bound => "It's bound now. Undo the bindings to shape it some more."
     :is_full => "{most_moves} moves are all that this cloth will take. Undo one, or dip it."
     :too_thick => "That would make it too thick. Try a shorter drag, or bind it and dip it."
+    :too_narrow => "That would make it too narrow. Shape it another way, or bind it and dip it."
   }
 }
 

@@ -95,6 +95,8 @@ fn halvings(count: Int) -> List<Move> {
 
 test "the cloth can be folded in half eight times, but not nine" {
   expect tied(halvings(8)).bundle.thickness == 256
+
+  // The ninth would be too narrow as well.
   expect tied(halvings(9)) fails Refusal.too_thick
 }
 
@@ -165,7 +167,7 @@ test "a strip that's 5 wide can't be halved, whichever way it lies, but can be b
   angle = each(0.0, pi / 4.0)
   moves = narrowings(10.0, angle: angle)
   var cloth = tied(moves[..2])
-  expect cloth.tie(moves[2]) fails _
+  expect cloth.tie(moves[2]) fails Refusal.too_narrow
   expect cloth.bundle.moves == moves[..2] and (angle != 0.0 or cloth.bundle.thickness == 26)
   for tool in Tool.all.filter(tool => tool.is_binding) { cloth.tie(Move { ..moves[0], tool }) }
   expect cloth.bundle.moves.size == 7
@@ -173,7 +175,14 @@ test "a strip that's 5 wide can't be halved, whichever way it lies, but can be b
 
 test "a strip may be exactly 4 wide, but not 3.75" {
   expect tied(narrowings(16.0)).bundle.thickness == 32
-  expect tied(narrowings(15.0)) fails _
+  expect tied(narrowings(15.0)) fails Refusal.too_narrow
+}
+
+test "and so it is at any angle" {
+  set_time_limit(120s)
+  angle = F64(each(0..40)) * pi / 20.0
+  expect tied(narrowings(16.0, angle: angle)).bundle.moves.size == 3
+  expect tied(narrowings(15.99, angle: angle)) fails Refusal.too_narrow
 }
 
 type Coordinate = Int where -20 <= it <= 150

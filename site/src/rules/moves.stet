@@ -8,6 +8,9 @@ import ./point { Point }
 
 pub const most_layers = 300
 
+// This is 4 patches, less what the sums can lose in rounding when a strip lies at a slant.
+const least_width = 4.0 - 1e-9
+
 pub table Tool | is_binding: Bool {
   scrunch      | false
   pinch        | false
@@ -23,7 +26,7 @@ pub table Tool | is_binding: Bool {
 
 pub data Move { tool: Tool, from: Point, to: Point }
 
-pub type Refusal = misses | no_hold | is_bound | is_full | too_thick
+pub type Refusal = misses | no_hold | is_bound | is_full | too_thick | too_narrow
 
 // The shape that some moves have left the cloth in.
 pub type Layout {
@@ -33,29 +36,34 @@ pub type Layout {
   pub readonly bindings: List<Binding> = [],
 }
   claim @depths == depths_of(@pile)
-  // The cloth is only ever tied or drawn from a layout, so this limits both.
+  // The cloth is only ever tied or drawn from a layout, so these limit both.
   claim every depth in depths_of(@pile) { depth < most_layers }
+  claim @pile.width() >= least_width
 
 pub fn Layout.flat() -> Layout {
   claim result.pile.is_flat() and result.bindings.is_empty()
 
-  Layout.of(Pile.flat()) catch _ { panic("a flat cloth is one layer thick") }
+  Layout.of(Pile.flat()) catch _ { panic("a flat cloth is thin and wide") }
 }
 
 fn Layout.of(take pile: Pile) -> Layout fails Refusal {
-  claim succeeds == every depth in depths_of(pile) { depth < most_layers }
+  spec is_thin = every depth in depths_of(old pile) { depth < most_layers }
+  claim succeeds == (is_thin and pile.width() >= least_width)
+  claim if fails :too_narrow { is_thin }
   claim if succeeds {
     identical(result.pile.value, pile) and result.bindings.is_empty()
   }
 
   depths = depths_of(pile)
   if depths.any(depth => depth >= most_layers) { fail Refusal.too_thick }
+  if not (pile.width() >= least_width) { fail Refusal.too_narrow }
   Layout { pile: Frozen.of(pile), depths }
 }
 
 pub fn Layout.after(self, move: Move) -> Layout fails Refusal {
-  // Only shaping a cloth that isn't bound can be refused as too thick.
+  // Only shaping a cloth that isn't bound can be refused as too thick or too narrow.
   claim if fails :too_thick { not move.tool.is_binding and @bindings.is_empty() }
+  claim if fails :too_narrow { not move.tool.is_binding and @bindings.is_empty() }
 
   // A binding is added to the others and moves no cloth, and bound cloth is never reshaped.
   claim if succeeds {

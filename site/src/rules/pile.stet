@@ -1,6 +1,7 @@
 // Where each patch lies on the table, and in which layer.
 import ./grid { home_of, patch_count, side }
 import ./point { Bounds, Point }
+import ./width { width_of }
 
 pub data Spot {
   at: Point,
@@ -36,6 +37,8 @@ pub fn Pile.bounds(self) -> Bounds {
   for spot in @spots { bounds.include(spot.at) }
   bounds
 }
+
+pub fn Pile.width(self) -> F64 { width_of(@spots.map(spot => spot.at)) }
 
 // Whether a hand at this point could take hold of the cloth.
 pub fn Pile.is_near(self, point: Point) -> Bool {
