@@ -32,9 +32,7 @@ view KeptCloth(entry: Entry, on.take) {
       <p>{@dips}</p>
       <button
         class="small"
-        on.click={
-          if await workshop.take_out(entry.id, dyes, entry.kept.dips) { await on.take() }
-        }
+        on.click={if await workshop.take_out(entry.id, dyes, entry.kept.dips) { await on.take() }}
       >
         "Dye it again"
       </button>

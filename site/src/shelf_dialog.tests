@@ -190,3 +190,46 @@ test "at every step of the round, a reload either keeps the work or asks first" 
   (_, asks, dips) = round[last]
   expect (tab.browser_messages() == ["Leave site?"], dips_on_shelf(tab).join(", ")) == (asks, dips)
 }
+
+fn hang_a_cloth() -> BrowserTab {
+  tab = open_calm_workshop()
+  tab.set_frame_rate(1)
+  tab.click("Dip it in the vat")
+  dye_and_open(tab)
+  wait(1s)
+  tab
+}
+
+fn throw_away_the_only_cloth(tab: BrowserTab, pause: Duration = 0s) {
+  open_shelf(tab)
+  tab.click("Throw it away")
+  wait(pause)
+  tab.click("Throw away")
+  tab.click("Close")
+}
+
+test "a cloth that's thrown away while it's turning stays off the shelf" {
+  set_time_limit(180s)
+  tab = hang_a_cloth()
+  throw_away_the_only_cloth(tab)
+  wait(30s)
+  expect dips_on_shelf(tab) == []
+  tab.click("New cloth")
+  wait(500ms)
+  expect dips_on_shelf(tab) == []
+  tab.reload()
+  wait(500ms)
+  expect dips_on_shelf(tab) == []
+}
+
+test "a cloth that was thrown away is shelved once if it's dipped again" {
+  set_time_limit(180s)
+  tab = hang_a_cloth()
+  throw_away_the_only_cloth(tab)
+  wait(30s)
+  tab.click("Dip it again")
+  wait(1s)
+  expect dips_on_shelf(tab) == []
+  tab.click("Lift it out")
+  expect dips_on_shelf(tab) == ["2 dips"]
+}
