@@ -1,5 +1,7 @@
 import test_tabs { BrowserTab, becomes_true, css, wait }
-import ./helpers { color, dye_and_open, is_blue, is_white, open_calm_workshop, tally, use_tool }
+import ./helpers {
+  color, dye_and_open, is_blue, is_white, open_calm_workshop, percent, tally, use_tool,
+}
 
 with test_tabs
 
@@ -232,4 +234,44 @@ test "a cloth that was thrown away is shelved once if it's dipped again" {
   expect dips_on_shelf(tab) == []
   tab.click("Lift it out")
   expect dips_on_shelf(tab) == ["2 dips"]
+}
+
+// The cloth comes off the shelf still green, so its dye is changing at each of these steps.
+test "wherever the cloth is when it's thrown away, only going into the vat brings it back" {
+  set_time_limit(300s)
+  (before, after, expected) = each(
+    ("", "", ""),
+    ("", "Dip it in the vat", "2 dips"),
+    ("Dip it in the vat", "Lift it out", ""),
+    ("Dip it in the vat,Lift it out", "Shake it open", ""),
+    ("Dip it in the vat,Lift it out", "Put it back", "2 dips"),
+    ("Dip it in the vat,Lift it out,Shake it open", "Tie it a new way,Clouds", ""),
+  )
+
+  tab = open_calm_workshop()
+  tab.set_frame_rate(1)
+  dip_and_put_aside(tab, 1)
+  take_out_newest(tab)
+  press_in_turn(tab, before)
+  throw_away_the_only_cloth(tab)
+  press_in_turn(tab, "{after},New cloth")
+  expect dips_on_shelf(tab).join(", ") == expected
+}
+
+fn press_in_turn(tab: BrowserTab, buttons: Str) {
+  for button in buttons.split(',') {
+    if not button.is_empty() { tab.click(button) }
+    wait(1s)
+  }
+}
+
+test "it stays off if it turns while the question is open, or if another tab throws it away" {
+  set_time_limit(300s)
+  (is_by_another, pause) = each((false, 20s), (true, 0s), (true, 20s))
+  other = open_calm_workshop()
+  other.set_frame_rate(1)
+  tab = hang_a_cloth()
+  throw_away_the_only_cloth(if is_by_another { other } else { tab }, pause: pause)
+  wait(21s - pause)
+  expect percent(tab) == 100 and dips_on_shelf(tab) == [] and dips_on_shelf(other) == []
 }
