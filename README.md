@@ -49,7 +49,8 @@ A few things that you may run into:
   to another. The shelf keeps no folds, so the browser asks before you leave a cloth that's tied on the
   table or is in the vat.
 - If two tabs dye the same cloth, the shelf keeps both results. If you throw away the cloth that's out, it
-  goes back on the shelf once its dye has changed.
+  stays out, and stays off the shelf unless it goes into the vat again, which "Put it back" does too. One
+  that another tab has in the vat just then is still shelved by that tab.
 
 ## The rules that it keeps
 
@@ -120,7 +121,7 @@ say nothing of a call that panics. These are **only tested:**
 - That dye seeps inward at all, and fades as it goes. The proofs say only where it may not go. Squeezing
   pumps it deeper, and more blue looks darker.
 - A cloth comes off the shelf as it went on. Two tabs don't write over each other's work, a failed save
-  leaves the older copy, and a reload asks first or keeps the dye.
+  leaves the older copy, a reload asks first or keeps the dye, and a cloth that's thrown away stays off.
 - That the controls call the right method of the studio, and don't replace it. Page tests read back the
   figures and the canvas's pixels.
 - **The picture.** At least 90% of the cloth that the rules have on top is drawn on top, in the samples and

@@ -12,7 +12,7 @@ pub live count = @records.all.size
 pub live newest_first =
   @records.all.map((id, kept) => Entry { id, kept }).sorted_by(entry => -entry.kept.kept_at.ms())
 
-// Returns the id of the new copy. None is ever written over, so if two tabs dye the same cloth, the
+// Returns the id of the new copy. It writes over none, so if two tabs dye the same cloth, the
 // shelf ends up with both. The browser stores the new copy and drops the old one in a single step.
 pub fn put(kept: Kept, in_place_of: Str?) -> Text {
   id = page.uuid()
@@ -20,5 +20,8 @@ pub fn put(kept: Kept, in_place_of: Str?) -> Text {
   if in_place_of is some(older) { @records.remove(older) }
   id
 }
+
+// For a cloth that has only turned since its copy was made. If that copy has gone, it stays gone.
+pub fn refresh(id: Str, kept: Kept) { @records.change(id, older => older = copy kept) }
 
 pub fn remove(id: Str) { @records.remove(id) }

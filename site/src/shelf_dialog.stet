@@ -51,6 +51,6 @@ action throw_away(id: Text) {
   skip if running
 
   if await dialog.confirm("Throw this cloth away?", accept: "Throw away", is_destructive: true) {
-    shelf.remove(id)
+    workshop.throw_away(id)
   }
 }

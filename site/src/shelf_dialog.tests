@@ -275,3 +275,19 @@ test "it stays off if it turns while the question is open, or if another tab thr
   wait(21s - pause)
   expect percent(tab) == 100 and dips_on_shelf(tab) == [] and dips_on_shelf(other) == []
 }
+
+test "the shelf has the cloth as it turned, even if it couldn't be saved when it was lifted" {
+  set_time_limit(180s)
+  tab = open_calm_workshop()
+  tab.set_frame_rate(1)
+  tab.set_storage_full(each(false, true))
+  tab.click("Dip it in the vat")
+  dye_and_open(tab)
+  wait(1s)
+  tab.set_storage_full(false)
+  wait(21s)
+  tab.reload()
+  wait(500ms)
+  tab.click("Shelf (1)")
+  expect is_blue(tab.color_at(css(".shelf canvas"), 50.0, 50.0))
+}

@@ -153,8 +153,21 @@ fn change_cloth(take id: Text?, take cloth: Cloth, dips: Int) {
   @kept_version = @studio.dye_version
 }
 
+// If it's the cloth that's out, any dip that the shelf hasn't had yet is thrown away too.
+pub fn throw_away(id: Str) {
+  shelf.remove(id)
+  if @kept_id == id { @kept_version = @studio.dye_version }
+}
+
+// Only going into the vat earns a cloth a new copy, so one that's thrown away doesn't come back.
 fn keep() {
   if @kept_version == @studio.dye_version { return }
-  @kept_id = shelf.put(Kept.of(@studio.cloth.dyes, @studio.dips, Clock.now()), @kept_id)
+  kept = Kept.of(@studio.cloth.dyes, @studio.dips, Clock.now())
+  if @studio.dipped_version > @kept_version {
+    @kept_id = shelf.put(kept, @kept_id)
+  } else if @kept_id is some(id) {
+    shelf.refresh(id, kept)
+  }
+
   @kept_version = @studio.dye_version
 }

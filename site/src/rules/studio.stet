@@ -26,6 +26,8 @@ pub type Studio {
   pub readonly hand_moves: Int = 0,
   // This goes up whenever the dye or the count of dips may have changed.
   pub readonly dye_version: Int = 0,
+  // The version that the dye had when the cloth last went into the vat.
+  pub readonly dipped_version: Int = 0,
   // All the green dye that's in the cloth, now and when it last left the vat.
   green: Int = 0,
   green_when_lifted: Int = 0,
@@ -127,6 +129,7 @@ pub fn Studio.dip(edit self) {
   }
 
   @dye_version += 1
+  @dipped_version = @dye_version
   @last_moves = @cloth.bundle.moves
   @hand_moves = 0
   @enter(:soaking)
