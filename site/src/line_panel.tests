@@ -164,3 +164,27 @@ test "Dip it again waits until the gauge reads 90%, and then darkens the cloth" 
   expect percent(tab) == 100 and tally(tab) == "After 2 dips"
   expect tab.texts(css(".shades [aria-current=true]")) == ["Ai"]
 }
+
+const no_dye = "No dye got in. Leave some cloth unclamped."
+
+test "a cloth that's all under a block says that no dye got in, and needn't wait" {
+  set_time_limit(120s)
+  tab = open_calm_workshop()
+  tab.set_frame_rate(1)
+  use_tool(tab, "Disc", (0.0, 0.0), (390.0, 0.0))
+  tab.click("Dip it in the vat")
+  wait(5s)
+  tab.click("Lift it out")
+  expect tab.is_visible(no_dye) and not tab.has_text(css(".panel"), "Turned blue")
+  tab.click("Shake it open")
+  expect becomes_true(1s, () => tab.is_enabled("Tie it a new way"))
+  expect tab.is_visible(no_dye) and tab.is_enabled("Dip it again")
+
+  tab.click("Dip it again")
+  wait(2s)
+  tab.click("Squeeze")
+  expect tally(tab) == "Dip 2, 1 squeeze"
+  tab.click("Lift it out")
+  tab.click("Put it back")
+  expect tally(tab) == "Dip 3, 0 squeezes"
+}
