@@ -1,4 +1,4 @@
-import test_tabs { becomes_true, css, wait }
+import test_tabs { BrowserTab, becomes_true, css, wait }
 import ./helpers {
   color, dye_and_open, hint, hold, is_blue, is_green, is_white, open_calm_workshop, percent, stage,
   tally, use_tool,
@@ -187,4 +187,32 @@ test "a cloth that's all under a block says that no dye got in, and needn't wait
   tab.click("Lift it out")
   tab.click("Put it back")
   expect tally(tab) == "Dip 3, 0 squeezes"
+}
+
+fn speaks_of_turning(tab: BrowserTab) -> Bool {
+  words = "{tab.texts(css(".panel"))[0]} {hint(tab)}".lower_ascii()
+  words.contains("green") or words.contains("turn")
+}
+
+// The first dip dyes the cloth or leaves it white, and the second does the other.
+test "out of the vat, the page speaks of turning just when there was wet dye to turn" {
+  set_time_limit(300s)
+  tab = open_calm_workshop()
+  tab.set_frame_rate(1)
+  for is_clamped in each([true, false], [false, true]) {
+    if is_clamped { use_tool(tab, "Square", (0.0, 0.0), (300.0, 300.0)) }
+    tab.click("Dip it in the vat")
+    wait(1s)
+    for button in ["Lift it out", "Shake it open"] {
+      tab.click(button)
+      for pause in [0s, 1s, 8s] {
+        wait(pause)
+        expect tab.is_visible(no_dye) == is_clamped and speaks_of_turning(tab) != is_clamped
+        expect tab.count(css(".gauge")) == if is_clamped { 0 } else { 1 }
+      }
+    }
+
+    tab.click("Tie it a new way")
+    wait(12s)
+  }
 }
