@@ -42,6 +42,8 @@ A few things that you may run into:
   90% it starts a new one. The gauge starts from 0 at each lifting.
 - "Tie it a new way" and "Dip it in the vat" don't wait. So a cloth that's taken down and dipped while it's
   still green counts a new dip, which may add very little blue.
+- If a cloth is lifted with no wet dye in it, the panel says "No dye got in. Leave some cloth unclamped." in
+  place of the gauge. Neither dip button waits, and each starts a new dip.
 - If the bundle on the table has three or more moves made by hand, the page asks "Undo your tying?" before a
   sample, "New cloth" or another cloth from the shelf replaces it. Moves that were undone don't count, nor do
   those that a sample or "Dip it again" made. Nothing is asked once the bundle has gone into the vat.
@@ -57,6 +59,9 @@ A few things that you may run into:
 The table is divided into cells the size of a patch. A patch *lies against* one in another layer that
 covers its cell, with no cloth between them there. It's *outside* if its cell has no cloth over it or none
 under it, or if there's bare table a patch and a half to one side.
+
+A contact may go one way. A patch draws dye from one patch over it and one under it, and in bunched cloth
+many lie on the same one, so about half of a wad's contacts aren't mutual.
 
 **Dye enters a patch only from the vat or a patch touching it, and never through a fully clamped
 spot.** It's proved that:
@@ -131,20 +136,13 @@ say nothing of a call that panics. These are **only tested:**
 
 The bubbles, the ripples and the scenery were only looked at.
 
-### Open questions
-
-1. **Should dye cross every contact both ways?** A patch draws dye from one patch over it and one under
-   it. In bunched cloth many lie on the same one, so about half of a wad's contacts go one way. That breaks
-   none of these rules. Making them mutual would take the dye up to 2% further into a wad, and a few of the
-   new contacts would pass through a layer.
-
 ## The code
 
 It's all in site/src.
 
 | Where | What |
 |-|-|
-| rules/ | Plain values and functions. Start with cloth.stet, which has the first three rules, and dye.stet. What touches what is in layers.stet, and the limit on layers is in moves.stet |
+| rules/ | Plain values and functions. Start with cloth.stet, which has the first three rules, and dye.stet. What touches what is in layers.stet, and the limits on layers and width are in moves.stet |
 | picture/ | How the cloth looks and moves, with no browser in it. painter.stet runs as Wasm |
 | canvas/ | The calls that draw on the 2D canvas |
 | workshop.stet, shelf.stet | The page's state |

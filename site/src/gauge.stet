@@ -4,3 +4,11 @@ pub view Gauge(label: Str, percent: Int, is_green: Bool = false) {
     <progress aria-label={label} max="100" value={percent}></progress>
   </div>
 }
+
+pub view TurnedGauge(percent: Int?) {
+  if percent is some(turned) {
+    <Gauge label="Turned blue" percent={turned}/>
+  } else {
+    <p>"No dye got in. Leave some cloth unclamped."</p>
+  }
+}

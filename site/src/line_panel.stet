@@ -1,7 +1,7 @@
 // The controls for a cloth that's opening, or hanging on the line.
 import icons { Icon }
 import ./focus { offer_focus }
-import ./gauge { Gauge }
+import ./gauge { TurnedGauge }
 import ./picture/color { color_of }
 import ./rules/shades { Shade, deepest_shade }
 import ./save_button { SaveButton }
@@ -9,6 +9,7 @@ import ./workshop
 
 pub view LinePanel() {
   live studio = workshop.studio
+  live turned = @studio.percent_turned()
 
   task offer_next_step {
     run while @studio.can_dip_again()
@@ -16,7 +17,9 @@ pub view LinePanel() {
     await offer_focus("dip-again")
   }
 
-  if @studio.percent_turned() < 100 {
+  if @turned is none {
+    <h2>"In the air"</h2>
+  } else if @turned != 100 {
     <h2>"In the air"</h2>
     <p class="lore">
       "Oxygen turns the dye back into indigo, which is blue, and won't wash out of the threads."
@@ -27,7 +30,7 @@ pub view LinePanel() {
       "Every dip makes it darker. Tie it a new way, and the patterns will lie over each other."
     </p>
   }
-  <Gauge label="Turned blue" percent={@studio.percent_turned()}/>
+  <TurnedGauge percent={@turned}/>
   <p class="tally">"After {@studio.dips.with_noun("dip", "dips")}"</p>
   <Shades/>
   <SaveButton dyes={@studio.cloth.dyes}/>

@@ -1,7 +1,7 @@
 // The controls for a bundle that's in the vat, or just out of it.
 import icons { Icon }
 import ./focus { offer_focus }
-import ./gauge { Gauge }
+import ./gauge { Gauge, TurnedGauge }
 import ./swatch { Swatch }
 import ./workshop
 
@@ -31,11 +31,15 @@ pub view SoakingPanel() {
 }
 
 pub view LiftedPanel() {
+  live turned = workshop.studio.percent_turned()
+
   <h2>"Dripping"</h2>
-  <p class="lore">
-    "Air can only get at the outside, so that's all that turns. The inside is still green."
-  </p>
-  <Gauge label="Turned blue" percent={workshop.studio.percent_turned()}/>
+  if @turned is not none {
+    <p class="lore">
+      "Air can only get at the outside, so that's all that turns. The inside is still green."
+    </p>
+  }
+  <TurnedGauge percent={@turned}/>
   <Peek/>
   <footer>
     <button on.click={workshop.dip()}><Icon name={icons.arrow_down}/>"Put it back"</button>

@@ -17,13 +17,16 @@ pub table tool_name(tool: Tool) -> Str {
 }
 
 pub fn studio_hint(studio: Studio, tool: Tool) -> Str {
+  took_no_dye = studio.percent_turned() is none
   match studio.phase {
     :tying if not studio.is_in_hand() => "Tying it for you…"
     :tying if is_tied_off(studio) and not tool.is_binding => "It's ready for the vat."
     :tying => tool_hint(tool)
     :soaking => "Tap the bundle to squeeze it. Each squeeze pumps the dye deeper."
+    :lifted if took_no_dye => "Tap the bundle to shake it open."
     :lifted => "The outside is turning already. Tap the bundle to shake it open."
     :opening => "Shaking it open…"
+    :hanging if took_no_dye => "Tie it a new way, so that the dye can get in."
     :hanging if not studio.can_dip_again() => "Let it turn blue before the next dip. Flap it to hurry it."
     :hanging if studio.is_resting() => "It's done. Dip it again for a deeper blue."
     :hanging => "Grab the cloth and flap it. More air turns it sooner."

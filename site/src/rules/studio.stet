@@ -137,7 +137,9 @@ pub fn Studio.dip(edit self) {
 
 // Whether enough of the last dip has turned blue for another to darken the cloth.
 pub fn Studio.has_turned(self) -> Bool {
-  claim if 0 <= @green <= @green_when_lifted { result == (@percent_turned() >= 90) }
+  claim if 0 <= @green <= @green_when_lifted {
+    if @percent_turned() is some(percent) { result == (percent >= 90) } else { result }
+  }
 
   @green * 10 <= @green_when_lifted
 }
@@ -251,11 +253,9 @@ pub fn Studio.percent_reached(self) -> Int {
   @cloth.dyes.count(dye => dye.green >= faintest_stain) * 100 / patch_count
 }
 
-// The share of the last dip's dye that has turned blue. It's 100 only once all of it has.
-pub fn Studio.percent_turned(self) -> Int {
-  if @green_when_lifted == 0 {
-    100
-  } else {
-    (@green_when_lifted - @green) * 100 / @green_when_lifted
-  }
+// The share of the last dip's dye that has turned blue. It's 100 only once all of it has, and it's
+// none if the cloth was lifted with no wet dye in it.
+pub fn Studio.percent_turned(self) -> Int? {
+  if @green_when_lifted == 0 { return none }
+  (@green_when_lifted - @green) * 100 / @green_when_lifted
 }

@@ -10,6 +10,8 @@ fn Studio.wait(edit self, moments: Int, shaking: F64 = 0.0) {
   for _ in 0..moments { @pass_moment(shaking: shaking) }
 }
 
+fn Studio.gauge(self) -> Int { @percent_turned() else panic("some dye got in") }
+
 fn lifted(moves: [Move], squeezes: Int) -> Studio {
   var studio = Studio()
   for move in moves { studio.tie(move) }
@@ -24,7 +26,7 @@ test "a bundle comes undone a move at a time, and then all of its dye turns" {
   fold = Move { tool: :fold, from: Point {}, to: Point { y: 127.0 } }
   var studio = lifted([four_pleats, fold], 3)
   wet = copy studio.cloth.dyes
-  expect studio.percent_turned() == 0
+  expect studio.gauge() == 0
 
   studio.shake_open()
   for moves_left in [1, 0] {
@@ -33,9 +35,9 @@ test "a bundle comes undone a move at a time, and then all of its dye turns" {
   }
 
   studio.wait(1)
-  expect studio.phase == :hanging and studio.percent_turned() < 10 and not studio.is_resting()
+  expect studio.phase == :hanging and studio.gauge() < 10 and not studio.is_resting()
   studio.wait(250)
-  expect studio.percent_turned() == 100 and studio.is_resting()
+  expect studio.gauge() == 100 and studio.is_resting()
   expect studio.cloth.dyes == wet.map(dye => Dye { blue: dye.green })
 }
 
@@ -44,7 +46,7 @@ test "left bundled, only the outside turns" {
   studio.wait(300)
   expect studio.cloth.dyes[patch_at(60, 16)] == Dye { blue: 10_000 }
   expect studio.cloth.dyes[patch_at(60, 48)].blue == 0
-  expect 50 < studio.percent_turned() < 75
+  expect 50 < studio.gauge() < 75
 }
 
 test "shaking turns it sooner" {
@@ -53,7 +55,7 @@ test "shaking turns it sooner" {
   var shaken = copy still
   still.wait(30)
   shaken.wait(30, shaking: 1.0)
-  expect shaken.percent_turned() > still.percent_turned() + 20
+  expect shaken.gauge() > still.gauge() + 20
 }
 
 test "the reach counts the patches that have dye" {
