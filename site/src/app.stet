@@ -61,7 +61,7 @@ view ClothButtons() {
   var is_shelf_open = false
 
   <div class="cloth-buttons">
-    <button on.click={await workshop.new_cloth()}><Icon name={icons.plus}/>"New cloth"</button>
+    <button on.click={workshop.new_cloth()}><Icon name={icons.plus}/>"New cloth"</button>
     <button on.click={@is_shelf_open = true}>
       <Icon name={icons.layout_grid}/>
       if shelf.count == 0 { "Shelf" } else { "Shelf ({shelf.count})" }

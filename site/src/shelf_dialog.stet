@@ -1,5 +1,6 @@
 import icons { Icon }
 import widgets/dialog
+import ./rules/dye { Dye }
 import ./save_button { SaveButton }
 import ./shelf { Entry }
 import ./swatch { Swatch }
@@ -26,13 +27,19 @@ view KeptCloth(entry: Entry, on.take) {
   live dyes = entry.kept.unpacked()
   live dips = Int(entry.kept.dips).with_noun("dip", "dips")
 
+  action take_out(unpacked: List<Dye>) {
+    skip if running
+
+    if await workshop.take_out(entry.id, unpacked, entry.kept.dips) { await on.take() }
+  }
+
   <li>
     if @dyes is some(dyes) {
       <Swatch dyes={dyes} version={entry.kept.kept_at.ms()} label="A cloth that has had {@dips}"/>
       <p>{@dips}</p>
       <button
         class="small"
-        on.click={if await workshop.take_out(entry.id, dyes, entry.kept.dips) { await on.take() }}
+        on.click={take_out(dyes)}
       >
         "Dye it again"
       </button>

@@ -66,7 +66,7 @@ view Recipes() {
     <legend>"Or have it tied for you"</legend>
     <div class="recipes">
       for recipe in Recipe.all {
-        <button class="plain recipe" on.click={await workshop.follow(recipe)}>
+        <button class="plain recipe" on.click={workshop.follow(recipe)}>
           if @samples.get(recipe) is some(sample) {
             <Swatch dyes={sample}/>
           } else {

@@ -108,7 +108,9 @@ fn may_untie() -> Bool {
   await dialog.confirm("Undo your tying?", accept: "Untie it", is_destructive: true)
 }
 
-pub fn follow(recipe: Recipe) {
+pub action follow(recipe: Recipe) {
+  skip if running
+
   if await may_untie() { @studio.follow(recipe.moves()) }
 }
 
@@ -129,7 +131,9 @@ pub fn feel_shaking(vigor: F64) { @shaking = vigor }
 pub fn take_down() { @studio.take_down() }
 pub fn dip_again() { @studio.dip_again() }
 
-pub fn new_cloth() {
+pub action new_cloth() {
+  skip if running
+
   if await may_untie() { change_cloth(none, Cloth(), 0) }
 }
 
