@@ -56,11 +56,11 @@ fn expect_gradual_opening(moves: [Move]) {
   var scene = Scene(studio, true)
   tied = copy studio.cloth.bundle.layout.pile
   at_vat = scene.blues_in_next_frame(studio)
-  var last = copy at_vat
+  var last = copy at_vat, has_moved = false
   studio.shake_open()
   loop {
     now = scene.blues_in_next_frame(studio)
-    has_moved = not studio.cloth.bundle.layout.pile.lies_as(tied)
+    if not studio.cloth.bundle.layout.pile.lies_as(tied) { has_moved = true }
     for patch, own in numbered {
       step = (last[patch] - own.blue).abs() - (now[patch] - own.blue).abs()
       expect 0 <= step <= if has_moved { (at_vat[patch] - own.blue).abs() / 3 } else { 0 }
@@ -91,6 +91,17 @@ test "and so does the face of any bundle" (grabs: [Grab; 3]) {
   }
 
   expect_gradual_opening(cloth.bundle.moves)
+}
+
+test "and of one that has all 20 moves" {
+  set_time_limit(120s)
+  turnovers = List.filled_by(16, i => {
+    (from, to) = (Point { x: F64(i % 2) * 400.0 }, Point { x: F64(1 - i % 2) * 400.0 })
+    Move { tool: :fold, from, to }
+  })
+
+  moves = Recipe.whirlpool.moves()
+  expect_gradual_opening(moves[..1] + turnovers + moves[1..])
 }
 
 test "a patch shows its own dye once it's uncovered, though others are still covered" {
