@@ -125,7 +125,7 @@ say nothing of a call that panics. These are **only tested:**
 - Measuring the width, which is compared with a search of every two points. Exactly 4 is taken at any angle.
 - That dye seeps inward at all, and fades as it goes. The proofs say only where it may not go. Squeezing
   pumps it deeper, and more blue looks darker.
-- A cloth comes off the shelf as it went on. Two tabs don't write over each other's work, a failed save
+- A cloth comes off the shelf as it went on. Two tabs don't write over each other's dips, a failed save
   leaves the older copy, a reload asks first or keeps the dye, and a cloth that's thrown away stays off.
 - That the controls call the right method of the studio, and don't replace it. Page tests read back the
   figures and the canvas's pixels.

@@ -37,12 +37,7 @@ view KeptCloth(entry: Entry, on.take) {
     if @dyes is some(dyes) {
       <Swatch dyes={dyes} version={entry.kept.kept_at.ms()} label="A cloth that has had {@dips}"/>
       <p>{@dips}</p>
-      <button
-        class="small"
-        on.click={take_out(dyes)}
-      >
-        "Dye it again"
-      </button>
+      <button class="small" on.click={take_out(dyes)}>"Dye it again"</button>
       <SaveButton dyes={dyes} is_small={true}/>
     } else {
       <span class="swatch"></span>

@@ -27,7 +27,8 @@ pub fn studio_hint(studio: Studio, tool: Tool) -> Str {
     :lifted => "The outside is turning already. Tap the bundle to shake it open."
     :opening => "Shaking it open…"
     :hanging if took_no_dye => "Tie it a new way, so that the dye can get in."
-    :hanging if not studio.can_dip_again() => "Let it turn blue before the next dip. Flap it to hurry it."
+    :hanging if not studio.can_dip_again() =>
+      "Let it turn blue before the next dip. Flap it to hurry it."
     :hanging if studio.is_resting() => "It's done. Dip it again for a deeper blue."
     :hanging => "Grab the cloth and flap it. More air turns it sooner."
   }
