@@ -13,8 +13,9 @@ It's written in Stet, whose pages are experimental. It has only been tried in Ch
 ## How to use it
 
 1. **Tie.** Pick a tool, and drag on the cloth. Scrunch, pinch, twist, fold or pleat it, and then bind
-   it with tight bands, loose strings or wooden blocks. Or pick one of the six samples.
-2. **Dip.** Tap the bundle to squeeze it. "Peek inside" shows where the dye has got to.
+   it with tight bands, loose strings or wooden blocks. Or pick one of the eight samples.
+2. **Dip** all of it, or drag a waterline first to dip only a part. Tap the bundle to squeeze it. "Peek inside"
+   starts off, and shows where the dye has got to.
 3. **Lift it out and shake it open.** On the line, drag the cloth to flap it.
 4. **Dip it again,** tied the same way or a new way. You can save a picture of it too.
 
@@ -34,6 +35,8 @@ A few things that you may run into:
   outer layers are painted with the dye of the cloth above them, so use the peek to see their own. They
   keep that until the cloth itself starts to come undone, and then fade to their own as they're uncovered.
   On the line, every patch shows its own.
+- Where blue meets green, the picture rounds off the edge over a few patches. The dye itself doesn't move, and
+  the peek shows it patch by patch.
 - A band goes right across the cloth, however short the stroke. On a pinched tuft that shows, it holds
   only the tuft and any cloth that lies over it there.
 - A patch holds one dip's worth of green at most, so a dip darkens it only as far as the last has turned.
@@ -53,6 +56,32 @@ A few things that you may run into:
 - If two tabs dye the same cloth, the shelf keeps both results. If you throw away the cloth that's out, it
   stays out, and stays off the shelf unless it goes into the vat again, which "Put it back" does too. One
   that another tab has in the vat just then is still shelved by that tab.
+
+### The waterline
+
+Pick "Waterline", and drag from where the dye is to be full to where it's to end. Either point may be off the
+cloth, and the drag snaps as a fold's does. The line runs through the drag's end, square to it. A new line
+replaces the old, "Dip all of it" removes it, and one that leaves no patch under is refused. The panel's
+"50% goes under" counts patches, and rounds up.
+
+In the vat, a patch is in one of three places, by where its middle is, whichever layer it's in:
+
+| Where | What happens to it |
+|-|-|
+| Under: short of the line | It soaks. The vat's strength rises evenly from nothing at the line to full at the drag's start, and is full beyond. A binding holds back the same share of that strength as of a full vat's |
+| On the line, or up to 6 patches past it | It takes dye only from patches that it touches, and doesn't turn |
+| Further out, in the air | It takes no dye. Its green turns as if it were dripping, if it's outside and isn't fully clamped. "Dye has reached" counts wet dye, so it can fall |
+
+- The line can't be changed in the vat. While the bundle drips, "Move the waterline" takes one drag, and waits
+  for another if that's refused or is only a tap. Escape or a second press gives up. "Put it back" uses the
+  new line, and counts dips as it always does.
+- A waterline isn't a move. It counts toward neither the 20 nor "Undo your tying?", and Undo doesn't take it back.
+- Making or undoing a binding keeps it, and so does a refused move. Making or undoing a shaping removes it, as
+  do a sample, shaking the bundle open and changing cloths. The shelf keeps none.
+- "Dip it again" uses the line that the cloth last went in with, and not one that was moved afterward. It sets
+  its line once the tying is done, as "Dawn" and "Flowers" do, so an Undo that stops the tying leaves none.
+- A waterline's drag may be as short as a patch and a half, so that one of 2 is taken though a pointer can't
+  measure it exactly. Anything shorter is a tap.
 
 ## The rules that it keeps
 
