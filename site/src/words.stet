@@ -55,6 +55,7 @@ pub fn refusal_text(refusal: Refusal) -> Text {
     :is_full => "{most_moves} moves are all that this cloth will take. Undo one, or dip it."
     :too_thick => "That would make it too thick. Try a shorter drag, or bind it and dip it."
     :too_narrow => "That would make it too narrow. Shape it another way, or bind it and dip it."
+    :none_under => "None of it would go in. Drag from the end that should."
   }
 }
 

@@ -1,12 +1,20 @@
 // The cloth, and everything that can happen to it. No other file can change its dye.
 import ./bundle { Bundle, with_move }
-import ./dye { Breeze, Dye, aired, full_grip, full_strength, has_source, soaked }
+import ./dye {
+  Breeze, Dye, aired, full_grip, full_strength, soaked, touches_wetter, turns_if_exposed,
+}
 import ./grid { patch_count }
 import ./moves { Move, Refusal }
+import ./waterline { Waterline, immersions_of }
 
 pub type Surroundings = vat(squeezes: u8) | air
 
-pub type Cloth { pub readonly dyes: List<Dye>, pub readonly bundle: Frozen<Bundle> }
+pub type Cloth {
+  pub readonly dyes: List<Dye>,
+  pub readonly bundle: Frozen<Bundle>,
+  // With none, all of the bundle goes under.
+  pub readonly waterline: Waterline? = none,
+}
   claim @dyes.size == patch_count
   // Nothing that's done to the cloth ever takes any blue out of a patch.
   claim every method {
@@ -14,30 +22,48 @@ pub type Cloth { pub readonly dyes: List<Dye>, pub readonly bundle: Frozen<Bundl
   }
   claim every method except [wait_in] { @dyes == old @dyes }
 
-// Dye enters a patch only from the vat or a patch that touches it, and never through a clamp. No
-// patch loses any or turns blue, and bare cloth on the outside does take it.
+// Whether the patch is short of the waterline. With no line, every patch is.
+pub spec fn Cloth.is_under(self, patch: Int) -> Bool {
+  require 0 <= patch < patch_count
+
+  line = @waterline else return true
+  line.distance_past(@bundle.layout.pile.spots[patch].at) < 0.0
+}
+
+// Whether the patch is more than 6 patches past the waterline.
+pub spec fn Cloth.is_clear_of_vat(self, patch: Int) -> Bool {
+  require 0 <= patch < patch_count
+
+  line = @waterline else return false
+  line.distance_past(@bundle.layout.pile.spots[patch].at) > 6.0
+}
+
+// Dye enters a patch only from the water that it's under or a patch that touches it, and never
+// through a clamp. No patch loses any or turns blue, unless it's clear of the vat, where it's in
+// the air. With no waterline, bare cloth on the outside does take dye.
 pub spec fn soaks_only_by_touch(before: Cloth, dyes: [Dye]) -> Bool {
   dyes.size == patch_count and every patch, contact in before.bundle.contacts {
     (was, now) = (before.dyes[patch], dyes[patch])
-    now.blue == was.blue
-      and if now.green > was.green {
-        contact.grip < full_grip and has_source(before.dyes, before.bundle.contacts, patch)
-      } else {
-        now.green == was.green
-          and (now.green == full_strength or not contact.is_outside or contact.grip > 0)
-      }
+    if before.is_clear_of_vat(patch) {
+      turns_if_exposed(was, now, contact)
+    } else if now.green > was.green {
+      now.blue == was.blue
+        and contact.grip < full_grip
+        and ((contact.is_outside and before.is_under(patch))
+          or touches_wetter(before.dyes, before.bundle.contacts, patch))
+    } else {
+      now == was
+        and if before.waterline is none and contact.is_outside and contact.grip == 0 {
+          now.green == full_strength
+        }
+    }
   }
 }
 
 // A patch turns blue when it has green dye and the air can get at it, and at no other time.
 pub spec fn airs_only_the_exposed(before: Cloth, dyes: [Dye]) -> Bool {
   dyes.size == patch_count and every patch, contact in before.bundle.contacts {
-    (was, now) = (before.dyes[patch], dyes[patch])
-    if contact.is_outside and contact.grip < full_grip and was.green > 0 {
-      now.blue > was.blue and now.green + now.blue == was.green + was.blue
-    } else {
-      now == was
-    }
+    turns_if_exposed(before.dyes[patch], dyes[patch], contact)
   }
 }
 
@@ -71,7 +97,12 @@ pub fn Cloth.tie(edit self, move: Move) fails Refusal {
 
   claim if succeeds { identical(@bundle.before, some(old @bundle)) }
 
+  claim if succeeds {
+    identical(@waterline, if move.tool.is_binding { old @waterline } else { none })
+  }
+
   @bundle = Frozen.of(with_move(@bundle, move))
+  if not move.tool.is_binding { @waterline = none }
 }
 
 // Takes back the last move, if there is one.
@@ -82,20 +113,40 @@ pub fn Cloth.untie(edit self) {
     @bundle.layout.pile.is_flat() and @bundle.layout.bindings.is_empty()
   }
 
+  spec undoes_shaping = (old self).bundle.moves.last() is some(move) and not move.tool.is_binding
+  claim identical(@waterline, if undoes_shaping { none } else { old @waterline })
+
+  if @bundle.moves.last() is some(move) and not move.tool.is_binding { @waterline = none }
   if @bundle.before is some(before) { @bundle = before }
 }
+
+// A line that leaves no patch under is refused.
+pub fn Cloth.set_waterline(edit self, line: Waterline) fails Refusal {
+  claim succeeds
+    == any spot in (old self).bundle.layout.pile.spots { line.distance_past(spot.at) < 0.0 }
+
+  claim identical(self, if fails { old self } else { Cloth { ..old self, waterline: line } })
+
+  if line.count_under(@bundle.layout.pile) == 0 { fail Refusal.none_under }
+  @waterline = line
+}
+
+pub fn Cloth.remove_waterline(edit self) { @waterline = none }
 
 // Lets one moment pass. The breezes say how fast the air works on each patch that it can reach.
 pub fn Cloth.wait_in(edit self, surroundings: Surroundings, breezes: [Breeze]) {
   require breezes.size == patch_count
-  claim identical(@bundle, old @bundle)
+  claim identical(@bundle, old @bundle) and identical(@waterline, old @waterline)
   claim match surroundings {
     :vat(_) => soaks_only_by_touch(old self, @dyes)
     :air => airs_only_the_exposed(old self, @dyes)
   }
 
   @dyes = match surroundings {
-    :vat(squeezes) => soaked(@dyes, @bundle.contacts, squeezes)
+    :vat(squeezes) => {
+      immersions = immersions_of(@bundle.layout.pile, @waterline)
+      soaked(@dyes, @bundle.contacts, immersions, squeezes, breezes)
+    }
     :air => aired(@dyes, @bundle.contacts, breezes)
   }
 }

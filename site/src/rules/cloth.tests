@@ -305,3 +305,31 @@ test "no shaping leaves a strip less than 4 wide" (slant: i8, pleat: u8, grabs: 
     }
   }
 }
+
+// This measures from the line in its own way, and leaves a hair for the rounding.
+test "whatever is tied, dye stops 6 past the waterline and nothing under it turns" (
+  grabs: [Grab; 3],
+  drag: Grab,
+  squeezes: u8,
+) {
+  set_time_limit(120s)
+  var cloth = Cloth.dyed(List.filled_by(patch_count, patch => Dye { green: patch % 7 * 1000 }))
+  for grab in grabs {
+    from = cloth.bundle.layout.pile.spots[Int(grab.patch) % patch_count].at
+    to = from + Point { x: F64(grab.x), y: F64(grab.y) }
+    cloth.tie(Move { tool: grab.tool, from, to }) catch _ {}
+  }
+
+  before = copy cloth
+  from = cloth.bundle.layout.pile.spots[Int(drag.patch) % patch_count].at
+  (angle, length) = (F64(drag.x) / 40.0, 2.0 + F64(drag.y).abs() / 4.0)
+  cloth.set_waterline(Waterline { from, to: from + Point.toward(angle) * length })
+  breezes = List<Breeze>.filled(patch_count, 200)
+  for _ in 0..12 { cloth.wait_in(:vat(squeezes), breezes) }
+  for patch, spot in cloth.bundle.layout.pile.spots {
+    past = spot.at.distance_to(from) * ((spot.at - from).angle() - angle).cos() - length
+    (was, now) = (before.dyes[patch], cloth.dyes[patch])
+    if past > 6.000_001 { expect now.green + now.blue == was.green }
+    if past < 5.999_999 { expect now.blue == 0 }
+  }
+}

@@ -19,6 +19,10 @@ pub type Breeze = Int where 0 <= it <= 1000
 // Indigo leaves the vat yellow-green. Air turns it blue, and after that it never moves.
 pub data Dye { green: Strength = 0, blue: Int = 0 }
 
+// Where a patch is while its bundle is in the vat: under water of some strength, just above it, or
+// clear of it.
+pub type Immersion = under(Strength) | wicking | in_air
+
 // What one patch of a bundle is in contact with. Other patches are named by their indexes.
 pub data Contact {
   // Its neighbors in the weave.
@@ -54,47 +58,81 @@ pub spec fn fits(contacts: [Contact], patch_count: Int) -> Bool {
   }
 }
 
-// Whether the patch is in the vat's reach, or touches an unclamped patch that has more wet dye.
-pub spec fn has_source(dyes: [Dye], contacts: [Contact], patch: Int) -> Bool {
+// Whether the patch touches an unclamped patch that has more wet dye.
+pub spec fn touches_wetter(dyes: [Dye], contacts: [Contact], patch: Int) -> Bool {
   require fits(contacts, dyes.size) and 0 <= patch < dyes.size
 
-  contacts[patch].is_outside
-    or (any other in contacts[patch].beside {
-      contacts[other].grip < full_grip and dyes[other].green > dyes[patch].green
-    })
+  (any other in contacts[patch].beside {
+    contacts[other].grip < full_grip and dyes[other].green > dyes[patch].green
+  })
     or (any other in contacts[patch].against {
       contacts[other].grip < full_grip and dyes[other].green > dyes[patch].green
     })
 }
 
+// A patch in the air turns if it has green dye and is exposed, and otherwise stays as it is.
+pub spec fn turns_if_exposed(was: Dye, now: Dye, contact: Contact) -> Bool {
+  if contact.is_outside and contact.grip < full_grip and was.green > 0 {
+    now.blue > was.blue and now.green + now.blue == was.green + was.blue
+  } else {
+    now == was
+  }
+}
+
 // The dye after one more moment in the vat, in a dip that has had so many squeezes.
-pub fn soaked(dyes: [Dye], contacts: [Contact], squeezes: u8) -> List<Dye> {
-  proved require fits(contacts, dyes.size)
+pub fn soaked(
+  dyes: [Dye],
+  contacts: [Contact],
+  immersions: [Immersion],
+  squeezes: u8,
+  breezes: [Breeze],
+) -> List<Dye> {
+  proved require fits(contacts, dyes.size) and immersions.size == breezes.size == dyes.size
   claim result.size == dyes.size
   claim every patch in 0..dyes.size {
-    result[patch].blue == dyes[patch].blue and result[patch].green >= dyes[patch].green
+    if immersions[patch] is :in_air {
+      turns_if_exposed(dyes[patch], result[patch], contacts[patch])
+    } else {
+      result[patch].blue == dyes[patch].blue and result[patch].green >= dyes[patch].green
+    }
   }
 
   claim every patch in 0..dyes.size {
     if result[patch].green > dyes[patch].green {
-      contacts[patch].grip < full_grip and has_source(dyes, contacts, patch)
+      contacts[patch].grip < full_grip
+        and ((contacts[patch].is_outside and immersions[patch] is :under(_))
+          or touches_wetter(dyes, contacts, patch))
     }
   }
 
-  // Bare cloth on the outside does take dye, until it's as strong as the vat.
+  // Bare cloth on the outside does take dye, until it's as strong as the water that it's under.
   claim every patch in 0..dyes.size {
-    if contacts[patch].is_outside and contacts[patch].grip == 0 {
-      result[patch].green > dyes[patch].green or result[patch].green == full_strength
+    if contacts[patch].is_outside
+        and contacts[patch].grip == 0
+        and immersions[patch] is :under(strength) {
+      result[patch].green > dyes[patch].green or result[patch].green >= strength
     }
   }
 
   List.filled_by(dyes.size, patch => {
-    Dye { green: soaked_green(dyes, contacts, patch, squeezes), blue: dyes[patch].blue }
+    strength = match immersions[patch] {
+      :under(water) => water
+      :wicking => 0
+      :in_air => return aired_patch(dyes[patch], contacts[patch], breezes[patch])
+    }
+
+    Dye { green: soaked_green(dyes, contacts, patch, strength, squeezes), blue: dyes[patch].blue }
   })
 }
 
 // A patch closes a part of the gap between its own dye and the strongest that can reach it.
-fn soaked_green(dyes: [Dye], contacts: [Contact], patch: Int, squeezes: u8) -> Strength {
+fn soaked_green(
+  dyes: [Dye],
+  contacts: [Contact],
+  patch: Int,
+  vat: Strength,
+  squeezes: u8,
+) -> Strength {
   proved require fits(contacts, dyes.size) and 0 <= patch < dyes.size
 
   contact = contacts[patch]
@@ -102,7 +140,7 @@ fn soaked_green(dyes: [Dye], contacts: [Contact], patch: Int, squeezes: u8) -> S
   if contact.is_clamped() { return green }
 
   loss = loss_into(contact, squeezes)
-  from_vat = if contact.is_outside { full_strength - contact.grip * 100 } else { 0 }
+  from_vat = if contact.is_outside { vat * (full_grip - contact.grip) / full_grip } else { 0 }
   from_weave = strongest(dyes, contacts, contact.beside) - loss
   from_layers = strongest(dyes, contacts, contact.against) - loss * layer_drag
   supply = max(from_vat, max(from_weave, from_layers))
@@ -140,18 +178,15 @@ pub fn aired(dyes: [Dye], contacts: [Contact], breezes: [Breeze]) -> List<Dye> {
   }
 
   claim every patch in 0..dyes.size {
-    if contacts[patch].is_outside and contacts[patch].grip < full_grip and dyes[patch].green > 0 {
-      result[patch].blue > dyes[patch].blue
-    } else {
-      result[patch] == dyes[patch]
-    }
+    turns_if_exposed(dyes[patch], result[patch], contacts[patch])
   }
 
-  List.filled_by(dyes.size, patch => {
-    dye = dyes[patch]
-    turned = if contacts[patch].is_exposed() { turned_by(breezes[patch], dye.green) } else { 0 }
-    Dye { green: dye.green - turned, blue: dye.blue + turned }
-  })
+  List.filled_by(dyes.size, patch => aired_patch(dyes[patch], contacts[patch], breezes[patch]))
+}
+
+fn aired_patch(dye: Dye, contact: Contact, breeze: Breeze) -> Dye {
+  turned = if contact.is_exposed() { turned_by(breeze, dye.green) } else { 0 }
+  Dye { green: dye.green - turned, blue: dye.blue + turned }
 }
 
 // A little turns even in still air, so that the last of the green doesn't linger.
@@ -162,10 +197,13 @@ fn turned_by(breeze: Breeze, green: Strength) -> Strength { min(green, 8 + green
 pub proof fn a_sealed_part_stays_dry(
   dyes: [Dye],
   contacts: [Contact],
+  immersions: [Immersion],
   squeezes: u8,
+  breezes: [Breeze],
   is_sealed: [Bool],
 ) {
   require fits(contacts, dyes.size) and is_sealed.size == dyes.size
+  require immersions.size == breezes.size == dyes.size
   require every patch, contact in contacts {
     if is_sealed[patch] {
       dyes[patch].green == 0
@@ -176,6 +214,8 @@ pub proof fn a_sealed_part_stays_dry(
   }
 
   claim every patch in 0..dyes.size {
-    if is_sealed[patch] { soaked(dyes, contacts, squeezes)[patch] == dyes[patch] }
+    if is_sealed[patch] {
+      soaked(dyes, contacts, immersions, squeezes, breezes)[patch] == dyes[patch]
+    }
   }
 }

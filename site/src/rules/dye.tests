@@ -11,9 +11,15 @@ fn strip(length: Int) -> List<Contact> {
   stack(length).map(contact => Contact { ..contact, beside: contact.against, against: [] })
 }
 
+// One moment in still air, with the first patches placed like this and the rest right under.
+fn dipped(dyes: [Dye], contacts: [Contact], squeezes: u8, first: [Immersion] = []) -> List<Dye> {
+  immersions = List.filled_by(dyes.size, patch => first.get(patch) else :under(full_strength))
+  soaked(dyes, contacts, immersions, squeezes, List<Breeze>.filled(dyes.size, 0))
+}
+
 fn greens_after(moments: Int, contacts: [Contact], squeezes: u8 = 0) -> List<Int> {
   var dyes = List.filled(contacts.size, Dye {})
-  for _ in 0..moments { dyes = soaked(dyes, contacts, squeezes) }
+  for _ in 0..moments { dyes = dipped(dyes, contacts, squeezes) }
   dyes.map(dye => Int(dye.green))
 }
 
@@ -51,7 +57,7 @@ test "dye that's already under a clamp doesn't leak out" {
   var contacts = strip(3)
   contacts[0].grip = full_grip
   dyes = [Dye { green: 9000 }, Dye {}, Dye {}]
-  expect soaked(dyes, contacts, 9) == dyes
+  expect dipped(dyes, contacts, 9) == dyes
 }
 
 test "air turns only the patch that's outside and unclamped" {
@@ -63,4 +69,29 @@ test "air turns only the patch that's outside and unclamped" {
   wet = Dye { green: 1000, blue: 50 }
   expect aired([wet; 3], contacts, List<Breeze>.filled(3, 100))
     == [Dye { green: 892, blue: 158 }, wet, wet]
+}
+
+test "a binding holds back the same share of weak dye as of strong" {
+  contacts = [Contact { is_outside: true, grip: 70 }; 2]
+  var dyes = List.filled(2, Dye {})
+  for _ in 0..50 {
+    dyes = dipped(dyes, contacts, 0, first: [Immersion.under(5000)])
+  }
+
+  expect dyes == [Dye { green: 1500 }, Dye { green: 3000 }]
+}
+
+test "above the water a patch only wicks, and clear of it only an exposed patch turns" {
+  bare = Contact { is_outside: true, drag: 1000 }
+  touching = Contact { ..bare, beside: [1] }
+  for (contact, immersion, after) in [
+    (bare, Immersion.wicking, Dye { green: 1000 }),
+    (touching, Immersion.wicking, Dye { green: 3000 }),
+    (touching, Immersion.in_air, Dye { green: 992, blue: 8 }),
+    (Contact { ..touching, is_outside: false }, Immersion.in_air, Dye { green: 1000 }),
+    (Contact { ..touching, grip: full_grip }, Immersion.in_air, Dye { green: 1000 }),
+  ] {
+    dyes = [Dye { green: 1000 }, Dye { green: 10_000 }]
+    expect dipped(dyes, [contact, bare], 0, first: [immersion])[0] == after
+  }
 }

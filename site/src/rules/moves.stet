@@ -26,7 +26,7 @@ pub table Tool | is_binding: Bool {
 
 pub data Move { tool: Tool, from: Point, to: Point }
 
-pub type Refusal = misses | no_hold | is_bound | is_full | too_thick | too_narrow
+pub type Refusal = misses | no_hold | is_bound | is_full | too_thick | too_narrow | none_under
 
 // The shape that some moves have left the cloth in.
 pub type Layout {
