@@ -4,6 +4,7 @@ import ./dye { Breeze }
 import ./grid { home_of, patch_count, side }
 import ./moves { Move, Refusal }
 import ./noise { hills }
+import ./waterline { Waterline }
 
 pub const moment = 100ms
 
@@ -31,11 +32,14 @@ pub type Studio {
   // All the green dye that's in the cloth, now and when it last left the vat.
   green: Int = 0,
   green_when_lifted: Int = 0,
-  // The moves that the studio has still to make by itself, and whether it then dips the bundle.
+  // The moves that the studio has still to make by itself, the waterline that it sets after the
+  // last of them, and whether it then dips the bundle.
   plan: List<Move> = [],
+  waterline_after_plan: Waterline? = none,
   dips_after_plan: Bool = false,
-  // How the cloth was tied for its last dip.
+  // How the cloth was tied, and how far it was lowered, when it last went into the vat.
   last_moves: List<Move> = [],
+  last_waterline: Waterline? = none,
   moments_in_phase: Int = 0,
   drafts: List<F64> = drafts(),
 }
@@ -56,6 +60,11 @@ pub type Studio {
   claim every method except [start_on] {
     if old @phase is :soaking | :lifted { identical(@cloth.bundle, (old self).cloth.bundle) }
   }
+  // The waterline can't be changed in the vat, and is gone once the bundle is shaken open.
+  claim every method except [start_on] {
+    if old @phase == :soaking { identical(@cloth.waterline, (old self).cloth.waterline) }
+  }
+  claim if @phase is :opening | :hanging { @cloth.waterline is none }
   // While over a tenth of the last dip is still green, nothing begins another from the air. The
   // cloth can only go back to finish that dip, and only if it hasn't been shaken open.
   claim every method except [start_on, enter] {
@@ -102,13 +111,41 @@ pub fn Studio.undo(edit self) {
   @cloth.untie()
 }
 
+pub fn Studio.can_set_waterline(self) -> Bool { @is_in_hand() or @phase == :lifted }
+
+// A waterline isn't a move, so nothing else changes.
+pub fn Studio.set_waterline(edit self, line: Waterline) fails Refusal {
+  claim if fails { identical(self, old self) }
+  claim if succeeds and old @can_set_waterline() { identical(@cloth.waterline, some(line)) }
+  claim identical(self, Studio { ..old self, cloth: @cloth })
+  claim identical(@cloth.bundle, (old self).cloth.bundle)
+
+  if @can_set_waterline() { @cloth.set_waterline(line) }
+}
+
+pub fn Studio.remove_waterline(edit self) {
+  if @can_set_waterline() { @cloth.remove_waterline() }
+}
+
 // Lays the cloth flat on the table, and starts to tie it by these moves.
-pub fn Studio.follow(edit self, take moves: List<Move>) {
+pub fn Studio.follow(edit self, take moves: List<Move>, waterline: Waterline? = none) {
   if @phase is not (:tying | :hanging) { return }
   @enter(:tying)
   @hand_moves = 0
   while not @cloth.is_open() { @cloth.untie() }
-  (@plan, @dips_after_plan) = (moves, false)
+  @cloth.remove_waterline()
+  (@plan, @waterline_after_plan, @dips_after_plan) = (moves, waterline, false)
+  @set_waterline_if_tied()
+}
+
+fn Studio.set_waterline_if_tied(edit self) {
+  proved require @phase == :tying
+
+  if @plan.is_empty() and @waterline_after_plan is some(line) {
+    @cloth.set_waterline(line) catch _ {
+      panic("a plan's waterline has been set on its bundle before")
+    }
+  }
 }
 
 // A bundle that's still being tied goes in once it's done. One that's put back before it has turned
@@ -131,6 +168,7 @@ pub fn Studio.dip(edit self) {
   @dye_version += 1
   @dipped_version = @dye_version
   @last_moves = @cloth.bundle.moves
+  @last_waterline = @cloth.waterline
   @hand_moves = 0
   @enter(:soaking)
 }
@@ -146,10 +184,10 @@ pub fn Studio.has_turned(self) -> Bool {
 
 pub fn Studio.can_dip_again(self) -> Bool { @phase == :hanging and @has_turned() }
 
-// Takes the cloth off the line, ties it just as it was, and dips it.
+// Takes the cloth off the line, ties it just as it was, and dips it just as far.
 pub fn Studio.dip_again(edit self) {
   if not @can_dip_again() { return }
-  @follow(@last_moves)
+  @follow(@last_moves, waterline: @last_waterline)
   @dip()
 }
 
@@ -167,7 +205,9 @@ pub fn Studio.lift(edit self) {
 }
 
 pub fn Studio.shake_open(edit self) {
-  if @phase == :lifted { @enter(:opening) }
+  if @phase != :lifted { return }
+  @cloth.remove_waterline()
+  @enter(:opening)
 }
 
 pub fn Studio.take_down(edit self) {
@@ -177,6 +217,7 @@ pub fn Studio.take_down(edit self) {
 fn Studio.enter(edit self, phase: Phase) {
   proved require phase != :hanging or @cloth.is_open()
   proved require phase == :tying or (@plan.is_empty() and not @dips_after_plan and @hand_moves == 0)
+  proved require phase is not (:opening | :hanging) or @cloth.waterline is none
 
   @phase = phase
   @moments_in_phase = 0
@@ -187,13 +228,20 @@ pub fn Studio.is_resting(self) -> Bool { (@is_in_hand() or @phase == :hanging) a
 
 // `shaking` is how hard the cloth is being flapped, from 0 to 1.
 pub fn Studio.pass_moment(edit self, shaking: F64 = 0.0) {
-  // Nothing turns blue in the vat, and no dye gets in anywhere else.
+  // Nothing turns blue in the vat or within 6 patches of it, and no dye gets in anywhere else.
   claim every patch in 0..patch_count {
     (now, before) = (@cloth.dyes[patch], (old self).cloth.dyes[patch])
-    if old @phase == :soaking {
+    if old @phase == :soaking and not (old self).cloth.is_clear_of_vat(patch) {
       now.blue == before.blue
     } else {
       now.green + now.blue == before.green + before.blue
+    }
+  }
+
+  // Nothing that's under the water turns blue.
+  claim every patch in 0..patch_count {
+    if old @phase == :soaking and (old self).cloth.is_under(patch) {
+      @cloth.dyes[patch].blue == (old self).cloth.dyes[patch].blue
     }
   }
 
@@ -220,18 +268,21 @@ fn Studio.make_next_move(edit self) {
     @cloth.tie(@plan.remove(0)) catch _ {
       panic("a plan's moves have all been made from flat before")
     }
+
+    @set_waterline_if_tied()
   } else if @dips_after_plan {
     @dip()
   }
 }
 
-// On the line the wind gets up slowly, so there's time to see the green before it goes.
+// On the line the wind gets up slowly, so there's time to see the green before it goes. Cloth
+// that stands clear of the vat gets the same air as a bundle that's dripping.
 fn Studio.breezes(self, shaking: F64) -> List<Breeze> {
   wind = match @phase {
     :hanging => (3.0 + F64(@moments_in_phase) * 0.36) * (1.0 + 2.0 * shaking)
     :tying => 30.0
-    :lifted => 4.0 + F64(@moments_in_phase) * 0.3
-    :soaking | :opening => 3.0
+    :soaking | :lifted => 4.0 + F64(@moments_in_phase) * 0.3
+    :opening => 3.0
   }
 
   @drafts.map(draft => (wind * draft).to_int_clamped(0, 1000))

@@ -1,7 +1,11 @@
+import fnv
 import ./dye { Dye }
 import ./grid { patch_at }
+import ./moves { Tool }
 import ./point { Point }
 import ./recipes { Recipe }
+import ./shades { deepest_shade }
+import ./stroke { waterline_of }
 
 // This makes four leaves, each 32 columns wide.
 const four_pleats = Move { tool: :pleat, from: Point { x: -0.5 }, to: Point { x: 31.5 } }
@@ -196,4 +200,222 @@ test "the moves that Dip it again makes weren't made by hand" {
   studio.dip_again()
   studio.wait(11)
   expect (studio.phase, studio.cloth.bundle.moves.size, studio.hand_moves) == (Phase.tying, 3, 0)
+}
+
+fn Studio.dye_hash(self) -> Int {
+  Int(fnv.hash_32(@cloth.dyes.map(dye => "{dye.green} {dye.blue}").join(" ")))
+}
+
+// These hashes are of every patch's dye, and were taken before there were waterlines.
+test "with no waterline, a sample has the dye that it always had, as it opens and at the end" {
+  set_time_limit(120s)
+  (recipe, opening, turned) = each(
+    (Recipe.clouds, 660_120_305, 3_364_464_555),
+    (Recipe.spiderweb, 4_284_808_424, 285_715_793),
+    (Recipe.stars, 1_980_672_012, 3_142_230_259),
+    (Recipe.moons, 3_622_611_168, 1_091_075_509),
+    (Recipe.whirlpool, 1_548_131_836, 12_538_689),
+    (Recipe.rings, 3_452_523_118, 2_022_268_725),
+  )
+
+  var studio = lifted(recipe.moves(), 0)
+  studio.wait(200)
+  studio.shake_open()
+  studio.wait(10)
+  expect studio.dye_hash() == opening
+  studio.wait(300)
+  expect studio.dye_hash() == turned
+}
+
+fn point(at: (F64, F64)) -> Point { Point { x: at.0, y: at.1 } }
+
+fn move(tool: Tool, from: (F64, F64), to: (F64, F64)) -> Move {
+  Move { tool, from: point(from), to: point(to) }
+}
+
+fn Studio.drag_waterline(edit self, from: (F64, F64), to: (F64, F64)) {
+  @set_waterline(waterline_of(point(from), point(to)) else panic("the drag is no tap"))
+}
+
+fn Studio.percent_under(self) -> Int? { @cloth.waterline?.percent_under(@cloth.bundle.layout.pile) }
+fn Studio.row(self, row: Int) -> List<Dye> { @rows(row, row) }
+
+fn Studio.rows(self, first: Int, last: Int) -> List<Dye> {
+  @cloth.dyes[patch_at(first, 0)..patch_at(last + 1, 0)]
+}
+
+fn Studio.soak(edit self, moments: Int = 50) {
+  @dip()
+  @wait(moments)
+}
+
+fn Studio.open_and_turn(edit self) {
+  @lift()
+  @shake_open()
+  while not @is_resting() { @pass_moment() }
+}
+
+// Whether each patch has no green, and this share of a dip in blue, to within 1%.
+fn have_blue(dyes: [Dye], percent: Int) -> Bool {
+  dyes.all(dye => dye.green == 0 and (dye.blue - percent * 100).abs() <= 100)
+}
+
+fn are_white(dyes: [Dye]) -> Bool { dyes.all(dye => dye == Dye {}) }
+
+test "a hem that's lowered into the vat comes out in a fade" {
+  var studio = Studio()
+  studio.drag_waterline((63.5, 127.5), (63.5, 63.5))
+  studio.soak()
+  expect studio.percent_under() == 50 and studio.percent_reached() == 42
+  studio.open_and_turn()
+  for (row, percent) in [(127, 99), (96, 51), (80, 26)] {
+    expect have_blue(studio.row(row), percent)
+  }
+
+  expect are_white(studio.rows(0, 63)) and deepest_shade(studio.cloth.dyes) == :hanada
+}
+
+test "a drag that starts off the cloth leaves none of it at full strength" {
+  var studio = Studio()
+  studio.drag_waterline((155.0, 63.5), (63.5, 63.5))
+  studio.soak()
+  studio.open_and_turn()
+  expect have_blue(List.filled_by(side, row => studio.cloth.dyes[patch_at(row, 127)]), 69)
+  expect deepest_shade(studio.cloth.dyes) == :asagi
+}
+
+test "dye wicks unevenly past the waterline, and no squeezing takes it further than 6" {
+  set_time_limit(120s)
+  var studio = Studio()
+  studio.drag_waterline((63.5, 65.5), (63.5, 63.5))
+  studio.soak()
+  expect studio.rows(66, 127).all(dye => dye.green == 10_000) and are_white(studio.row(58))
+  expect studio.row(63).all(dye => dye.green > 0)
+  expect Set.of(studio.row(63).map(dye => Int(dye.green))).size > 50
+
+  for (squeezes, moments) in [(30, 200), (255, 600)] {
+    for _ in 0..squeezes { studio.squeeze() }
+    studio.wait(moments)
+    expect studio.row(58).all(dye => dye.green > 5000) and are_white(studio.rows(0, 57))
+    expect studio.cloth.dyes.all(dye => dye.blue == 0)
+  }
+}
+
+test "three dips, each less deep, leave four bands" {
+  set_time_limit(120s)
+  var studio = Studio()
+  for (end, percent) in [(31.5, 75), (63.5, 50), (95.5, 25)] {
+    studio.drag_waterline((63.5, end + 2.0), (63.5, end))
+    expect studio.percent_under() == percent
+    studio.soak()
+    studio.open_and_turn()
+    studio.take_down()
+    expect studio.cloth.waterline is none
+  }
+
+  for dips, row in [10, 48, 80, 112] { expect have_blue(studio.row(row), dips * 100) }
+  expect deepest_shade(studio.cloth.dyes) == :kon
+}
+
+test "one end turns in the air while the other soaks, and Dip it again uses the later line" {
+  set_time_limit(120s)
+  var studio = Studio()
+  studio.drag_waterline((63.5, 97.5), (63.5, 95.5))
+  studio.soak()
+  studio.lift()
+  var dripping = copy studio
+  studio.drag_waterline((63.5, 29.5), (63.5, 31.5))
+  expect studio.phase == :lifted
+
+  studio.soak(moments: 40)
+  dripping.wait(40)
+  expect studio.dips == 1 and studio.row(112) == dripping.row(112)
+  studio.wait(260)
+  expect have_blue(studio.row(112), 100) and are_white(studio.row(64))
+  expect studio.row(10).all(dye => dye == Dye { green: 10_000 })
+
+  // The cloth never goes in with this line.
+  studio.lift()
+  studio.drag_waterline((63.5, 70.0), (63.5, 60.0))
+  studio.open_and_turn()
+  studio.dip_again()
+  studio.wait(50)
+  studio.open_and_turn()
+  expect have_blue(studio.row(10), 200) and have_blue(studio.row(112), 100)
+  expect are_white(studio.row(64))
+}
+
+test "a waterline outlasts a refusal and a binding, but not a shaping or the undoing of one" {
+  var studio = Studio()
+  studio.drag_waterline((63.5, 127.5), (63.5, 63.5))
+  expect studio.drag_waterline((63.5, 140.0), (63.5, 130.0)) fails Refusal.none_under
+  expect studio.percent_under() == 50
+  studio.tie(move(:band, (20.0, 0.0), (20.0, 9.0)))
+  expect studio.percent_under() == 50
+  expect studio.tie(four_pleats) fails Refusal.is_bound
+  expect studio.percent_under() == 50
+
+  // The second Undo has no move to take back.
+  for _ in 0..2 {
+    studio.undo()
+    expect studio.percent_under() == 50
+  }
+
+  studio.tie(four_pleats)
+  expect studio.cloth.waterline is none
+  studio.undo()
+  expect studio.cloth.waterline is none
+
+  studio.tie(four_pleats)
+  studio.drag_waterline((0.0, 127.5), (0.0, 63.5))
+  expect studio.hand_moves == 1
+  studio.undo()
+  expect studio.cloth.is_open() and studio.cloth.waterline is none
+}
+
+test "a bundle of 20 moves takes a waterline, and another cloth has none" {
+  set_time_limit(120s)
+  var studio = Studio()
+  for _ in 0..20 { studio.tie(move(:band, (20.0, 0.0), (20.0, 9.0))) }
+  studio.drag_waterline((63.5, 127.5), (63.5, 63.5))
+  expect studio.percent_under() == 50 and studio.cloth.bundle.moves.size == 20
+  studio.start_on(Cloth(), 0)
+  expect studio.cloth.waterline is none
+}
+
+test "a dip of only a clamped corner takes no dye, and all of it can then go back for dip 2" {
+  var studio = Studio()
+  studio.tie(move(:disc, (127.0, 127.0), (87.0, 127.0)))
+  studio.drag_waterline((127.0, 127.0), (115.0, 115.0))
+  studio.soak()
+
+  // The line can't be changed in the vat.
+  studio.remove_waterline()
+  studio.drag_waterline((63.5, 127.5), (63.5, 63.5))
+  studio.lift()
+  expect studio.percent_under() == 2 and studio.percent_turned() is none
+
+  studio.remove_waterline()
+  studio.soak()
+  expect studio.dips == 2
+  for patch, dye in studio.cloth.dyes {
+    expect (dye.green == 0) == (home_of(patch).distance_to(point((127.0, 127.0))) <= 40.0)
+  }
+}
+
+test "Dip it again sets its line once the bundle is tied, unless Undo stops it" {
+  var studio = Studio()
+  studio.tie(four_pleats)
+  studio.tie(move(:band, (0.0, 20.0), (9.0, 20.0)))
+  studio.drag_waterline((0.0, 127.5), (0.0, 95.5))
+  studio.soak()
+  studio.open_and_turn()
+  studio.dip_again()
+  studio.wait(1)
+  var stopped = copy studio
+  stopped.undo()
+  stopped.wait(20)
+  studio.wait(20)
+  expect studio.phase == :soaking and studio.percent_under() == 25
+  expect stopped.is_in_hand() and stopped.cloth.waterline is none
 }
