@@ -1,5 +1,10 @@
 // Steps and questions that the page tests share.
 import test_tabs { BrowserTab, TestColor, css, open_blank_tab, role, wait }
+import ./picture/camera { Camera }
+import ./picture/mesh { bounds_of }
+import ./picture/pose { pose_of }
+import ./rules/moves { Layout }
+import ./rules/point { Point }
 
 // At this size, the stage is 760 pixels high, so a pixel is one of its own units.
 pub fn open_workshop() -> BrowserTab { visit_workshop(open_blank_tab()) }
@@ -59,4 +64,28 @@ pub fn open_calm_workshop() -> BrowserTab {
   tab = open_blank_tab()
   tab.set_reduced_motion(true)
   visit_workshop(tab)
+}
+
+const flat_camera = Camera.framing(bounds_of(pose_of(Layout.flat())))
+
+// Where a place on the table is on the stage, while the cloth lies flat and is drawn at this scale.
+pub fn on_flat(across: F64, down: F64, scale: F64 = 1.0) -> (F64, F64) {
+  at = flat_camera.to_stage(Point { x: across, y: down }) * scale
+  (at.x, at.y)
+}
+
+// Drags a waterline straight up or down the middle of a flat cloth.
+pub fn set_waterline(tab: BrowserTab, from: F64, to: F64) {
+  use_tool(tab, "Waterline", on_flat(63.5, from), on_flat(63.5, to))
+}
+
+// The share that the panel says goes under, or none if it shows no waterline.
+pub fn percent_under(tab: BrowserTab) -> Int? {
+  (try tab.texts(css(".waterline p"))[0].strip_suffix("% goes under")).to_int()
+}
+
+pub fn open_slow_workshop() -> BrowserTab {
+  tab = open_calm_workshop()
+  tab.set_frame_rate(1)
+  tab
 }

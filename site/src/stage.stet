@@ -124,6 +124,7 @@ fn animate(canvas: HTMLCanvasElement) {
     hand = Hand {
       is_tying: workshop.is_stroking,
       unfinished: workshop.unfinished_move,
+      unfinished_waterline: workshop.unfinished_waterline,
       shakes_at: @shakes_at,
     }
 

@@ -5,6 +5,7 @@ import ./rules/dye { Dye }
 import ./rules/moves { Tool }
 import ./rules/recipes { Recipe }
 import ./swatch { Swatch }
+import ./waterline_row { WaterlineRow }
 import ./words { tool_name }
 import ./workshop
 
@@ -35,6 +36,11 @@ pub view TyingPanel() {
       <Icon name={icons.undo_2}/>"Undo"
     </button>
   </div>
+  <WaterlineRow
+    label="Waterline"
+    is_pressed={workshop.purpose == :waterline}
+    on.press={workshop.pick_up(:waterline)}
+  />
   <Recipes/>
   <footer>
     <button class="primary" on.click={workshop.dip()}>
@@ -50,8 +56,8 @@ view Tools(legend: Str, tools: [Tool]) {
       for tool in tools {
         <button
           class="plain tile"
-          aria-pressed={tool == workshop.tool}
-          on.click={workshop.pick_up(tool)}
+          aria-pressed={workshop.purpose == :tie(tool)}
+          on.click={workshop.pick_up(:tie(tool))}
         >
           <Icon name={icon_of(tool)}/>
           {tool_name(tool)}

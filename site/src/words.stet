@@ -1,6 +1,7 @@
 // What the page calls things, and what it says about them.
 import ./rules/bundle { most_moves }
 import ./rules/moves { Refusal, Tool }
+import ./rules/stroke { Purpose }
 import ./rules/studio { Phase, Studio }
 
 pub table tool_name(tool: Tool) -> Str {
@@ -16,12 +17,17 @@ pub table tool_name(tool: Tool) -> Str {
   :triangle => "Triangle"
 }
 
-pub fn studio_hint(studio: Studio, tool: Tool) -> Str {
+const waterline_hint = "Drag from where the dye should be full to where it should end."
+
+pub fn studio_hint(studio: Studio, purpose: Purpose) -> Str {
   took_no_dye = studio.percent_turned() is none
   match studio.phase {
     :tying if not studio.is_in_hand() => "Tying it for you…"
-    :tying if is_tied_off(studio) and not tool.is_binding => "It's ready for the vat."
-    :tying => tool_hint(tool)
+    :tying => match purpose {
+      :tie(tool) if is_tied_off(studio) and not tool.is_binding => "It's ready for the vat."
+      :tie(tool) => tool_hint(tool)
+      :waterline => waterline_hint
+    }
     :soaking => "Tap the bundle to squeeze it. Each squeeze pumps the dye deeper."
     :lifted if took_no_dye => "Tap the bundle to shake it open."
     :lifted => "The outside is turning already. Tap the bundle to shake it open."

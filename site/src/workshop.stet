@@ -4,10 +4,9 @@ import widgets/dialog
 import ./rules/cloth { Cloth }
 import ./rules/dye { Dye }
 import ./rules/kept { Kept }
-import ./rules/moves { Tool }
 import ./rules/point { Point }
 import ./rules/recipes { Recipe }
-import ./rules/stroke { move_of }
+import ./rules/stroke { Purpose, move_of, waterline_of }
 import ./rules/studio { Studio, moment }
 import ./shelf
 import ./words { studio_hint, refusal_text }
@@ -18,7 +17,7 @@ const fewest_moves_to_ask_about = 3
 data Stroke { from: Point, to: Point }
 
 pub var studio = Studio()
-pub var tool = Tool.scrunch
+pub var purpose = Purpose.tie(:scrunch)
 var stroke: Stroke? = none
 
 // The id of the cloth's copy on the shelf, and the version of the dye that's in that copy.
@@ -34,13 +33,19 @@ var notice: Text? = none
 pub live phase = @studio.phase
 pub live is_stroking = @stroke is not none
 
-pub live unfinished_move = if @stroke is some(stroke) {
-  move_of(@tool, stroke.from, stroke.to)
+pub live unfinished_move = if @stroke is some(stroke) and @purpose is :tie(tool) {
+  move_of(tool, stroke.from, stroke.to)
 } else {
   none
 }
 
-pub live hint = @notice else studio_hint(@studio, @tool)
+pub live unfinished_waterline = if @stroke is some(stroke) and @purpose == :waterline {
+  waterline_of(stroke.from, stroke.to)
+} else {
+  none
+}
+
+pub live hint = @notice else studio_hint(@studio, @purpose)
 
 task pass_time {
   run while not @studio.is_resting()
@@ -64,9 +69,9 @@ task ask_before_losing_work {
   await router.ask_before_leaving("Leave this cloth half done?")
 }
 
-pub fn pick_up(chosen: Tool) {
+pub fn pick_up(chosen: Purpose) {
   let_go()
-  @tool = chosen
+  @purpose = chosen
 }
 
 pub fn begin_stroke(at: Point) {
@@ -83,6 +88,8 @@ pub fn end_stroke() {
   if not @is_stroking { return }
   if @unfinished_move is some(move) {
     @studio.tie(move) catch refusal { @notice = refusal_text(refusal) }
+  } else if @unfinished_waterline is some(line) {
+    @studio.set_waterline(line) catch refusal { @notice = refusal_text(refusal) }
   } else {
     @notice = "Keep hold of the cloth, and drag."
   }
@@ -99,6 +106,11 @@ pub fn let_go() {
 pub fn undo() {
   let_go()
   @studio.undo()
+}
+
+pub fn remove_waterline() {
+  let_go()
+  @studio.remove_waterline()
 }
 
 // Whether the bundle on the table may be replaced. Undo couldn't bring it back.

@@ -1,15 +1,9 @@
 import test_tabs { BrowserTab, css, wait }
-import ./helpers { color, open_calm_workshop, tally, use_tool }
+import ./helpers { color, open_slow_workshop, percent_under, tally, use_tool }
 
 with test_tabs
 
 const question = "Undo your tying?"
-
-fn open_slow_workshop() -> BrowserTab {
-  tab = open_calm_workshop()
-  tab.set_frame_rate(1)
-  tab
-}
 
 // Folds the cloth roughly in half, across and down by turns.
 fn fold_by_hand(tab: BrowserTab, times: Int) {
@@ -66,6 +60,16 @@ test "nothing is asked about two folds, even if a third was undone" {
   fold_by_hand(tab, folds)
   if folds == 3 { tab.click("Undo") }
   expect_moons_unasked(tab)
+}
+
+test "nor about two folds and a waterline, which the sample removes" {
+  set_time_limit(120s)
+  tab = open_slow_workshop()
+  fold_by_hand(tab, 2)
+  use_tool(tab, "Waterline", (0.0, 200.0), (0.0, 100.0))
+  expect percent_under(tab) is not none
+  expect_moons_unasked(tab)
+  expect percent_under(tab) is none
 }
 
 // Leaves a dyed cloth on the shelf, and a new one on the table with three folds in it.

@@ -8,6 +8,7 @@ import ../rules/studio { Studio }
 import ./bindings { draw_bindings }
 import ./pen { Pen, put_pixels, spare_pen, use_shadow }
 import ./vat { draw_vat, draw_water_above }
+import ./waterline { draw_fade, draw_waterline }
 import ./workbench { draw_table }
 import ./yard { draw_drops, draw_pegs, draw_yard }
 
@@ -94,5 +95,10 @@ fn Easel.draw_cloth(self, scene: Scene) {
   @pen.draw_image(@cloth.canvas, @cloth_corner.x, @cloth_corner.y)
   @pen.restore()
   draw_bindings(@pen, scene.bench.bindings, scene.bench.camera)
+  if scene.place == :table and scene.waterline is some(line) {
+    draw_fade(@pen, scene.bench.camera.waterline_on_stage(line))
+    draw_waterline(@pen, scene.bench.camera.waterline_on_stage(line))
+  }
+
   @pen.restore()
 }

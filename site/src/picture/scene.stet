@@ -3,6 +3,7 @@ import ../rules/moves { Move }
 import ../rules/noise { eased, mix }
 import ../rules/point { Point }
 import ../rules/studio { Phase, Studio }
+import ../rules/waterline { Waterline }
 import ./bench { Bench }
 import ./drips { Drips, Drop }
 import ./flap { Flap }
@@ -23,7 +24,12 @@ const peg_time = 0.4
 const wind = 620.0
 
 // What the hand is doing on the stage.
-pub data Hand { is_tying: Bool = false, unfinished: Move? = none, shakes_at: Point? = none }
+pub data Hand {
+  is_tying: Bool = false,
+  unfinished: Move? = none,
+  unfinished_waterline: Waterline? = none,
+  shakes_at: Point? = none,
+}
 
 // The cloth while it's pegged up.
 data Hung { flap: Flap, drips: Drips }
@@ -41,6 +47,8 @@ pub type Scene {
   pub readonly is_moving: Bool = true,
   // On the table and the line this is none, and every patch shows its own dye.
   pub readonly surface: Surface? = none,
+  // The line that the hand is dragging, or else the cloth's own.
+  pub readonly waterline: Waterline? = none,
   hung: Hung? = none,
   // How far the cloth has got from the bench's pose to the line's, from 0 to 1.
   pegged: F64 = 0.0,
@@ -67,7 +75,9 @@ pub fn Scene.advance(edit self, studio: Studio, hand: Hand, seconds: F64) {
   }
 
   if studio.phase == :hanging or @hung is not none { @hang(studio, hand, seconds) }
-  @is_moving = @is_reshaped or @place != :table or @fade > 0.0
+  waterline = hand.unfinished_waterline else studio.cloth.waterline
+  @is_moving = @is_reshaped or @place != :table or @fade > 0.0 or waterline != @waterline
+  @waterline = waterline
   @fade = max(@fade - seconds / fade_time, 0.0)
   if not @is_calm { @seconds += seconds }
   if @share_of(:vat) > 0.0 {

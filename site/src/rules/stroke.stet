@@ -4,6 +4,9 @@ import ./moves { Move, Tool }
 import ./point { Point }
 import ./waterline { Waterline }
 
+// What a drag is for.
+pub type Purpose = tie(Tool) | waterline
+
 // Anything shorter is a tap.
 const shortest_stroke = 2.0
 

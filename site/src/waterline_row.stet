@@ -1,0 +1,30 @@
+import icons { Icon }
+import ./workshop
+
+// The button that lets a drag set the waterline, and what the line that's there would do.
+pub view WaterlineRow(label: Str, is_pressed: Bool, on.press) {
+  live cloth = workshop.studio.cloth
+
+  fn dip_all() {
+    workshop.remove_waterline()
+    Window.focus("waterline")
+  }
+
+  <div class="waterline">
+    <button id="waterline" class="plain tile" aria-pressed={is_pressed} on.click={on.press()}>
+      <Icon name={icons.waves_horizontal}/>{label}
+    </button>
+    if @cloth.waterline is some(line) {
+      <p>"{line.percent_under(@cloth.bundle.layout.pile)}% goes under"</p>
+      <button
+        class="ghost small"
+        disabled={not workshop.studio.can_set_waterline()}
+        on.click={dip_all()}
+      >
+        "Dip all of it"
+      </button>
+    } else {
+      <p>"to dip only a part"</p>
+    }
+  </div>
+}

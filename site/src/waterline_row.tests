@@ -1,0 +1,127 @@
+import test_tabs { BrowserTab, TestColor, becomes_true, css, wait }
+import ./helpers {
+  color, hint, hold, is_blue, is_white, on_flat, open_slow_workshop, percent, percent_under,
+  set_waterline, stage, tally, use_tool,
+}
+
+with test_tabs
+
+const none_under = "None of it would go in. Drag from the end that should."
+
+// The colors down the middle of a flat cloth on the table.
+fn colors_at(tab: BrowserTab, rows: [F64]) -> List<TestColor> {
+  rows.map(row => color(tab, on_flat(63.5, row)))
+}
+
+fn open_and_turn(tab: BrowserTab) {
+  tab.click("Lift it out")
+  tab.click("Shake it open")
+  expect becomes_true(30s, () => tab.is_visible("It's done. Dip it again for a deeper blue."))
+}
+
+test "the table shows the line and the fade, from the drag until Dip all of it" {
+  set_time_limit(120s)
+  tab = open_slow_workshop()
+  rows = [30.0, 63.5, 80.0, 100.0, 120.0]
+  bare = colors_at(tab, rows)
+  expect percent_under(tab) is none and not tab.is_visible("Dip all of it")
+
+  tab.click("Waterline")
+  hold(tab, on_flat(63.5, 127.5), on_flat(63.5, 63.5))
+  wait(1s)
+  shown = colors_at(tab, rows)
+  tints = List.filled_by(5, i => Int(bare[i].r) - Int(shown[i].r))
+  expect 0 == tints[0] < tints[2] < tints[3] < tints[4] and tints[1] > tints[2]
+
+  tab.pointer_up()
+  wait(1s)
+  expect tally(tab) == "Lying flat" and tab.is_visible("50% goes under")
+  expect colors_at(tab, rows) == shown and tab.is_disabled("Undo")
+
+  tab.click("Dip all of it")
+  wait(1s)
+  expect percent_under(tab) is none and colors_at(tab, rows) == bare and tab.is_focused("Waterline")
+}
+
+test "the keys can set a waterline, a new one replaces it, and Escape drops the drag" {
+  set_time_limit(120s)
+  tab = open_slow_workshop()
+  tab.click("Waterline")
+  for key in ["down", "space", "up", "space"] { tab.press_in(stage(), key) }
+  expect percent_under(tab) == 50
+  for key in ["space", "up", "up", "escape"] { tab.press(key) }
+  expect percent_under(tab) == 50
+
+  // This drag ends 15 patches above the middle.
+  for key in ["space", "up", "space"] { tab.press(key) }
+  expect percent_under(tab) == 62
+}
+
+test "a hem that's dipped comes out in a fade, and the next tying has no line" {
+  set_time_limit(180s)
+  tab = open_slow_workshop()
+  set_waterline(tab, 127.5, 63.5)
+  tab.click("Dip it in the vat")
+  wait(5s)
+  expect percent(tab) == 42
+  open_and_turn(tab)
+  expect tab.texts(css(".shades [aria-current=true]")) == ["Hanada"]
+
+  tab.click("Tie it a new way")
+  wait(4s)
+  shown = colors_at(tab, [40.0, 96.0, 124.0])
+  expect percent_under(tab) is none and is_white(shown[0]) and is_blue(shown[2])
+  expect shown[0].r > shown[1].r + 50 and shown[1].r > shown[2].r + 30
+}
+
+test "a drag of 2 is taken, and a tap isn't" {
+  set_time_limit(120s)
+  tab = open_slow_workshop()
+  for (end, share) in [(31.5, 75), (63.5, 50), (95.5, 25)] {
+    set_waterline(tab, end + 2.0, end)
+    expect percent_under(tab) == share
+  }
+
+  set_waterline(tab, 64.0, 63.5)
+  expect hint(tab) == "Keep hold of the cloth, and drag." and percent_under(tab) == 25
+}
+
+test "the line stays through refusals and a band, and goes with a fold or the cloth" {
+  set_time_limit(120s)
+  tab = open_slow_workshop()
+  set_waterline(tab, 127.5, 63.5)
+  set_waterline(tab, 140.0, 130.0)
+  expect hint(tab) == none_under and percent_under(tab) == 50
+
+  use_tool(tab, "Band", (100.0, -20.0), (100.0, 20.0))
+  expect tally(tab) == "1 move, 1 layer thick" and percent_under(tab) == 50
+  use_tool(tab, "Fold", (-250.0, 0.0), (250.0, 0.0))
+  expect hint(tab).starts_with("It's bound now.") and percent_under(tab) == 50
+  tab.click("Undo")
+  expect tally(tab) == "Lying flat" and percent_under(tab) == 50
+
+  use_tool(tab, "Fold", (-250.0, 0.0), (250.0, 0.0))
+  expect percent_under(tab) is none
+  tab.click("Undo")
+  expect percent_under(tab) is none
+
+  use_tool(tab, "Waterline", (0.0, 200.0), (0.0, 100.0))
+  expect percent_under(tab) is not none
+  tab.click("New cloth")
+  expect percent_under(tab) is none
+}
+
+// The footer sticks to the bottom, so it would cover the samples if the panel had to scroll.
+test "the table's whole panel fits, on a laptop and on a phone" {
+  set_time_limit(120s)
+  tab = open_slow_workshop()
+  set_waterline(tab, 2.0, -2.0)
+  expect percent_under(tab) == 100
+  for (width, height) in [(1168, 760), (390, 800)] {
+    tab.resize(width, height)
+    (samples, footer) = (tab.bounding_box(css(".recipes")), tab.bounding_box(css(".panel footer")))
+    expect samples.y + samples.height <= footer.y and footer.y + footer.height <= F64(height)
+    expect not tab.overflows_horizontally(css("html"))
+      and not tab.overflows_horizontally(css(".panel"))
+  }
+}
