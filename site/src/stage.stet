@@ -29,7 +29,7 @@ pub view Stage() {
   <canvas
     role="application"
     tabindex="0"
-    aria-label={picture_description(workshop.phase)}
+    aria-label={picture_description(workshop.phase, workshop.studio.cloth.waterline is not none)}
     aria-describedby="key-help"
     on.mount={await animate(element)}
     on.pointerdown={if event.button == 0 { press(:pointer(event.id), on_stage(event)) }}

@@ -74,6 +74,24 @@ test "a hem that's dipped comes out in a fade, and the next tying has no line" {
   expect shown[0].r > shown[1].r + 50 and shown[1].r > shown[2].r + 30
 }
 
+// The bundle is drawn smaller once it has sunk.
+fn color_in_vat(tab: BrowserTab, row: F64) -> TestColor {
+  color(tab, on_flat(63.5, row, scale: 0.84))
+}
+
+// The water is so weak just under this line that the cloth there is still white.
+test "in the vat, cloth that's out of the water is bright and cloth that's under it is murky" {
+  set_time_limit(120s)
+  tab = open_slow_workshop()
+  dry = color(tab, on_flat(63.5, 60.0))
+  set_waterline(tab, 127.5, 63.5)
+  tab.click("Dip it in the vat")
+  wait(5s)
+  (above, below) = (color_in_vat(tab, 60.0), color_in_vat(tab, 67.0))
+  expect (Int(above.b) - Int(dry.b)).abs() < 12 and below.b + 70 < above.b and below.g > below.r
+  expect tab.count(css(".waterline")) == 0
+}
+
 test "a drag of 2 is taken, and a tap isn't" {
   set_time_limit(120s)
   tab = open_slow_workshop()

@@ -65,10 +65,11 @@ pub fn refusal_text(refusal: Refusal) -> Text {
   }
 }
 
-pub table picture_description(phase: Phase) -> Str {
-  :tying   => "The cloth, on a wooden table"
-  :soaking => "The bundle, under the green water of the vat"
-  :lifted  => "The bundle, dripping over the vat"
-  :opening => "The bundle, coming undone"
-  :hanging => "The cloth, pegged on a line"
+pub table picture_description(phase: Phase, has_waterline: Bool) -> Str {
+  :tying   | _     => "The cloth, on a wooden table"
+  :soaking | false => "The bundle, under the green water of the vat"
+  :soaking | true  => "The bundle, in the green water of the vat as far as its waterline"
+  :lifted  | _     => "The bundle, dripping over the vat"
+  :opening | _     => "The bundle, coming undone"
+  :hanging | _     => "The cloth, pegged on a line"
 }

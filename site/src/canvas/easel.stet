@@ -8,7 +8,7 @@ import ../rules/studio { Studio }
 import ./bindings { draw_bindings }
 import ./pen { Pen, put_pixels, spare_pen, use_shadow }
 import ./vat { draw_vat, draw_water_above }
-import ./waterline { draw_fade, draw_waterline }
+import ./waterline { clip_above, draw_fade, draw_murk, draw_waterline }
 import ./workbench { draw_table }
 import ./yard { draw_drops, draw_pegs, draw_yard }
 
@@ -69,6 +69,7 @@ fn Easel.draw(self, scene: Scene, stage: Bounds) {
 
   @pen.global_alpha = scene.share_of(:vat)
   if scene.share_of(:vat) > 0.0 { draw_water_above(@pen, scene.water, scene.seconds) }
+  @draw_partly_under(scene)
   @pen.global_alpha = scene.pegs_shown()
   draw_pegs(@pen)
   draw_drops(@pen, scene.drops())
@@ -83,22 +84,36 @@ fn draw_place(pen: Pen, place: Place, scene: Scene, stage: Bounds) {
   }
 }
 
-fn Easel.draw_cloth(self, scene: Scene) {
+// Cloth that's out of the water is drawn again over it, so that no ripple or bubble crosses it.
+fn Easel.draw_partly_under(self, scene: Scene) {
+  line = scene.waterline_on_stage() else return
+  sunk = scene.share_of(:vat) * scene.water.depth
+  if sunk > 0.0 {
+    @pen.global_alpha = sunk
+    @pen.save()
+    clip_above(@pen, line)
+    @draw_cloth(scene, height: 16.0)
+    @pen.restore()
+    draw_murk(@pen, line)
+  }
+
+  @pen.global_alpha = scene.share_of(:table)
+  draw_fade(@pen, line)
+  @pen.global_alpha = 1.0 - sunk
+  draw_waterline(@pen, line)
+}
+
+fn Easel.draw_cloth(self, scene: Scene, height: F64 = 7.0) {
   @pen.save()
   @pen.scale(scene.cloth_scale(), scene.cloth_scale())
   @pen.rotate(scene.cloth_turn())
   @pen.save()
   if scene.share_of(:yard) < 1.0 {
-    use_shadow(@pen, 7.0, "rgb(10 8 8 / {(0.6 - 0.6 * scene.share_of(:yard)).to_fixed(2)})")
+    use_shadow(@pen, height, "rgb(10 8 8 / {(0.6 - 0.6 * scene.share_of(:yard)).to_fixed(2)})")
   }
 
   @pen.draw_image(@cloth.canvas, @cloth_corner.x, @cloth_corner.y)
   @pen.restore()
   draw_bindings(@pen, scene.bench.bindings, scene.bench.camera)
-  if scene.place == :table and scene.waterline is some(line) {
-    draw_fade(@pen, scene.bench.camera.waterline_on_stage(line))
-    draw_waterline(@pen, scene.bench.camera.waterline_on_stage(line))
-  }
-
   @pen.restore()
 }

@@ -27,6 +27,11 @@ pub fn draw_water_above(pen: Pen, water: Water, seconds: F64) {
   draw_surface(pen, water, seconds, water.depth)
 }
 
+pub fn clip_to_water(pen: Pen) {
+  trace_circle(pen, Point {}, water_radius)
+  pen.clip()
+}
+
 fn draw_rim(pen: Pen) {
   pen.save()
   use_shadow(pen, 14.0, "rgb(0 0 0 / 0.6)")
@@ -58,8 +63,7 @@ fn draw_surface(pen: Pen, water: Water, seconds: F64, opacity: F64) {
 
   pen.save()
   pen.global_alpha = pen.global_alpha * opacity
-  trace_circle(pen, Point {}, water_radius)
-  pen.clip()
+  clip_to_water(pen)
   draw_skin(pen, seconds)
   for ripple in water.ripples {
     left = 1.0 - ripple.age / ripple_life

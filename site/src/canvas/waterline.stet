@@ -3,6 +3,7 @@ import browser
 import ../rules/point { Point }
 import ../rules/waterline { Waterline }
 import ./pen { Pen, stroke_path, trace_path }
+import ./vat { clip_to_water }
 
 // This is further than any stage reaches.
 const far = 20_000.0
@@ -37,4 +38,20 @@ pub fn draw_fade(pen: Pen, line: Waterline) {
 pub fn draw_waterline(pen: Pen, line: Waterline) {
   stroke_path(pen, ends_of(line, 0.0), 5.0, "#12505c")
   stroke_path(pen, ends_of(line, 0.0), 2.0, "#bff3ee")
+}
+
+// The cloth that's under is seen through murky water, right up to the line.
+pub fn draw_murk(pen: Pen, line: Waterline) {
+  pen.save()
+  clip_to_water(pen)
+  trace_strip(pen, line, -far)
+  pen.fill_style = "rgb(36 76 44 / 0.36)"
+  pen.fill()
+  draw_waterline(pen, line)
+  pen.restore()
+}
+
+pub fn clip_above(pen: Pen, line: Waterline) {
+  trace_strip(pen, line, far)
+  pen.clip()
 }

@@ -1,7 +1,6 @@
 // The stage's own measure has 0 at its center, and is the same on any screen.
 import ../rules/noise { mix }
 import ../rules/point { Bounds, Point }
-import ../rules/waterline { Waterline }
 import ./mesh { Vertex }
 
 // The length of the stage's shorter side.
@@ -38,10 +37,6 @@ pub fn Camera.drift_toward(edit self, goal: Camera, seconds: F64) {
 
 pub fn Camera.to_stage(self, on_table: Point) -> Point { (on_table - @center) * @zoom }
 pub fn Camera.to_table(self, on_stage: Point) -> Point { @center + on_stage / @zoom }
-
-pub fn Camera.waterline_on_stage(self, line: Waterline) -> Waterline {
-  Waterline { from: @to_stage(line.from), to: @to_stage(line.to) }
-}
 
 pub fn Camera.view_of(self, pose: [Vertex]) -> List<Vertex> {
   pose.map(vertex => {

@@ -48,7 +48,7 @@ pub type Scene {
   // On the table and the line this is none, and every patch shows its own dye.
   pub readonly surface: Surface? = none,
   // The line that the hand is dragging, or else the cloth's own.
-  pub readonly waterline: Waterline? = none,
+  waterline: Waterline? = none,
   hung: Hung? = none,
   // How far the cloth has got from the bench's pose to the line's, from 0 to 1.
   pegged: F64 = 0.0,
@@ -142,4 +142,14 @@ pub fn Scene.cloth_scale(self) -> F64 {
 pub fn Scene.cloth_turn(self) -> F64 {
   shaken = if @place == :yard { @share_of(:yard) * (1.0 - @pegged) } else { 0.0 }
   @share_of(:vat) * 0.07 * (@seconds * 0.7).sin() + shaken * 0.09 * (@seconds * 13.0).sin()
+}
+
+// Where a place on the table is drawn, now that the bundle has sunk and turned.
+fn Scene.to_stage(self, on_table: Point) -> Point {
+  (@bench.camera.to_stage(on_table) * @cloth_scale()).turned(@cloth_turn())
+}
+
+pub fn Scene.waterline_on_stage(self) -> Waterline? {
+  line = try @waterline
+  Waterline { from: @to_stage(line.from), to: @to_stage(line.to) }
 }

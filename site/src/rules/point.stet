@@ -10,6 +10,10 @@ pub fn Point.distance_to(self, other: Point) -> F64 { (other - self).length() }
 pub fn Point.angle(self) -> F64 { @y.atan2(@x) }
 pub fn Point.quarter_turned(self) -> Point { Point { x: -@y, y: @x } }
 
+pub fn Point.turned(self, angle: F64) -> Point {
+  self * angle.cos() + @quarter_turned() * angle.sin()
+}
+
 // The same direction with a length of one. Zero has no direction, and is given one to the right.
 pub fn Point.direction(self) -> Point {
   length = @length()
