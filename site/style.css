@@ -110,9 +110,10 @@ h1 { margin: 0; font-size: 1.85rem; font-weight: 500; color: var(--indigo) }
 .tile[aria-pressed="true"] { background: var(--indigo); color: var(--paper) }
 .tally { color: var(--muted-foreground) }
 
-.waterline { display: flex; align-items: center; gap: 0.6rem }
+.waterline { display: flex; flex-wrap: wrap; align-items: center; gap: 0.3rem 0.6rem }
 .waterline .tile { display: flex; align-items: center; gap: 0.4rem; padding: 0.45rem 0.7rem }
-.waterline p { flex: 1; color: var(--muted-foreground) }
+.waterline > div { display: flex; flex: auto; align-items: center; justify-content: space-between }
+.waterline p { color: var(--muted-foreground) }
 
 h2 { font: 500 1.45rem var(--font-heading); color: var(--indigo) }
 .panel h2 { margin: 0.25rem 0 -0.4rem }
@@ -174,7 +175,8 @@ dialog.shelf { width: min(46rem, 94vw); max-width: none; background: var(--paper
 @media ((max-width: 46rem) and (orientation: portrait)), (max-height: 32rem) {
   h1 { font-size: 1.35rem }
   .workshop > header p { display: none }
-  .panel { gap: 0.3rem; padding-top: 0.5rem }
+  .panel { gap: 0.45rem; padding-top: 0.6rem }
+  .panel:has(.recipes) { gap: 0.3rem; padding-top: 0.4rem }
   .panel legend { margin-bottom: 0.2rem }
   .panel h2 { margin: 0 }
   .panel .lore { display: none }

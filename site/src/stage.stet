@@ -35,9 +35,9 @@ pub view Stage() {
     on.pointerdown={if event.button == 0 { press(:pointer(event.id), on_stage(event)) }}
     on.pointermove={drag(:pointer(event.id), on_stage(event))}
     on.pointerup={if release(:pointer(event.id)) { workshop.end_stroke() }}
-    on.pointercancel={if release(:pointer(event.id)) { workshop.let_go() }}
+    on.pointercancel={if release(:pointer(event.id)) { workshop.drop_stroke() }}
     on.keydown={press_key(event)}
-    on.blur={if release(:keys) { workshop.let_go() }}
+    on.blur={if release(:keys) { workshop.drop_stroke() }}
   ></canvas>
   <div
     class="key-hand"
@@ -54,8 +54,9 @@ fn press(by: Holder, at: Point) {
   if @holder is not none and @holder != by { return }
   @holder = by
   match workshop.phase {
-    :tying => workshop.begin_stroke(@scene.bench.camera.to_table(at))
+    :tying => workshop.begin_stroke(on_table(at))
     :soaking => workshop.squeeze()
+    :lifted if workshop.is_moving_waterline => workshop.begin_stroke(on_table(at))
     :lifted => workshop.shake_open()
     :opening | :hanging => @shakes_at = at
   }
@@ -63,8 +64,12 @@ fn press(by: Holder, at: Point) {
 
 fn drag(by: Holder, to: Point) {
   if @holder != by { return }
-  workshop.continue_stroke(@scene.bench.camera.to_table(to))
+  workshop.continue_stroke(on_table(to))
   if @shakes_at is not none { @shakes_at = to }
+}
+
+fn on_table(at: Point) -> Point {
+  if workshop.phase == :lifted { @scene.to_table(at) } else { @scene.bench.camera.to_table(at) }
 }
 
 // Returns false if it was something else that had hold.
@@ -125,6 +130,7 @@ fn animate(canvas: HTMLCanvasElement) {
       is_tying: workshop.is_stroking,
       unfinished: workshop.unfinished_move,
       unfinished_waterline: workshop.unfinished_waterline,
+      is_steadying: workshop.is_moving_waterline,
       shakes_at: @shakes_at,
     }
 

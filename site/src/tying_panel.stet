@@ -38,7 +38,7 @@ pub view TyingPanel() {
   </div>
   <WaterlineRow
     label="Waterline"
-    is_pressed={workshop.purpose == :waterline}
+    is_pressed={workshop.picked == :waterline}
     on.press={workshop.pick_up(:waterline)}
   />
   <Recipes/>
@@ -56,7 +56,7 @@ view Tools(legend: Str, tools: [Tool]) {
       for tool in tools {
         <button
           class="plain tile"
-          aria-pressed={workshop.purpose == :tie(tool)}
+          aria-pressed={workshop.picked == :tie(tool)}
           on.click={workshop.pick_up(:tie(tool))}
         >
           <Icon name={icon_of(tool)}/>

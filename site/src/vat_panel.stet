@@ -3,6 +3,7 @@ import icons { Icon }
 import ./focus { offer_focus }
 import ./gauge { Gauge, TurnedGauge }
 import ./swatch { Swatch }
+import ./waterline_row { WaterlineRow }
 import ./workshop
 
 var is_peeking = true
@@ -40,6 +41,11 @@ pub view LiftedPanel() {
     </p>
   }
   <TurnedGauge percent={@turned}/>
+  <WaterlineRow
+    label="Move the waterline"
+    is_pressed={workshop.is_moving_waterline}
+    on.press={workshop.toggle_moving_waterline()}
+  />
   <Peek/>
   <footer>
     <button on.click={workshop.dip()}><Icon name={icons.arrow_down}/>"Put it back"</button>

@@ -15,14 +15,16 @@ pub view WaterlineRow(label: Str, is_pressed: Bool, on.press) {
       <Icon name={icons.waves_horizontal}/>{label}
     </button>
     if @cloth.waterline is some(line) {
-      <p>"{line.percent_under(@cloth.bundle.layout.pile)}% goes under"</p>
-      <button
-        class="ghost small"
-        disabled={not workshop.studio.can_set_waterline()}
-        on.click={dip_all()}
-      >
-        "Dip all of it"
-      </button>
+      <div>
+        <p>"{line.percent_under(@cloth.bundle.layout.pile)}% goes under"</p>
+        <button
+          class="ghost small"
+          disabled={not workshop.studio.can_set_waterline()}
+          on.click={dip_all()}
+        >
+          "Dip all of it"
+        </button>
+      </div>
     } else {
       <p>"to dip only a part"</p>
     }

@@ -1,7 +1,7 @@
 import test_tabs { BrowserTab, TestColor, becomes_true, css, wait }
 import ./helpers {
-  color, hint, hold, is_blue, is_white, on_flat, open_slow_workshop, percent, percent_under,
-  set_waterline, stage, tally, use_tool,
+  color, hint, hold, is_blue, is_green, is_white, on_flat, open_slow_workshop, percent,
+  percent_under, set_waterline, stage, tally, use_tool,
 }
 
 with test_tabs
@@ -142,4 +142,118 @@ test "the table's whole panel fits, on a laptop and on a phone" {
     expect not tab.overflows_horizontally(css("html"))
       and not tab.overflows_horizontally(css(".panel"))
   }
+}
+
+fn dip_and_lift(tab: BrowserTab) {
+  tab.click("Dip it in the vat")
+  wait(5s)
+  tab.click("Lift it out")
+}
+
+// Drags straight up or down the middle of a flat cloth that has risen clear of the vat.
+fn drag_while_dripping(tab: BrowserTab, from: F64, to: F64) {
+  hold(tab, on_flat(63.5, from, scale: 0.95), on_flat(63.5, to, scale: 0.95))
+  tab.pointer_up()
+}
+
+fn is_moving_line(tab: BrowserTab) -> Bool {
+  tab.attribute("Move the waterline", "aria-pressed") == "true"
+}
+
+test "the other end can go in while the first turns blue, and is the end that's dipped again" {
+  set_time_limit(300s)
+  tab = open_slow_workshop()
+  set_waterline(tab, 97.5, 95.5)
+  dip_and_lift(tab)
+  tab.click("Move the waterline")
+  wait(2s)
+  drag_while_dripping(tab, 29.5, 31.5)
+  expect tab.is_visible("Dripping") and percent_under(tab) == 25 and not is_moving_line(tab)
+
+  tab.click("Put it back")
+  expect tally(tab) == "Dip 1, 0 squeezes"
+  wait(30s)
+  expect is_blue(color_in_vat(tab, 112.0)) and is_green(color_in_vat(tab, 10.0))
+  expect is_white(color_in_vat(tab, 64.0))
+
+  open_and_turn(tab)
+  tab.click("Dip it again")
+  wait(5s)
+  open_and_turn(tab)
+  tab.click("Tie it a new way")
+  wait(4s)
+  shown = colors_at(tab, [10.0, 64.0, 112.0])
+  expect is_blue(shown[0]) and is_white(shown[1]) and shown[0].b + 30 < shown[2].b
+}
+
+test "moving the line waits out a refusal or a tap, and Escape or a second press gives up" {
+  set_time_limit(120s)
+  tab = open_slow_workshop()
+  dip_and_lift(tab)
+  tab.click("Move the waterline")
+  wait(2s)
+  drag_while_dripping(tab, 140.0, 130.0)
+  expect hint(tab) == none_under
+  drag_while_dripping(tab, 60.0, 60.0)
+  expect is_moving_line(tab) and percent_under(tab) is none
+
+  hold(tab, (0.0, 200.0), (0.0, 0.0))
+  if each(true, false) { tab.press("escape") } else { tab.press_in("Move the waterline", "enter") }
+  tab.pointer_up()
+  expect tab.is_visible("Dripping") and not is_moving_line(tab) and percent_under(tab) is none
+
+  tab.pointer_down()
+  tab.pointer_up()
+  expect not tab.is_visible("Dripping")
+}
+
+test "the keys can give a dripping bundle its first line, and it stays tied" {
+  set_time_limit(120s)
+  tab = open_slow_workshop()
+  use_tool(tab, "Band", (100.0, -20.0), (100.0, 20.0))
+  dip_and_lift(tab)
+  wait(2s)
+  band = color(tab, (95.0, -150.0))
+
+  // Pressing the button takes the focus from the keys' hand, and that mustn't undo the press.
+  tab.click("Move the waterline")
+  tab.press_in(stage(), "space")
+  tab.click("Move the waterline")
+  expect not is_moving_line(tab)
+
+  tab.click("Move the waterline")
+  for key in ["down", "space", "up", "space"] { tab.press_in(stage(), key) }
+  wait(2s)
+  expect tab.is_visible("Dripping") and percent_under(tab) == 50
+  expect band.r > band.g + 80 and color(tab, (95.0, -150.0)) == band
+}
+
+test "a drag that's under way when the bundle goes back sets no line" {
+  set_time_limit(120s)
+  tab = open_slow_workshop()
+  dip_and_lift(tab)
+  tab.click("Move the waterline")
+  hold(tab, (0.0, 200.0), (0.0, 0.0))
+  tab.press_in("Put it back", "enter")
+  wait(1s)
+  tab.press_in("Lift it out", "enter")
+  tab.pointer_up()
+  expect percent_under(tab) is none and not is_moving_line(tab)
+}
+
+test "a clamped corner takes no dye, and Dip all of it then starts dip 2" {
+  set_time_limit(120s)
+  tab = open_slow_workshop()
+  use_tool(tab, "Disc", on_flat(127.0, 127.0), on_flat(87.0, 127.0))
+  use_tool(tab, "Waterline", on_flat(127.0, 127.0), on_flat(115.0, 115.0))
+  expect percent_under(tab) == 2
+  dip_and_lift(tab)
+  expect tab.is_visible("No dye got in. Leave some cloth unclamped.")
+
+  tab.click("Dip all of it")
+  tab.click("Put it back")
+  wait(5s)
+
+  // The disc covers 8% of the cloth.
+  expect tally(tab) == "Dip 2, 0 squeezes" and percent(tab) == 91
 }

@@ -18,6 +18,7 @@ pub table tool_name(tool: Tool) -> Str {
 }
 
 const waterline_hint = "Drag from where the dye should be full to where it should end."
+pub const moving_hint = "{waterline_hint} Escape gives up."
 
 pub fn studio_hint(studio: Studio, purpose: Purpose) -> Str {
   took_no_dye = studio.percent_turned() is none

@@ -9,7 +9,7 @@ import ./rules/recipes { Recipe }
 import ./rules/stroke { Purpose, move_of, waterline_of }
 import ./rules/studio { Studio, moment }
 import ./shelf
-import ./words { studio_hint, refusal_text }
+import ./words { moving_hint, refusal_text, studio_hint }
 
 const fewest_moves_to_ask_about = 3
 
@@ -17,8 +17,11 @@ const fewest_moves_to_ask_about = 3
 data Stroke { from: Point, to: Point }
 
 pub var studio = Studio()
-pub var purpose = Purpose.tie(:scrunch)
+pub var picked = Purpose.tie(:scrunch)
 var stroke: Stroke? = none
+
+// Whether a drag on the dripping bundle sets its waterline, in place of shaking it open.
+pub var is_moving_waterline = false
 
 // The id of the cloth's copy on the shelf, and the version of the dye that's in that copy.
 var kept_id: Text? = none
@@ -32,6 +35,7 @@ var notice: Text? = none
 
 pub live phase = @studio.phase
 pub live is_stroking = @stroke is not none
+live purpose = if @is_moving_waterline { Purpose.waterline } else { @picked }
 
 pub live unfinished_move = if @stroke is some(stroke) and @purpose is :tie(tool) {
   move_of(tool, stroke.from, stroke.to)
@@ -45,7 +49,8 @@ pub live unfinished_waterline = if @stroke is some(stroke) and @purpose == :wate
   none
 }
 
-pub live hint = @notice else studio_hint(@studio, @purpose)
+pub live hint = @notice
+  else if @is_moving_waterline { moving_hint } else { studio_hint(@studio, @picked) }
 
 task pass_time {
   run while not @studio.is_resting()
@@ -71,11 +76,16 @@ task ask_before_losing_work {
 
 pub fn pick_up(chosen: Purpose) {
   let_go()
-  @purpose = chosen
+  @picked = chosen
+}
+
+pub fn toggle_moving_waterline() {
+  drop_stroke()
+  @is_moving_waterline = not @is_moving_waterline and @phase == :lifted
 }
 
 pub fn begin_stroke(at: Point) {
-  if not @studio.is_in_hand() { return }
+  if not (@studio.is_in_hand() or @is_moving_waterline) { return }
   @stroke = Stroke { from: at, to: at }
   @notice = none
 }
@@ -89,7 +99,12 @@ pub fn end_stroke() {
   if @unfinished_move is some(move) {
     @studio.tie(move) catch refusal { @notice = refusal_text(refusal) }
   } else if @unfinished_waterline is some(line) {
-    @studio.set_waterline(line) catch refusal { @notice = refusal_text(refusal) }
+    {
+      @studio.set_waterline(line)
+      @is_moving_waterline = false
+    } catch refusal {
+      @notice = refusal_text(refusal)
+    }
   } else {
     @notice = "Keep hold of the cloth, and drag."
   }
@@ -98,9 +113,14 @@ pub fn end_stroke() {
 }
 
 // Drops a stroke without making its move.
-pub fn let_go() {
+pub fn drop_stroke() {
   @stroke = none
   @notice = none
+}
+
+pub fn let_go() {
+  drop_stroke()
+  @is_moving_waterline = false
 }
 
 pub fn undo() {
@@ -137,8 +157,12 @@ pub fn lift() {
   keep()
 }
 
+pub fn shake_open() {
+  let_go()
+  @studio.shake_open()
+}
+
 pub fn squeeze() { @studio.squeeze() }
-pub fn shake_open() { @studio.shake_open() }
 pub fn feel_shaking(vigor: F64) { @shaking = vigor }
 pub fn take_down() { @studio.take_down() }
 pub fn dip_again() { @studio.dip_again() }

@@ -64,6 +64,13 @@ fn Easel.draw(self, scene: Scene, stage: Bounds) {
   if scene.fade > 0.0 { draw_place(@pen, scene.last_place, scene, stage) }
   @pen.global_alpha = 1.0 - scene.fade
   draw_place(@pen, scene.place, scene, stage)
+
+  // A faint fade goes behind a dripping bundle, so as not to hide it as it turns.
+  if scene.waterline_on_stage() is some(line) {
+    @pen.global_alpha = 0.4 * (scene.share_of(:vat) - scene.share_sunk()) * (1.0 - scene.steadied)
+    draw_fade(@pen, line)
+  }
+
   @pen.global_alpha = 1.0
   @draw_cloth(scene)
 
@@ -87,7 +94,7 @@ fn draw_place(pen: Pen, place: Place, scene: Scene, stage: Bounds) {
 // Cloth that's out of the water is drawn again over it, so that no ripple or bubble crosses it.
 fn Easel.draw_partly_under(self, scene: Scene) {
   line = scene.waterline_on_stage() else return
-  sunk = scene.share_of(:vat) * scene.water.depth
+  sunk = scene.share_sunk()
   if sunk > 0.0 {
     @pen.global_alpha = sunk
     @pen.save()
@@ -97,7 +104,7 @@ fn Easel.draw_partly_under(self, scene: Scene) {
     draw_murk(@pen, line)
   }
 
-  @pen.global_alpha = scene.share_of(:table)
+  @pen.global_alpha = max(scene.share_of(:table), scene.steadied)
   draw_fade(@pen, line)
   @pen.global_alpha = 1.0 - sunk
   draw_waterline(@pen, line)

@@ -21,6 +21,7 @@ table place_of(phase: Phase) -> Place {
 
 const fade_time = 0.5
 const peg_time = 0.4
+const steady_time = 0.25
 const wind = 620.0
 
 // What the hand is doing on the stage.
@@ -28,6 +29,7 @@ pub data Hand {
   is_tying: Bool = false,
   unfinished: Move? = none,
   unfinished_waterline: Waterline? = none,
+  is_steadying: Bool = false,
   shakes_at: Point? = none,
 }
 
@@ -49,6 +51,8 @@ pub type Scene {
   pub readonly surface: Surface? = none,
   // The line that the hand is dragging, or else the cloth's own.
   waterline: Waterline? = none,
+  // This goes from 0 to 1 as the dripping bundle is held still, for its waterline to be moved.
+  pub readonly steadied: F64 = 0.0,
   hung: Hung? = none,
   // How far the cloth has got from the bench's pose to the line's, from 0 to 1.
   pegged: F64 = 0.0,
@@ -79,6 +83,9 @@ pub fn Scene.advance(edit self, studio: Studio, hand: Hand, seconds: F64) {
   @is_moving = @is_reshaped or @place != :table or @fade > 0.0 or waterline != @waterline
   @waterline = waterline
   @fade = max(@fade - seconds / fade_time, 0.0)
+  @steadied = (
+    @steadied + seconds / if hand.is_steadying { steady_time } else { -steady_time }
+  ).clamp(0.0, 1.0)
   if not @is_calm { @seconds += seconds }
   if @share_of(:vat) > 0.0 {
     @water.advance(studio.phase == :soaking, studio.squeezes, seconds)
@@ -118,6 +125,9 @@ pub fn Scene.share_of(self, place: Place) -> F64 {
     + (if place == @last_place { @fade } else { 0.0 })
 }
 
+// How much of the picture shows the bundle down in the water, from 0 to 1.
+pub fn Scene.share_sunk(self) -> F64 { @share_of(:vat) * @water.depth }
+
 // A cloth on the line has no creases, so fewer and larger triangles will do for it.
 pub fn Scene.stride(self) -> Int {
   if @pegged == 1.0 { 3 } else { 1 }
@@ -141,12 +151,17 @@ pub fn Scene.cloth_scale(self) -> F64 {
 // It turns lazily in the vat, and is shaken from side to side as it's opened.
 pub fn Scene.cloth_turn(self) -> F64 {
   shaken = if @place == :yard { @share_of(:yard) * (1.0 - @pegged) } else { 0.0 }
-  @share_of(:vat) * 0.07 * (@seconds * 0.7).sin() + shaken * 0.09 * (@seconds * 13.0).sin()
+  swayed = @share_of(:vat) * (1.0 - eased(@steadied))
+  swayed * 0.07 * (@seconds * 0.7).sin() + shaken * 0.09 * (@seconds * 13.0).sin()
 }
 
 // Where a place on the table is drawn, now that the bundle has sunk and turned.
 fn Scene.to_stage(self, on_table: Point) -> Point {
   (@bench.camera.to_stage(on_table) * @cloth_scale()).turned(@cloth_turn())
+}
+
+pub fn Scene.to_table(self, on_stage: Point) -> Point {
+  @bench.camera.to_table(on_stage.turned(-@cloth_turn()) / @cloth_scale())
 }
 
 pub fn Scene.waterline_on_stage(self) -> Waterline? {

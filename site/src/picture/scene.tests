@@ -121,3 +121,15 @@ test "a patch shows its own dye once it's uncovered, though others are still cov
 
   expect blues[upper] == upper * 1000 and blues[lower] == (cover + lower) * 500
 }
+
+test "a point on the swaying bundle is read back as its place, and a hand can hold it still" {
+  studio = lifted([four_pleats])
+  var scene = Scene(studio, false)
+  for _ in 0..10 { scene.advance(studio, Hand {}, 0.2) }
+  corner = Point { x: 31.0, y: 127.0 }
+  expect scene.cloth_turn() > 0.06
+  expect scene.to_table(scene.to_stage(corner)).distance_to(corner) < 1e-9
+
+  scene.advance(studio, Hand { is_steadying: true }, 0.25)
+  expect scene.cloth_turn() == 0.0
+}
