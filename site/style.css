@@ -140,7 +140,7 @@ h2 { font: 500 1.45rem var(--font-heading); color: var(--indigo) }
 
 .swatch { display: block; width: 100%; aspect-ratio: 1; border-radius: 0.3rem; box-shadow: 0 1px 4px rgb(30 25 10 / 0.3) }
 
-.recipes { display: grid; grid-template-columns: repeat(3, 1fr); gap: 0.5rem 0.75rem }
+.recipes { display: grid; grid-template-columns: repeat(4, 1fr); gap: 0.5rem 0.6rem }
 .recipe { display: grid; grid-template-columns: 100%; gap: 0.2rem; padding: 0; font-size: 0.78rem; text-align: center; color: var(--indigo) }
 .recipe .swatch { transition: rotate 0.15s, scale 0.15s }
 .recipe:hover .swatch { rotate: -2deg; scale: 1.04 }
@@ -168,8 +168,9 @@ dialog.shelf { width: min(46rem, 94vw); max-width: none; background: var(--paper
 
   .workshop { grid-template: "title" auto "stage" min(104vw, 48dvh) "panel" minmax(0, 1fr) / 100% }
   .workshop > header { padding-block: 0.5rem }
-  .recipes { grid-template-columns: repeat(6, 1fr); gap: 0.35rem }
-  .recipe { font-size: 0.66rem }
+  .recipes { display: flex; justify-content: space-between; gap: 0 }
+  .recipe { justify-items: center; font-size: 0.66rem }
+  .recipe .swatch { width: 10vw }
 }
 
 @media ((max-width: 46rem) and (orientation: portrait)), (max-height: 32rem) {

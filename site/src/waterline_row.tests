@@ -129,6 +129,27 @@ test "the line stays through refusals and a band, and goes with a fold or the cl
   expect percent_under(tab) is none
 }
 
+test "Dawn and Flowers set their own lines, and another sample leaves none" {
+  set_time_limit(120s)
+  tab = open_slow_workshop()
+  tab.click("Dawn")
+  expect tally(tab) == "Lying flat" and percent_under(tab) == 94
+  tab.click("Flowers")
+  wait(2s)
+  expect tally(tab) == "3 moves, 32 layers thick" and percent_under(tab) == 23
+  tab.click("Stars")
+  wait(2s)
+  expect tally(tab) == "3 moves, 32 layers thick" and percent_under(tab) is none
+
+  expect becomes_true(30s, () => tab.count(css(".recipe canvas")) == 8)
+  for (place, dyed, bare) in [(7, (0.5, 0.95), (0.5, 0.05)), (8, (0.75, 0.75), (0.5, 0.5))] {
+    swatch = css(".recipe:nth-child({place}) canvas")
+    size = tab.bounding_box(swatch).width
+    expect is_blue(tab.color_at(swatch, size * dyed.0, size * dyed.1))
+    expect is_white(tab.color_at(swatch, size * bare.0, size * bare.1))
+  }
+}
+
 // The footer sticks to the bottom, so it would cover the samples if the panel had to scroll.
 test "the table's whole panel fits, on a laptop and on a phone" {
   set_time_limit(120s)

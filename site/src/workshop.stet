@@ -143,7 +143,7 @@ fn may_untie() -> Bool {
 pub action follow(recipe: Recipe) {
   skip if running
 
-  if await may_untie() { @studio.follow(recipe.moves()) }
+  if await may_untie() { @studio.follow(recipe.moves(), waterline: recipe.waterline()) }
 }
 
 pub fn dip() {

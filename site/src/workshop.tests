@@ -107,7 +107,7 @@ test "no button but Undo or the vat's changes a tying by hand, unless it's told 
     expect tally(tab) == "3 moves, 8 layers thick" and places.map(at => color(tab, at)) == picture
   }
 
-  expect questions == 8
+  expect questions == 10
 }
 
 test "Untie it goes ahead with a new cloth, or with one from the shelf" {

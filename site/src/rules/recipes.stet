@@ -1,10 +1,11 @@
 // Some ways of tying that dyers have long used. Each is only a list of moves that a hand could
-// make.
+// make, and perhaps a waterline.
 import ./cloth { Cloth }
 import ./dye { Breeze, Dye }
 import ./grid { patch_count }
 import ./moves { Move, Tool }
 import ./point { Point }
+import ./waterline { Waterline }
 
 pub table Recipe | title: Str {
   clouds         | "Clouds"
@@ -13,6 +14,8 @@ pub table Recipe | title: Str {
   moons          | "Moons"
   whirlpool      | "Whirlpool"
   rings          | "Rings"
+  dawn           | "Dawn"
+  flowers        | "Flowers"
 }
 
 pub fn Recipe.moves(self) -> List<Move> {
@@ -25,7 +28,7 @@ pub fn Recipe.moves(self) -> List<Move> {
       stroke(:band, (113, 60), (112, 67)),
       stroke(:band, (94, 60), (94, 67)),
     ]
-    :stars => [
+    :stars | :flowers => [
       stroke(:pleat, (63.5, 63.5), (63.5, 95.5)),
       stroke(:pleat, (63.5, 63.5), (95.5, 63.5)),
       stroke(:fold, (95.5, 63.5), (63.5, 95.5)),
@@ -48,6 +51,15 @@ pub fn Recipe.moves(self) -> List<Move> {
       stroke(:band, (97, 88), (103, 94)),
       stroke(:band, (105, 80), (111, 86)),
     ]
+    :dawn => []
+  }
+}
+
+pub fn Recipe.waterline(self) -> Waterline? {
+  match self {
+    :dawn => Waterline { from: Point { x: 63.5, y: 119.5 }, to: Point { x: 63.5, y: 7.5 } }
+    :flowers => Waterline { from: Point { x: 90.0, y: 63.5 }, to: Point { x: 80.0, y: 63.5 } }
+    else => none
   }
 }
 
@@ -56,6 +68,10 @@ pub fn Recipe.sample(self) -> List<Dye> {
   var cloth = Cloth()
   for move in @moves() {
     cloth.tie(move) catch _ { panic("a recipe's moves all take") }
+  }
+
+  if @waterline() is some(line) {
+    cloth.set_waterline(line) catch _ { panic("a recipe's waterline leaves some cloth under") }
   }
 
   breezes = List<Breeze>.filled(patch_count, 0)
@@ -69,5 +85,8 @@ fn stroke(tool: Tool, from: (F64, F64), to: (F64, F64)) -> Move {
 
 test "every recipe leaves both white and deep blue" (recipe: Recipe) {
   sample = recipe.sample()
-  expect sample.count(dye => dye.blue < 2000) > 1200 and sample.count(dye => dye.blue > 8000) > 1200
+  expect sample.count(dye => dye.blue < 2000) > 1200
+
+  // Less than a quarter of Flowers goes under.
+  expect sample.count(dye => dye.blue > 8000) > if recipe == :flowers { 700 } else { 1200 }
 }

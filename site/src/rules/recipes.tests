@@ -1,4 +1,5 @@
 import fnv
+import ./grid { home_of, patch_at, side }
 
 // The hash is of every patch's dye, so it changes if a single one comes out differently.
 test "each sample keeps its thickness and its pattern" {
@@ -15,5 +16,25 @@ test "each sample keeps its thickness and its pattern" {
     for move in recipe.moves() { cloth.tie(move) }
     expect cloth.bundle.thickness == layers
     expect Int(fnv.hash_32(recipe.sample().map(dye => "{dye.blue}").join(" "))) == hash
+  }
+}
+
+test "Dawn fades from a blue bottom hem to a white top" {
+  sample = Recipe.dawn.sample()
+  for column in 0..side {
+    blues = List.filled_by(side, row => sample[patch_at(row, column)].blue)
+    expect blues == blues.sorted() and blues[0] == 0 and blues[127] == 10_000
+    expect 4500 < blues[64] < 5500
+  }
+}
+
+test "Flowers has four flowers, and no dye in its middle or its hems" {
+  sample = Recipe.flowers.sample()
+  hearts = [(31, 31), (95, 31), (31, 95), (95, 95)].map(((row, column)) => patch_at(row, column))
+  expect hearts.all(heart => sample[heart].blue > 9000)
+  for patch, dye in sample {
+    if dye.blue > 0 {
+      expect hearts.any(heart => home_of(heart).distance_to(home_of(patch)) < 30.0)
+    }
   }
 }

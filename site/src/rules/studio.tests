@@ -95,13 +95,17 @@ test "a recipe replaces whatever was tied, and is then dipped if that was asked 
   for recipe in Recipe.all {
     var studio = Studio()
     studio.tie(four_pleats)
-    studio.follow(recipe.moves())
-    studio.tie(four_pleats)
+    studio.follow(recipe.moves(), waterline: recipe.waterline())
+
+    // Dawn has no moves to wait for.
+    if recipe != :dawn { studio.tie(four_pleats) }
     studio.dip()
-    expect studio.phase == :tying and not studio.is_resting()
+    expect studio.phase == if recipe == :dawn { Phase.soaking } else { Phase.tying }
+    expect not studio.is_resting()
     studio.wait(30)
     expect (studio.phase, studio.dips) == (Phase.soaking, 1)
     expect studio.cloth.bundle.moves == recipe.moves()
+    expect studio.cloth.waterline == recipe.waterline()
   }
 }
 
@@ -418,4 +422,23 @@ test "Dip it again sets its line once the bundle is tied, unless Undo stops it" 
   studio.wait(20)
   expect studio.phase == :soaking and studio.percent_under() == 25
   expect stopped.is_in_hand() and stopped.cloth.waterline is none
+}
+
+test "Flowers is Stars with one corner under, and comes out as its swatch does" {
+  set_time_limit(120s)
+  var studio = Studio()
+  if each(true, false) {
+    studio.follow(Recipe.flowers.moves(), waterline: Recipe.flowers.waterline())
+  } else {
+    for next in Recipe.stars.moves() { studio.tie(next) }
+    studio.drag_waterline((90.0, 63.5), (80.0, 63.5))
+  }
+
+  studio.dip()
+  while studio.phase != :soaking { studio.pass_moment() }
+  expect studio.percent_under() == 23 and studio.cloth.bundle.thickness == 32
+  for _ in 0..3 { studio.squeeze() }
+  studio.wait(30)
+  studio.open_and_turn()
+  expect studio.cloth.dyes == Recipe.flowers.sample()
 }
