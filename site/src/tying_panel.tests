@@ -49,6 +49,7 @@ test "six long twists leave a wad that stays green inside" {
   wait(25s)
   expect percent(tab) == 16
 
+  tab.click("Peek inside")
   peek = css(".peek canvas")
   size = tab.bounding_box(peek).width
   expect is_green(tab.color_at(peek, size * 0.5, size * 0.5))

@@ -6,7 +6,7 @@ import ./swatch { Swatch }
 import ./waterline_row { WaterlineRow }
 import ./workshop
 
-var is_peeking = true
+var is_peeking = false
 
 pub view SoakingPanel() {
   live studio = workshop.studio

@@ -43,7 +43,7 @@ test "a tap or the button squeezes the bundle, and the dye gets further in" {
   expect tally(tab) == "Dip 1, 3 squeezes"
 }
 
-test "the peek shows the dye in every leaf, and can be turned off" {
+test "the peek starts off, shows the dye in every leaf, and can be turned off again" {
   set_time_limit(120s)
   tab = open_workshop()
   use_tool(tab, "Pleat", (0.0, 0.0), (65.0, 0.0))
@@ -52,8 +52,11 @@ test "the peek shows the dye in every leaf, and can be turned off" {
   expect tab.is_disabled("Lift it out")
   wait(2s)
 
-  // The band is a quarter of the way down, and the middle column is a crease.
   peek = css(".peek canvas")
+  expect tab.count(peek) == 0 and not tab.is_checked("Peek inside")
+  tab.click("Peek inside")
+
+  // The band is a quarter of the way down, and the middle column is a crease.
   size = tab.bounding_box(peek).width
   for across in [0.1, 0.5, 0.9] {
     expect is_white(tab.color_at(peek, size * across, size * 0.25))
