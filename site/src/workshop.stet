@@ -143,7 +143,9 @@ fn may_untie() -> Bool {
 pub action follow(recipe: Recipe) {
   skip if running
 
-  if await may_untie() { @studio.follow(recipe.moves(), waterline: recipe.waterline()) }
+  if await may_untie() {
+    @studio.follow(recipe.moves(), waterline: recipe.waterline())
+  }
 }
 
 pub fn dip() {

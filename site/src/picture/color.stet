@@ -1,5 +1,6 @@
 // What dye looks like.
 import ../rules/dye { Dye, full_strength }
+import ../rules/noise { mix }
 
 // Each part is from 0 to 255.
 pub data Color { red: F64, green: F64, blue: F64 }
@@ -27,6 +28,13 @@ pub fn color_of(dye: Dye) -> Color {
 fn depth_of(amount: Int) -> F64 {
   dips = F64(amount) / F64(full_strength)
   2.0 * dips * dips / (1.0 + dips)
+}
+
+pub fn blend(from: Dye, to: Dye, part: F64) -> Dye {
+  Dye {
+    green: mix(F64(from.green), F64(to.green), part).to_int_clamped(),
+    blue: mix(F64(from.blue), F64(to.blue), part).to_int_clamped(),
+  }
 }
 
 pub fn Color.css(self, opacity: F64 = 1.0) -> Text {

@@ -3,6 +3,7 @@ import ../rules/dye { Dye }
 import ../rules/grid { patch_count }
 import ../rules/point { Bounds }
 import ./color { color_of }
+import ./edges { rounded_off }
 import ./mesh { Vertex, bounds_of, brightness_of }
 import ./raster { Raster }
 import ./shading { plain_weave, shaded }
@@ -23,7 +24,8 @@ export fn set_shape(edit painter: Painter, mesh: [Vertex], stage: Bounds, stride
 }
 
 export fn paint(painter: Painter, dyes: [Dye]) -> Picture {
-  colors = List.filled_by(patch_count, patch => color_of(dyes[patch]) * painter.brightness[patch])
+  shown = rounded_off(dyes)
+  colors = List.filled_by(patch_count, patch => color_of(shown[patch]) * painter.brightness[patch])
   raster = painter.raster
   Picture {
     left: raster.left,

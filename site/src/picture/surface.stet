@@ -10,7 +10,7 @@ import ../rules/footprints { footprints_of }
 import ../rules/grid { patch_count }
 import ../rules/layers { stacking_of }
 import ../rules/moves { Move }
-import ../rules/noise { mix }
+import ./color { blend }
 
 pub type Surface {
   pub readonly moves: List<Move>,
@@ -78,11 +78,4 @@ pub fn Surface.dyes_shown(self, dyes: [Dye]) -> List<Dye> {
     (own, covers) = (dyes[patch], F64(@covers[patch]))
     if @undone >= covers { own } else { blend(dyes[@shown[patch]], own, @undone / covers) }
   })
-}
-
-fn blend(from: Dye, to: Dye, part: F64) -> Dye {
-  Dye {
-    green: mix(F64(from.green), F64(to.green), part).to_int_clamped(),
-    blue: mix(F64(from.blue), F64(to.blue), part).to_int_clamped(),
-  }
 }
