@@ -1,7 +1,8 @@
 // The cloth, and everything that can happen to it. No other file can change its dye.
 import ./bundle { Bundle, with_move }
 import ./dye {
-  Breeze, Dye, aired, full_grip, full_strength, soaked, touches_wetter, turns_if_exposed,
+  Breeze, Dye, aired, full_grip, full_strength, green_in_whole_dip, soaked, touches_wetter,
+  turns_if_exposed,
 }
 import ./grid { patch_count }
 import ./moves { Move, Refusal }
@@ -56,6 +57,17 @@ pub spec fn soaks_only_by_touch(before: Cloth, dyes: [Dye]) -> Bool {
         and if before.waterline is none and contact.is_outside and contact.grip == 0 {
           now.green == full_strength
         }
+    }
+  }
+}
+
+// With no waterline, every patch soaks by the rule that it did before there were any.
+pub spec fn soaks_whole_without_line(before: Cloth, dyes: [Dye], squeezes: u8) -> Bool {
+  dyes.size == patch_count and every patch, was in before.dyes {
+    if before.waterline is none {
+      dyes[patch].blue == was.blue
+        and dyes[patch].green
+          == green_in_whole_dip(before.dyes, before.bundle.contacts, patch, squeezes)
     }
   }
 }
@@ -138,7 +150,8 @@ pub fn Cloth.wait_in(edit self, surroundings: Surroundings, breezes: [Breeze]) {
   require breezes.size == patch_count
   claim identical(@bundle, old @bundle) and identical(@waterline, old @waterline)
   claim match surroundings {
-    :vat(_) => soaks_only_by_touch(old self, @dyes)
+    :vat(squeezes) =>
+      soaks_only_by_touch(old self, @dyes) and soaks_whole_without_line(old self, @dyes, squeezes)
     :air => airs_only_the_exposed(old self, @dyes)
   }
 

@@ -79,6 +79,20 @@ pub spec fn turns_if_exposed(was: Dye, now: Dye, contact: Contact) -> Bool {
   }
 }
 
+// A patch's green after a moment of a whole dip. This is the rule from before there were
+// waterlines, kept apart from the code so that the code can't drift from it.
+pub spec fn green_in_whole_dip(dyes: [Dye], contacts: [Contact], patch: Int, squeezes: u8) -> Int {
+  require fits(contacts, dyes.size) and 0 <= patch < dyes.size
+
+  (contact, green) = (contacts[patch], dyes[patch].green)
+  loss = (contact.drag + contact.grip * 60) * 10 / (Int(squeezes) + 10)
+  from_vat = if contact.is_outside { 10_000 - contact.grip * 100 } else { 0 }
+  from_weave = strongest(dyes, contacts, contact.beside) - loss
+  from_layers = strongest(dyes, contacts, contact.against) - loss * 3
+  supply = max(from_vat, max(from_weave, from_layers))
+  if contact.grip == 100 or supply <= green { green } else { green + (supply - green + 3) / 4 }
+}
+
 // The dye after one more moment in the vat, in a dip that has had so many squeezes.
 pub fn soaked(
   dyes: [Dye],
@@ -111,6 +125,12 @@ pub fn soaked(
         and contacts[patch].grip == 0
         and immersions[patch] is :under(strength) {
       result[patch].green > dyes[patch].green or result[patch].green >= strength
+    }
+  }
+
+  claim every patch in 0..dyes.size {
+    if immersions[patch] == :under(full_strength) {
+      result[patch].green == green_in_whole_dip(dyes, contacts, patch, squeezes)
     }
   }
 
@@ -159,6 +179,10 @@ fn strongest(dyes: [Dye], contacts: [Contact], patches: [Int]) -> Strength {
   proved require contacts.size == dyes.size and every patch in patches { 0 <= patch < dyes.size }
   claim result == 0 or any patch in patches {
     contacts[patch].grip < full_grip and dyes[patch].green == result
+  }
+
+  claim every patch in patches {
+    contacts[patch].grip == full_grip or dyes[patch].green <= result
   }
 
   var found: Strength = 0

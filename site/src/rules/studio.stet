@@ -1,5 +1,5 @@
 // The round of tying, dipping and opening, which moves on ten times a second.
-import ./cloth { Cloth, airs_only_the_exposed, soaks_only_by_touch }
+import ./cloth { Cloth, airs_only_the_exposed, soaks_only_by_touch, soaks_whole_without_line }
 import ./dye { Breeze }
 import ./grid { home_of, patch_count, side }
 import ./moves { Move, Refusal }
@@ -97,6 +97,12 @@ pub fn Studio.is_in_hand(self) -> Bool {
 
 pub fn Studio.tie(edit self, move: Move) fails Refusal {
   claim if fails { identical(self, old self) }
+  claim if succeeds and old @is_in_hand() {
+    identical(
+      @cloth.waterline,
+      if move.tool.is_binding { (old self).cloth.waterline } else { none },
+    )
+  }
 
   if not @is_in_hand() { return }
   @cloth.tie(move)
@@ -105,6 +111,11 @@ pub fn Studio.tie(edit self, move: Move) fails Refusal {
 
 // Undoing also gives up any plan.
 pub fn Studio.undo(edit self) {
+  spec undoes_shaping = old @phase == :tying
+    and (old self).cloth.bundle.moves.last() is some(move)
+    and not move.tool.is_binding
+  claim identical(@cloth.waterline, if undoes_shaping { none } else { (old self).cloth.waterline })
+
   if @phase != :tying { return }
   (@plan, @dips_after_plan) = ([], false)
   @hand_moves = max(@hand_moves - 1, 0)
@@ -115,6 +126,11 @@ pub fn Studio.can_set_waterline(self) -> Bool { @is_in_hand() or @phase == :lift
 
 // A waterline isn't a move, so nothing else changes.
 pub fn Studio.set_waterline(edit self, line: Waterline) fails Refusal {
+  spec has_any_under = any spot in (old self).cloth.bundle.layout.pile.spots {
+    line.distance_past(spot.at) < 0.0
+  }
+
+  claim fails == (old @can_set_waterline() and not has_any_under)
   claim if fails { identical(self, old self) }
   claim if succeeds and old @can_set_waterline() { identical(@cloth.waterline, some(line)) }
   claim identical(self, Studio { ..old self, cloth: @cloth })
@@ -155,6 +171,8 @@ pub fn Studio.dip(edit self) {
   claim if old @is_in_hand() or (old @phase == :lifted and old @has_turned()) {
     @dips == old @dips + 1 and @squeezes == 0
   }
+
+  claim identical(@cloth, old @cloth)
 
   if @phase is not (:tying | :lifted) { return }
   @dips_after_plan = not @plan.is_empty()
@@ -247,6 +265,7 @@ pub fn Studio.pass_moment(edit self, shaking: F64 = 0.0) {
 
   claim if old @phase == :soaking {
     soaks_only_by_touch((old self).cloth, @cloth.dyes)
+      and soaks_whole_without_line((old self).cloth, @cloth.dyes, old @squeezes)
   } else {
     airs_only_the_exposed((old self).cloth, @cloth.dyes)
   }
