@@ -73,8 +73,8 @@ In the vat, a patch is in one of three places, by where its middle is, whichever
 | Further out, in the air | It takes no dye. Its green turns as if it were dripping, if it's outside and isn't fully clamped. "Dye has reached" counts wet dye, so it can fall |
 
 - The line can't be changed in the vat. While the bundle drips, "Move the waterline" takes one drag, and waits
-  for another if that's refused or is only a tap. Escape or a second press gives up. "Put it back" uses the
-  new line, and counts dips as it always does.
+  for another if that's refused or is only a tap. The bundle stops swaying meanwhile. Escape or a second press
+  gives up. "Put it back" uses the new line, and counts dips as it always does.
 - A waterline isn't a move. It counts toward neither the 20 nor "Undo your tying?", and Undo doesn't take it back.
 - Making or undoing a binding keeps it, and so does a refused move. Making or undoing a shaping removes it, as
   do a sample, shaking the bundle open and changing cloths. The shelf keeps none.
@@ -95,9 +95,9 @@ many lie on the same one, so about half of a wad's contacts aren't mutual.
 **Dye enters a patch only from the vat or a patch touching it, and never through a fully clamped
 spot.** It's proved that:
 
-- A patch gains dye only in the vat, only if it isn't fully clamped, and only if it's outside or touches an
-  unclamped patch that has more wet dye. So a dry inner part that's walled in by clamps stays dry. Bare
-  cloth on the outside does take dye.
+- A patch gains dye only in the vat, only if it isn't fully clamped, and only if it's outside and under the
+  water, or touches an unclamped patch that has more wet dye. So a dry inner part that's walled in by clamps
+  stays dry. With no waterline, bare cloth on the outside does take dye. With one, that's only tested.
 - A patch touches only its neighbors in the weave, and patches that it lies against, at most 2.2 patches
   out of line.
 - A patch is gripped as hard as the hardest binding grips it, and no later move loosens it. A block fully
@@ -106,8 +106,21 @@ spot.** It's proved that:
 - A bundle stays tied as it is from when it's dipped until it's shaken open, or changed for another cloth.
 
 **Only patches exposed to air turn blue.** It's proved that a patch turns exactly when it has green
-dye, is out of the vat, is outside and isn't fully clamped, and that all of an open cloth is outside and
-unclamped. Turning neither makes nor loses dye, and nothing that's done to a cloth takes blue out of it.
+dye, is out of the vat or more than 6 patches past its waterline, is outside and isn't fully clamped, and that
+all of an open cloth is outside and unclamped. Turning neither makes nor loses dye, and nothing that's done to
+a cloth takes blue out of it.
+
+**No patch more than 6 patches past the waterline gains dye, and nothing under the water turns blue.** Both
+are proved of every moment of a dip, with any number of squeezes, and so is that the line can't change in the
+vat. Measuring how far a patch is from the line, which is done to a billionth of a patch, is only tested.
+
+**With no waterline, every cloth dyes exactly as it did before there were any.** It's proved that each moment
+in the vat then follows a copy of the old formula. The six older samples are tested, patch for patch, against
+what the old program gave, from the table to the line.
+
+**A waterline isn't a move.** It's proved that setting one changes nothing else, and that it's refused exactly
+when no patch is short of it, which keeps the old one. It's proved too that a binding or a refused move keeps it,
+that a shaping removes it, that the same goes for undoing them, and that a cloth that's opening or on the line has none.
 
 **Unfolding returns every patch to its original row and column, with its color.** It's proved that
 untying gives back the very bundle that there was before the last move, that a cloth with no moves left
@@ -152,6 +165,9 @@ say nothing of a call that panics. These are **only tested:**
 - Counting the layers, which leaves out one that's stretched too thin to have a patch there. A move that
   leaves exactly 300 is taken, and the older refusals come first.
 - Measuring the width, which is compared with a search of every two points. Exactly 4 is taken at any angle.
+- The fade's strength, how a binding weakens it, that dye wicks past the line at all, how fast cloth turns
+  that stands clear of the vat, and the share that goes under. So is which line a sample or "Dip it again" sets,
+  that "Dip all of it" removes it, and that another cloth has none.
 - That dye seeps inward at all, and fades as it goes. The proofs say only where it may not go. Squeezing
   pumps it deeper, and more blue looks darker.
 - A cloth comes off the shelf as it went on. Two tabs don't write over each other's dips, a failed save
@@ -161,7 +177,8 @@ say nothing of a call that panics. These are **only tested:**
 - **The picture.** At least 90% of the cloth that the rules have on top is drawn on top, in the samples and
   a twice-twisted wad. Much covered cloth is drawn beside it, which is most of that wad's face. It's proved
   that the dye chosen for such a patch at the vat is an outer patch's, or its own if it's clamped, and
-  tested that it comes from just above. How it fades as the bundle opens is only tested.
+  tested that it comes from just above. How it fades as the bundle opens is only tested, as are the rounded
+  edges and the drawing of the waterline.
 
 The bubbles, the ripples and the scenery were only looked at.
 
@@ -171,7 +188,7 @@ It's all in site/src.
 
 | Where | What |
 |-|-|
-| rules/ | Plain values and functions. Start with cloth.stet, which has the first three rules, and dye.stet. What touches what is in layers.stet, and the limits on layers and width are in moves.stet |
+| rules/ | Plain values and functions. Start with cloth.stet, which has the first three rules, and dye.stet. What touches what is in layers.stet, what goes under is in waterline.stet, and the limits on layers and width are in moves.stet |
 | picture/ | How the cloth looks and moves, with no browser in it. painter.stet runs as Wasm |
 | canvas/ | The calls that draw on the 2D canvas |
 | workshop.stet, shelf.stet | The page's state |

@@ -118,6 +118,7 @@ pub fn drop_stroke() {
   @notice = none
 }
 
+// Drops any stroke, and gives up moving the waterline too.
 pub fn let_go() {
   drop_stroke()
   @is_moving_waterline = false
