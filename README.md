@@ -16,7 +16,7 @@ It's written in Stet, whose pages are experimental. It has only been tried in Ch
    it with tight bands, loose strings or wooden blocks. Or pick one of the eight samples.
 2. **Dip** all of it, or drag a waterline first to dip only a part. Tap the bundle to squeeze it. "Peek inside"
    starts off, and shows where the dye has got to.
-3. **Lift it out and shake it open.** On the line, drag the cloth to flap it.
+3. **Lift it out and shake it open.** On the line, drag the cloth to flap it, or press "Skip the wait".
 4. **Dip it again,** tied the same way or a new way. You can save a picture of it too.
 
 With the canvas focused, the arrow keys move a hand, in fine steps with Shift, and Space takes hold or
@@ -57,12 +57,28 @@ A few things that you may run into:
   stays out, and stays off the shelf unless it goes into the vat again, which "Put it back" does too. One
   that another tab has in the vat just then is still shelved by that tab.
 
+### Skip the wait
+
+The button is beside the "Turned blue" gauge. It does at once the turning that waiting would have done.
+
+| Pressed while the cloth is | What happens | It's disabled when |
+|-|-|-|
+| Dripping | The outside turns. The inside stays green, so a wad's gauge stops short of 100%, as it would anyway | The air can reach no green |
+| Coming undone | It's opened the rest of the way and hung up, and all of it turns | No green is left |
+| On the line | All of it turns | No green is left |
+
+- It isn't a dip, and it leaves the waterline, and "Move the waterline", as they are. The shelf's copy is
+  brought up to date.
+- It never takes the focus by itself. If it has the focus when it's disabled, by a press or by time, that goes to
+  "Shake it open" at the vat, and otherwise to "Dip it again", once the cloth hangs.
+
 ### The waterline
 
 Pick "Waterline", and drag from where the dye is to be full to where it's to end. Either point may be off the
 cloth, and the drag snaps as a fold's does. The line runs through the drag's end, square to it. A new line
 replaces the old, "Dip all of it" removes it, and one that leaves no patch under is refused. The panel's
-"50% goes under" counts patches, and rounds up.
+"50% goes under" counts patches, and rounds up. It follows a drag, even down to 0%, and goes back to what it
+said if the drag is refused or given up, or while it's still short enough to be a tap.
 
 In the vat, a patch is in one of three places, by where its middle is, whichever layer it's in:
 
