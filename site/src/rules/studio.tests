@@ -442,3 +442,32 @@ test "Flowers is Stars with one corner under, and comes out as its swatch does" 
   studio.open_and_turn()
   expect studio.cloth.dyes == Recipe.flowers.sample()
 }
+
+// These hashes were taken before there was any way to skip the wait.
+test "left to itself, a cloth turns as it always did, at the vat, on the line and on the table" {
+  set_time_limit(120s)
+  (recipe, dripping, flapped, taken_down) = each(
+    (Recipe.moons, 2_690_884_967, 281_049_101, 4_015_465_052),
+    (Recipe.dawn, 636_467_971, 421_754_541, 3_181_372_826),
+    (Recipe.flowers, 3_683_230_450, 285_567_622, 2_781_019_024),
+  )
+
+  var studio = lifted_sample(recipe)
+  studio.wait(30)
+  expect studio.dye_hash() == dripping
+  studio.shake_open()
+  studio.wait(40, shaking: 0.5)
+  expect studio.dye_hash() == flapped
+  studio.take_down()
+  studio.wait(10)
+  expect studio.dye_hash() == taken_down
+}
+
+fn lifted_sample(recipe: Recipe) -> Studio {
+  var studio = Studio()
+  studio.follow(recipe.moves(), waterline: recipe.waterline())
+  studio.wait(20)
+  studio.soak()
+  studio.lift()
+  studio
+}
