@@ -145,6 +145,15 @@ pub fn Cloth.set_waterline(edit self, line: Waterline) fails Refusal {
 
 pub fn Cloth.remove_waterline(edit self) { @waterline = none }
 
+// Whether the air can reach any green, with the cloth tied as it is.
+pub fn Cloth.has_exposed_green(self) -> Bool {
+  for patch, contact in @bundle.contacts {
+    if contact.is_exposed() and @dyes[patch].green > 0 { return true }
+  }
+
+  false
+}
+
 // Lets one moment pass. The breezes say how fast the air works on each patch that it can reach.
 pub fn Cloth.wait_in(edit self, surroundings: Surroundings, breezes: [Breeze]) {
   require breezes.size == patch_count

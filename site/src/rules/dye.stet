@@ -16,6 +16,9 @@ pub type Drag = Int where 1 <= it <= full_strength
 // How much air is blowing over a patch, as the thousandths of its green that turn in one moment.
 pub type Breeze = Int where 0 <= it <= 1000
 
+// This turns all of a patch's green at once.
+pub const gale: Breeze = 1000
+
 // Indigo leaves the vat yellow-green. Air turns it blue, and after that it never moves.
 pub data Dye { green: Strength = 0, blue: Int = 0 }
 

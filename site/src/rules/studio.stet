@@ -1,6 +1,6 @@
 // The round of tying, dipping and opening, which moves on ten times a second.
 import ./cloth { Cloth, airs_only_the_exposed, soaks_only_by_touch, soaks_whole_without_line }
-import ./dye { Breeze }
+import ./dye { Breeze, gale }
 import ./grid { home_of, patch_count, side }
 import ./moves { Move, Refusal }
 import ./noise { hills }
@@ -48,8 +48,11 @@ pub type Studio {
   claim @green == green_in(@cloth)
   claim 0 <= @hand_moves <= if @phase == :tying { @cloth.bundle.moves.size } else { 0 }
   claim @phase == :tying or (@plan.is_empty() and not @dips_after_plan)
-  // Only time changes a patch's dye. Nothing that a hand does can, short of changing cloths.
-  claim every method except [start_on, pass_moment] { @cloth.dyes == (old self).cloth.dyes }
+  // Only time changes a patch's dye, whether it's waited out or skipped. Nothing else that a hand
+  // does can, short of changing cloths.
+  claim every method except [start_on, pass_moment, skip_wait] {
+    @cloth.dyes == (old self).cloth.dyes
+  }
   // The picture and the shelf go by the version, so neither can miss a change.
   claim every method {
     @dye_version >= old @dye_version
@@ -292,6 +295,29 @@ fn Studio.make_next_move(edit self) {
   } else if @dips_after_plan {
     @dip()
   }
+}
+
+// Whether the cloth has left the vat with green that would still turn if it were left alone.
+pub fn Studio.can_skip_wait(self) -> Bool {
+  match @phase {
+    :tying | :soaking => false
+    :lifted => @cloth.has_exposed_green()
+    :opening | :hanging => @green > 0
+  }
+}
+
+// Does at once what waiting would. Only exposed patches turn, so a bundle that's coming undone is
+// opened first.
+pub fn Studio.skip_wait(edit self) {
+  if not @can_skip_wait() { return }
+  if @phase == :opening {
+    while not @cloth.is_open() { @cloth.untie() }
+    @enter(:hanging)
+  }
+
+  @cloth.wait_in(:air, List.filled(patch_count, gale))
+  @green = green_in(@cloth)
+  @dye_version += 1
 }
 
 // On the line the wind gets up slowly, so there's time to see the green before it goes. Cloth

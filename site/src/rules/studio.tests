@@ -471,3 +471,66 @@ fn lifted_sample(recipe: Recipe) -> Studio {
   studio.lift()
   studio
 }
+
+test "five dips, with the wait skipped at the vat, leave five dips of blue" {
+  set_time_limit(120s)
+  var studio = Studio()
+  for dips in 1..=5 {
+    studio.soak()
+    studio.lift()
+    studio.skip_wait()
+    expect (studio.phase, studio.dips, studio.gauge()) == (Phase.lifted, dips, 100)
+    expect have_blue(studio.cloth.dyes, dips * 100) and not studio.can_skip_wait()
+  }
+
+  expect deepest_shade(studio.cloth.dyes) == :kachi
+}
+
+test "skipping the wait leaves Dawn dripping, with its fade and its line" {
+  var studio = lifted_sample(:dawn)
+  studio.skip_wait()
+  expect have_blue(studio.row(127), 100) and have_blue(studio.row(64), 50)
+  expect are_white(studio.rows(0, 7))
+  expect studio.phase == :lifted and studio.cloth.waterline == Recipe.dawn.waterline()
+}
+
+// Moons has three moves to undo, so it has hung for a second after 26 moments.
+test "dripping, opening or hanging, skipping the wait gives just what 30 seconds would" {
+  set_time_limit(180s)
+  var skipped = lifted_sample(each(Recipe.moons, Recipe.clouds, Recipe.flowers))
+  if each(none, some(0), some(7), some(26)) is some(moments) {
+    skipped.shake_open()
+    skipped.wait(moments)
+  }
+
+  var waited = copy skipped
+  expect skipped.can_skip_wait()
+  skipped.skip_wait()
+  waited.wait(300)
+  expect skipped.cloth.dyes == waited.cloth.dyes and skipped.gauge() == waited.gauge()
+  expect (skipped.phase, skipped.dips) == (waited.phase, 1)
+  expect not skipped.can_skip_wait() and not waited.can_skip_wait()
+}
+
+test "a wad's inside stays green through a skip, so it goes back for the same dip" {
+  var studio = lifted(Recipe.clouds.moves(), 2)
+  studio.skip_wait()
+  expect studio.gauge() < 50 and not studio.can_skip_wait()
+  studio.dip()
+  expect (studio.dips, studio.squeezes) == (1, 2)
+}
+
+test "there's no wait to skip in the vat or on the table, though the cloth is green" {
+  var studio = Studio()
+  studio.soak()
+  if each(true, false) {
+    studio.lift()
+    studio.shake_open()
+    studio.wait(1)
+    studio.take_down()
+  }
+
+  green = copy studio.cloth.dyes
+  studio.skip_wait()
+  expect green[0].green > 0 and studio.cloth.dyes == green and not studio.can_skip_wait()
+}
