@@ -130,9 +130,11 @@ h2 { font: 500 1.45rem var(--font-heading); color: var(--indigo) }
   background: var(--paper);
 }
 
-.panel > button, .panel > footer button:not(.primary), .shelf li button:not(.ghost) { background: #e6dfcc }
+.panel > button, .turning button, .panel > footer button:not(.primary), .shelf li button:not(.ghost) { background: #e6dfcc }
 .panel > footer button { flex: 1 1 8rem; min-height: 2.75rem; font-size: 0.95rem }
 
+.turning { display: flex; align-items: center; gap: 0.75rem }
+.turning .gauge { flex: 1 }
 .gauge p { display: flex; justify-content: space-between; font-variant-numeric: tabular-nums }
 .gauge progress { width: 100%; accent-color: var(--primary) }
 .gauge.green progress::-webkit-progress-value { background: #93a52c }

@@ -1,3 +1,7 @@
+import icons { Icon }
+import ./focus { pass_focus }
+import ./workshop
+
 pub view Gauge(label: Str, percent: Int, is_green: Bool = false) {
   <div class="gauge" class.green={is_green}>
     <p>"{label} " <b>"{percent}%"</b></p>
@@ -5,9 +9,23 @@ pub view Gauge(label: Str, percent: Int, is_green: Bool = false) {
   </div>
 }
 
-pub view TurnedGauge(percent: Int?) {
+// `next_step` is the id of the button that gets the focus when there's no wait left to skip.
+pub view TurnedGauge(percent: Int?, next_step: Str) {
+  live can_skip = workshop.studio.can_skip_wait()
+
+  task leave_disabled_button {
+    run while not @can_skip
+
+    pass_focus("skip-wait", next_step)
+  }
+
   if percent is some(turned) {
-    <Gauge label="Turned blue" percent={turned}/>
+    <div class="turning">
+      <Gauge label="Turned blue" percent={turned}/>
+      <button id="skip-wait" class="small" disabled={not @can_skip} on.click={workshop.skip_wait()}>
+        <Icon name={icons.fast_forward}/>"Skip the wait"
+      </button>
+    </div>
   } else {
     <p>"No dye got in. Leave some cloth unclamped."</p>
   }

@@ -30,7 +30,7 @@ pub view LinePanel() {
       "Every dip makes it darker. Tie it a new way, and the patterns will lie over each other."
     </p>
   }
-  <TurnedGauge percent={@turned}/>
+  <TurnedGauge percent={@turned} next_step="dip-again"/>
   <p class="tally">"After {@studio.dips.with_noun("dip", "dips")}"</p>
   <Shades/>
   <SaveButton dyes={@studio.cloth.dyes}/>

@@ -40,7 +40,7 @@ pub view LiftedPanel() {
       "Air can only get at the outside, so that's all that turns. The inside is still green."
     </p>
   }
-  <TurnedGauge percent={@turned}/>
+  <TurnedGauge percent={@turned} next_step="shake-open"/>
   <WaterlineRow
     label="Move the waterline"
     is_pressed={workshop.is_moving_waterline}
@@ -49,7 +49,7 @@ pub view LiftedPanel() {
   <Peek/>
   <footer>
     <button on.click={workshop.dip()}><Icon name={icons.arrow_down}/>"Put it back"</button>
-    <button class="primary" autofocus on.click={workshop.shake_open()}>
+    <button id="shake-open" class="primary" autofocus on.click={workshop.shake_open()}>
       <Icon name={icons.wind}/>"Shake it open"
     </button>
   </footer>

@@ -160,6 +160,11 @@ pub fn lift() {
   keep()
 }
 
+pub fn skip_wait() {
+  @studio.skip_wait()
+  keep()
+}
+
 pub fn shake_open() {
   let_go()
   @studio.shake_open()
