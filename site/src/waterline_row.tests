@@ -1,7 +1,7 @@
 import test_tabs { BrowserTab, TestColor, becomes_true, css, wait }
 import ./helpers {
   color, hint, hold, is_blue, is_green, is_white, on_flat, open_slow_workshop, percent,
-  percent_under, set_waterline, stage, tally, use_tool,
+  percent_under, point, set_waterline, stage, tally, use_tool,
 }
 
 with test_tabs
@@ -277,4 +277,44 @@ test "a clamped corner takes no dye, and Dip all of it then starts dip 2" {
 
   // The disc covers 8% of the cloth.
   expect tally(tab) == "Dip 2, 0 squeezes" and percent(tab) == 91
+}
+
+test "the share follows a drag, and goes back if that's given up or refused" {
+  set_time_limit(120s)
+  tab = open_slow_workshop()
+  is_dripping = each(false, true)
+  if is_dripping { dip_and_lift(tab) }
+  (button, scale) = if is_dripping { ("Move the waterline", 0.95) } else { ("Waterline", 1.0) }
+  hem = on_flat(63.5, 127.5, scale: scale)
+
+  tab.click(button)
+  wait(2s)
+  hold(tab, hem, on_flat(63.5, 63.5, scale: scale))
+  expect percent_under(tab) == 50 and not tab.is_visible("Dip all of it")
+  tab.pointer_up()
+
+  tab.click(button)
+  hold(tab, hem, on_flat(63.5, 95.5, scale: scale))
+  expect percent_under(tab) == 25 and tab.is_visible("Dip all of it")
+  point(tab, on_flat(63.5, 31.5, scale: scale))
+  expect percent_under(tab) == 75
+  tab.press("escape")
+  expect percent_under(tab) == 50
+  tab.pointer_up()
+
+  tab.click(button)
+  hold(tab, on_flat(63.5, 140.0, scale: scale), on_flat(63.5, 130.0, scale: scale))
+  expect percent_under(tab) == 0
+  tab.pointer_up()
+  expect hint(tab) == none_under and percent_under(tab) == 50
+}
+
+test "the share follows the keys too, and a first line that's given up leaves none" {
+  set_time_limit(120s)
+  tab = open_slow_workshop()
+  tab.click("Waterline")
+  for key in ["down", "space", "up"] { tab.press_in(stage(), key) }
+  expect percent_under(tab) == 50
+  tab.focus("Waterline")
+  expect tab.texts(css(".waterline p")) == ["to dip only a part"]
 }
