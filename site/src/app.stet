@@ -3,6 +3,7 @@ import site
 import widgets/dialog
 import widgets/shortcuts
 import widgets/toasts
+import ./gauge
 import ./line_panel { LinePanel }
 import ./rules/studio
 import ./shelf
@@ -16,6 +17,10 @@ const config = site.Config { wasm: ["site/src/picture/painter"] }
 
 // Only New cloth and the shelf hand the studio another cloth.
 claim never uses studio.Studio.start_on except [workshop.new_cloth, workshop.take_out]
+
+// No other step of the round skips the wait.
+claim never uses studio.Studio.skip_wait except [workshop.skip_wait]
+claim never uses workshop.skip_wait except [gauge.TurnedGauge]
 
 type Shortcut = undo | let_go
 

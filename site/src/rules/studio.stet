@@ -309,6 +309,40 @@ pub fn Studio.can_skip_wait(self) -> Bool {
 // Does at once what waiting would. Only exposed patches turn, so a bundle that's coming undone is
 // opened first.
 pub fn Studio.skip_wait(edit self) {
+  // No patch gains or loses any dye.
+  claim every patch, was in (old self).cloth.dyes {
+    @cloth.dyes[patch].green + @cloth.dyes[patch].blue == was.green + was.blue
+  }
+
+  // At the vat, all the green that the air can reach turns, and no other.
+  claim if old @phase == :lifted {
+    every patch, contact in @cloth.bundle.contacts {
+      @cloth.dyes[patch].green
+        == if contact.is_exposed() { 0 } else { (old self).cloth.dyes[patch].green }
+    }
+  }
+
+  // Once the bundle has been shaken open, all of it turns, and none does before it's hung up.
+  claim if old @phase is :opening | :hanging {
+    every dye in @cloth.dyes { dye.green == 0 }
+  }
+
+  claim @phase == if old @phase == :opening and old @green > 0 { Phase.hanging } else { old @phase }
+
+  // It isn't a dip, and it leaves the waterline where it is.
+  claim (@dips, @squeezes, @dipped_version) == (old @dips, old @squeezes, old @dipped_version)
+  claim identical(@cloth.waterline, (old self).cloth.waterline)
+
+  // It's offered just when it would turn something, and one press is enough.
+  claim if old @can_skip_wait() {
+    @cloth.dyes != (old self).cloth.dyes
+  } else {
+    identical(self, old self)
+  }
+
+  claim if old @phase is :tying | :soaking { identical(self, old self) }
+  claim not @can_skip_wait()
+
   if not @can_skip_wait() { return }
   if @phase == :opening {
     while not @cloth.is_open() { @cloth.untie() }
