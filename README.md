@@ -121,10 +121,24 @@ spot.** It's proved that:
   holds is only tested.
 - A bundle stays tied as it is from when it's dipped until it's shaken open, or changed for another cloth.
 
-**Only patches exposed to air turn blue.** It's proved that a patch turns exactly when it has green
-dye, is out of the vat or more than 6 patches past its waterline, is outside and isn't fully clamped, and that
+**Only patches exposed to air turn blue.** It's proved that as time passes, a patch turns exactly when it has
+green dye, is out of the vat or more than 6 patches past its waterline, is outside and isn't fully clamped, and that
 all of an open cloth is outside and unclamped. Turning neither makes nor loses dye, and nothing that's done to
 a cloth takes blue out of it.
+
+**Skipping the wait neither makes nor loses dye in any patch.** That's proved, and so is that:
+
+- At the vat it turns all the green that the air can reach, and no other. Once the bundle has been shaken open, it
+  turns all of it, and the cloth is hung up if any was left. On the table and in the vat it does nothing.
+- It changes neither the count of dips, nor the squeezes, nor the waterline.
+- It's offered just when it would change some patch's dye, and is never still offered after a press.
+
+That 30 seconds of waiting gives the same dye is only tested, on three samples. So are the button's showing and
+disabling, the focus, and that the picture, the peek, the panel and the shelf keep up.
+
+**If you never press it, every cloth dyes and turns as it did before.** The compiler checks that nothing but the
+gauge's own view, where the button is, asks to skip. That the pace is the same is only tested: three samples are
+compared, patch for patch, with what the old program gave partway through turning.
 
 **No patch more than 6 patches past the waterline gains dye, and nothing under the water turns blue.** Both
 are proved of every moment of a dip, with any number of squeezes, and so is that the line can't change in the
@@ -141,7 +155,8 @@ that a shaping removes it, that the same goes for undoing them, and that a cloth
 **Unfolding returns every patch to its original row and column, with its color.** It's proved that
 untying gives back the very bundle that there was before the last move, that a cloth with no moves left
 has every patch in its own row and column, and that only such a cloth is hung up. Only the passing of time
-changes a patch's dye. Tying, undoing, following a sample, dipping, lifting and taking down never do.
+and "Skip the wait" change a patch's dye. Tying, undoing, following a sample, dipping, lifting and taking down
+never do.
 
 **However you shape it, the bundle is never more than 300 layers thick.** It's proved that no bundle is
 counted as thicker, and nor is any shape that's worked out for a drag. The counting is only tested.
@@ -182,8 +197,8 @@ say nothing of a call that panics. These are **only tested:**
   leaves exactly 300 is taken, and the older refusals come first.
 - Measuring the width, which is compared with a search of every two points. Exactly 4 is taken at any angle.
 - The fade's strength, how a binding weakens it, that dye wicks past the line at all, how fast cloth turns
-  that stands clear of the vat, and the share that goes under. So is which line a sample or "Dip it again" sets,
-  that "Dip all of it" removes it, and that another cloth has none.
+  that stands clear of the vat, and the share that goes under, during a drag too. So is which line a sample or
+  "Dip it again" sets, that "Dip all of it" removes it, and that another cloth has none.
 - That dye seeps inward at all, and fades as it goes. The proofs say only where it may not go. Squeezing
   pumps it deeper, and more blue looks darker.
 - A cloth comes off the shelf as it went on. Two tabs don't write over each other's dips, a failed save
