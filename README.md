@@ -121,23 +121,25 @@ spot.** It's proved that:
   holds is only tested.
 - A bundle stays tied as it is from when it's dipped until it's shaken open, or changed for another cloth.
 
-**Only patches exposed to air turn blue.** It's proved that as time passes, a patch turns exactly when it has
-green dye, is out of the vat or more than 6 patches past its waterline, is outside and isn't fully clamped, and that
-all of an open cloth is outside and unclamped. Turning neither makes nor loses dye, and nothing that's done to
-a cloth takes blue out of it.
+**Only patches exposed to air turn blue.** It's proved that:
+
+- As time passes, a patch's green turns if the air can reach it, and not otherwise. The air reaches a patch that's
+  outside and isn't fully clamped. During a dip, the patch must also be more than 6 patches past the waterline.
+- All of an open cloth is outside and unclamped.
+- Turning neither makes nor loses dye, and nothing that's done to a cloth takes blue out of it.
 
 **Skipping the wait neither makes nor loses dye in any patch.** That's proved, and so is that:
 
-- At the vat it turns all the green that the air can reach, and no other. Once the bundle has been shaken open, it
-  turns all of it, and the cloth is hung up if any was left. On the table and in the vat it does nothing.
+- While the bundle drips, it turns all the green that the air can reach, and no other. After "Shake it open", it
+  turns all the green there is, and hangs the cloth up to do so. On the table and during a dip it does nothing.
 - It changes neither the count of dips, nor the squeezes, nor the waterline.
-- It's offered just when it would change some patch's dye, and is never still offered after a press.
+- The rules allow it just when it would turn some green, and one press leaves nothing more to skip.
 
 That 30 seconds of waiting gives the same dye is only tested, on three samples. So are the button's showing and
 disabling, the focus, and that the picture, the peek, the panel and the shelf keep up.
 
-**If you never press it, every cloth dyes and turns as it did before.** The compiler checks that nothing but the
-gauge's own view, where the button is, asks to skip. That the pace is the same is only tested: three samples are
+**If you never press it, every cloth dyes and turns as it did before.** The compiler checks that only the part
+of the page that has the button can skip the wait. That the pace is the same is only tested: three samples are
 compared, patch for patch, with what the old program gave partway through turning.
 
 **No patch more than 6 patches past the waterline gains dye, and nothing under the water turns blue.** Both
@@ -145,44 +147,46 @@ are proved of every moment of a dip, with any number of squeezes, and so is that
 vat. Measuring how far a patch is from the line, which is done to a billionth of a patch, is only tested.
 
 **With no waterline, every cloth dyes exactly as it did before there were any.** It's proved that each moment
-in the vat then follows a copy of the old formula. The six older samples are tested, patch for patch, against
-what the old program gave, from the table to the line.
+in the vat then follows a copy of the old formula. That the cloth is tied as before, and its threads are as
+thirsty, is only tested: the six older samples are compared, patch for patch, with what the old program gave.
 
-**A waterline isn't a move.** It's proved that setting one changes nothing else, and that it's refused exactly
-when no patch is short of it, which keeps the old one. It's proved too that a binding or a refused move keeps it,
-that a shaping removes it, that the same goes for undoing them, and that a cloth that's opening or on the line has none.
+**A waterline isn't a move.** It's proved that:
 
-**Unfolding returns every patch to its original row and column, with its color.** It's proved that
-untying gives back the very bundle that there was before the last move, that a cloth with no moves left
-has every patch in its own row and column, and that only such a cloth is hung up. Only the passing of time
-and "Skip the wait" change a patch's dye. Tying, undoing, following a sample, dipping, lifting and taking down
-never do.
+- Setting one changes nothing else. It's refused just when no patch would go under, and then the old one stays.
+- Making or undoing a binding keeps it, and so does a refused move. Making or undoing a shaping removes it.
+- A cloth that's opening or on the line has none.
 
-**However you shape it, the bundle is never more than 300 layers thick.** It's proved that no bundle is
-counted as thicker, and nor is any shape that's worked out for a drag. The counting is only tested.
-It's proved too that a binding is never refused as too thick.
+**Unfolding returns every patch to its original row and column, with its color.** It's proved that:
 
-**However you shape it, the bundle is never less than 4 patches wide.** It's proved that no bundle, and no
-shape that's worked out for a drag, is measured as narrower, but for a billionth of a patch of rounding.
-The measuring is only tested. It's proved too that a binding is never refused as too narrow.
+- Taking back a move gives the very bundle that there was before it. That Undo takes back just one move, and that
+  a shaken bundle comes all the way open by itself, are only tested.
+- A cloth with no moves left has every patch in its own row and column, and only such a cloth is hung up.
+- Only the passing of time and "Skip the wait" change a patch's dye. Tying, undoing, following a sample, dipping,
+  lifting and taking down never do.
 
-**"Dip it again" never takes a cloth whose last dip is less than 90% turned.** It's proved that while over a
-tenth of the wet dye that a cloth was lifted with is still green, no single step starts a new dip from the
-air, or sends it from the line to the vat. It's proved too that "Put it back" is always taken, and starts a
-new dip exactly from 90%. That "Dip it again" is taken from 90% is only tested.
+**However you shape it, the bundle is never more than 300 layers thick, or less than 4 patches wide.** It's
+proved that no bundle is counted as thicker or measured as narrower, even during a drag, and that no binding is
+refused for either. The counting and the measuring are only tested. The count leaves out a layer that's stretched
+too thin to have a patch there, so a wad can have more: one that's counted as 262 has 325 with those.
+
+**"Dip it again" never takes a cloth whose last dip is less than 90% turned.** It's proved that it starts no dip
+while over a tenth of the wet dye that the cloth was lifted with is still green. That it does work from 90% is
+only tested. It's proved too that "Put it back" always works, and starts a new dip from 90% and never sooner.
+You can still take a green cloth down, and dip it from the table.
 
 **A refused move or a canceled question leaves your tying just as it was.** It's proved that a refused move
 leaves the bundle, its dye and its moves as they were. When the question is asked, and that canceling it
 changes nothing, are only tested, for every button at the table.
 
-**Layers keep their order.** A move cuts the pile into sheets. It's proved that a higher sheet lands on
-a lower one, and that each keeps its own layers in order, or in reverse where it's flipped.
+**Layers keep their order.** A move divides the cloth into sheets, such as the two sides of a fold, and stacks
+them. It's proved that they land in the order that the move gives, and that each keeps its own layers in order,
+or in reverse where it's flipped.
 
 ### Where the proofs stop
 
-They cover `Studio`, which is what the page calls, including any method that's added to it. The one
-exception is changing cloths, and the compiler checks that only "New cloth" and the shelf ask for that. They
-say nothing of a call that panics. These are **only tested:**
+They're about the rules (`Studio` and what it calls), and not the buttons or the drawing. They follow one cloth
+until it's changed for another, and the compiler checks that only "New cloth" and the shelf do that. They say
+nothing of a step that crashes. These are **only tested:**
 
 - **Which cells a patch covers, and that no contact is missed.** After any kind of shaping, the contacts
   and the outside are compared with a search of every patch, and with the cloth as an unbroken surface,
@@ -193,9 +197,8 @@ say nothing of a call that panics. These are **only tested:**
 - Where a stroke puts a band or a block, how far a point is from one, how its grip eases off, that a string
   never clamps fully, that no contact reaches across a tight band, and that no band passes through cloth.
 - That a move is taken when it should be, and that a shaping that moves nothing is refused.
-- Counting the layers, which leaves out one that's stretched too thin to have a patch there. A move that
-  leaves exactly 300 is taken, and the older refusals come first.
-- Measuring the width, which is compared with a search of every two points. Exactly 4 is taken at any angle.
+- That a move is taken if it leaves exactly 300 layers, or a width of exactly 4 at any angle, and that any other
+  refusal comes first. The width is compared with a search of every two points.
 - The fade's strength, how a binding weakens it, that dye wicks past the line at all, how fast cloth turns
   that stands clear of the vat, and the share that goes under, during a drag too. So is which line a sample or
   "Dip it again" sets, that "Dip all of it" removes it, and that another cloth has none.
