@@ -1,7 +1,7 @@
 import test_tabs { BrowserTab, becomes_true, css, wait }
 import ./helpers {
-  color, is_blue, is_green, is_white, on_flat, open_slow_workshop, percent, percent_under, stage,
-  tally, use_tool,
+  color, is_all_blue, is_blue, is_green, is_white, on_flat, open_slow_workshop, percent,
+  percent_under, stage, tally, use_tool,
 }
 
 with test_tabs
@@ -21,14 +21,6 @@ fn hang(tab: BrowserTab) {
 }
 
 fn deepest(tab: BrowserTab) -> List<Text> { tab.texts(css(".shades [aria-current=true]")) }
-
-// Looks at nine places, spread over a swatch.
-fn is_all_blue(tab: BrowserTab, swatch: Str) -> Bool {
-  step = tab.bounding_box(swatch).width / 6.0
-  [1.0, 3.0, 5.0].all(x => {
-    [1.0, 3.0, 5.0].all(y => is_blue(tab.color_at(swatch, x * step, y * step)))
-  })
-}
 
 fn is_all_blue_on_shelf_after_reload(tab: BrowserTab) -> Bool {
   tab.reload()

@@ -47,6 +47,14 @@ pub fn is_table(color: TestColor) -> Bool { color.b < color.g < color.r < 130 }
 pub fn is_green(color: TestColor) -> Bool { color.g > color.r and color.g > color.b + 70 }
 pub fn is_blue(color: TestColor) -> Bool { color.b > color.g + 30 and color.g > color.r }
 
+// Looks at nine places, spread over a swatch.
+pub fn is_all_blue(tab: BrowserTab, swatch: Str) -> Bool {
+  step = tab.bounding_box(swatch).width / 6.0
+  [1.0, 3.0, 5.0].all(x => {
+    [1.0, 3.0, 5.0].all(y => is_blue(tab.color_at(swatch, x * step, y * step)))
+  })
+}
+
 // The figure on the panel's gauge.
 pub fn percent(tab: BrowserTab) -> Int {
   tab.texts(css(".gauge b"))[0].strip_suffix("%")?.to_int() else panic("a gauge shows a percentage")
@@ -57,6 +65,19 @@ pub fn dye_and_open(tab: BrowserTab) {
   wait(2s)
   tab.click("Lift it out")
   tab.click("Shake it open")
+}
+
+// Dips the bundle for five seconds, and leaves it dripping.
+pub fn dip_and_lift(tab: BrowserTab, button: Str = "Dip it in the vat") {
+  tab.click(button)
+  wait(5s)
+  tab.click("Lift it out")
+}
+
+// Picks a sample, and waits until it's tied.
+pub fn follow(tab: BrowserTab, sample: Str) {
+  tab.click(sample)
+  wait(3s)
 }
 
 // This has no wind, so a hanging cloth keeps still.

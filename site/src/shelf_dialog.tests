@@ -1,6 +1,8 @@
+import fnv
 import test_tabs { BrowserTab, becomes_true, css, wait }
 import ./helpers {
-  color, dye_and_open, is_blue, is_white, open_calm_workshop, percent, tally, use_tool,
+  color, dip_and_lift, dye_and_open, follow, is_all_blue, is_blue, is_white, open_calm_workshop,
+  open_slow_workshop, percent, tally, use_tool,
 }
 
 with test_tabs
@@ -290,4 +292,55 @@ test "the shelf has the cloth as it turned, even if it couldn't be saved when it
   wait(500ms)
   tab.click("Shelf (1)")
   expect is_blue(tab.color_at(css(".shelf canvas"), 50.0, 50.0))
+}
+
+// A hash of the picture that the shelf saves of its newest cloth, which shows every patch.
+fn newest_picture(tab: BrowserTab) -> u64 {
+  saved = tab.downloads().size
+  open_shelf(tab)
+  tab.click(css(".shelf li:first-child [aria-label='Save a picture']"))
+  expect becomes_true(5s, () => tab.downloads().size > saved)
+  tab.click("Close")
+  fnv.hash_64(tab.downloads()[saved].body)
+}
+
+fn reload(tab: BrowserTab) {
+  tab.reload()
+  wait(500ms)
+}
+
+test "a cloth that turns while it drips is shelved just as Skip the wait would have left it" {
+  set_time_limit(300s)
+  (sample, turned) = each((none, 100), (some("Clouds"), 44))
+  tab = open_slow_workshop()
+  pictures = [true, false].map(is_skipped => {
+    tab.click("New cloth")
+    if sample is some(name) { follow(tab, name) }
+    dip_and_lift(tab)
+    if is_skipped { tab.click("Skip the wait") } else { wait(35s) }
+    expect percent(tab) == turned
+    newest_picture(tab)
+  })
+
+  expect pictures[1] == pictures[0]
+  reload(tab)
+  expect dips_on_shelf(tab) == ["1 dip", "1 dip"] and newest_picture(tab) == pictures[0]
+  open_shelf(tab)
+  expect is_all_blue(tab, css(".shelf li:first-child canvas")) == (sample is none)
+}
+
+test "a wad that's thrown away as it drips stays off the shelf once its outside has turned" {
+  set_time_limit(180s)
+  tab = open_slow_workshop()
+  dip_and_put_aside(tab, 1)
+  first = newest_picture(tab)
+  follow(tab, "Clouds")
+  dip_and_lift(tab)
+  open_shelf(tab)
+  tab.click(css(".shelf li:first-child [aria-label='Throw it away']"))
+  for button in ["Throw away", "Close"] { tab.click(button) }
+  wait(40s)
+  expect tab.is_disabled("Skip the wait") and dips_on_shelf(tab) == ["1 dip"]
+  reload(tab)
+  expect dips_on_shelf(tab) == ["1 dip"] and newest_picture(tab) == first
 }
