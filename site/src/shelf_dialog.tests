@@ -344,3 +344,27 @@ test "a wad that's thrown away as it drips stays off the shelf once its outside 
   reload(tab)
   expect dips_on_shelf(tab) == ["1 dip"] and newest_picture(tab) == first
 }
+
+// Putting a cloth aside shelves it as it is, so the shelf was up to date if that changes nothing.
+test "however a cloth left the vat, the shelf has it a second after the air is done with it" {
+  set_time_limit(400s)
+  (sample, buttons) = each(
+    ("Dawn", ""),
+    ("Moons", ""),
+    ("Flowers", "Skip the wait,Put it back,Lift it out"),
+    ("Whirlpool", "Put it back,Lift it out"),
+    ("Clouds", "Shake it open"),
+    ("Clouds", "Skip the wait,Shake it open"),
+  )
+
+  tab = open_slow_workshop()
+  follow(tab, sample)
+  dip_and_lift(tab)
+  press_in_turn(tab, buttons)
+  expect tab.is_enabled("Skip the wait")
+  expect becomes_true(40s, () => tab.is_disabled("Skip the wait"))
+  wait(1s)
+  left_alone = newest_picture(tab)
+  tab.click("New cloth")
+  expect newest_picture(tab) == left_alone and dips_on_shelf(tab).size == 1
+}
