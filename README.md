@@ -50,9 +50,9 @@ A few things that you may run into:
 - If the bundle on the table has three or more moves made by hand, the page asks "Undo your tying?" before a
   sample, "New cloth" or another cloth from the shelf replaces it. Moves that were undone don't count, nor do
   those that a sample or "Dip it again" made. Nothing is asked once the bundle has gone into the vat.
-- A cloth goes on the shelf, in this browser, when it's lifted, when it has all turned, and when you change
-  to another. The shelf keeps no folds, so the browser asks before you leave a cloth that's tied on the
-  table or is in the vat.
+- A cloth goes on the shelf, in this browser, when it's lifted, when the air has turned all that it can while
+  it drips, when it has all turned, and when you change to another. The shelf keeps no folds, so the browser
+  asks before you leave a cloth that's tied on the table or is in the vat.
 - If two tabs dye the same cloth, the shelf keeps both results. If you throw away the cloth that's out, it
   stays out, and stays off the shelf unless it goes into the vat again, which "Put it back" does too. One
   that another tab has in the vat just then is still shelved by that tab.

@@ -62,7 +62,7 @@ task pass_time {
 }
 
 task keep_when_turned {
-  run while @studio.is_resting()
+  run while @studio.has_finished_turning()
 
   keep()
 }

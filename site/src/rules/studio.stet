@@ -247,6 +247,11 @@ fn Studio.enter(edit self, phase: Phase) {
 // Whether nothing would change if time passed.
 pub fn Studio.is_resting(self) -> Bool { (@is_in_hand() or @phase == :hanging) and @green == 0 }
 
+// Whether the air has turned all of the cloth, or all that it can reach of one that's dripping.
+pub fn Studio.has_finished_turning(self) -> Bool {
+  @is_resting() or (@phase == :lifted and not @cloth.has_exposed_green())
+}
+
 // `shaking` is how hard the cloth is being flapped, from 0 to 1.
 pub fn Studio.pass_moment(edit self, shaking: F64 = 0.0) {
   // Nothing turns blue in the vat or within 6 patches of it, and no dye gets in anywhere else.
