@@ -368,3 +368,34 @@ test "however a cloth left the vat, the shelf has it a second after the air is d
   tab.click("New cloth")
   expect newest_picture(tab) == left_alone and dips_on_shelf(tab).size == 1
 }
+
+test "a wad that's dripping in one tab doesn't undo the blue that it got in another" {
+  set_time_limit(400s)
+  (pause, buttons) = each<(Duration, List<Text>)>(
+    (0s, ["New cloth"]),
+    (30s, []),
+    (0s, ["Shake it open", "New cloth"]),
+  )
+  (first, second) = (open_slow_workshop(), open_slow_workshop())
+  follow(first, "Clouds")
+  dip_and_lift(first)
+  wait(500ms)
+  take_out_newest(second)
+  wait(25s)
+  blue = newest_picture(second)
+
+  wait(pause)
+  for button in buttons { first.click(button) }
+  wait(1s)
+  for tab in [first, second] { expect newest_picture(tab) == blue }
+  reload(first)
+  expect newest_picture(first) == blue
+  for tab in [first, second] { expect dips_on_shelf(tab) == ["1 dip"] }
+
+  // That picture has no green, since it's also what a skip leaves of a wad that's shaken open.
+  second.close()
+  follow(first, "Clouds")
+  dip_and_lift(first)
+  for button in ["Shake it open", "Skip the wait"] { first.click(button) }
+  expect percent(first) == 100 and newest_picture(first) == blue
+}
