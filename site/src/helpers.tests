@@ -110,3 +110,17 @@ pub fn open_slow_workshop() -> BrowserTab {
   tab.set_frame_rate(1)
   tab
 }
+
+pub fn open_shelf(tab: BrowserTab) { tab.click(css(".cloth-buttons button:last-child")) }
+
+pub fn take_out_newest(tab: BrowserTab) {
+  open_shelf(tab)
+  tab.click(css(".shelf li:first-child button", text: "Dye it again"))
+}
+
+pub fn dips_on_shelf(tab: BrowserTab) -> List<Text> {
+  open_shelf(tab)
+  dips = tab.texts(css(".shelf li p"))
+  tab.click("Close")
+  dips
+}

@@ -1,8 +1,8 @@
 import fnv
 import test_tabs { BrowserTab, becomes_true, css, wait }
 import ./helpers {
-  color, dip_and_lift, dye_and_open, follow, is_all_blue, is_blue, is_white, open_calm_workshop,
-  open_slow_workshop, percent, tally, use_tool,
+  color, dip_and_lift, dips_on_shelf, dye_and_open, follow, is_all_blue, is_blue, is_white, open_calm_workshop,
+  open_shelf, open_slow_workshop, percent, take_out_newest, tally, use_tool,
 }
 
 with test_tabs
@@ -84,20 +84,6 @@ fn dip_and_put_aside(tab: BrowserTab, dips: Int) {
 
   tab.click("New cloth")
   wait(1s)
-}
-
-fn open_shelf(tab: BrowserTab) { tab.click(css(".cloth-buttons button:last-child")) }
-
-fn take_out_newest(tab: BrowserTab) {
-  open_shelf(tab)
-  tab.click(css(".shelf li:first-child button", text: "Dye it again"))
-}
-
-fn dips_on_shelf(tab: BrowserTab) -> List<Text> {
-  open_shelf(tab)
-  dips = tab.texts(css(".shelf li p"))
-  tab.click("Close")
-  dips
 }
 
 // A tab's first turn takes out the newest cloth, and its second dyes that and puts it aside. These

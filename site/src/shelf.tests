@@ -1,0 +1,89 @@
+// These put a cloth in storage under a known key, so that they can read back every patch of it.
+import json
+import random
+import test_tabs { BrowserTab, wait }
+import ./helpers { dips_on_shelf, open_slow_workshop, take_out_newest }
+import ./rules/dye { Dye }
+import ./rules/grid { patch_count }
+
+with test_tabs
+
+const key = "cloths/known"
+
+// It has the blue of an earlier dip, and the green of a second.
+fn wet_cloth() -> List<Dye> {
+  List.filled_by(patch_count, patch => Dye { green: patch * 7 % 10_001, blue: patch % 3000 })
+}
+
+// Saves the cloth as another tab would.
+fn store(tab: BrowserTab, dyes: [Dye]) {
+  tab.store_file(key, json.encode(Kept.of(dyes, 2, Moment.epoch())).bytes)
+  wait(200ms)
+}
+
+fn stored(tab: BrowserTab) -> List<Dye> {
+  file = tab.stored_file(key) else panic("the cloth is on the shelf")
+  json.try_decode<Kept>(file.text())?.unpacked() else panic("the cloth can be read")
+}
+
+// Each tab ties the cloth its own way, so that it's ahead of the others in different patches.
+test "however three tabs let a cloth turn, no patch on the shelf loses blue or changes its dye" {
+  set_time_limit(400s)
+  var rng = random.new(each(1, 2, 3))
+  tabs = [open_slow_workshop(), open_slow_workshop(), open_slow_workshop()]
+  var before = wet_cloth(), is_out = [false; 3]
+  store(tabs[0], before)
+  for _ in 0..14 {
+    turn = rng.below(3)
+    if is_out[turn] {
+      tabs[turn].click("New cloth")
+    } else {
+      take_out_newest(tabs[turn])
+      tabs[turn].click(["Clouds", "Moons", "Stars", "Dawn"][rng.below(4)])
+    }
+
+    is_out[turn] = not is_out[turn]
+    wait(100ms * (1 + rng.below(8)))
+    now = stored(tabs[turn])
+    for patch, was in before {
+      expect now[patch].blue >= was.blue
+      expect now[patch].green + now[patch].blue == was.green + was.blue
+    }
+
+    before = now
+  }
+
+  expect before != wet_cloth()
+  for tab in tabs { expect dips_on_shelf(tab) == ["2 dips"] }
+}
+
+// The wet cloth, with every `nth` patch turned.
+fn partly_turned(nth: Int) -> List<Dye> {
+  var dyes = wet_cloth()
+  for patch in 0..patch_count by nth {
+    dyes[patch] = Dye { blue: dyes[patch].blue + dyes[patch].green }
+  }
+
+  dyes
+}
+
+test "each patch is shelved as blue as it is in the bluer of two tabs" {
+  set_time_limit(180s)
+  tab = open_slow_workshop()
+  theirs = partly_turned(3)
+  results = [wet_cloth(), theirs].map(meanwhile => {
+    store(tab, wet_cloth())
+    take_out_newest(tab)
+    wait(800ms)
+    store(tab, meanwhile)
+    tab.click("New cloth")
+    wait(1s)
+    stored(tab)
+  })
+
+  (ours, both) = (results[0], results[1])
+  expect ours[100].green > 0 and ours[100].blue > theirs[100].blue
+  for patch, dye in both {
+    expect dye == if patch % 3 == 0 { theirs[patch] } else { ours[patch] }
+  }
+}
