@@ -53,6 +53,8 @@ A few things that you may run into:
 - A cloth goes on the shelf, in this browser, when it's lifted, when the air has turned all that it can while
   it drips, when it has all turned, and when you change to another. The shelf keeps no folds, so the browser
   asks before you leave a cloth that's tied on the table or is in the vat.
+- If several tabs only let the same cloth turn, the shelf keeps one copy, with each patch as blue as it is in
+  the bluest of them.
 - If two tabs dye the same cloth, the shelf keeps both results. If you throw away the cloth that's out, it
   stays out, and stays off the shelf unless it goes into the vat again, which "Put it back" does too. One
   that another tab has in the vat just then is still shelved by that tab.

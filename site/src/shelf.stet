@@ -21,7 +21,10 @@ pub fn put(kept: Kept, in_place_of: Str?) -> Text {
   id
 }
 
-// For a cloth that has only turned since its copy was made. If that copy has gone, it stays gone.
-pub fn refresh(id: Str, kept: Kept) { @records.change(id, older => older = copy kept) }
+// For a cloth that has only turned since its copy was made. Another tab may have turned that copy
+// further, and if it has gone, it stays gone.
+pub fn refresh(id: Str, kept: Kept) {
+  @records.change(id, shelved => shelved = shelved.with_blue_of(kept))
+}
 
 pub fn remove(id: Str) { @records.remove(id) }

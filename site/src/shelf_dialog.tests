@@ -1,8 +1,8 @@
 import fnv
 import test_tabs { BrowserTab, becomes_true, css, wait }
 import ./helpers {
-  color, dip_and_lift, dips_on_shelf, dye_and_open, follow, is_all_blue, is_blue, is_white, open_calm_workshop,
-  open_shelf, open_slow_workshop, percent, take_out_newest, tally, use_tool,
+  color, dip_and_lift, dips_on_shelf, dye_and_open, follow, is_all_blue, is_blue, is_white,
+  open_calm_workshop, open_shelf, open_slow_workshop, percent, take_out_newest, tally, use_tool,
 }
 
 with test_tabs

@@ -35,6 +35,37 @@ pub fn Kept.unpacked(self) -> List<Dye>? {
   dyes
 }
 
+// This copy, with the blue of another that has had the same dips. A damaged one is replaced.
+pub fn Kept.with_blue_of(self, other: Kept) -> Kept {
+  shelved = @unpacked() else return other
+  turned = other.unpacked() else return self
+  Kept.of(bluer_of(shelved, turned), other.dips, other.kept_at)
+}
+
+// Each patch of `shelved`, turned as far as it has in `other` if that's further.
+fn bluer_of(shelved: [Dye], other: [Dye]) -> List<Dye> {
+  require shelved.size == other.size
+  claim result.size == shelved.size
+
+  // Whatever the other cloth is, no patch loses blue, and none gains or loses dye.
+  claim every patch, was in shelved {
+    result[patch].blue >= was.blue
+      and result[patch].green + result[patch].blue == was.green + was.blue
+  }
+
+  claim every patch, was in shelved {
+    if other[patch].green + other[patch].blue == was.green + was.blue {
+      result[patch].blue == max(was.blue, other[patch].blue)
+    }
+  }
+
+  List.filled_by(shelved.size, patch => {
+    was = shelved[patch]
+    green = min(was.green, other[patch].green)
+    Dye { green, blue: was.blue + (was.green - green) }
+  })
+}
+
 test "a cloth comes off the shelf as it went on" (green: Strength, blue: u32) {
   dyes = List.filled_by(patch_count, patch => Dye { green, blue: Int(blue) + patch })
   expect Kept.of(dyes, 1, Moment.epoch()).unpacked() == dyes
@@ -43,6 +74,7 @@ test "a cloth comes off the shelf as it went on" (green: Strength, blue: u32) {
 test "a damaged cloth isn't read" {
   whole = Kept.of(List.filled(patch_count, Dye {}), 1, Moment.epoch())
   for dyes in ["", "not base64", whole.dyes[4..], "////{whole.dyes[4..]}"] {
-    expect Kept { ..whole, dyes }.unpacked() is none
+    damaged = Kept { ..whole, dyes }
+    expect damaged.unpacked() is none and damaged.with_blue_of(whole) == whole
   }
 }
