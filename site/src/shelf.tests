@@ -87,3 +87,38 @@ test "each patch is shelved as blue as it is in the bluer of two tabs" {
     expect dye == if patch % 3 == 0 { theirs[patch] } else { ours[patch] }
   }
 }
+
+// The other tab saves at the same moment as this one, and so hasn't heard what this one did.
+test "a save that crosses with this tab's takes no blue from the shelf" {
+  set_time_limit(120s)
+  tab = open_slow_workshop()
+  store(tab, wet_cloth())
+  take_out_newest(tab)
+  wait(800ms)
+  tab.click("New cloth")
+  wait(1s)
+  (ours, theirs) = (stored(tab), partly_turned(3))
+  store(tab, theirs)
+  expect ours[100].blue > theirs[100].blue
+  for patch, dye in stored(tab) {
+    expect dye == if patch % 3 == 0 { theirs[patch] } else { ours[patch] }
+  }
+}
+
+test "nor does it bring back a copy that was thrown away, or replaced by a new dip" {
+  set_time_limit(120s)
+  is_dipped = each(false, true)
+  tab = open_slow_workshop()
+  store(tab, wet_cloth())
+  if is_dipped {
+    take_out_newest(tab)
+    for button in ["Dip it in the vat", "New cloth"] { tab.click(button) }
+  } else {
+    for button in ["Shelf (1)", "Throw it away", "Throw away", "Close"] { tab.click(button) }
+  }
+
+  wait(1s)
+  store(tab, partly_turned(3))
+  expect tab.stored_file(key)?.name is none
+  expect dips_on_shelf(tab).join(", ") == if is_dipped { "3 dips" } else { "" }
+}
