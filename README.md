@@ -54,7 +54,8 @@ A few things that you may run into:
   it drips, when it has all turned, and when you change to another. The shelf keeps no folds, so the browser
   asks before you leave a cloth that's tied on the table or is in the vat.
 - If several tabs only let the same cloth turn, the shelf keeps one copy, with each patch as blue as it is in
-  the bluest of them.
+  the bluest of them. If two save within a moment of each other, the later writes over the earlier, whose tab
+  then puts its blue back, or throws the copy away again. So that tab has to stay open for that moment.
 - If two tabs dye the same cloth, the shelf keeps both results. If you throw away the cloth that's out, it
   stays out, and stays off the shelf unless it goes into the vat again, which "Put it back" does too. One
   that another tab has in the vat just then is still shelved by that tab.

@@ -3,7 +3,11 @@ import page
 import storage
 import ./rules/kept { Kept }
 
-live records = storage.records<Kept>("cloths")
+live records = storage.records<Kept>("cloths", on.outside_change: mend_crossed_saves())
+
+// The copies that this tab has refreshed, as it left them, and the ids of those that it removed.
+var refreshed = Map<Text, Kept>()
+var removed = Set<Text>()
 
 pub data Entry { key id: Text, kept: Kept }
 
@@ -17,7 +21,7 @@ pub live newest_first =
 pub fn put(kept: Kept, in_place_of: Str?) -> Text {
   id = page.uuid()
   @records.set(id, kept)
-  if in_place_of is some(older) { @records.remove(older) }
+  if in_place_of is some(older) { remove(older) }
   id
 }
 
@@ -25,6 +29,25 @@ pub fn put(kept: Kept, in_place_of: Str?) -> Text {
 // further, and if it has gone, it stays gone.
 pub fn refresh(id: Str, kept: Kept) {
   @records.change(id, shelved => shelved = shelved.with_blue_of(kept))
+  if @records.all.get(id) is some(shelved) { @refreshed[id] = shelved }
 }
 
-pub fn remove(id: Str) { @records.remove(id) }
+pub fn remove(id: Str) {
+  @records.remove(id)
+  @removed.add(id)
+}
+
+// A tab that saves before it has heard of this one's save writes over it. No id is used twice, so
+// that's the only way for a copy to lose blue or to come back.
+fn mend_crossed_saves() {
+  for id in @removed {
+    if @records.all.has(id) { @records.remove(id) }
+  }
+
+  for id, ours in copy @refreshed {
+    shelved = @records.all.get(id) else continue
+    if shelved != ours and shelved.with_blue_of(ours).dyes != shelved.dyes {
+      refresh(id, Kept { ..ours, kept_at: Clock.now() })
+    }
+  }
+}
