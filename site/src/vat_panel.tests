@@ -1,6 +1,7 @@
-import test_tabs { css, wait }
+import test_tabs { BrowserTab, becomes_true, css, wait }
 import ./helpers {
-  color, is_blue, is_green, is_white, open_workshop, percent, point, tally, use_tool,
+  color, dip_and_lift, follow, hint, is_blue, is_green, is_white, open_slow_workshop, open_workshop,
+  percent, point, tally, use_tool,
 }
 
 with test_tabs
@@ -99,4 +100,53 @@ test "a wad never turns enough to be put back for a new dip" {
   expect percent(tab) == 44
   tab.click("Put it back")
   expect tally(tab) == "Dip 1, 0 squeezes"
+}
+
+const all_in_reach = "The air can get at all of the dye."
+
+const inside_is_green =
+  "Air can only get at the outside, so that's all that turns. The inside is still green."
+
+const tap_it = "Tap the bundle to shake it open."
+const turning_already = "The outside is turning already. Tap the bundle to shake it open."
+
+fn lore(tab: BrowserTab) -> Text { tab.texts(css(".lore")).join(" ") }
+
+test "a dripping cloth is said to be turning only until it stops, and only a wad to be green inside" {
+  set_time_limit(180s)
+  (sample, said, turned) =
+    each<(Str?, Str, Int)>((none, all_in_reach, 100), (some("Clouds"), inside_is_green, 44))
+  tab = open_slow_workshop()
+  if sample is some(name) { follow(tab, name) }
+  dip_and_lift(tab)
+  expect lore(tab) == said and hint(tab) == turning_already
+  wait(35s)
+  expect percent(tab) == turned and lore(tab) == said and hint(tab) == tap_it
+}
+
+test "a green cloth that's clamped all over isn't said to be turning, and turns once it's open" {
+  set_time_limit(180s)
+  tab = open_slow_workshop()
+  dip_and_lift(tab)
+  tab.click("Shake it open")
+  expect becomes_true(1s, () => tab.is_enabled("Tie it a new way"))
+  tab.click("Tie it a new way")
+  use_tool(tab, "Square", (0.0, 0.0), (300.0, 300.0))
+  dip_and_lift(tab)
+  wait(3s)
+  expect percent(tab) == 0 and tab.is_disabled("Skip the wait")
+  expect lore(tab) == inside_is_green and hint(tab) == tap_it
+
+  tab.click("Shake it open")
+  wait(30s)
+  expect percent(tab) == 100 and tally(tab) == "After 2 dips"
+}
+
+test "if no dye got in, nothing is said about what the air can get at" {
+  set_time_limit(120s)
+  tab = open_slow_workshop()
+  use_tool(tab, "Square", (0.0, 0.0), (300.0, 300.0))
+  dip_and_lift(tab)
+  expect tab.is_visible("No dye got in. Leave some cloth unclamped.")
+  expect lore(tab) == "" and hint(tab) == tap_it
 }

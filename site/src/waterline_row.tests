@@ -1,6 +1,6 @@
 import test_tabs { BrowserTab, TestColor, becomes_true, css, wait }
 import ./helpers {
-  color, hint, hold, is_blue, is_green, is_white, on_flat, open_slow_workshop, percent,
+  color, follow, hint, hold, is_blue, is_green, is_white, on_flat, open_slow_workshop, percent,
   percent_under, point, set_waterline, stage, tally, use_tool,
 }
 
@@ -317,4 +317,20 @@ test "the share follows the keys too, and a first line that's given up leaves no
   expect percent_under(tab) == 50
   tab.focus("Waterline")
   expect tab.texts(css(".waterline p")) == ["to dip only a part"]
+}
+
+test "the hint doesn't ask for a shaping that would remove the waterline" {
+  set_time_limit(180s)
+  tab = open_slow_workshop()
+  follow(tab, each("Dawn", "Flowers"))
+  expect hint(tab) == "It's ready for the vat. Shaping it would remove the waterline."
+  tab.click("Band")
+  expect hint(tab) == "Drag across the cloth to tie a tight band. No dye gets under it."
+  for button in ["Scrunch", "Dip all of it"] { tab.click(button) }
+  expect hint(tab) == "Drag on the cloth to scrunch it. The further you drag, the tighter the wad."
+
+  follow(tab, "Moons")
+  use_tool(tab, "Waterline", (0.0, 100.0), (0.0, 0.0))
+  tab.click("Scrunch")
+  expect percent_under(tab) is not none and hint(tab) == "It's ready for the vat."
 }
