@@ -4,6 +4,7 @@ import ./focus { offer_focus }
 import ./gauge { Gauge, TurnedGauge }
 import ./swatch { Swatch }
 import ./waterline_row { WaterlineRow }
+import ./words { dripping_lore }
 import ./workshop
 
 var is_peeking = false
@@ -36,9 +37,7 @@ pub view LiftedPanel() {
 
   <h2>"Dripping"</h2>
   if @turned is not none {
-    <p class="lore">
-      "Air can only get at the outside, so that's all that turns. The inside is still green."
-    </p>
+    <p class="lore">{dripping_lore(workshop.studio.cloth)}</p>
   }
   <TurnedGauge percent={@turned} next_step="shake-open"/>
   <WaterlineRow

@@ -1,5 +1,6 @@
 // What the page calls things, and what it says about them.
 import ./rules/bundle { most_moves }
+import ./rules/cloth { Cloth }
 import ./rules/moves { Refusal, Tool }
 import ./rules/stroke { Purpose }
 import ./rules/studio { Phase, Studio }
@@ -21,6 +22,18 @@ const waterline_hint = "Drag from where the dye should be full to where it shoul
 pub const moving_hint = "{waterline_hint} Escape gives up."
 
 pub fn studio_hint(studio: Studio, purpose: Purpose) -> Str {
+  // A dripping cloth is said to be turning just when some patch of it is.
+  claim if studio.phase == :lifted {
+    result.contains("is turning") == any patch, contact in studio.cloth.bundle.contacts {
+      contact.is_exposed() and studio.cloth.dyes[patch].green > 0
+    }
+  }
+
+  // It never asks for a drag that would remove the waterline.
+  claim if studio.cloth.waterline is not none and purpose is :tie(tool) and not tool.is_binding {
+    result != tool_hint(tool)
+  }
+
   took_no_dye = studio.percent_turned() is none
   match studio.phase {
     :tying if not studio.is_in_hand() => "Tying it for you…"
@@ -52,6 +65,15 @@ table tool_hint(tool: Tool) -> Str {
   :band                         => "Drag across the cloth to tie a tight band. No dye gets under it."
   :string                       => "Drag across the cloth to tie a loose string. It leaves a pale line."
   :disc or :square or :triangle => "Drag outward from a spot to clamp a block there, through every layer."
+}
+
+// What the panel says of a dripping cloth that has taken some dye.
+pub fn dripping_lore(cloth: Cloth) -> Str {
+  claim result.contains("still green") == any patch, contact in cloth.bundle.contacts {
+    not contact.is_exposed() and cloth.dyes[patch].green > 0
+  }
+
+  "Air can only get at the outside, so that's all that turns. The inside is still green."
 }
 
 pub fn refusal_text(refusal: Refusal) -> Text {
