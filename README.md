@@ -47,6 +47,9 @@ A few things that you may run into:
   still green counts a new dip, which may add very little blue.
 - If a cloth is lifted with no wet dye in it, the panel says "No dye got in. Leave some cloth unclamped." in
   place of the gauge. Neither dip button waits, and each starts a new dip.
+- While a cloth drips, the panel says that the inside is still green only if there's green that the air can't
+  reach, which may be under a clamp. Otherwise it says "The air can get at all of the dye." The hint says that the
+  outside is turning only while the air can reach some green.
 - If the bundle on the table has three or more moves made by hand, the page asks "Undo your tying?" before a
   sample, "New cloth" or another cloth from the shelf replaces it. Moves that were undone don't count, nor do
   those that a sample or "Dip it again" made. Nothing is asked once the bundle has gone into the vat.
@@ -97,6 +100,8 @@ In the vat, a patch is in one of three places, by where its middle is, whichever
 - A waterline isn't a move. It counts toward neither the 20 nor "Undo your tying?", and Undo doesn't take it back.
 - Making or undoing a binding keeps it, and so does a refused move. Making or undoing a shaping removes it, as
   do a sample, shaking the bundle open and changing cloths. The shelf keeps none.
+- With a waterline, no binding and a shaping tool picked, the hint is "It's ready for the vat. Shaping it would
+  remove the waterline."
 - "Dip it again" uses the line that the cloth last went in with, and not one that was moved afterward. It sets
   its line once the tying is done, as "Dawn" and "Flowers" do, so an Undo that stops the tying leaves none.
 - A waterline's drag may be as short as a patch and a half, so that one of 2 is taken though a pointer can't

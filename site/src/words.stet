@@ -39,12 +39,15 @@ pub fn studio_hint(studio: Studio, purpose: Purpose) -> Str {
     :tying if not studio.is_in_hand() => "Tying it for you…"
     :tying => match purpose {
       :tie(tool) if is_tied_off(studio) and not tool.is_binding => "It's ready for the vat."
+      :tie(tool) if studio.cloth.waterline is not none and not tool.is_binding =>
+        "It's ready for the vat. Shaping it would remove the waterline."
       :tie(tool) => tool_hint(tool)
       :waterline => waterline_hint
     }
     :soaking => "Tap the bundle to squeeze it. Each squeeze pumps the dye deeper."
-    :lifted if took_no_dye => "Tap the bundle to shake it open."
-    :lifted => "The outside is turning already. Tap the bundle to shake it open."
+    :lifted if studio.cloth.has_exposed_green() =>
+      "The outside is turning already. Tap the bundle to shake it open."
+    :lifted => "Tap the bundle to shake it open."
     :opening => "Shaking it open…"
     :hanging if took_no_dye => "Tie it a new way, so that the dye can get in."
     :hanging if not studio.can_dip_again() =>
@@ -73,7 +76,11 @@ pub fn dripping_lore(cloth: Cloth) -> Str {
     not contact.is_exposed() and cloth.dyes[patch].green > 0
   }
 
-  "Air can only get at the outside, so that's all that turns. The inside is still green."
+  if cloth.has_hidden_green() {
+    "Air can only get at the outside, so that's all that turns. The inside is still green."
+  } else {
+    "The air can get at all of the dye."
+  }
 }
 
 pub fn refusal_text(refusal: Refusal) -> Text {

@@ -154,6 +154,15 @@ pub fn Cloth.has_exposed_green(self) -> Bool {
   false
 }
 
+// Whether any green is out of the air's reach, because it's inside or is fully clamped.
+pub fn Cloth.has_hidden_green(self) -> Bool {
+  for patch, contact in @bundle.contacts {
+    if not contact.is_exposed() and @dyes[patch].green > 0 { return true }
+  }
+
+  false
+}
+
 // Lets one moment pass. The breezes say how fast the air works on each patch that it can reach.
 pub fn Cloth.wait_in(edit self, surroundings: Surroundings, breezes: [Breeze]) {
   require breezes.size == patch_count
