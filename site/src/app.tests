@@ -1,5 +1,8 @@
 import test_tabs { BrowserTab, TestColor, css, wait }
-import ./helpers { color, hint, hold, is_table, is_white, open_workshop, stage, tally, use_tool }
+import ./helpers {
+  color, dip_and_lift, dips_on_shelf, hint, hold, is_table, is_white, open_slow_workshop,
+  open_workshop, stage, tally, use_tool,
+}
 
 with test_tabs
 
@@ -168,6 +171,27 @@ test "on a phone, the cloth and the next step are both in view" {
       expect box.y >= 0.0 and box.y + box.height <= F64(height)
     }
   }
+}
+
+test "in a small, wide window, the pointer can take a cloth all the way to the shelf" {
+  set_time_limit(300s)
+  (width, height) = each((320, 256), (360, 340), (390, 380), (480, 320))
+  tab = open_slow_workshop()
+  tab.resize(width, height)
+  wait(1s)
+  box = tab.bounding_box(stage())
+  expect box.width >= 150.0 and box.height >= 150.0 and not tab.overflows_horizontally(css("html"))
+
+  tab.click("Fold")
+  reach = min(box.width, box.height) * 250.0 / 760.0
+  tab.point_at(stage(), box.width / 2.0 - reach, box.height / 2.0)
+  tab.pointer_down()
+  tab.point_at(stage(), box.width / 2.0 + reach, box.height / 2.0)
+  tab.pointer_up()
+  expect tally(tab) == "1 move, 2 layers thick"
+  dip_and_lift(tab)
+  for button in ["Shake it open", "Skip the wait"] { tab.click(button) }
+  expect tab.is_visible("Indigo") and dips_on_shelf(tab) == ["1 dip"]
 }
 
 test "a new cloth stops whatever was under way" {
