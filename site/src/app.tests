@@ -1,6 +1,6 @@
-import test_tabs { BrowserTab, TestColor, css, wait }
+import test_tabs { BoundingBox, BrowserTab, TestColor, css, wait }
 import ./helpers {
-  color, dip_and_lift, dips_on_shelf, hint, hold, is_table, is_white, open_slow_workshop,
+  color, dip_and_lift, dips_on_shelf, follow, hint, hold, is_table, is_white, open_slow_workshop,
   open_workshop, stage, tally, use_tool,
 }
 
@@ -192,6 +192,82 @@ test "in a small, wide window, the pointer can take a cloth all the way to the s
   dip_and_lift(tab)
   for button in ["Shake it open", "Skip the wait"] { tab.click(button) }
   expect tab.is_visible("Indigo") and dips_on_shelf(tab) == ["1 dip"]
+}
+
+// Hovering scrolls to a target, and fails if something else is over it.
+fn expect_reachable(tab: BrowserTab, targets: [Text]) {
+  for target in targets { tab.hover(target) }
+  for box in ["html", ".panel", "dialog"] {
+    expect tab.count(css(box)) == 0 or not tab.overflows_horizontally(css(box))
+  }
+}
+
+// The pointer goes through the hint and the keys' help, so these go by where they're drawn.
+fn expect_clear_stage(tab: BrowserTab) {
+  tab.press_in(stage(), "escape")
+  canvas = tab.bounding_box(stage())
+  expect canvas.width >= 150.0 and canvas.height >= 150.0
+
+  (x, y) = (canvas.x + canvas.width / 2.0, canvas.y + canvas.height / 2.0)
+  var taken = tab.bounding_boxes(css("h1, .panel"))
+  taken.push(BoundingBox { x: x - 4.0, y: y - 4.0, width: 8.0, height: 8.0 })
+  for box in tab.bounding_boxes(css(".cloth-buttons button, .hint, #key-help")) {
+    expect not taken.any(other => other.overlaps(box))
+    taken.push(box)
+  }
+}
+
+// These are the smallest windows, and those on each side of where the style sheet changes.
+const window_sizes = [
+  (320, 256), (320, 320), (320, 400), (320, 401), (320, 568), (320, 1000), (402, 401), (559, 256),
+  (559, 401), (559, 558), (560, 256), (560, 513), (608, 256), (672, 513), (673, 256), (673, 513),
+  (736, 737), (737, 738), (1920, 256),
+]
+
+test "in any window, at any step, the cloth's middle, the title and every control are uncovered" {
+  set_time_limit(400s)
+  buttons = each<List<Text>>(
+    ["Scrunch"],
+    ["Dip it in the vat", "Peek inside"],
+    ["Dip it in the vat", "Peek inside", "Lift it out"],
+    ["Dip it in the vat", "Lift it out", "Shake it open"],
+  )
+
+  tab = open_slow_workshop()
+  follow(tab, "Dawn")
+  for button in buttons {
+    tab.click(button)
+    wait(1s)
+  }
+
+  for (width, height) in window_sizes {
+    tab.resize(width, height)
+    expect_clear_stage(tab)
+    expect_reachable(tab, [css("h1"), stage()] + tab.texts(css("button, label")))
+  }
+}
+
+test "so are the shelf's controls, and a question's" {
+  set_time_limit(300s)
+  tab = open_slow_workshop()
+  dip_and_lift(tab)
+  tab.click("Shelf (1)")
+  for (width, height) in window_sizes {
+    tab.resize(width, height)
+    expect_reachable(tab, ["Close", "Dye it again", "Save a picture"])
+    tab.click("Throw it away")
+    expect_reachable(tab, ["Throw away"])
+    tab.click("Cancel")
+  }
+}
+
+test "on a laptop and on a phone, the canvas is where it has always been" {
+  set_time_limit(120s)
+  tab = open_slow_workshop()
+  expect tab.bounding_box(stage()) == BoundingBox { x: 0.0, y: 0.0, width: 800.0, height: 760.0 }
+  tab.resize(390, 800)
+  box = tab.bounding_box(stage())
+  expect (box.x, box.y.round(), box.width, box.height) == (0.0, 40.0, 390.0, 384.0)
 }
 
 test "a new cloth stops whatever was under way" {
