@@ -22,6 +22,9 @@ It's written in Stet, whose pages are experimental. It has only been tried in Ch
 With the canvas focused, the arrow keys move a hand, in fine steps with Shift, and Space takes hold or
 lets go. Escape drops a stroke, and Ctrl+Z or ⌘Z undoes a move.
 
+It works in any window from 320 × 256 up. The canvas is at least 150 pixels each way, with the cloth's middle
+uncovered, and the title and the controls may take scrolling, but never sideways.
+
 A few things that you may run into:
 
 - A bound cloth can't be shaped any more until its bindings are undone, and a bundle takes 20 moves.

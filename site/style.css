@@ -14,7 +14,7 @@ body { margin: 0; background: var(--paper) }
 
 .workshop {
   display: grid;
-  grid-template: "stage title" auto "stage panel" minmax(0, 1fr) / minmax(0, 1fr) 23rem;
+  grid-template: "stage title" auto "stage panel" minmax(0, 1fr) / minmax(15rem, 1fr) minmax(0, 23rem);
   height: 100dvh;
   background: var(--paper);
 }
@@ -165,17 +165,30 @@ dialog.shelf { width: min(46rem, 94vw); max-width: none; background: var(--paper
 .shelf li { display: flex; flex-wrap: wrap; align-items: center; align-content: start; gap: 0.5rem 0.25rem; margin: 0 }
 .shelf li p { margin: 0 auto 0 0; color: var(--muted-foreground) }
 
-@media (max-width: 46rem) and (orientation: portrait) {
+/* The cloth goes above the panel. */
+@media ((max-width: 46rem) and (orientation: portrait)), (width < 35rem) {
   :root { --margin: 0.85rem }
 
-  .workshop { grid-template: "title" auto "stage" min(104vw, 48dvh) "panel" minmax(0, 1fr) / 100% }
+  .workshop { grid-template: "title" auto "stage" clamp(12rem, 48dvh, 104vw) "panel" minmax(0, 1fr) / 100% }
   .workshop > header { padding-block: 0.5rem }
   .recipes { display: flex; justify-content: space-between; gap: 0 }
   .recipe { justify-items: center; font-size: 0.66rem }
   .recipe .swatch { width: 10vw }
 }
 
-@media ((max-width: 46rem) and (orientation: portrait)), (max-height: 32rem) {
+/* The samples don't fit in one row beside a scroll bar. */
+@media (width < 22rem) {
+  .recipes { display: grid; row-gap: 0.3rem }
+}
+
+/* Under the cloth, the panel has too little height to scroll in, so the whole page does. */
+@media (width < 35rem) and (max-height: 25rem) {
+  .workshop { height: auto; min-height: 100dvh }
+  .panel > footer { position: static }
+  .panel > .peek { flex-basis: 12rem }
+}
+
+@media ((max-width: 46rem) and (orientation: portrait)), (max-width: 42rem), (max-height: 32rem) {
   h1 { font-size: 1.35rem }
   .workshop > header p { display: none }
   .panel { gap: 0.45rem; padding-top: 0.6rem }
@@ -190,4 +203,9 @@ dialog.shelf { width: min(46rem, 94vw); max-width: none; background: var(--paper
   .hint { inset: auto 0.5rem 0.4rem; padding: 0.3rem 0.8rem; font-size: 0.8rem }
   .cloth-buttons { inset: 0.4rem 0.4rem auto }
   .cloth-buttons button { min-height: 1.9rem; font-size: 0.8rem }
+}
+
+/* On a small stage, the keys' help would cover the cloth's middle. */
+@container (max-width: 19rem) or (max-height: 22rem) {
+  #key-help { inset: 2.5rem 0.5rem auto; padding: 0.3rem 0.8rem; font-size: 0.8rem }
 }
