@@ -9,6 +9,7 @@ It's written in Stet, whose pages are experimental. It has only been tried in Ch
     stet run --watch    # serves it at http://127.0.0.1:8080
     stet prove          # proves the claims
     stet test           # runs the tests, some of them in Chromium
+    stet test --scripts # also runs those in test/, which take the page's canvases away
 
 ## How to use it
 
@@ -65,6 +66,7 @@ A few things that you may run into:
 - If two tabs dye the same cloth, the shelf keeps both results. If you throw away the cloth that's out, it
   stays out, and stays off the shelf unless it goes into the vat again, which "Put it back" does too. One
   that another tab has in the vat just then is still shelved by that tab.
+- If the browser's graphics restart, each picture is drawn again as soon as the browser gives its canvas back.
 
 ### Skip the wait
 

@@ -17,7 +17,7 @@ if (gpu.featureStatus["2d_canvas"] !== "enabled") skip("This Chromium has no acc
 
 await page.press("Moons");
 await until("Moons is tied", async () => (await page.tally()) === "3 moves, 9 layers thick");
-const before = await page.settledPictures(9);
+const before = await page.settledPictures("canvas", 9);
 
 await page.toBrowser("Browser.crashGpuProcess");
 await until("the canvases are restored", () =>
@@ -25,6 +25,6 @@ await until("the canvases are restored", () =>
 );
 
 await sleep(1500);
-assert.deepEqual(await page.pictures(), before, "every picture looks as it did");
+assert.deepEqual(await page.pictures("canvas"), before, "every picture looks as it did");
 assert.equal(await page.tally(), "3 moves, 9 layers thick");
 process.exit(0);

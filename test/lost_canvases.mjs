@@ -18,8 +18,8 @@ const page = await openPage(() => {
 
 // All of them are lost together. They're restored one at a time, in the order that they were made
 // and then in the opposite one, and one that's still lost keeps nothing that's drawn on it.
-async function expectPicturesBack(where, count) {
-  const before = await page.settledPictures(count);
+async function expectPicturesBack(where, selector, count) {
+  const before = await page.settledPictures(selector, count);
   for (const isReversed of [false, true]) {
     await page.run(async (isReversed) => {
       const lost = isReversed ? pens.toReversed() : [...pens];
@@ -31,19 +31,20 @@ async function expectPicturesBack(where, count) {
       }
     }, isReversed);
 
-    assert.deepEqual(await page.pictures(), before, `every picture is back ${where}`);
+    assert.deepEqual(await page.pictures(selector), before, `every picture is back ${where}`);
   }
 }
 
 await page.press("Moons");
 await until("Moons is tied", async () => (await page.tally()) === "3 moves, 9 layers thick");
-await expectPicturesBack("on the table", 9);
+await expectPicturesBack("on the table", "canvas", 9);
 
 for (const label of ["New cloth", "Dip it in the vat", "Peek inside", "Lift it out", "Skip the wait"]) {
   await page.press(label);
 }
 
-await expectPicturesBack("at the vat", 2);
+// The drips never let the stage come to rest.
+await expectPicturesBack("in the peek", ".peek canvas", 1);
 await page.press("Shelf (1)");
-await expectPicturesBack("on the shelf", 3);
+await expectPicturesBack("on the shelf", ".shelf canvas", 1);
 process.exit(0);

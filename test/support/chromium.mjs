@@ -70,7 +70,7 @@ export async function until(what, condition) {
   }
 }
 
-// Opens the page with reduced motion, so that every scene comes to rest. `prepare` runs in the page
+// Opens the page with reduced motion, so that nothing sways. `prepare` runs in the page
 // before its own script does.
 export async function openPage(prepare, flags = []) {
   const url = await serve();
@@ -96,21 +96,21 @@ export async function openPage(prepare, flags = []) {
       }, label),
     );
 
-  // A hash of each canvas on the page, once it has had time to draw.
-  const pictures = () =>
-    run(async () => {
+  // A hash of each canvas that matches, once the page has had time to draw.
+  const pictures = (selector) =>
+    run(async (selector) => {
       for (let frame = 0; frame < 3; frame++) await new Promise(requestAnimationFrame);
-      return [...document.querySelectorAll("canvas")].map((canvas) =>
+      return [...document.querySelectorAll(selector)].map((canvas) =>
         [...canvas.toDataURL()].reduce((hash, letter) => (hash * 31 + letter.charCodeAt(0)) | 0, 0),
       );
-    });
+    }, selector);
 
-  async function settledPictures(count) {
+  async function settledPictures(selector, count) {
     let last = [];
     await until(`${count} pictures have settled`, async () => {
       const before = last;
       await sleep(1000);
-      last = await pictures();
+      last = await pictures(selector);
       return last.length === count && `${last}` === `${before}`;
     });
 

@@ -22,7 +22,15 @@ pub type Easel {
   place: Place = :table,
 }
 
-pub fn Easel.new(pen: Pen) -> Easel { Easel { pen, painter: new_painter(), cloth: spare_pen() } }
+pub fn Easel.new(pen: Pen) -> Easel {
+  cloth = spare_pen()
+
+  // After its graphics restart, the browser gives each canvas back blank, in any order. A stage of
+  // the wrong size is fitted and drawn afresh at the next frame.
+  for canvas in [pen.canvas, cloth.canvas] { canvas.on_contextrestored(_ => pen.canvas.width = 0) }
+
+  Easel { pen, painter: new_painter(), cloth }
+}
 
 pub fn Easel.show(edit self, scene: Scene, studio: Studio) {
   is_resized = fit(@pen.canvas)
