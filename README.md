@@ -41,12 +41,14 @@ A few things that you may run into:
   On the line, every patch shows its own.
 - Where blue meets green, the picture rounds off the edge over a few patches. The dye itself doesn't move, and
   the peek shows it patch by patch.
-- A band goes right across the cloth, however short the stroke. On a pinched tuft that shows, it holds
-  only the tuft and any cloth that lies over it there.
+- A band goes right across the cloth, however short the stroke, unless it goes around a pinched tuft. Then it holds
+  only the tuft and any cloth that lies over it there. The middle of the stroke decides which: the band goes around
+  a tuft that shows on the stroke's line within 8 patches of that middle, whether or not the stroke touches it.
 - A patch holds one dip's worth of green at most, so a dip darkens it only as far as the last has turned.
   "Dip it again" waits until the gauge reads 90%, and then takes the focus if no other control has it.
 - "Put it back" never waits. Below 90% it carries on the same dip, with its number and its squeezes, and from
-  90% it starts a new one. The gauge starts from 0 at each lifting.
+  90% it starts a new one. The gauge starts from 0 at each lifting. So a wad that's put back below 90% can
+  gather several dips' blue in one.
 - "Tie it a new way" and "Dip it in the vat" don't wait. So a cloth that's taken down and dipped while it's
   still green counts a new dip, which may add very little blue.
 - If a cloth is lifted with no wet dye in it, the panel says "No dye got in. Leave some cloth unclamped." in
@@ -60,12 +62,14 @@ A few things that you may run into:
 - A cloth goes on the shelf, in this browser, when it's lifted, when the air has turned all that it can while
   it drips, when it has all turned, and when you change to another. The shelf keeps no folds, so the browser
   asks before you leave a cloth that's tied on the table or is in the vat.
+- A cloth doesn't turn on the shelf, and "Dye it again" lets it finish.
 - If several tabs only let the same cloth turn, the shelf keeps one copy, with each patch as blue as it is in
   the bluest of them. If two save within a moment of each other, the later writes over the earlier, whose tab
   then puts its blue back, or throws the copy away again. So that tab has to stay open for that moment.
 - If two tabs dye the same cloth, the shelf keeps both results. If you throw away the cloth that's out, it
   stays out, and stays off the shelf unless it goes into the vat again, which "Put it back" does too. One
   that another tab has in the vat just then is still shelved by that tab.
+- Throwing away the copy of a cloth that's in the vat throws away that dip too.
 - If the browser's graphics restart, each picture is drawn again as soon as the browser gives its canvas back.
 
 ### Skip the wait
