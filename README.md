@@ -199,11 +199,22 @@ changes nothing, are only tested, for every button at the table.
 them. It's proved that they land in the order that the move gives, and that each keeps its own layers in order,
 or in reverse where it's flipped.
 
+**Letting a cloth turn never takes blue out of its copy on the shelf, and neither makes nor loses dye there.** It's
+proved that, when a cloth's dye is merged into its copy's, no patch of the copy loses blue or changes its amount of
+dye, and that a patch with the same amount in both ends up as blue as the bluer. It's proved too that a dripping
+cloth counts as finished just when the air can reach no green. That it's shelved then, that a save goes through
+that merge, the packing of the dye, and the mending of two saves that cross, are only tested.
+
+**The words fit the cloth.** It's proved that the sentences chosen for a dripping cloth say "is turning" just when
+the air can reach some green, and "still green" just when there's some that it can't. It's proved too that, with a
+waterline, a shaping tool's own hint is never chosen. The rest of the wording, and that the page shows it, are only
+tested.
+
 ### Where the proofs stop
 
-They're about the rules (`Studio` and what it calls), and not the buttons or the drawing. They follow one cloth
-until it's changed for another, and the compiler checks that only "New cloth" and the shelf do that. They say
-nothing of a step that crashes. These are **only tested:**
+They're about the rules (`Studio` and what it calls), the shelf's merge and the choice of words, and not the
+buttons or the drawing. They follow one cloth until it's changed for another, and the compiler checks that only
+"New cloth" and the shelf do that. They say nothing of a step that crashes. These are **only tested:**
 
 - **Which cells a patch covers, and that no contact is missed.** After any kind of shaping, the contacts
   and the outside are compared with a search of every patch, and with the cloth as an unbroken surface,
@@ -225,6 +236,8 @@ nothing of a step that crashes. These are **only tested:**
   leaves the older copy, a reload asks first or keeps the dye, and a cloth that's thrown away stays off.
 - That the controls call the right method of the studio, and don't replace it. Page tests read back the
   figures and the canvas's pixels.
+- That nothing covers the cloth's middle, the title or a control, in 19 sizes of window, and that the pictures
+  come back after the graphics restart.
 - **The picture.** At least 90% of the cloth that the rules have on top is drawn on top, in the samples and
   a twice-twisted wad. Much covered cloth is drawn beside it, which is most of that wad's face. It's proved
   that the dye chosen for such a patch at the vat is an outer patch's, or its own if it's clamped, and
@@ -235,7 +248,7 @@ The bubbles, the ripples and the scenery were only looked at.
 
 ## The code
 
-It's all in site/src.
+It's all in site/src, apart from the scripts in test/.
 
 | Where | What |
 |-|-|

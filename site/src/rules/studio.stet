@@ -249,6 +249,12 @@ pub fn Studio.is_resting(self) -> Bool { (@is_in_hand() or @phase == :hanging) a
 
 // Whether the air has turned all of the cloth, or all that it can reach of one that's dripping.
 pub fn Studio.has_finished_turning(self) -> Bool {
+  claim if @phase == :lifted {
+    result == every patch, contact in @cloth.bundle.contacts {
+      not contact.is_exposed() or @cloth.dyes[patch].green == 0
+    }
+  }
+
   @is_resting() or (@phase == :lifted and not @cloth.has_exposed_green())
 }
 
