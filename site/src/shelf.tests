@@ -72,6 +72,9 @@ test "each patch is shelved as blue as it is in the bluer of two tabs" {
   tab = open_slow_workshop()
   theirs = partly_turned(3)
   results = [wet_cloth(), theirs].map(meanwhile => {
+    // Otherwise the tab would put back the blue that it gave the cloth the last time.
+    tab.reload()
+    wait(500ms)
     store(tab, wet_cloth())
     take_out_newest(tab)
     wait(800ms)
