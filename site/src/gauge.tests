@@ -1,7 +1,7 @@
 import test_tabs { BrowserTab, becomes_true, css, wait }
 import ./helpers {
-  color, is_all_blue, is_blue, is_green, is_white, on_flat, open_slow_workshop, percent,
-  percent_under, stage, tally, use_tool,
+  color, dips_on_shelf, follow, is_all_blue, is_blue, is_green, is_white, on_flat,
+  open_slow_workshop, percent, percent_under, stage, tally, use_tool,
 }
 
 with test_tabs
@@ -167,4 +167,24 @@ test "both panels fit with the button, on a laptop and on a phone" {
   expect tab.is_visible(skip) and fits(tab, height)
   tab.click(skip)
   expect percent(tab) == 100 and fits(tab, height)
+}
+
+test "Moons that's put back below 90% gathers two dips' blue in one dip" {
+  set_time_limit(180s)
+  (is_put_back, shade) = each((true, "Ai"), (false, "Hanada"))
+  tab = open_slow_workshop()
+  follow(tab, "Moons")
+  soak_and_lift(tab)
+  tab.click(skip)
+  expect percent(tab) == 53
+  if is_put_back {
+    tab.click("Put it back")
+    expect tally(tab) == "Dip 1, 0 squeezes"
+    wait(5s)
+    tab.click("Lift it out")
+    expect percent(tab) == 0
+  }
+
+  for button in ["Shake it open", skip] { tab.click(button) }
+  expect deepest(tab) == [shade] and tally(tab) == "After 1 dip" and dips_on_shelf(tab) == ["1 dip"]
 }

@@ -1,7 +1,7 @@
 import test_tabs { BrowserTab, becomes_true, css, wait }
 import ./helpers {
-  color, dye_and_open, hint, hold, is_blue, is_green, is_white, open_calm_workshop, percent, stage,
-  tally, use_tool,
+  color, dip_and_lift, open_slow_workshop, dye_and_open, hint, hold, is_blue, is_green, is_white,
+  open_calm_workshop, percent, stage, tally, use_tool,
 }
 
 with test_tabs
@@ -215,4 +215,16 @@ test "out of the vat, the page speaks of turning just when there was wet dye to 
     tab.click("Tie it a new way")
     wait(12s)
   }
+}
+
+test "a cloth that took no dye hangs with no shade marked, and the hint says to tie it a new way" {
+  set_time_limit(120s)
+  tab = open_slow_workshop()
+  use_tool(tab, "Square", (0.0, 0.0), (300.0, 300.0))
+  dip_and_lift(tab)
+  tab.click("Shake it open")
+  expect becomes_true(1s, () => tab.is_enabled("Tie it a new way"))
+  expect tab.texts(css(".panel h2")) == ["In the air"] and tally(tab) == "After 1 dip"
+  expect hint(tab) == "Tie it a new way, so that the dye can get in."
+  expect tab.count(css(".shades li")) == 5 and tab.count(css(".shades [aria-current=true]")) == 0
 }

@@ -1,7 +1,7 @@
 // These put a cloth in storage under a known key, so that they can read back every patch of it.
 import json
 import random
-import test_tabs { BrowserTab, wait }
+import test_tabs { BrowserTab, TestColor, css, wait }
 import ./helpers { dips_on_shelf, open_slow_workshop, take_out_newest }
 import ./rules/dye { Dye }
 import ./rules/grid { patch_count }
@@ -124,4 +124,39 @@ test "nor does it bring back a copy that was thrown away, or replaced by a new d
   store(tab, partly_turned(3))
   expect tab.stored_file(key)?.name is none
   expect dips_on_shelf(tab).join(", ") == if is_dipped { "3 dips" } else { "" }
+}
+
+test "a cloth whose dye is cut short can't be read, and can only be thrown away" {
+  set_time_limit(120s)
+  tab = open_slow_workshop()
+  whole = Kept.of(wet_cloth(), 2, Moment.epoch())
+  tab.store_file(key, json.encode(Kept { ..whole, dyes: whole.dyes[..4000] }).bytes)
+  wait(200ms)
+  tab.click("Shelf (1)")
+  expect tab.texts(css(".shelf li p")) == ["This one can't be read."]
+  expect tab.count(css(".shelf li button")) == 1
+
+  for button in ["Throw it away", "Throw away"] { tab.click(button) }
+  expect tab.texts(css(".shelf p"))
+    == ["There's nothing here yet. Each cloth that you dye is kept here, in this browser."]
+}
+
+// Putting the other tab's blue back makes a picture that neither tab has saved before.
+test "an open shelf shows a copy that's mended after a crossed save" {
+  set_time_limit(120s)
+  tab = open_slow_workshop()
+  store(tab, wet_cloth())
+  take_out_newest(tab)
+  wait(800ms)
+  for button in ["New cloth", "Shelf (1)"] { tab.click(button) }
+  before = swatch_colors(tab)
+  store(tab, partly_turned(3))
+  mended = swatch_colors(tab)
+  for button in ["Close", "Shelf (1)"] { tab.click(button) }
+  expect mended != before and mended == swatch_colors(tab)
+}
+
+fn swatch_colors(tab: BrowserTab) -> List<TestColor> {
+  wait(1s)
+  List.filled_by(9, i => tab.color_at(css(".shelf canvas"), 50.0 + F64(i), 50.0))
 }

@@ -1,8 +1,9 @@
 import fnv
 import test_tabs { BrowserTab, becomes_true, css, wait }
 import ./helpers {
-  color, dip_and_lift, dips_on_shelf, dye_and_open, follow, is_all_blue, is_blue, is_white,
-  open_calm_workshop, open_shelf, open_slow_workshop, percent, take_out_newest, tally, use_tool,
+  color, dip_and_lift, dips_on_shelf, dye_and_open, follow, is_all_blue, is_blue, is_green,
+  is_white, open_calm_workshop, open_shelf, open_slow_workshop, percent, take_out_newest, tally,
+  use_tool,
 }
 
 with test_tabs
@@ -384,4 +385,19 @@ test "a wad that's dripping in one tab doesn't undo the blue that it got in anot
   dip_and_lift(first)
   for button in ["Shake it open", "Skip the wait"] { first.click(button) }
   expect percent(first) == 100 and newest_picture(first) == blue
+}
+
+test "a cloth doesn't turn on the shelf, and finishes once it's taken out" {
+  set_time_limit(180s)
+  tab = open_slow_workshop()
+  dip_and_lift(tab)
+  tab.click("New cloth")
+  wait(60s)
+  open_shelf(tab)
+  expect is_green(tab.color_at(css(".shelf canvas"), 50.0, 50.0))
+
+  tab.click("Dye it again")
+  wait(25s)
+  open_shelf(tab)
+  expect tab.texts(css(".shelf li p")) == ["1 dip"] and is_all_blue(tab, css(".shelf canvas"))
 }

@@ -1,7 +1,8 @@
 import math { pi }
 import test_tabs { BrowserTab, TestColor, css, wait }
 import ./helpers {
-  color, hint, hold, is_green, open_calm_workshop, open_workshop, percent, point, tally, use_tool,
+  color, hint, hold, is_green, on_flat, open_slow_workshop, open_calm_workshop, open_workshop,
+  percent, point, tally, use_tool,
 }
 
 with test_tabs
@@ -184,4 +185,23 @@ test "Whirlpool's face stays blue between its bands while they come off" {
     wait(500ms)
     expect wedges.count(at => has_blue_hue(color(tab, at))) == 24
   }
+}
+
+test "a twist has to start on the cloth, and a 21st move is refused until one is undone" {
+  set_time_limit(180s)
+  tab = open_slow_workshop()
+  use_tool(tab, "Twist", on_flat(-20.0, 63.5), on_flat(63.5, 63.5))
+  expect hint(tab) == "Start on the cloth itself, and drag from there."
+  expect tally(tab) == "Lying flat"
+
+  for band in 0..21 {
+    across = 13.5 + F64(band) * 5.0
+    use_tool(tab, "Band", on_flat(across, 50.0), on_flat(across, 77.0))
+  }
+
+  expect hint(tab) == "20 moves are all that this cloth will take. Undo one, or dip it."
+  expect tally(tab) == "20 moves, 1 layer thick"
+  tab.click("Undo")
+  expect tally(tab) == "19 moves, 1 layer thick"
+  expect hint(tab) == "Drag across the cloth to tie a tight band. No dye gets under it."
 }

@@ -93,3 +93,21 @@ test "a band around a tuft that's half covered holds what covers it, and doesn't
 
   expect covering.min() == full_grip
 }
+
+test "the middle of a stroke decides whether a band goes around a tuft, and not what it crosses" {
+  pile = tufted()
+  downs = pile.spots
+    .filter(spot => spot.tuft != 0 and (spot.at.x - 74.0).abs() < 0.5)
+    .map(spot => spot.at.y.round())
+  expect downs.min() == 60.0 and downs.max() == 68.0
+
+  for (from, to, count, is_around) in [
+    (72.0, 76.0, 332, true),
+    (20.0, 108.0, 332, true),
+    (56.0, 104.0, 731, false),
+  ] {
+    grips = grips_of_band(pile, point(74.0, from), point(74.0, to), true)
+    clamped = List.filled_by(patch_count, patch => patch).filter(patch => grips[patch] == full_grip)
+    expect clamped.size == count and clamped.all(patch => pile.spots[patch].tuft != 0) == is_around
+  }
+}
