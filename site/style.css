@@ -142,10 +142,10 @@ h2 { font: 500 1.45rem var(--font-heading); color: var(--indigo) }
 
 .swatch { display: block; width: 100%; aspect-ratio: 1; border-radius: 0.3rem; box-shadow: 0 1px 4px rgb(30 25 10 / 0.3) }
 
-.recipes { display: grid; grid-template-columns: repeat(4, 1fr); gap: 0.5rem 0.6rem }
-.recipe { display: grid; grid-template-columns: 100%; gap: 0.2rem; padding: 0; font-size: 0.78rem; text-align: center; color: var(--indigo) }
-.recipe .swatch { transition: rotate 0.15s, scale 0.15s }
-.recipe:hover .swatch { rotate: -2deg; scale: 1.04 }
+.samples { display: grid; grid-template-columns: repeat(4, 1fr); gap: 0.5rem 0.6rem }
+.sample { display: grid; grid-template-columns: 100%; gap: 0.2rem; padding: 0; font-size: 0.78rem; text-align: center; color: var(--indigo) }
+.sample .swatch { transition: rotate 0.15s, scale 0.15s }
+.sample:hover .swatch { rotate: -2deg; scale: 1.04 }
 
 .panel > .peek { flex: 0 1 20rem; min-height: 6rem; container-type: size }
 .peek .swatch { width: 100cqmin }
@@ -171,14 +171,14 @@ dialog.shelf { width: min(46rem, 94vw); max-width: none; background: var(--paper
 
   .workshop { grid-template: "title" auto "stage" clamp(12rem, 48dvh, 104vw) "panel" minmax(0, 1fr) / 100% }
   .workshop > header { padding-block: 0.5rem }
-  .recipes { display: flex; justify-content: space-between; gap: 0 }
-  .recipe { justify-items: center; font-size: 0.66rem }
-  .recipe .swatch { width: 10vw }
+  .samples { display: flex; justify-content: space-between; gap: 0 }
+  .sample { justify-items: center; font-size: 0.66rem }
+  .sample .swatch { width: 10vw }
 }
 
 /* The samples don't fit in one row beside a scroll bar. */
 @media (width < 22rem) {
-  .recipes { display: grid; row-gap: 0.3rem }
+  .samples { display: grid; row-gap: 0.3rem }
 }
 
 /* Under the cloth, the panel has too little height to scroll in, so the whole page does. */
@@ -192,7 +192,7 @@ dialog.shelf { width: min(46rem, 94vw); max-width: none; background: var(--paper
   h1 { font-size: 1.35rem }
   .workshop > header p { display: none }
   .panel { gap: 0.45rem; padding-top: 0.6rem }
-  .panel:has(.recipes) { gap: 0.3rem; padding-top: 0.4rem }
+  .panel:has(.samples) { gap: 0.3rem; padding-top: 0.4rem }
   .panel legend { margin-bottom: 0.2rem }
   .panel h2 { margin: 0 }
   .panel .lore { display: none }

@@ -78,7 +78,7 @@ test "a second finger is ignored, and a canceled touch makes no move" {
   expect tally(tab) == "1 move, 2 layers thick"
 }
 
-test "a recipe ties itself, and keeps the hand off until it's done" {
+test "a sample ties itself, and keeps the hand off until it's done" {
   set_time_limit(120s)
   tab = open_workshop()
   tab.click("Moons")

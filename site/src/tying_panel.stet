@@ -3,19 +3,19 @@ import icons { Drawing, Icon }
 import worker
 import ./rules/dye { Dye }
 import ./rules/moves { Tool }
-import ./rules/recipes { Recipe }
+import ./rules/samples { Sample }
 import ./swatch { Swatch }
 import ./waterline_row { WaterlineRow }
 import ./words { tool_name }
 import ./workshop
 
-var samples = Map<Recipe, List<Dye>>()
+var swatches = Map<Sample, List<Dye>>()
 
-// The samples are really dyed, which takes a moment, so it's done off the page's own thread.
-task dye_samples {
-  for recipe in Recipe.all {
-    sample = await worker.run(() => recipe.sample()) else continue
-    @samples[recipe] = sample
+// The swatches are really dyed, which takes a moment, so it's done off the page's own thread.
+task dye_swatches {
+  for sample in Sample.all {
+    swatch = await worker.run(() => sample.swatch()) else continue
+    @swatches[sample] = swatch
   }
 }
 
@@ -41,7 +41,7 @@ pub view TyingPanel() {
     is_pressed={workshop.picked == :waterline}
     on.press={workshop.pick_up(:waterline)}
   />
-  <Recipes/>
+  <Samples/>
   <footer>
     <button class="primary" on.click={workshop.dip()}>
       <Icon name={icons.droplet}/>"Dip it in the vat"
@@ -67,18 +67,18 @@ view Tools(legend: Str, tools: [Tool]) {
   </fieldset>
 }
 
-view Recipes() {
+view Samples() {
   <fieldset>
     <legend>"Or have it tied for you"</legend>
-    <div class="recipes">
-      for recipe in Recipe.all {
-        <button class="plain recipe" on.click={workshop.follow(recipe)}>
-          if @samples.get(recipe) is some(sample) {
-            <Swatch dyes={sample}/>
+    <div class="samples">
+      for sample in Sample.all {
+        <button class="plain sample" on.click={workshop.follow(sample)}>
+          if @swatches.get(sample) is some(dyes) {
+            <Swatch dyes={dyes}/>
           } else {
             <span class="swatch"></span>
           }
-          {recipe.title}
+          {sample.title}
         </button>
       }
     </div>

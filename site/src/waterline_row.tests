@@ -141,9 +141,9 @@ test "Dawn and Flowers set their own lines, and another sample leaves none" {
   wait(2s)
   expect tally(tab) == "3 moves, 32 layers thick" and percent_under(tab) is none
 
-  expect becomes_true(30s, () => tab.count(css(".recipe canvas")) == 8)
+  expect becomes_true(30s, () => tab.count(css(".sample canvas")) == 8)
   for (place, dyed, bare) in [(7, (0.5, 0.95), (0.5, 0.05)), (8, (0.75, 0.75), (0.5, 0.5))] {
-    swatch = css(".recipe:nth-child({place}) canvas")
+    swatch = css(".sample:nth-child({place}) canvas")
     size = tab.bounding_box(swatch).width
     expect is_blue(tab.color_at(swatch, size * dyed.0, size * dyed.1))
     expect is_white(tab.color_at(swatch, size * bare.0, size * bare.1))
@@ -158,7 +158,7 @@ test "the table's whole panel fits, on a laptop and on a phone" {
   expect percent_under(tab) == 100
   for (width, height) in [(1168, 760), (390, 800)] {
     tab.resize(width, height)
-    (samples, footer) = (tab.bounding_box(css(".recipes")), tab.bounding_box(css(".panel footer")))
+    (samples, footer) = (tab.bounding_box(css(".samples")), tab.bounding_box(css(".panel footer")))
     expect samples.y + samples.height <= footer.y and footer.y + footer.height <= F64(height)
     expect not tab.overflows_horizontally(css("html"))
       and not tab.overflows_horizontally(css(".panel"))

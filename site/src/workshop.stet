@@ -5,7 +5,7 @@ import ./rules/cloth { Cloth }
 import ./rules/dye { Dye }
 import ./rules/kept { Kept }
 import ./rules/point { Point }
-import ./rules/recipes { Recipe }
+import ./rules/samples { Sample }
 import ./rules/stroke { Purpose, move_of, waterline_of }
 import ./rules/studio { Studio, moment }
 import ./shelf
@@ -141,11 +141,11 @@ fn may_untie() -> Bool {
   await dialog.confirm("Undo your tying?", accept: "Untie it", is_destructive: true)
 }
 
-pub action follow(recipe: Recipe) {
+pub action follow(sample: Sample) {
   skip if running
 
   if await may_untie() {
-    @studio.follow(recipe.moves(), waterline: recipe.waterline())
+    @studio.follow(sample.moves(), waterline: sample.waterline())
   }
 }
 

@@ -2,7 +2,7 @@ import ../rules/cloth { Cloth }
 import ../rules/dye { Dye }
 import ../rules/grid { patch_at, patch_count }
 import ../rules/moves { Tool }
-import ../rules/recipes { Recipe }
+import ../rules/samples { Sample }
 
 // This makes four leaves, each 32 columns wide.
 const four_pleats = Move { tool: :pleat, from: Point { x: -0.5 }, to: Point { x: 31.5 } }
@@ -76,7 +76,7 @@ fn expect_gradual_opening(moves: [Move]) {
 
 test "a sample's face holds until the cloth moves, and then goes by steps to its own dye" {
   set_time_limit(120s)
-  expect_gradual_opening(each(Recipe.all).moves())
+  expect_gradual_opening(each(Sample.all).moves())
 }
 
 data Grab { tool: Tool, patch: u16, x: i8, y: i8 }
@@ -100,7 +100,7 @@ test "and of one that has all 20 moves" {
     Move { tool: :fold, from, to }
   })
 
-  moves = Recipe.whirlpool.moves()
+  moves = Sample.whirlpool.moves()
   expect_gradual_opening(moves[..1] + turnovers + moves[1..])
 }
 

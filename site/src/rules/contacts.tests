@@ -2,7 +2,7 @@
 import ./grid { patch_at, side }
 import ./moves { Move, Tool }
 import ./point { Point }
-import ./recipes { Recipe }
+import ./samples { Sample }
 
 // Half of a square of the weave.
 data Triangle { corners: [Point; 3] }
@@ -90,7 +90,7 @@ fn faults_in(layout: Layout) -> (Int, Int) {
 
 test "in a sample, no contact passes through a layer, and no buried patch is outside" {
   var layout = Layout.flat()
-  for move in each(Recipe.all).moves() { layout = layout.after(move) }
+  for move in each(Sample.all).moves() { layout = layout.after(move) }
   expect faults_in(layout) == (0, 0)
 }
 

@@ -26,6 +26,11 @@ pub table Tool | is_binding: Bool {
 
 pub data Move { tool: Tool, from: Point, to: Point }
 
+// Each place is (across, down).
+pub fn Move.new(tool: Tool, from: (F64, F64), to: (F64, F64)) -> Move {
+  Move { tool, from: Point { x: from.0, y: from.1 }, to: Point { x: to.0, y: to.1 } }
+}
+
 pub type Refusal = misses | no_hold | is_bound | is_full | too_thick | too_narrow | none_under
 
 // The shape that some moves have left the cloth in.

@@ -3,7 +3,7 @@ import ./dye { Dye }
 import ./grid { patch_at }
 import ./moves { Tool }
 import ./point { Point }
-import ./recipes { Recipe }
+import ./samples { Sample }
 import ./shades { deepest_shade }
 import ./stroke { waterline_of }
 
@@ -91,36 +91,36 @@ test "each step is taken only in its turn" {
   expect (studio.phase, studio.dips, studio.squeezes) == (Phase.soaking, 1, 255)
 }
 
-test "a recipe replaces whatever was tied, and is then dipped if that was asked for" {
-  for recipe in Recipe.all {
+test "a sample replaces whatever was tied, and is then dipped if that was asked for" {
+  for sample in Sample.all {
     var studio = Studio()
     studio.tie(four_pleats)
-    studio.follow(recipe.moves(), waterline: recipe.waterline())
+    studio.follow(sample.moves(), waterline: sample.waterline())
 
     // Dawn has no moves to wait for.
-    if recipe != :dawn { studio.tie(four_pleats) }
+    if sample != :dawn { studio.tie(four_pleats) }
     studio.dip()
-    expect studio.phase == if recipe == :dawn { Phase.soaking } else { Phase.tying }
+    expect studio.phase == if sample == :dawn { Phase.soaking } else { Phase.tying }
     expect not studio.is_resting()
     studio.wait(30)
     expect (studio.phase, studio.dips) == (Phase.soaking, 1)
-    expect studio.cloth.bundle.moves == recipe.moves()
-    expect studio.cloth.waterline == recipe.waterline()
+    expect studio.cloth.bundle.moves == sample.moves()
+    expect studio.cloth.waterline == sample.waterline()
   }
 }
 
-test "undoing stops a recipe, and the dip that was to follow it" {
+test "undoing stops a sample, and the dip that was to follow it" {
   var studio = Studio()
-  studio.follow(Recipe.spiderweb.moves())
+  studio.follow(Sample.spiderweb.moves())
   studio.dip()
   studio.wait(6)
   studio.undo()
   studio.wait(30)
-  expect studio.is_in_hand() and studio.cloth.bundle.moves == Recipe.spiderweb.moves()[..1]
+  expect studio.is_in_hand() and studio.cloth.bundle.moves == Sample.spiderweb.moves()[..1]
 }
 
 test "dipping again the same way doubles the blue in every patch" {
-  var studio = lifted(Recipe.moons.moves(), 0)
+  var studio = lifted(Sample.moons.moves(), 0)
   studio.shake_open()
   studio.wait(300)
   once = copy studio.cloth.dyes
@@ -146,7 +146,7 @@ test "undoing an open cloth, or changing its plan, leaves its dye alone" {
   studio.start_on(Cloth.dyed(dyes), 1)
   studio.undo()
   studio.tie(four_pleats)
-  studio.follow(Recipe.moons.moves())
+  studio.follow(Sample.moons.moves())
   studio.dip()
   studio.undo()
   expect studio.cloth.is_open() and studio.cloth.dyes == dyes
@@ -198,7 +198,7 @@ test "only the moves that a hand made, and that are still there, are counted" (s
 }
 
 test "the moves that Dip it again makes weren't made by hand" {
-  var studio = lifted(Recipe.moons.moves(), 0)
+  var studio = lifted(Sample.moons.moves(), 0)
   studio.shake_open()
   studio.wait(200)
   studio.dip_again()
@@ -213,16 +213,16 @@ fn Studio.dye_hash(self) -> Int {
 // These hashes are of every patch's dye, and were taken before there were waterlines.
 test "with no waterline, a sample has the dye that it always had, as it opens and at the end" {
   set_time_limit(120s)
-  (recipe, opening, turned) = each(
-    (Recipe.clouds, 660_120_305, 3_364_464_555),
-    (Recipe.spiderweb, 4_284_808_424, 285_715_793),
-    (Recipe.stars, 1_980_672_012, 3_142_230_259),
-    (Recipe.moons, 3_622_611_168, 1_091_075_509),
-    (Recipe.whirlpool, 1_548_131_836, 12_538_689),
-    (Recipe.rings, 3_452_523_118, 2_022_268_725),
+  (sample, opening, turned) = each(
+    (Sample.clouds, 660_120_305, 3_364_464_555),
+    (Sample.spiderweb, 4_284_808_424, 285_715_793),
+    (Sample.stars, 1_980_672_012, 3_142_230_259),
+    (Sample.moons, 3_622_611_168, 1_091_075_509),
+    (Sample.whirlpool, 1_548_131_836, 12_538_689),
+    (Sample.rings, 3_452_523_118, 2_022_268_725),
   )
 
-  var studio = lifted(recipe.moves(), 0)
+  var studio = lifted(sample.moves(), 0)
   studio.wait(200)
   studio.shake_open()
   studio.wait(10)
@@ -428,9 +428,9 @@ test "Flowers is Stars with one corner under, and comes out as its swatch does" 
   set_time_limit(120s)
   var studio = Studio()
   if each(true, false) {
-    studio.follow(Recipe.flowers.moves(), waterline: Recipe.flowers.waterline())
+    studio.follow(Sample.flowers.moves(), waterline: Sample.flowers.waterline())
   } else {
-    for next in Recipe.stars.moves() { studio.tie(next) }
+    for next in Sample.stars.moves() { studio.tie(next) }
     studio.drag_waterline((90.0, 63.5), (80.0, 63.5))
   }
 
@@ -440,19 +440,19 @@ test "Flowers is Stars with one corner under, and comes out as its swatch does" 
   for _ in 0..3 { studio.squeeze() }
   studio.wait(30)
   studio.open_and_turn()
-  expect studio.cloth.dyes == Recipe.flowers.sample()
+  expect studio.cloth.dyes == Sample.flowers.swatch()
 }
 
 // These hashes were taken before there was any way to skip the wait.
 test "left to itself, a cloth turns as it always did, at the vat, on the line and on the table" {
   set_time_limit(120s)
-  (recipe, dripping, flapped, taken_down) = each(
-    (Recipe.moons, 2_690_884_967, 281_049_101, 4_015_465_052),
-    (Recipe.dawn, 636_467_971, 421_754_541, 3_181_372_826),
-    (Recipe.flowers, 3_683_230_450, 285_567_622, 2_781_019_024),
+  (sample, dripping, flapped, taken_down) = each(
+    (Sample.moons, 2_690_884_967, 281_049_101, 4_015_465_052),
+    (Sample.dawn, 636_467_971, 421_754_541, 3_181_372_826),
+    (Sample.flowers, 3_683_230_450, 285_567_622, 2_781_019_024),
   )
 
-  var studio = lifted_sample(recipe)
+  var studio = lifted_sample(sample)
   studio.wait(30)
   expect studio.dye_hash() == dripping
   studio.shake_open()
@@ -463,9 +463,9 @@ test "left to itself, a cloth turns as it always did, at the vat, on the line an
   expect studio.dye_hash() == taken_down
 }
 
-fn lifted_sample(recipe: Recipe) -> Studio {
+fn lifted_sample(sample: Sample) -> Studio {
   var studio = Studio()
-  studio.follow(recipe.moves(), waterline: recipe.waterline())
+  studio.follow(sample.moves(), waterline: sample.waterline())
   studio.wait(20)
   studio.soak()
   studio.lift()
@@ -491,13 +491,13 @@ test "skipping the wait leaves Dawn dripping, with its fade and its line" {
   studio.skip_wait()
   expect have_blue(studio.row(127), 100) and have_blue(studio.row(64), 50)
   expect are_white(studio.rows(0, 7))
-  expect studio.phase == :lifted and studio.cloth.waterline == Recipe.dawn.waterline()
+  expect studio.phase == :lifted and studio.cloth.waterline == Sample.dawn.waterline()
 }
 
 // Moons has three moves to undo, so it has hung for a second after 26 moments.
 test "dripping, opening or hanging, skipping the wait gives just what 30 seconds would" {
   set_time_limit(180s)
-  var skipped = lifted_sample(each(Recipe.moons, Recipe.clouds, Recipe.flowers))
+  var skipped = lifted_sample(each(Sample.moons, Sample.clouds, Sample.flowers))
   if each(none, some(0), some(7), some(26)) is some(moments) {
     skipped.shake_open()
     skipped.wait(moments)
@@ -513,7 +513,7 @@ test "dripping, opening or hanging, skipping the wait gives just what 30 seconds
 }
 
 test "a wad's inside stays green through a skip, so it goes back for the same dip" {
-  var studio = lifted(Recipe.clouds.moves(), 2)
+  var studio = lifted(Sample.clouds.moves(), 2)
   studio.skip_wait()
   expect studio.gauge() < 50 and not studio.can_skip_wait()
   studio.dip()

@@ -1,92 +1,0 @@
-// Some ways of tying that dyers have long used. Each is only a list of moves that a hand could
-// make, and perhaps a waterline.
-import ./cloth { Cloth }
-import ./dye { Breeze, Dye }
-import ./grid { patch_count }
-import ./moves { Move, Tool }
-import ./point { Point }
-import ./waterline { Waterline }
-
-pub table Recipe | title: Str {
-  clouds         | "Clouds"
-  spiderweb      | "Spiderweb"
-  stars          | "Stars"
-  moons          | "Moons"
-  whirlpool      | "Whirlpool"
-  rings          | "Rings"
-  dawn           | "Dawn"
-  flowers        | "Flowers"
-}
-
-pub fn Recipe.moves(self) -> List<Move> {
-  match self {
-    :clouds => [stroke(:scrunch, (60, 66), (110, 66))]
-    :spiderweb => [
-      stroke(:pinch, (63.5, 63.5), (158, 63.5)),
-      stroke(:band, (146, 60), (146, 67)),
-      stroke(:band, (130, 60), (131, 67)),
-      stroke(:band, (113, 60), (112, 67)),
-      stroke(:band, (94, 60), (94, 67)),
-    ]
-    :stars | :flowers => [
-      stroke(:pleat, (63.5, 63.5), (63.5, 95.5)),
-      stroke(:pleat, (63.5, 63.5), (95.5, 63.5)),
-      stroke(:fold, (95.5, 63.5), (63.5, 95.5)),
-    ]
-    :moons => [
-      stroke(:pleat, (42.2, 0), (84.8, 0)),
-      stroke(:pleat, (0, 42.2), (0, 84.8)),
-      stroke(:disc, (63.5, 63.5), (77, 63.5)),
-    ]
-    :whirlpool => [
-      stroke(:twist, (63.5, 63.5), (113.5, 63.5)),
-      stroke(:band, (63.5, 53.5), (63.5, 73.5)),
-      stroke(:band, (54.8, 58.5), (72.2, 68.5)),
-      stroke(:band, (54.8, 68.5), (72.2, 58.5)),
-    ]
-    :rings => [
-      stroke(:fold, (0, 63.5), (127, 63.5)),
-      stroke(:fold, (95.5, 0), (95.5, 127)),
-      stroke(:pinch, (95.5, 95.5), (115, 76)),
-      stroke(:band, (97, 88), (103, 94)),
-      stroke(:band, (105, 80), (111, 86)),
-    ]
-    :dawn => []
-  }
-}
-
-pub fn Recipe.waterline(self) -> Waterline? {
-  match self {
-    :dawn => Waterline { from: Point { x: 63.5, y: 119.5 }, to: Point { x: 63.5, y: 7.5 } }
-    :flowers => Waterline { from: Point { x: 90.0, y: 63.5 }, to: Point { x: 80.0, y: 63.5 } }
-    else => none
-  }
-}
-
-// How the recipe comes out of one dip with a few squeezes, once it has all turned.
-pub fn Recipe.sample(self) -> List<Dye> {
-  var cloth = Cloth()
-  for move in @moves() {
-    cloth.tie(move) catch _ { panic("a recipe's moves all take") }
-  }
-
-  if @waterline() is some(line) {
-    cloth.set_waterline(line) catch _ { panic("a recipe's waterline leaves some cloth under") }
-  }
-
-  breezes = List<Breeze>.filled(patch_count, 0)
-  for _ in 0..30 { cloth.wait_in(:vat(3), breezes) }
-  cloth.dyes.map(dye => Dye { blue: dye.green })
-}
-
-fn stroke(tool: Tool, from: (F64, F64), to: (F64, F64)) -> Move {
-  Move { tool, from: Point { x: from.0, y: from.1 }, to: Point { x: to.0, y: to.1 } }
-}
-
-test "every recipe leaves both white and deep blue" (recipe: Recipe) {
-  sample = recipe.sample()
-  expect sample.count(dye => dye.blue < 2000) > 1200
-
-  // Less than a quarter of Flowers goes under.
-  expect sample.count(dye => dye.blue > 8000) > if recipe == :flowers { 700 } else { 1200 }
-}
