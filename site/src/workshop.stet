@@ -144,9 +144,7 @@ fn may_untie() -> Bool {
 pub action follow(sample: Sample) {
   skip if running
 
-  if await may_untie() {
-    @studio.follow(sample.moves(), waterline: sample.waterline())
-  }
+  if await may_untie() { @studio.follow(sample.tying()) }
 }
 
 pub fn dip() {

@@ -76,7 +76,7 @@ fn expect_gradual_opening(moves: [Move]) {
 
 test "a sample's face holds until the cloth moves, and then goes by steps to its own dye" {
   set_time_limit(120s)
-  expect_gradual_opening(each(Sample.all).moves())
+  expect_gradual_opening(each(Sample.all).tying().moves)
 }
 
 data Grab { tool: Tool, patch: u16, x: i8, y: i8 }
@@ -100,7 +100,7 @@ test "and of one that has all 20 moves" {
     Move { tool: :fold, from, to }
   })
 
-  moves = Sample.whirlpool.moves()
+  moves = Sample.whirlpool.tying().moves
   expect_gradual_opening(moves[..1] + turnovers + moves[1..])
 }
 

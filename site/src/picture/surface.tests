@@ -21,7 +21,7 @@ const twist = Move {
 }
 
 fn each_tying() -> List<Move> {
-  each(Sample.all.map(sample => sample.moves()) + [[twist, twist]])
+  each(Sample.all.map(sample => sample.tying().moves) + [[twist, twist]])
 }
 
 // The patch that's drawn at each pixel of the bundle.
@@ -44,7 +44,7 @@ fn percent_of(patches: [Int], is_so: fn(Int) -> Bool) -> Int {
 }
 
 test "what's drawn of a folded cloth is its outside, but for the edges of its folds" {
-  bundle = tied(each(Sample.stars, Sample.moons).moves())
+  bundle = tied(each(Sample.stars, Sample.moons).tying().moves)
   expect percent_of(drawn(bundle), patch => bundle.contacts[patch].is_outside) >= 95
 }
 

@@ -90,7 +90,7 @@ fn faults_in(layout: Layout) -> (Int, Int) {
 
 test "in a sample, no contact passes through a layer, and no buried patch is outside" {
   var layout = Layout.flat()
-  for move in each(Sample.all).moves() { layout = layout.after(move) }
+  for move in each(Sample.all).tying().moves { layout = layout.after(move) }
   expect faults_in(layout) == (0, 0)
 }
 

@@ -5,6 +5,7 @@ import ./dye { Breeze, Dye }
 import ./grid { patch_count }
 import ./moves { Move }
 import ./point { Point }
+import ./tying { Tying }
 import ./waterline { Waterline }
 
 pub table Sample | title: Str {
@@ -18,7 +19,9 @@ pub table Sample | title: Str {
   flowers        | "Flowers"
 }
 
-pub fn Sample.moves(self) -> List<Move> {
+pub fn Sample.tying(self) -> Tying { Tying { moves: @moves(), waterline: @waterline() } }
+
+fn Sample.moves(self) -> List<Move> {
   match self {
     :clouds => [Move(:scrunch, (60, 66), (110, 66))]
     :spiderweb => [
@@ -55,7 +58,7 @@ pub fn Sample.moves(self) -> List<Move> {
   }
 }
 
-pub fn Sample.waterline(self) -> Waterline? {
+fn Sample.waterline(self) -> Waterline? {
   match self {
     :dawn => Waterline { from: Point { x: 63.5, y: 119.5 }, to: Point { x: 63.5, y: 7.5 } }
     :flowers => Waterline { from: Point { x: 90.0, y: 63.5 }, to: Point { x: 80.0, y: 63.5 } }

@@ -4,6 +4,7 @@ import ./dye { Breeze, gale }
 import ./grid { home_of, patch_count, side }
 import ./moves { Move, Refusal }
 import ./noise { hills }
+import ./tying { Tying }
 import ./waterline { Waterline }
 
 pub const moment = 100ms
@@ -32,14 +33,11 @@ pub type Studio {
   // All the green dye that's in the cloth, now and when it last left the vat.
   green: Int = 0,
   green_when_lifted: Int = 0,
-  // The moves that the studio has still to make by itself, the waterline that it sets after the
-  // last of them, and whether it then dips the bundle.
-  plan: List<Move> = [],
-  waterline_after_plan: Waterline? = none,
+  // What's left of a tying that the studio is doing by itself, and whether it then dips the bundle.
+  plan: Tying? = none,
   dips_after_plan: Bool = false,
-  // How the cloth was tied, and how far it was lowered, when it last went into the vat.
-  last_moves: List<Move> = [],
-  last_waterline: Waterline? = none,
+  // How the cloth was tied when it last went into the vat.
+  last_tying: Tying = Tying {},
   moments_in_phase: Int = 0,
   drafts: List<F64> = drafts(),
 }
@@ -47,7 +45,7 @@ pub type Studio {
   claim if @phase == :hanging { @cloth.is_open() }
   claim @green == green_in(@cloth)
   claim 0 <= @hand_moves <= if @phase == :tying { @cloth.bundle.moves.size } else { 0 }
-  claim @phase == :tying or (@plan.is_empty() and not @dips_after_plan)
+  claim @phase == :tying or (@plan is none and not @dips_after_plan)
   // Only time changes a patch's dye, whether it's waited out or skipped. Nothing else that a hand
   // does can, short of changing cloths.
   claim every method except [start_on, pass_moment, skip_wait] {
@@ -95,7 +93,7 @@ fn green_in(cloth: Cloth) -> Int { cloth.dyes.sum(dye => Int(dye.green)) }
 
 // Whether the cloth is on the table, and free for a hand to work on.
 pub fn Studio.is_in_hand(self) -> Bool {
-  @phase == :tying and @plan.is_empty() and not @dips_after_plan
+  @phase == :tying and @plan is none and not @dips_after_plan
 }
 
 pub fn Studio.tie(edit self, move: Move) fails Refusal {
@@ -120,7 +118,7 @@ pub fn Studio.undo(edit self) {
   claim identical(@cloth.waterline, if undoes_shaping { none } else { (old self).cloth.waterline })
 
   if @phase != :tying { return }
-  (@plan, @dips_after_plan) = ([], false)
+  (@plan, @dips_after_plan) = (none, false)
   @hand_moves = max(@hand_moves - 1, 0)
   @cloth.untie()
 }
@@ -146,25 +144,30 @@ pub fn Studio.remove_waterline(edit self) {
   if @can_set_waterline() { @cloth.remove_waterline() }
 }
 
-// Lays the cloth flat on the table, and starts to tie it by these moves.
-pub fn Studio.follow(edit self, take moves: List<Move>, waterline: Waterline? = none) {
+// Lays the cloth flat on the table, and starts to tie it this way.
+pub fn Studio.follow(edit self, take tying: Tying) {
   if @phase is not (:tying | :hanging) { return }
   @enter(:tying)
   @hand_moves = 0
   while not @cloth.is_open() { @cloth.untie() }
   @cloth.remove_waterline()
-  (@plan, @waterline_after_plan, @dips_after_plan) = (moves, waterline, false)
-  @set_waterline_if_tied()
+  (@plan, @dips_after_plan) = (tying, false)
+  @end_plan_if_tied()
 }
 
-fn Studio.set_waterline_if_tied(edit self) {
+// A plan's waterline is set last, since a shaping would remove it.
+fn Studio.end_plan_if_tied(edit self) {
   proved require @phase == :tying
 
-  if @plan.is_empty() and @waterline_after_plan is some(line) {
+  plan = @plan else return
+  if not plan.moves.is_empty() { return }
+  if plan.waterline is some(line) {
     @cloth.set_waterline(line) catch _ {
       panic("a plan's waterline has been set on its bundle before")
     }
   }
+
+  @plan = none
 }
 
 // A bundle that's still being tied goes in once it's done. One that's put back before it has turned
@@ -178,7 +181,7 @@ pub fn Studio.dip(edit self) {
   claim identical(@cloth, old @cloth)
 
   if @phase is not (:tying | :lifted) { return }
-  @dips_after_plan = not @plan.is_empty()
+  @dips_after_plan = @plan is not none
   if @dips_after_plan { return }
 
   if @phase == :tying or @has_turned() {
@@ -188,8 +191,7 @@ pub fn Studio.dip(edit self) {
 
   @dye_version += 1
   @dipped_version = @dye_version
-  @last_moves = @cloth.bundle.moves
-  @last_waterline = @cloth.waterline
+  @last_tying = Tying { moves: @cloth.bundle.moves, waterline: @cloth.waterline }
   @hand_moves = 0
   @enter(:soaking)
 }
@@ -208,7 +210,7 @@ pub fn Studio.can_dip_again(self) -> Bool { @phase == :hanging and @has_turned()
 // Takes the cloth off the line, ties it just as it was, and dips it just as far.
 pub fn Studio.dip_again(edit self) {
   if not @can_dip_again() { return }
-  @follow(@last_moves, waterline: @last_waterline)
+  @follow(@last_tying)
   @dip()
 }
 
@@ -237,7 +239,7 @@ pub fn Studio.take_down(edit self) {
 
 fn Studio.enter(edit self, phase: Phase) {
   proved require phase != :hanging or @cloth.is_open()
-  proved require phase == :tying or (@plan.is_empty() and not @dips_after_plan and @hand_moves == 0)
+  proved require phase == :tying or (@plan is none and not @dips_after_plan and @hand_moves == 0)
   proved require phase is not (:opening | :hanging) or @cloth.waterline is none
 
   @phase = phase
@@ -297,12 +299,12 @@ pub fn Studio.pass_moment(edit self, shaking: F64 = 0.0) {
 fn Studio.make_next_move(edit self) {
   if @phase == :opening {
     if @cloth.is_open() { @enter(:hanging) } else { @cloth.untie() }
-  } else if @phase == :tying and not @plan.is_empty() {
-    @cloth.tie(@plan.remove(0)) catch _ {
+  } else if edit @plan is some(plan) {
+    @cloth.tie(plan.moves.remove(0)) catch _ {
       panic("a plan's moves have all been made from flat before")
     }
 
-    @set_waterline_if_tied()
+    @end_plan_if_tied()
   } else if @dips_after_plan {
     @dip()
   }

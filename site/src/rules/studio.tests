@@ -95,7 +95,7 @@ test "a sample replaces whatever was tied, and is then dipped if that was asked 
   for sample in Sample.all {
     var studio = Studio()
     studio.tie(four_pleats)
-    studio.follow(sample.moves(), waterline: sample.waterline())
+    studio.follow(sample.tying())
 
     // Dawn has no moves to wait for.
     if sample != :dawn { studio.tie(four_pleats) }
@@ -104,23 +104,23 @@ test "a sample replaces whatever was tied, and is then dipped if that was asked 
     expect not studio.is_resting()
     studio.wait(30)
     expect (studio.phase, studio.dips) == (Phase.soaking, 1)
-    expect studio.cloth.bundle.moves == sample.moves()
-    expect studio.cloth.waterline == sample.waterline()
+    expect studio.cloth.bundle.moves == sample.tying().moves
+    expect studio.cloth.waterline == sample.tying().waterline
   }
 }
 
 test "undoing stops a sample, and the dip that was to follow it" {
   var studio = Studio()
-  studio.follow(Sample.spiderweb.moves())
+  studio.follow(Sample.spiderweb.tying())
   studio.dip()
   studio.wait(6)
   studio.undo()
   studio.wait(30)
-  expect studio.is_in_hand() and studio.cloth.bundle.moves == Sample.spiderweb.moves()[..1]
+  expect studio.is_in_hand() and studio.cloth.bundle.moves == Sample.spiderweb.tying().moves[..1]
 }
 
 test "dipping again the same way doubles the blue in every patch" {
-  var studio = lifted(Sample.moons.moves(), 0)
+  var studio = lifted(Sample.moons.tying().moves, 0)
   studio.shake_open()
   studio.wait(300)
   once = copy studio.cloth.dyes
@@ -146,7 +146,7 @@ test "undoing an open cloth, or changing its plan, leaves its dye alone" {
   studio.start_on(Cloth.dyed(dyes), 1)
   studio.undo()
   studio.tie(four_pleats)
-  studio.follow(Sample.moons.moves())
+  studio.follow(Sample.moons.tying())
   studio.dip()
   studio.undo()
   expect studio.cloth.is_open() and studio.cloth.dyes == dyes
@@ -187,7 +187,7 @@ test "only the moves that a hand made, and that are still there, are counted" (s
       :band => studio.tie(band)
       :miss => studio.tie(Move { ..band, tool: :twist, from: Point { x: -99.0 } }) catch _ {}
       :undo => studio.undo()
-      :sample => studio.follow([four_pleats, band])
+      :sample => studio.follow(Tying { moves: [four_pleats, band] })
       :wait => studio.wait(5)
     }
 
@@ -198,7 +198,7 @@ test "only the moves that a hand made, and that are still there, are counted" (s
 }
 
 test "the moves that Dip it again makes weren't made by hand" {
-  var studio = lifted(Sample.moons.moves(), 0)
+  var studio = lifted(Sample.moons.tying().moves, 0)
   studio.shake_open()
   studio.wait(200)
   studio.dip_again()
@@ -222,7 +222,7 @@ test "with no waterline, a sample has the dye that it always had, as it opens an
     (Sample.rings, 3_452_523_118, 2_022_268_725),
   )
 
-  var studio = lifted(sample.moves(), 0)
+  var studio = lifted(sample.tying().moves, 0)
   studio.wait(200)
   studio.shake_open()
   studio.wait(10)
@@ -428,9 +428,9 @@ test "Flowers is Stars with one corner under, and comes out as its swatch does" 
   set_time_limit(120s)
   var studio = Studio()
   if each(true, false) {
-    studio.follow(Sample.flowers.moves(), waterline: Sample.flowers.waterline())
+    studio.follow(Sample.flowers.tying())
   } else {
-    for next in Sample.stars.moves() { studio.tie(next) }
+    for next in Sample.stars.tying().moves { studio.tie(next) }
     studio.drag_waterline((90.0, 63.5), (80.0, 63.5))
   }
 
@@ -465,7 +465,7 @@ test "left to itself, a cloth turns as it always did, at the vat, on the line an
 
 fn lifted_sample(sample: Sample) -> Studio {
   var studio = Studio()
-  studio.follow(sample.moves(), waterline: sample.waterline())
+  studio.follow(sample.tying())
   studio.wait(20)
   studio.soak()
   studio.lift()
@@ -491,7 +491,7 @@ test "skipping the wait leaves Dawn dripping, with its fade and its line" {
   studio.skip_wait()
   expect have_blue(studio.row(127), 100) and have_blue(studio.row(64), 50)
   expect are_white(studio.rows(0, 7))
-  expect studio.phase == :lifted and studio.cloth.waterline == Sample.dawn.waterline()
+  expect studio.phase == :lifted and studio.cloth.waterline == Sample.dawn.tying().waterline
 }
 
 // Moons has three moves to undo, so it has hung for a second after 26 moments.
@@ -513,7 +513,7 @@ test "dripping, opening or hanging, skipping the wait gives just what 30 seconds
 }
 
 test "a wad's inside stays green through a skip, so it goes back for the same dip" {
-  var studio = lifted(Sample.clouds.moves(), 2)
+  var studio = lifted(Sample.clouds.tying().moves, 2)
   studio.skip_wait()
   expect studio.gauge() < 50 and not studio.can_skip_wait()
   studio.dip()
