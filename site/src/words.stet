@@ -2,8 +2,9 @@
 import ./rules/bundle { most_moves }
 import ./rules/cloth { Cloth }
 import ./rules/moves { Refusal, Tool }
+import ./rules/phase { Phase }
 import ./rules/stroke { Purpose }
-import ./rules/studio { Phase, Studio }
+import ./rules/studio { Studio }
 
 pub table tool_name(tool: Tool) -> Str {
   :scrunch  => "Scrunch"

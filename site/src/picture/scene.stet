@@ -1,8 +1,9 @@
 // Everything on the stage that moves by itself. It follows the studio, and never changes it.
 import ../rules/moves { Move }
 import ../rules/noise { eased, mix }
+import ../rules/phase { Phase }
 import ../rules/point { Point }
-import ../rules/studio { Phase, Studio }
+import ../rules/studio { Studio }
 import ../rules/waterline { Waterline }
 import ./bench { Bench }
 import ./drips { Drips, Drop }

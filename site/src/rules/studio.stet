@@ -1,11 +1,12 @@
 // The round of tying, dipping and opening, which moves on ten times a second.
 import ./cloth { Cloth, airs_only_the_exposed, soaks_only_by_touch, soaks_whole_without_line }
-import ./dye { Breeze, gale }
-import ./grid { home_of, patch_count, side }
+import ./dye { gale }
+import ./grid { patch_count }
 import ./moves { Move, Refusal }
-import ./noise { hills }
+import ./phase { Phase }
 import ./tying { Tying }
 import ./waterline { Waterline }
+import ./weather { Weather }
 
 pub const moment = 100ms
 
@@ -14,8 +15,6 @@ const moments_a_move = 5
 
 const moments_to_sink = 8
 const faintest_stain = 1500
-
-pub type Phase = tying | soaking | lifted | opening | hanging
 
 pub type Studio {
   pub readonly cloth: Cloth,
@@ -39,7 +38,7 @@ pub type Studio {
   // How the cloth was tied when it last went into the vat.
   last_tying: Tying = Tying {},
   moments_in_phase: Int = 0,
-  drafts: List<F64> = drafts(),
+  weather: Weather = Weather(),
 }
   // The cloth is only ever hung up with every patch back in its place.
   claim if @phase == :hanging { @cloth.is_open() }
@@ -287,7 +286,8 @@ pub fn Studio.pass_moment(edit self, shaking: F64 = 0.0) {
   }
 
   if @phase == :soaking or @green > 0 {
-    @cloth.wait_in(if @phase == :soaking { :vat(@squeezes) } else { :air }, @breezes(shaking))
+    breezes = @weather.breezes(@phase, @moments_in_phase, shaking)
+    @cloth.wait_in(if @phase == :soaking { :vat(@squeezes) } else { :air }, breezes)
     @green = green_in(@cloth)
     @dye_version += 1
   }
@@ -365,30 +365,6 @@ pub fn Studio.skip_wait(edit self) {
   @cloth.wait_in(:air, List.filled(patch_count, gale))
   @green = green_in(@cloth)
   @dye_version += 1
-}
-
-// On the line the wind gets up slowly, so there's time to see the green before it goes. Cloth
-// that stands clear of the vat gets the same air as a bundle that's dripping.
-fn Studio.breezes(self, shaking: F64) -> List<Breeze> {
-  wind = match @phase {
-    :hanging => (3.0 + F64(@moments_in_phase) * 0.36) * (1.0 + 2.0 * shaking)
-    :tying => 30.0
-    :soaking | :lifted => 4.0 + F64(@moments_in_phase) * 0.3
-    :opening => 3.0
-  }
-
-  @drafts.map(draft => (wind * draft).to_int_clamped(0, 1000))
-}
-
-// Air gets to the hems soonest, and to the rest in eddies.
-fn drafts() -> List<F64> {
-  List.filled_by(patch_count, patch => {
-    home = home_of(patch)
-    to_hem = min(min(home.x, home.y), F64(side) - max(home.x, home.y))
-    eddies =
-      0.75 * hills(home.x / 26.0, home.y / 26.0, 41) + 0.3 * hills(home.x / 9.0, home.y / 9.0, 42)
-    eddies.exp() + 1.2 * (-to_hem / 9.0).exp()
-  })
 }
 
 // The share of the patches that have enough wet dye in them to show.

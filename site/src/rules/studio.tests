@@ -1,6 +1,6 @@
 import fnv
 import ./dye { Dye }
-import ./grid { patch_at }
+import ./grid { home_of, patch_at, side }
 import ./moves { Tool }
 import ./point { Point }
 import ./samples { Sample }
