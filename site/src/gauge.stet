@@ -10,7 +10,7 @@ pub view Gauge(label: Str, percent: Int, is_green: Bool = false) {
 }
 
 // `next_step` is the id of the button that gets the focus when there's no wait left to skip.
-pub view TurnedGauge(percent: Int?, next_step: Str) {
+pub view TurnedGauge(next_step: Str) {
   live can_skip = workshop.studio.can_skip_wait()
 
   task leave_disabled_button {
@@ -19,14 +19,14 @@ pub view TurnedGauge(percent: Int?, next_step: Str) {
     pass_focus("skip-wait", next_step)
   }
 
-  if percent is some(turned) {
+  if workshop.studio.took_no_dye() {
+    <p>"No dye got in. Leave some cloth unclamped."</p>
+  } else {
     <div class="turning">
-      <Gauge label="Turned blue" percent={turned}/>
+      <Gauge label="Turned blue" percent={workshop.studio.percent_turned()}/>
       <button id="skip-wait" class="small" disabled={not @can_skip} on.click={workshop.skip_wait()}>
         <Icon name={icons.fast_forward}/>"Skip the wait"
       </button>
     </div>
-  } else {
-    <p>"No dye got in. Leave some cloth unclamped."</p>
   }
 }

@@ -9,7 +9,6 @@ import ./workshop
 
 pub view LinePanel() {
   live studio = workshop.studio
-  live turned = @studio.percent_turned()
 
   task offer_next_step {
     run while @studio.can_dip_again()
@@ -17,9 +16,9 @@ pub view LinePanel() {
     await offer_focus("dip-again")
   }
 
-  if @turned is none {
+  if @studio.took_no_dye() {
     <h2>"In the air"</h2>
-  } else if @turned != 100 {
+  } else if @studio.percent_turned() != 100 {
     <h2>"In the air"</h2>
     <p class="lore">
       "Oxygen turns the dye back into indigo, which is blue, and won't wash out of the threads."
@@ -30,7 +29,7 @@ pub view LinePanel() {
       "Every dip makes it darker. Tie it a new way, and the patterns will lie over each other."
     </p>
   }
-  <TurnedGauge percent={@turned} next_step="dip-again"/>
+  <TurnedGauge next_step="dip-again"/>
   <p class="tally">"After {@studio.dips.with_noun("dip", "dips")}"</p>
   <Shades/>
   <SaveButton dyes={@studio.cloth.dyes}/>

@@ -33,13 +33,11 @@ pub view SoakingPanel() {
 }
 
 pub view LiftedPanel() {
-  live turned = workshop.studio.percent_turned()
-
   <h2>"Dripping"</h2>
-  if @turned is not none {
+  if not workshop.studio.took_no_dye() {
     <p class="lore">{dripping_lore(workshop.studio.cloth)}</p>
   }
-  <TurnedGauge percent={@turned} next_step="shake-open"/>
+  <TurnedGauge next_step="shake-open"/>
   <WaterlineRow
     label="Move the waterline"
     is_pressed={workshop.is_moving_waterline}

@@ -35,7 +35,6 @@ pub fn studio_hint(studio: Studio, purpose: Purpose) -> Str {
     result != tool_hint(tool)
   }
 
-  took_no_dye = studio.percent_turned() is none
   match studio.phase {
     :tying if not studio.is_in_hand() => "Tying it for you…"
     :tying => match purpose {
@@ -50,10 +49,10 @@ pub fn studio_hint(studio: Studio, purpose: Purpose) -> Str {
       "The outside is turning already. Tap the bundle to shake it open."
     :lifted => "Tap the bundle to shake it open."
     :opening => "Shaking it open…"
-    :hanging if took_no_dye => "Tie it a new way, so that the dye can get in."
+    :hanging if studio.took_no_dye() => "Tie it a new way, so that the dye can get in."
     :hanging if not studio.can_dip_again() =>
       "Let it turn blue before the next dip. Flap it to hurry it."
-    :hanging if studio.is_resting() => "It's done. Dip it again for a deeper blue."
+    :hanging if studio.is_idle() => "It's done. Dip it again for a deeper blue."
     :hanging => "Grab the cloth and flap it. More air turns it sooner."
   }
 }

@@ -53,7 +53,7 @@ pub live hint = @notice
   else if @is_moving_waterline { moving_hint } else { studio_hint(@studio, @picked) }
 
 task pass_time {
-  run while not @studio.is_resting()
+  run while not @studio.is_idle()
 
   loop {
     await sleep(moment)

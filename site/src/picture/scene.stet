@@ -98,7 +98,7 @@ fn Scene.hang(edit self, studio: Studio, hand: Hand, seconds: F64) {
   if @hung is none {
     @hung = Hung {
       flap: Flap(if @is_calm { 0.0 } else { 1.0 }),
-      drips: Drips(not studio.is_resting()),
+      drips: Drips(not studio.is_idle()),
     }
   }
 

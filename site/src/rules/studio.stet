@@ -169,11 +169,11 @@ fn Studio.end_plan_if_tied(edit self) {
   @plan = none
 }
 
-// A bundle that's still being tied goes in once it's done. One that's put back before it has turned
+// A bundle that's still being tied goes in once it's done. One that's put back below 90%
 // carries on with the same dip.
 pub fn Studio.dip(edit self) {
   claim if old @is_in_hand() or old @phase == :lifted { @phase == :soaking }
-  claim if old @is_in_hand() or (old @phase == :lifted and old @has_turned()) {
+  claim if old @is_in_hand() or (old @phase == :lifted and old @is_nine_tenths_turned()) {
     @dips == old @dips + 1 and @squeezes == 0
   }
 
@@ -183,7 +183,7 @@ pub fn Studio.dip(edit self) {
   @dips_after_plan = @plan is not none
   if @dips_after_plan { return }
 
-  if @phase == :tying or @has_turned() {
+  if @phase == :tying or @is_nine_tenths_turned() {
     @dips += 1
     @squeezes = 0
   }
@@ -195,16 +195,7 @@ pub fn Studio.dip(edit self) {
   @enter(:soaking)
 }
 
-// Whether enough of the last dip has turned blue for another to darken the cloth.
-pub fn Studio.has_turned(self) -> Bool {
-  claim if 0 <= @green <= @green_when_lifted {
-    if @percent_turned() is some(percent) { result == (percent >= 90) } else { result }
-  }
-
-  @green * 10 <= @green_when_lifted
-}
-
-pub fn Studio.can_dip_again(self) -> Bool { @phase == :hanging and @has_turned() }
+pub fn Studio.can_dip_again(self) -> Bool { @phase == :hanging and @is_nine_tenths_turned() }
 
 // Takes the cloth off the line, ties it just as it was, and dips it just as far.
 pub fn Studio.dip_again(edit self) {
@@ -243,20 +234,6 @@ fn Studio.enter(edit self, phase: Phase) {
 
   @phase = phase
   @moments_in_phase = 0
-}
-
-// Whether nothing would change if time passed.
-pub fn Studio.is_resting(self) -> Bool { (@is_in_hand() or @phase == :hanging) and @green == 0 }
-
-// Whether the air has turned all of the cloth, or all that it can reach of one that's dripping.
-pub fn Studio.has_finished_turning(self) -> Bool {
-  claim if @phase == :lifted {
-    result == every patch, contact in @cloth.bundle.contacts {
-      not contact.is_exposed() or @cloth.dyes[patch].green == 0
-    }
-  }
-
-  @is_resting() or (@phase == :lifted and not @cloth.has_exposed_green())
 }
 
 // `shaking` is how hard the cloth is being flapped, from 0 to 1.
@@ -372,9 +349,35 @@ pub fn Studio.percent_reached(self) -> Int {
   @cloth.dyes.count(dye => dye.green >= faintest_stain) * 100 / patch_count
 }
 
-// The share of the last dip's dye that has turned blue. It's 100 only once all of it has, and it's
-// none if the cloth was lifted with no wet dye in it.
-pub fn Studio.percent_turned(self) -> Int? {
-  if @green_when_lifted == 0 { return none }
+// Whether the cloth was last lifted with no wet dye in it, so that it has nothing to turn.
+pub fn Studio.took_no_dye(self) -> Bool { @green_when_lifted == 0 }
+
+// The share of the last dip's dye that has turned blue. It's 100 only once all of it has.
+pub fn Studio.percent_turned(self) -> Int {
+  require not @took_no_dye()
+
   (@green_when_lifted - @green) * 100 / @green_when_lifted
 }
+
+// Whether enough of the last dip has turned blue for another to darken the cloth.
+pub fn Studio.is_nine_tenths_turned(self) -> Bool {
+  claim if 0 <= @green <= @green_when_lifted {
+    if @took_no_dye() { result } else { result == (@percent_turned() >= 90) }
+  }
+
+  @green * 10 <= @green_when_lifted
+}
+
+// Whether the air has turned all of the cloth, or all that it can reach of one that's dripping.
+pub fn Studio.has_finished_turning(self) -> Bool {
+  claim if @phase == :lifted {
+    result == every patch, contact in @cloth.bundle.contacts {
+      not contact.is_exposed() or @cloth.dyes[patch].green == 0
+    }
+  }
+
+  @is_idle() or (@phase == :lifted and not @cloth.has_exposed_green())
+}
+
+// Whether there's no green left and no step under way, so that time would change nothing.
+pub fn Studio.is_idle(self) -> Bool { (@is_in_hand() or @phase == :hanging) and @green == 0 }

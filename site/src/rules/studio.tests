@@ -14,8 +14,6 @@ fn Studio.wait(edit self, moments: Int, shaking: F64 = 0.0) {
   for _ in 0..moments { @pass_moment(shaking: shaking) }
 }
 
-fn Studio.gauge(self) -> Int { @percent_turned() else panic("some dye got in") }
-
 fn lifted(moves: [Move], squeezes: Int) -> Studio {
   var studio = Studio()
   for move in moves { studio.tie(move) }
@@ -30,7 +28,7 @@ test "a bundle comes undone a move at a time, and then all of its dye turns" {
   fold = Move { tool: :fold, from: Point {}, to: Point { y: 127.0 } }
   var studio = lifted([four_pleats, fold], 3)
   wet = copy studio.cloth.dyes
-  expect studio.gauge() == 0
+  expect studio.percent_turned() == 0
 
   studio.shake_open()
   for moves_left in [1, 0] {
@@ -39,9 +37,9 @@ test "a bundle comes undone a move at a time, and then all of its dye turns" {
   }
 
   studio.wait(1)
-  expect studio.phase == :hanging and studio.gauge() < 10 and not studio.is_resting()
+  expect studio.phase == :hanging and studio.percent_turned() < 10 and not studio.is_idle()
   studio.wait(250)
-  expect studio.gauge() == 100 and studio.is_resting()
+  expect studio.percent_turned() == 100 and studio.is_idle()
   expect studio.cloth.dyes == wet.map(dye => Dye { blue: dye.green })
 }
 
@@ -50,7 +48,7 @@ test "left bundled, only the outside turns" {
   studio.wait(300)
   expect studio.cloth.dyes[patch_at(60, 16)] == Dye { blue: 10_000 }
   expect studio.cloth.dyes[patch_at(60, 48)].blue == 0
-  expect 50 < studio.gauge() < 75
+  expect 50 < studio.percent_turned() < 75
 }
 
 test "shaking turns it sooner" {
@@ -59,7 +57,7 @@ test "shaking turns it sooner" {
   var shaken = copy still
   still.wait(30)
   shaken.wait(30, shaking: 1.0)
-  expect shaken.gauge() > still.gauge() + 20
+  expect shaken.percent_turned() > still.percent_turned() + 20
 }
 
 test "the reach counts the patches that have dye" {
@@ -101,7 +99,7 @@ test "a sample replaces whatever was tied, and is then dipped if that was asked 
     if sample != :dawn { studio.tie(four_pleats) }
     studio.dip()
     expect studio.phase == if sample == :dawn { Phase.soaking } else { Phase.tying }
-    expect not studio.is_resting()
+    expect not studio.is_idle()
     studio.wait(30)
     expect (studio.phase, studio.dips) == (Phase.soaking, 1)
     expect studio.cloth.bundle.moves == sample.tying().moves
@@ -137,7 +135,7 @@ test "dipping again the same way doubles the blue in every patch" {
 test "another cloth has a new version of its dye, so that it's drawn" {
   var studio = Studio()
   studio.start_on(Cloth.dyed(List.filled(patch_count, Dye { blue: 9000 })), 1)
-  expect studio.dye_version != Studio().dye_version and studio.is_resting()
+  expect studio.dye_version != Studio().dye_version and studio.is_idle()
 }
 
 test "undoing an open cloth, or changing its plan, leaves its dye alone" {
@@ -256,7 +254,7 @@ fn Studio.soak(edit self, moments: Int = 50) {
 fn Studio.open_and_turn(edit self) {
   @lift()
   @shake_open()
-  while not @is_resting() { @pass_moment() }
+  while not @is_idle() { @pass_moment() }
 }
 
 // Whether each patch has no green, and this share of a dip in blue, to within 1%.
@@ -397,7 +395,7 @@ test "a dip of only a clamped corner takes no dye, and all of it can then go bac
   studio.remove_waterline()
   studio.drag_waterline((63.5, 127.5), (63.5, 63.5))
   studio.lift()
-  expect studio.percent_under() == 2 and studio.percent_turned() is none
+  expect studio.percent_under() == 2 and studio.took_no_dye()
 
   studio.remove_waterline()
   studio.soak()
@@ -479,7 +477,7 @@ test "five dips, with the wait skipped at the vat, leave five dips of blue" {
     studio.soak()
     studio.lift()
     studio.skip_wait()
-    expect (studio.phase, studio.dips, studio.gauge()) == (Phase.lifted, dips, 100)
+    expect (studio.phase, studio.dips, studio.percent_turned()) == (Phase.lifted, dips, 100)
     expect have_blue(studio.cloth.dyes, dips * 100) and not studio.can_skip_wait()
   }
 
@@ -507,7 +505,8 @@ test "dripping, opening or hanging, skipping the wait gives just what 30 seconds
   expect skipped.can_skip_wait()
   skipped.skip_wait()
   waited.wait(300)
-  expect skipped.cloth.dyes == waited.cloth.dyes and skipped.gauge() == waited.gauge()
+  expect skipped.cloth.dyes == waited.cloth.dyes
+    and skipped.percent_turned() == waited.percent_turned()
   expect (skipped.phase, skipped.dips) == (waited.phase, 1)
   expect not skipped.can_skip_wait() and not waited.can_skip_wait()
 }
@@ -515,7 +514,7 @@ test "dripping, opening or hanging, skipping the wait gives just what 30 seconds
 test "a wad's inside stays green through a skip, so it goes back for the same dip" {
   var studio = lifted(Sample.clouds.tying().moves, 2)
   studio.skip_wait()
-  expect studio.gauge() < 50 and not studio.can_skip_wait()
+  expect studio.percent_turned() < 50 and not studio.can_skip_wait()
   studio.dip()
   expect (studio.dips, studio.squeezes) == (1, 2)
 }
