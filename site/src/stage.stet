@@ -127,7 +127,7 @@ fn animate(canvas: HTMLCanvasElement) {
     last_frame = now
 
     hand = Hand {
-      is_tying: workshop.is_stroking,
+      is_stroking: workshop.is_stroking,
       unfinished: workshop.unfinished_move,
       unfinished_waterline: workshop.unfinished_waterline,
       is_steadying: workshop.is_moving_waterline,

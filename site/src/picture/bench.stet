@@ -21,12 +21,12 @@ pub fn Bench.new(bundle: Bundle) -> Bench {
   Bench { camera, framing: camera, morph: Morph(pose), moves: bundle.moves }
 }
 
-// Returns whether anything moved. The camera holds still while the hand is on the cloth.
+// Returns whether anything moved. The camera holds still during a stroke.
 pub fn Bench.advance(
   edit self,
   bundle: Bundle,
   unfinished: Move?,
-  is_held: Bool,
+  is_stroking: Bool,
   seconds: F64,
 ) -> Bool {
   moves = if unfinished is some(move) { bundle.moves + [move] } else { copy bundle.moves }
@@ -37,13 +37,13 @@ pub fn Bench.advance(
       copy bundle.layout
     }
 
-    @morph.head_for(pose_of(layout), is_held)
+    @morph.head_for(pose_of(layout), is_stroking)
     @framing = Camera.framing(bounds_of(@morph.to))
     @bindings = layout.bindings
     @moves = moves
   }
 
-  is_drifting = not is_held and @camera != @framing
+  is_drifting = not is_stroking and @camera != @framing
   is_moving = is_drifting or not @morph.is_done()
   @morph.advance(seconds)
   if is_drifting { @camera.drift_toward(@framing, seconds) }

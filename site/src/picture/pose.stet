@@ -70,29 +70,29 @@ pub type Morph {
   from: List<Vertex>,
   pub readonly to: List<Vertex>,
   progress: F64 = 1.0,
-  is_by_hand: Bool = false,
+  is_stroking: Bool = false,
 }
 
 pub fn Morph.new(pose: List<Vertex>) -> Morph { Morph { from: pose, to: pose } }
 
-// Cloth that's in the hand has to keep up with it. Otherwise it swings through the air.
-pub fn Morph.head_for(edit self, take pose: List<Vertex>, is_by_hand: Bool) {
-  self = Morph { from: @pose(), to: pose, progress: 0.0, is_by_hand }
+// During a stroke, the cloth has to keep up with the hand. Otherwise it swings through the air.
+pub fn Morph.head_for(edit self, take pose: List<Vertex>, is_stroking: Bool) {
+  self = Morph { from: @pose(), to: pose, progress: 0.0, is_stroking }
 }
 
 pub fn Morph.advance(edit self, seconds: F64) {
-  @progress = min(@progress + seconds / if @is_by_hand { 0.08 } else { 0.5 }, 1.0)
+  @progress = min(@progress + seconds / if @is_stroking { 0.08 } else { 0.5 }, 1.0)
 }
 
 pub fn Morph.is_done(self) -> Bool { @progress == 1.0 }
 
 pub fn Morph.part_done(self) -> F64 {
-  if @is_by_hand { @progress } else { eased(@progress) }
+  if @is_stroking { @progress } else { eased(@progress) }
 }
 
 pub fn Morph.pose(self) -> List<Vertex> {
   part = @part_done()
-  swing = if @is_by_hand { 0.0 } else { (part * pi).sin() }
+  swing = if @is_stroking { 0.0 } else { (part * pi).sin() }
   List.filled_by(patch_count, patch => {
     journey = @to[patch] - @from[patch]
     lift = journey.at().length() * swing

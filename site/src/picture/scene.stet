@@ -27,7 +27,8 @@ const wind = 620.0
 
 // What the hand is doing on the stage.
 pub data Hand {
-  is_tying: Bool = false,
+  // Whether it's dragging out a move or a waterline, even if the drag is still as short as a tap.
+  is_stroking: Bool = false,
   unfinished: Move? = none,
   unfinished_waterline: Waterline? = none,
   is_steadying: Bool = false,
@@ -70,7 +71,7 @@ pub fn Scene.advance(edit self, studio: Studio, hand: Hand, seconds: F64) {
     (@last_place, @place, @fade) = (@place, place_of(studio.phase), 1.0)
   }
 
-  @is_reshaped = @bench.advance(studio.cloth.bundle, hand.unfinished, hand.is_tying, seconds)
+  @is_reshaped = @bench.advance(studio.cloth.bundle, hand.unfinished, hand.is_stroking, seconds)
   if studio.phase == :opening {
     if edit @surface is some(surface) { surface.open_to(@bench.moves_left()) }
   } else if @place != :vat {
