@@ -261,7 +261,7 @@ test "so are the shelf's controls, and a question's" {
   }
 }
 
-test "on a laptop and on a phone, the canvas is where it has always been" {
+test "on a laptop and on a phone, the canvas has exactly this place and size" {
   set_time_limit(120s)
   tab = open_slow_workshop()
   expect tab.bounding_box(stage()) == BoundingBox { x: 0.0, y: 0.0, width: 800.0, height: 760.0 }

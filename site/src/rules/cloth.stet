@@ -61,7 +61,8 @@ pub spec fn soaks_only_by_touch(before: Cloth, dyes: [Dye]) -> Bool {
   }
 }
 
-// With no waterline, every patch soaks by the rule that it did before there were any.
+// With no waterline, all of the cloth is under water of full strength. So no patch turns, and each
+// gets exactly the green that `green_in_whole_dip` gives.
 pub spec fn soaks_whole_without_line(before: Cloth, dyes: [Dye], squeezes: u8) -> Bool {
   dyes.size == patch_count and every patch, was in before.dyes {
     if before.waterline is none {

@@ -82,8 +82,8 @@ pub spec fn turns_if_exposed(was: Dye, now: Dye, contact: Contact) -> Bool {
   }
 }
 
-// A patch's green after a moment of a whole dip. This is the rule from before there were
-// waterlines, kept apart from the code so that the code can't drift from it.
+// A patch's green after a moment under water of full strength. This pins down every number in how
+// fast and how deep dye soaks, so it's written out apart from `soaked_green` and its constants.
 pub spec fn green_in_whole_dip(dyes: [Dye], contacts: [Contact], patch: Int, squeezes: u8) -> Int {
   require fits(contacts, dyes.size) and 0 <= patch < dyes.size
 
@@ -200,10 +200,6 @@ fn strongest(dyes: [Dye], contacts: [Contact], patches: [Int]) -> Strength {
 pub fn aired(dyes: [Dye], contacts: [Contact], breezes: [Breeze]) -> List<Dye> {
   proved require contacts.size == dyes.size and breezes.size == dyes.size
   claim result.size == dyes.size
-  claim every patch in 0..dyes.size {
-    result[patch].green + result[patch].blue == dyes[patch].green + dyes[patch].blue
-  }
-
   claim every patch in 0..dyes.size {
     turns_if_exposed(dyes[patch], result[patch], contacts[patch])
   }

@@ -204,12 +204,13 @@ test "the moves that Dip it again makes weren't made by hand" {
   expect (studio.phase, studio.cloth.bundle.moves.size, studio.hand_moves) == (Phase.tying, 3, 0)
 }
 
+// This changes if a single patch's green or blue does.
 fn Studio.dye_hash(self) -> Int {
   Int(fnv.hash_32(@cloth.dyes.map(dye => "{dye.green} {dye.blue}").join(" ")))
 }
 
-// These hashes are of every patch's dye, and were taken before there were waterlines.
-test "with no waterline, a sample has the dye that it always had, as it opens and at the end" {
+// The hashes pin down how each sample is tied, how thirsty its threads are, and how it soaks.
+test "a sample that's dipped whole has exactly this dye, as it opens and once it has turned" {
   set_time_limit(120s)
   (sample, opening, turned) = each(
     (Sample.clouds, 660_120_305, 3_364_464_555),
@@ -441,8 +442,8 @@ test "Flowers is Stars with one corner under, and comes out as its swatch does" 
   expect studio.cloth.dyes == Sample.flowers.swatch()
 }
 
-// These hashes were taken before there was any way to skip the wait.
-test "left to itself, a cloth turns as it always did, at the vat, on the line and on the table" {
+// The hashes pin down the weather, since each is taken while the cloth is only partly turned.
+test "with no skip, a cloth turns at exactly this pace, at the vat, on the line and on the table" {
   set_time_limit(120s)
   (sample, dripping, flapped, taken_down) = each(
     (Sample.moons, 2_690_884_967, 281_049_101, 4_015_465_052),
