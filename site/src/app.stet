@@ -8,6 +8,7 @@ import ./line_panel { LinePanel }
 import ./rules/studio
 import ./shelf
 import ./shelf_dialog { ShelfDialog }
+import ./shelving
 import ./stage { Stage }
 import ./tying_panel { TyingPanel }
 import ./vat_panel { LiftedPanel, SoakingPanel }
@@ -16,7 +17,7 @@ import ./workshop
 const config = site.Config { wasm: ["site/src/picture/painter"] }
 
 // Only New cloth and the shelf hand the studio another cloth.
-claim never uses studio.Studio.start_on except [workshop.new_cloth, workshop.take_out]
+claim never uses studio.Studio.start_on except [shelving.new_cloth, shelving.take_out]
 
 // No other step of the round skips the wait.
 claim never uses studio.Studio.skip_wait except [workshop.skip_wait]
@@ -66,7 +67,7 @@ view ClothButtons() {
   var is_shelf_open = false
 
   <div class="cloth-buttons">
-    <button on.click={workshop.new_cloth()}><Icon name={icons.plus}/>"New cloth"</button>
+    <button on.click={shelving.new_cloth()}><Icon name={icons.plus}/>"New cloth"</button>
     <button on.click={@is_shelf_open = true}>
       <Icon name={icons.layout_grid}/>
       if shelf.count == 0 { "Shelf" } else { "Shelf ({shelf.count})" }

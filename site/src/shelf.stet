@@ -11,6 +11,10 @@ var removed = Set<Text>()
 
 pub data Entry { key id: Text, kept: Kept }
 
+// This changes whenever the copy's dye does, since each save has a time of its own. Comparing it is
+// far quicker than comparing the dye.
+pub fn Entry.version(self) -> Int { @kept.kept_at.ms() }
+
 pub live count = @records.all.size
 
 pub live newest_first =
@@ -47,6 +51,8 @@ fn mend_crossed_saves() {
   for id, ours in copy @refreshed {
     shelved = @records.all.get(id) else continue
     if shelved != ours and shelved.with_blue_of(ours).dyes != shelved.dyes {
+      // The mended copy may differ from both saves, so it needs a new version, or an open shelf
+      // would go on showing an older picture.
       refresh(id, Kept { ..ours, kept_at: Clock.now() })
     }
   }

@@ -3,8 +3,8 @@ import widgets/dialog
 import ./rules/dye { Dye }
 import ./save_button { SaveButton }
 import ./shelf { Entry }
+import ./shelving
 import ./swatch { Swatch }
-import ./workshop
 
 pub view ShelfDialog(on.close) {
   <dialog.Dialog class="shelf" aria-label="Your shelf" on.close={on.close()}>
@@ -30,12 +30,12 @@ view KeptCloth(entry: Entry, on.take) {
   action take_out(unpacked: List<Dye>) {
     skip if running
 
-    if await workshop.take_out(entry.id, unpacked, entry.kept.dips) { await on.take() }
+    if await shelving.take_out(entry.id, unpacked, entry.kept.dips) { await on.take() }
   }
 
   <li>
     if @dyes is some(dyes) {
-      <Swatch dyes={dyes} version={entry.kept.kept_at.ms()} label="A cloth that has had {@dips}"/>
+      <Swatch dyes={dyes} version={entry.version()} label="A cloth that has had {@dips}"/>
       <p>{@dips}</p>
       <button class="small" on.click={take_out(dyes)}>"Dye it again"</button>
       <SaveButton dyes={dyes} is_small={true}/>
@@ -53,6 +53,6 @@ action throw_away(id: Text) {
   skip if running
 
   if await dialog.confirm("Throw this cloth away?", accept: "Throw away", is_destructive: true) {
-    workshop.throw_away(id)
+    shelving.throw_away(id)
   }
 }

@@ -1,14 +1,11 @@
-// What the page knows, and what a person can do about it.
+// The cloth that's out, and what a person can do to it. shelving.stet keeps its copy on the shelf.
 import router
 import widgets/dialog
 import ./rules/cloth { Cloth }
-import ./rules/dye { Dye }
-import ./rules/kept { Kept }
 import ./rules/point { Point }
 import ./rules/samples { Sample }
 import ./rules/stroke { Purpose, move_of, waterline_of }
 import ./rules/studio { Studio, moment }
-import ./shelf
 import ./words { moving_hint, refusal_text, studio_hint }
 
 const fewest_moves_to_ask_about = 3
@@ -22,10 +19,6 @@ var stroke: Stroke? = none
 
 // Whether a drag on the dripping bundle sets its waterline, in place of shaking it open.
 pub var is_moving_waterline = false
-
-// The id of the cloth's copy on the shelf, and the version of the dye that's in that copy.
-var kept_id: Text? = none
-var kept_version = 0
 
 // How hard the cloth is flapping, from 0 to 1.
 var shaking = 0.0
@@ -59,12 +52,6 @@ task pass_time {
     await sleep(moment)
     @studio.pass_moment(shaking: @shaking)
   }
-}
-
-task keep_when_turned {
-  run while @studio.has_finished_turning()
-
-  keep()
 }
 
 // The shelf has no folds, and nothing of a dip until it's over.
@@ -135,7 +122,7 @@ pub fn remove_waterline() {
 }
 
 // Whether the bundle on the table may be replaced. Undo couldn't bring it back.
-fn may_untie() -> Bool {
+pub fn may_untie() -> Bool {
   let_go()
   if @studio.hand_moves < fewest_moves_to_ask_about { return true }
   await dialog.confirm("Undo your tying?", accept: "Untie it", is_destructive: true)
@@ -152,68 +139,15 @@ pub fn dip() {
   @studio.dip()
 }
 
-// The cloth now has all the dye that this dip will give it, and can turn blue on another day.
-pub fn lift() {
-  @studio.lift()
-  keep()
-}
-
-pub fn skip_wait() {
-  @studio.skip_wait()
-  keep()
-}
-
 pub fn shake_open() {
   let_go()
   @studio.shake_open()
 }
 
 pub fn squeeze() { @studio.squeeze() }
+pub fn lift() { @studio.lift() }
+pub fn skip_wait() { @studio.skip_wait() }
 pub fn feel_shaking(vigor: F64) { @shaking = vigor }
 pub fn take_down() { @studio.take_down() }
 pub fn dip_again() { @studio.dip_again() }
-
-pub action new_cloth() {
-  skip if running
-
-  if await may_untie() { change_cloth(none, Cloth(), 0) }
-}
-
-// The shelf's copy of the cloth that's already out may be behind, so that one just stays out.
-// Returns false if the person would rather keep their tying.
-pub fn take_out(id: Text, dyes: List<Dye>, dips: Int) -> Bool {
-  if @kept_id == id {
-    take_down()
-  } else {
-    if not await may_untie() { return false }
-    change_cloth(id, Cloth.dyed(dyes), dips)
-  }
-
-  true
-}
-
-fn change_cloth(take id: Text?, take cloth: Cloth, dips: Int) {
-  keep()
-  @studio.start_on(cloth, dips)
-  @kept_id = id
-  @kept_version = @studio.dye_version
-}
-
-// If it's the cloth that's out, any dip that the shelf hasn't had yet is thrown away too.
-pub fn throw_away(id: Str) {
-  shelf.remove(id)
-  if @kept_id == id { @kept_version = @studio.dye_version }
-}
-
-// Only going into the vat earns a cloth a new copy, so one that's thrown away doesn't come back.
-fn keep() {
-  if @kept_version == @studio.dye_version { return }
-  kept = Kept.of(@studio.cloth.dyes, @studio.dips, Clock.now())
-  if @studio.dipped_version > @kept_version {
-    @kept_id = shelf.put(kept, @kept_id)
-  } else if @kept_id is some(id) {
-    shelf.refresh(id, kept)
-  }
-
-  @kept_version = @studio.dye_version
-}
+pub fn start_on(take cloth: Cloth, dips: Int) { @studio.start_on(cloth, dips) }

@@ -28,7 +28,7 @@ pub type Studio {
   // This goes up whenever the dye or the count of dips may have changed.
   pub readonly dye_version: Int = 0,
   // The version that the dye had when the cloth last went into the vat.
-  pub readonly dipped_version: Int = 0,
+  dipped_version: Int = 0,
   // All the green dye that's in the cloth, now and when it last left the vat.
   green: Int = 0,
   green_when_lifted: Int = 0,
@@ -89,6 +89,9 @@ pub fn Studio.start_on(edit self, take cloth: Cloth, dips: Int) {
 }
 
 fn green_in(cloth: Cloth) -> Int { cloth.dyes.sum(dye => Int(dye.green)) }
+
+// Whether the cloth has gone into the vat, or back into it, since its dye had this version.
+pub fn Studio.was_dipped_since(self, version: Int) -> Bool { @dipped_version > version }
 
 // Whether the cloth is on the table, and free for a hand to work on.
 pub fn Studio.is_in_hand(self) -> Bool {
@@ -332,6 +335,9 @@ pub fn Studio.skip_wait(edit self) {
 
   claim if old @phase is :tying | :soaking { identical(self, old self) }
   claim not @can_skip_wait()
+
+  // It finishes a cloth that hadn't finished turning, and that's what gets the cloth shelved.
+  claim if old @can_skip_wait() { @has_finished_turning() and not old @has_finished_turning() }
 
   if not @can_skip_wait() { return }
   if @phase == :opening {
