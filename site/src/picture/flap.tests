@@ -15,7 +15,9 @@ test "left alone, the cloth hangs with every patch in its row and column" {
   }
 }
 
-test "however wildly it's pulled, it stays on its pegs and on the stage" (hands: [(i8, i8); 12]) {
+test "however wildly the cloth is pulled, it stays on its pegs and on the stage" (
+  hands: [(i8, i8); 12],
+) {
   var flap = Flap(1.0)
   for (x, y) in hands {
     flap.advance(Point { x: F64(x), y: F64(y) } * 5.0, 400.0, 0.1)

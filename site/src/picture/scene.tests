@@ -1,11 +1,8 @@
 import ../rules/cloth { Cloth }
 import ../rules/dye { Dye }
 import ../rules/grid { patch_at, patch_count }
-import ../rules/moves { Tool }
+import ../rules/helpers { Grab, four_pleats, grabbed, lifted, turnovers }
 import ../rules/samples { Sample }
-
-// This makes four leaves, each 32 columns wide.
-const four_pleats = Move { tool: :pleat, from: Point { x: -0.5 }, to: Point { x: 31.5 } }
 
 // The column whose dye is shown on a patch of the second leaf, or none if the scene has no surface.
 fn Scene.column_shown(edit self, studio: Studio) -> Int? {
@@ -42,15 +39,6 @@ fn Scene.blues_in_next_frame(edit self, studio: Studio) -> List<Int> {
   (@surface?.dyes_shown(numbered) else numbered).map(dye => dye.blue)
 }
 
-fn lifted(moves: [Move]) -> Studio {
-  var studio = Studio()
-  for move in moves { studio.tie(move) }
-  studio.dip()
-  while not studio.can_lift() { studio.pass_moment() }
-  studio.lift()
-  studio
-}
-
 fn expect_gradual_opening(moves: [Move]) {
   var studio = lifted(moves)
   var scene = Scene(studio, true)
@@ -79,29 +67,15 @@ test "a sample's face holds until the cloth moves, and then goes by steps to its
   expect_gradual_opening(each(Sample.all).tying().moves)
 }
 
-data Grab { tool: Tool, patch: u16, x: i8, y: i8 }
-
-test "and so does the face of any bundle" (grabs: [Grab; 3]) {
+test "any bundle's face holds until it moves, and then fades to its own dye" (grabs: [Grab; 3]) {
   set_time_limit(120s)
-  var cloth = Cloth()
-  for grab in grabs {
-    from = cloth.bundle.layout.pile.spots[Int(grab.patch) % patch_count].at
-    to = from + Point { x: F64(grab.x), y: F64(grab.y) }
-    cloth.tie(Move { tool: grab.tool, from, to }) catch _ {}
-  }
-
-  expect_gradual_opening(cloth.bundle.moves)
+  expect_gradual_opening(grabbed(Cloth(), grabs).bundle.moves)
 }
 
-test "and of one that has all 20 moves" {
+test "the face of a bundle with all 20 moves holds until it moves, and then fades to its own dye" {
   set_time_limit(120s)
-  turnovers = List.filled_by(16, i => {
-    (from, to) = (Point { x: F64(i % 2) * 400.0 }, Point { x: F64(1 - i % 2) * 400.0 })
-    Move { tool: :fold, from, to }
-  })
-
   moves = Sample.whirlpool.tying().moves
-  expect_gradual_opening(moves[..1] + turnovers + moves[1..])
+  expect_gradual_opening(moves[..1] + turnovers(16) + moves[1..])
 }
 
 test "a patch shows its own dye once it's uncovered, though others are still covered" {

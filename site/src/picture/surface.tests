@@ -1,24 +1,13 @@
 // These compare the rules' outside with the cloth that's drawn on top.
-import ../rules/cloth { Cloth }
 import ../rules/grid { patch_at, side }
-import ../rules/point { Point }
+import ../rules/helpers { tied }
 import ../rules/samples { Sample }
 import ./camera { Camera }
 import ./mesh { bounds_of }
 import ./pose { pose_of }
 import ./raster { Raster, bare }
 
-fn tied(moves: [Move]) -> Bundle {
-  var cloth = Cloth()
-  for move in moves { cloth.tie(move) }
-  cloth.bundle
-}
-
-const twist = Move {
-  tool: :twist,
-  from: Point { x: 63.5, y: 63.5 },
-  to: Point { x: 113.5, y: 63.5 },
-}
+const twist = Move(:twist, (63.5, 63.5), (113.5, 63.5))
 
 fn each_tying() -> List<Move> {
   each(Sample.all.map(sample => sample.tying().moves) + [[twist, twist]])
@@ -44,13 +33,13 @@ fn percent_of(patches: [Int], is_so: fn(Int) -> Bool) -> Int {
 }
 
 test "what's drawn of a folded cloth is its outside, but for the edges of its folds" {
-  bundle = tied(each(Sample.stars, Sample.moons).tying().moves)
+  bundle = tied(each(Sample.stars, Sample.moons).tying().moves).bundle
   expect percent_of(drawn(bundle), patch => bundle.contacts[patch].is_outside) >= 95
 }
 
 // Each layer is drawn a little out of line, which hides some of the edges of the one on top.
 test "the cloth that the rules have on top is drawn on top" {
-  bundle = tied(each_tying())
+  bundle = tied(each_tying()).bundle
   over = stacking_of(bundle.layout.pile, footprints_of(bundle.layout.pile)).over
   on_top = List.filled_by(patch_count, patch => patch).filter(patch => over[patch] is none)
   seen = Set.of(drawn(bundle))
@@ -58,7 +47,7 @@ test "the cloth that the rules have on top is drawn on top" {
 }
 
 test "a covered patch that's drawn is painted with the dye of cloth that's just above it" {
-  bundle = tied(each_tying())
+  bundle = tied(each_tying()).bundle
   (spots, shown, patches) = (bundle.layout.pile.spots, Surface(bundle).shown, drawn(bundle))
   expect patches.all(
     patch => shown[patch] == patch or spots[shown[patch]].layer > spots[patch].layer

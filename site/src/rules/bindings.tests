@@ -1,8 +1,7 @@
 import ./folds { folded }
 import ./gathers { pinched }
 import ./grid { home_of, patch_at }
-
-fn point(x: F64, y: F64) -> Point { Point { x, y } }
+import ./helpers { point }
 
 fn in_half() -> Pile { folded(Pile.flat(), point(0.0, 0.0), point(127.0, 0.0)) }
 

@@ -1,18 +1,9 @@
 import math { pi }
 import ./grid { home_of, patch_at, side }
+import ./helpers { Grab, four_pleats, grabbed, tied, try_grab, turnovers }
 import ./moves { Tool }
 import ./pile { Spot }
 import ./point { Point }
-
-fn move(tool: Tool, from: (F64, F64), to: (F64, F64)) -> Move {
-  Move { tool, from: Point { x: from.0, y: from.1 }, to: Point { x: to.0, y: to.1 } }
-}
-
-fn tied(moves: [Move]) -> Cloth {
-  var cloth = Cloth()
-  for next in moves { cloth.tie(next) }
-  cloth
-}
 
 fn leave(edit cloth: Cloth, surroundings: Surroundings) {
   breezes = List<Breeze>.filled(patch_count, 200)
@@ -22,9 +13,6 @@ fn leave(edit cloth: Cloth, surroundings: Surroundings) {
 fn open(edit cloth: Cloth) {
   while not cloth.is_open() { cloth.untie() }
 }
-
-// This makes four leaves, each 32 columns wide.
-const four_pleats = move(:pleat, (-0.5, 0.0), (31.5, 0.0))
 
 test "out of the vat, a bundle turns blue outside and stays green inside until it's opened" {
   var cloth = tied([four_pleats])
@@ -43,7 +31,7 @@ test "out of the vat, a bundle turns blue outside and stays green inside until i
 }
 
 test "one block leaves a white mark in every leaf" {
-  var cloth = tied([four_pleats, move(:disc, (10.0, 30.0), (15.0, 30.0))])
+  var cloth = tied([four_pleats, Move(:disc, (10.0, 30.0), (15.0, 30.0))])
   leave(edit cloth, :vat(255))
   open(edit cloth)
   for column in 0..side {
@@ -53,7 +41,7 @@ test "one block leaves a white mark in every leaf" {
 }
 
 test "a band leaves a white line, and a string a pale one" {
-  var cloth = tied([move(:band, (30.0, 0.0), (30.0, 9.0)), move(:string, (90.0, 0.0), (90.0, 9.0))])
+  var cloth = tied([Move(:band, (30.0, 0.0), (30.0, 9.0)), Move(:string, (90.0, 0.0), (90.0, 9.0))])
   leave(edit cloth, :vat(0))
   expect [30, 60, 90].map(column => Int(cloth.dyes[patch_at(50, column)].green))
     == [0, 10_000, 3000]
@@ -69,16 +57,16 @@ test "each dip adds to the blue" {
 }
 
 test "a move is refused if it misses, if it would fold a band, or if there are too many" {
-  band = move(:band, (5.0, 5.0), (9.0, 5.0))
-  expect tied([move(:fold, (-90.0, 0.0), (-50.0, 0.0))]) fails Refusal.misses
-  expect tied([move(:twist, (-9.0, 0.0), (50.0, 0.0))]) fails Refusal.no_hold
+  band = Move(:band, (5.0, 5.0), (9.0, 5.0))
+  expect tied([Move(:fold, (-90.0, 0.0), (-50.0, 0.0))]) fails Refusal.misses
+  expect tied([Move(:twist, (-9.0, 0.0), (50.0, 0.0))]) fails Refusal.no_hold
   expect tied([band, four_pleats]) fails Refusal.is_bound
   expect tied([band; 20]).bundle.moves.size == 20
   expect tied([band; 21]) fails Refusal.is_full
 }
 
 test "a pleat that's wider than the cloth misses it" {
-  expect tied([move(:pleat, (-8.3, 0.0), (145.0, 0.0))]) fails Refusal.misses
+  expect tied([Move(:pleat, (-8.3, 0.0), (145.0, 0.0))]) fails Refusal.misses
 }
 
 // Folds the cloth exactly in half, across and down by turns.
@@ -86,9 +74,9 @@ fn halvings(count: Int) -> List<Move> {
   List.filled_by(count, i => {
     near_edge = 127.5 - 128.0 / F64(1 << (i / 2))
     if i % 2 == 0 {
-      move(:fold, (near_edge, 127.5), (127.5, 127.5))
+      Move(:fold, (near_edge, 127.5), (127.5, 127.5))
     } else {
-      move(:fold, (127.5, near_edge), (127.5, 127.5))
+      Move(:fold, (127.5, near_edge), (127.5, 127.5))
     }
   })
 }
@@ -103,46 +91,36 @@ test "the cloth can be folded in half eight times, but not nine" {
 test "300 layers are allowed, and 301 aren't" {
   // This is 20 leaves across by 15 down.
   var cloth = tied([
-    move(:pleat, (-0.5, 0.0), (12.3, 0.0)),
-    move(:fold, (-0.5, 0.0), (12.3, 0.0)),
-    move(:pleat, (0.0, -0.5), (0.0, 25.1)),
-    move(:pleat, (0.0, 7.3), (0.0, 17.3)),
+    Move(:pleat, (-0.5, 0.0), (12.3, 0.0)),
+    Move(:fold, (-0.5, 0.0), (12.3, 0.0)),
+    Move(:pleat, (0.0, -0.5), (0.0, 25.1)),
+    Move(:pleat, (0.0, 7.3), (0.0, 17.3)),
   ])
   expect cloth.bundle.thickness == 300
 
   for tool in Tool.all.filter(tool => tool.is_binding) {
-    cloth.tie(move(tool, (9.0, 9.0), (9.0, 15.0)))
+    cloth.tie(Move(tool, (9.0, 9.0), (9.0, 15.0)))
   }
 
   expect cloth.bundle.moves.size == 9 and cloth.bundle.thickness == 300
 
-  scrunch = move(:scrunch, (64.0, 64.0), (114.0, 64.0))
-  expect tied([scrunch, move(:scrunch, (55.0, 63.0), (105.0, 63.0))]).bundle.thickness == 300
+  scrunch = Move(:scrunch, (64.0, 64.0), (114.0, 64.0))
+  expect tied([scrunch, Move(:scrunch, (55.0, 63.0), (105.0, 63.0))]).bundle.thickness == 300
 
   // This one would make 301.
-  expect tied([scrunch, move(:scrunch, (58.0, 69.0), (108.0, 69.0))]) fails Refusal.too_thick
+  expect tied([scrunch, Move(:scrunch, (58.0, 69.0), (108.0, 69.0))]) fails Refusal.too_thick
 }
 
 test "every way of shaping can be too thick, but any other refusal comes first" {
   set_time_limit(120s)
-
-  // A crease that's beyond the cloth only turns it over, so these use up moves and add no layers.
-  turnovers = List.filled_by(12, i => {
-    if i % 2 == 0 {
-      move(:fold, (0.0, 0.0), (400.0, 0.0))
-    } else {
-      move(:fold, (400.0, 0.0), (0.0, 0.0))
-    }
-  })
-
   var thick = tied(halvings(8))
-  var bound = tied(halvings(8) + [move(:band, (123.0, 120.0), (123.0, 127.0))])
-  var full = tied(turnovers + halvings(8))
+  var bound = tied(halvings(8) + [Move(:band, (123.0, 120.0), (123.0, 127.0))])
+  var full = tied(turnovers(12) + halvings(8))
   for tool in Tool.all.filter(tool => not tool.is_binding) {
     shaping = if tool == :fold {
       halvings(9)[8]
     } else {
-      move(tool, (123.5, 123.5), (173.5, 123.5))
+      Move(tool, (123.5, 123.5), (173.5, 123.5))
     }
 
     expect thick.tie(shaping) fails Refusal.too_thick
@@ -150,7 +128,7 @@ test "every way of shaping can be too thick, but any other refusal comes first" 
     expect full.tie(shaping) fails Refusal.is_full
   }
 
-  expect thick.tie(move(:twist, (110.0, 123.5), (160.0, 123.5))) fails Refusal.no_hold
+  expect thick.tie(Move(:twist, (110.0, 123.5), (160.0, 123.5))) fails Refusal.no_hold
 }
 
 // Pleats the cloth from its middle, and then folds the strip in half lengthwise twice.
@@ -178,7 +156,7 @@ test "a strip may be exactly 4 wide, but not 3.75" {
   expect tied(narrowings(15.0)) fails Refusal.too_narrow
 }
 
-test "and so it is at any angle" {
+test "at any angle, a strip may be exactly 4 wide, but not a hair less" {
   set_time_limit(120s)
   angle = F64(each(0..40)) * pi / 20.0
   expect tied(narrowings(16.0, angle: angle)).bundle.moves.size == 3
@@ -189,7 +167,7 @@ type Coordinate = Int where -20 <= it <= 150
 data Stroke { tool: Tool, ends: [Coordinate; 4] }
 
 fn Stroke.move(self) -> Move {
-  move(@tool, (F64(@ends[0]), F64(@ends[1])), (F64(@ends[2]), F64(@ends[3])))
+  Move(@tool, (F64(@ends[0]), F64(@ends[1])), (F64(@ends[2]), F64(@ends[3])))
 }
 
 test "no contact reaches across a tight band" (strokes: [Stroke; 3], last: Stroke) {
@@ -217,16 +195,12 @@ test "no contact reaches across a tight band" (strokes: [Stroke; 3], last: Strok
   }
 }
 
-// Each stroke starts on a patch, as a hand's would, and may be as long as a wide screen allows.
-data Grab { tool: Tool, patch: u16, x: i8, y: i8 }
-
+// The strokes are doubled, to be as long as a wide screen allows.
 test "any tying stays small and thin, and opens with each patch in its place" (grabs: [Grab; 6]) {
   set_time_limit(120s)
   var cloth = Cloth()
   for grab in grabs {
-    from = cloth.bundle.layout.pile.spots[Int(grab.patch) % patch_count].at
-    to = from + Point { x: F64(grab.x), y: F64(grab.y) } * 2.0
-    cloth.tie(Move { tool: grab.tool, from, to }) catch _ {}
+    try_grab(edit cloth, grab, grab.drag() * 2.0)
     bounds = cloth.bundle.layout.pile.bounds()
     expect bounds.width() < 500.0 and bounds.height() < 500.0
     expect cloth.bundle.thickness <= 300
@@ -241,25 +215,21 @@ test "any tying stays small and thin, and opens with each patch in its place" (g
 // the cloth that it clamps is clamped too.
 test "no band passes through cloth" (pinch: Grab, grabs: [Grab; 2], band: Grab) {
   set_time_limit(120s)
-  var cloth = Cloth()
-  for grab in [Grab { ..pinch, tool: :pinch }] + grabs.filter(grab => not grab.tool.is_binding) {
-    from = cloth.bundle.layout.pile.spots[Int(grab.patch) % patch_count].at
-    to = from + Point { x: F64(grab.x), y: F64(grab.y) } / 3.0
-    cloth.tie(Move { tool: grab.tool, from, to }) catch _ {}
-  }
+  shapings = [Grab { ..pinch, tool: :pinch }] + grabs.filter(grab => not grab.tool.is_binding)
+  var cloth = grabbed(Cloth(), shapings, scale: 1.0 / 3.0)
 
   spots = copy cloth.bundle.layout.pile.spots
   tufts = spots.filter(spot => spot.tuft != 0)
   middle = tufts[Int(band.patch) % tufts.size].at
-  along = Point { x: F64(band.x), y: F64(band.y) }.direction()
+  along = band.drag().direction()
   cloth.tie(Move { tool: :band, from: middle - along * 2.0, to: middle + along * 2.0 })
 
-  :band(tied) = cloth.bundle.layout.bindings[0] else panic("a band was tied")
+  :band(around) = cloth.bundle.layout.bindings[0] else panic("a band was tied")
   var clamped = List<Spot>(), free = List<Spot>()
   for patch, spot in spots {
-    offset = spot.at - (tied.from + tied.to) / 2.0
+    offset = spot.at - (around.from + around.to) / 2.0
     if offset.dot(along.quarter_turned()).abs() < 0.9
-        and offset.dot(along).abs() < tied.from.distance_to(tied.to) / 2.0 - 0.1 {
+        and offset.dot(along).abs() < around.from.distance_to(around.to) / 2.0 - 0.1 {
       if cloth.bundle.contacts[patch].is_clamped() { clamped.push(spot) } else { free.push(spot) }
     }
   }
@@ -276,7 +246,7 @@ test "no band passes through cloth" (pinch: Grab, grabs: [Grab; 2], band: Grab) 
 test "a shaping that's taken moves some cloth" (tool: Tool, start: u8, reach: u8, slant: i8) {
   if tool.is_binding { return }
   from = (-1.0 - F64(start) / 7.0, 64.0)
-  cloth = tied([move(tool, from, (100.0 + F64(reach), 64.0 + F64(slant) / 7.0))]) catch _ { return }
+  cloth = tied([Move(tool, from, (100.0 + F64(reach), 64.0 + F64(slant) / 7.0))]) catch _ { return }
   var furthest = 0.0
   for patch, spot in cloth.bundle.layout.pile.spots {
     furthest = max(furthest, spot.at.distance_to(home_of(patch)))
@@ -297,8 +267,7 @@ test "no shaping leaves a strip less than 4 wide" (slant: i8, pleat: u8, grabs: 
   across = Point.toward(F64(slant) / 40.0)
   var cloth = tied(narrowings(10.0 + F64(pleat) / 32.0, angle: across.angle())[..2])
   for grab in grabs.filter(grab => not grab.tool.is_binding) {
-    from = cloth.bundle.layout.pile.spots[Int(grab.patch) % patch_count].at
-    cloth.tie(Move { tool: grab.tool, from, to: from + across * (F64(grab.x) / 3.0) }) catch _ {}
+    try_grab(edit cloth, grab, across * (F64(grab.x) / 3.0))
     for turn in 0..12 {
       along = Point.toward(across.angle() + F64(turn) * pi / 12.0)
       expect span_of(cloth.bundle.layout.pile.spots, along) > 4.0 - 1e-9
@@ -313,15 +282,10 @@ test "whatever is tied, dye stops 6 past the waterline and nothing under it turn
   squeezes: u8,
 ) {
   set_time_limit(120s)
-  var cloth = Cloth.dyed(List.filled_by(patch_count, patch => Dye { green: patch % 7 * 1000 }))
-  for grab in grabs {
-    from = cloth.bundle.layout.pile.spots[Int(grab.patch) % patch_count].at
-    to = from + Point { x: F64(grab.x), y: F64(grab.y) }
-    cloth.tie(Move { tool: grab.tool, from, to }) catch _ {}
-  }
-
+  wet = List.filled_by(patch_count, patch => Dye { green: patch % 7 * 1000 })
+  var cloth = grabbed(Cloth.dyed(wet), grabs)
   before = copy cloth
-  from = cloth.bundle.layout.pile.spots[Int(drag.patch) % patch_count].at
+  from = drag.start_on(cloth)
   (angle, length) = (F64(drag.x) / 40.0, 2.0 + F64(drag.y).abs() / 4.0)
   cloth.set_waterline(Waterline { from, to: from + Point.toward(angle) * length })
   breezes = List<Breeze>.filled(patch_count, 200)

@@ -1,5 +1,7 @@
 // These hold the contacts up to the cloth as one unbroken surface, without using footprints.
+import ./cloth { Cloth }
 import ./grid { patch_at, side }
+import ./helpers { Grab, four_pleats, grabbed, tied }
 import ./moves { Move, Tool }
 import ./point { Point }
 import ./samples { Sample }
@@ -89,31 +91,20 @@ fn faults_in(layout: Layout) -> (Int, Int) {
 }
 
 test "in a sample, no contact passes through a layer, and no buried patch is outside" {
-  var layout = Layout.flat()
-  for move in each(Sample.all).tying().moves { layout = layout.after(move) }
-  expect faults_in(layout) == (0, 0)
+  expect faults_in(tied(each(Sample.all).tying().moves).bundle.layout) == (0, 0)
 }
 
-// Each stroke starts on a patch, as a hand's would.
-data Grab { tool: Tool, patch: u16, x: i8, y: i8 } where not tool.is_binding
+// A binding would stop any shaping after it, so none is generated.
+type Shaping = Grab where not it.tool.is_binding
 
-fn shaped(grabs: [Grab]) -> Layout {
-  var layout = Layout.flat()
-  for grab in grabs {
-    from = layout.pile.spots[Int(grab.patch) % patch_count].at
-    move = Move { tool: grab.tool, from, to: from + Point { x: F64(grab.x), y: F64(grab.y) } }
-    layout = layout.after(move) catch _ { continue }
-  }
+fn shaped(grabs: [Grab]) -> Layout { grabbed(Cloth(), grabs).bundle.layout }
 
-  layout
-}
-
-test "nor after two long twists" {
+test "after two long twists, no contact passes through a layer, and no buried patch is outside" {
   twist = Grab { tool: :twist, patch: 8256, x: 60, y: 0 }
   expect faults_in(shaped([twist, twist])) == (0, 0)
 }
 
-test "nor where a patch is halfway between two cells" {
+test "halfway between two cells, no contact passes through a layer, and no buried patch is outside" {
   grabs = [Tool.twist, :pleat, :pleat].map(tool => Grab { tool, patch: 0, x: 0, y: 0 })
   expect faults_in(shaped(grabs)) == (0, 0)
 
@@ -122,7 +113,9 @@ test "nor where a patch is halfway between two cells" {
   expect faults_in(shaped([slanting, upright, slanting])) == (0, 0)
 }
 
-test "nor after any shaping" (grabs: [Grab; 3]) {
+test "after any shaping, no contact passes through a layer, and no buried patch is outside" (
+  grabs: [Shaping; 3],
+) {
   set_time_limit(120s)
   expect faults_in(shaped(grabs)) == (0, 0)
 }
@@ -138,7 +131,7 @@ test "a patch that's under a stretched crease isn't outside" {
 }
 
 // The proofs would still hold if no contact were found, or if every footprint were far too large.
-test "contacts agree with a search of every patch" (grabs: [Grab; 3], sample: u8) {
+test "contacts agree with a search of every patch" (grabs: [Shaping; 3], sample: u8) {
   set_time_limit(120s)
   layout = shaped(grabs)
   (spots, contacts) = (layout.pile.spots, contacts_of(layout))
@@ -164,15 +157,7 @@ test "contacts agree with a search of every patch" (grabs: [Grab; 3], sample: u8
 }
 
 test "where layers line up, each patch touches the ones that touch it" {
-  var layout = Layout.flat()
-  for (from, to) in [
-    (Point { x: -0.5 }, Point { x: 31.5 }),
-    (Point { y: -0.5 }, Point { y: 31.5 }),
-  ] {
-    layout = layout.after(Move { tool: :pleat, from, to })
-  }
-
-  contacts = contacts_of(layout)
+  contacts = contacts_of(tied([four_pleats, Move(:pleat, (0.0, -0.5), (0.0, 31.5))]).bundle.layout)
   expect contacts.sum(contact => contact.against.size) == 2 * 15 * 32 * 32
   for patch, contact in contacts {
     expect contact.against.all(other => contacts[other].against.has(patch))

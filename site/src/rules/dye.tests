@@ -33,7 +33,7 @@ test "dye fades as it seeps inward, and faster through layers than along the wea
   expect greens_after(200, stack(8)) == [10_000, 8500, 7000, 5500, 4000, 2500, 1000, 0]
 }
 
-test "squeezing pumps it deeper" {
+test "squeezing pumps the dye deeper" {
   expect greens_after(200, stack(8), squeezes: 10)
     == [10_000, 9250, 8500, 7750, 7000, 6250, 5500, 4750]
 }
@@ -47,7 +47,7 @@ test "a tight band stops the dye however hard it's squeezed" (squeezes: u8) {
   }
 }
 
-test "a loose band only weakens it" {
+test "a loose band only weakens the dye" {
   var contacts = strip(4)
   contacts[1].grip = 50
   expect greens_after(200, contacts) == [10_000, 6500, 6000, 5500]

@@ -1,7 +1,6 @@
 import ./grid { patch_at }
+import ./helpers { point }
 import ./pile { Spot }
-
-fn point(x: F64, y: F64) -> Point { Point { x, y } }
 
 test "a fold lays the grabbed side on top, as its mirror image" {
   pile = folded(Pile.flat(), point(0.0, 50.0), point(127.0, 50.0))

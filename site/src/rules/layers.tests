@@ -1,11 +1,12 @@
 import ./folds { folded, pleated }
 import ./footprints { footprints_of }
 import ./grid { patch_at }
+import ./helpers { four_pleats }
 import ./point { Point }
 
 fn stacked(pile: Pile) -> Stacking { stacking_of(pile, footprints_of(pile)) }
 
-fn four_pleats() -> Pile { pleated(Pile.flat(), Point { x: -0.5 }, Point { x: 31.5 }) }
+fn four_leaves() -> Pile { pleated(Pile.flat(), four_pleats.from, four_pleats.to) }
 
 test "all of a flat cloth is outside, and nothing lies against it" {
   stacking = stacked(Pile.flat())
@@ -14,18 +15,18 @@ test "all of a flat cloth is outside, and nothing lies against it" {
 }
 
 test "in a stack of pleats, a patch lies against its mirror images in the next leaves" {
-  stacking = stacked(four_pleats())
+  stacking = stacked(four_leaves())
   stack = [10, 53, 74, 117].map(column => patch_at(40, column))
   expect stack.map(patch => stacking.under[patch]) == [none, stack[0], stack[1], stack[2]]
   expect stack.map(patch => stacking.over[patch]) == [stack[1], stack[2], stack[3], none]
   expect stack.map(patch => stacking.is_outside[patch]) == [true, false, false, true]
 
-  depths = depths_of(four_pleats())
+  depths = depths_of(four_leaves())
   expect stack.map(patch => depths[patch]) == [0, 1, 2, 3]
 }
 
 test "an inner leaf is open only at its creases and its hems" {
-  is_outside = stacked(four_pleats()).is_outside
+  is_outside = stacked(four_leaves()).is_outside
   expect is_outside[patch_at(40, 63)] and is_outside[patch_at(0, 53)]
   expect not is_outside[patch_at(40, 59)] and not is_outside[patch_at(4, 53)]
 }
@@ -66,6 +67,6 @@ test "a patch is buried if other layers overlap it on both sides" (seeds: [u8; 8
   expect_as_searched(seeds, sample)
 }
 
-test "the search agrees where a patch is halfway between two cells" {
+test "the stacking agrees with a search where a patch is halfway between two cells" {
   expect_as_searched([2, 2, 0, 0, 2, 2, 2, 2], 0)
 }

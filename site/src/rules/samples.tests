@@ -1,5 +1,6 @@
 import fnv
 import ./grid { home_of, patch_at, side }
+import ./helpers { tied }
 
 // The hash is of every patch's dye, so it changes if a single one comes out differently.
 test "each sample keeps its thickness and its pattern" {
@@ -12,9 +13,7 @@ test "each sample keeps its thickness and its pattern" {
     (Sample.whirlpool, 9, 2_804_032_916),
     (Sample.rings, 104, 3_295_569_065),
   ] {
-    var cloth = Cloth()
-    for move in sample.moves() { cloth.tie(move) }
-    expect cloth.bundle.thickness == layers
+    expect tied(sample.moves()).bundle.thickness == layers
     expect Int(fnv.hash_32(sample.swatch().map(dye => "{dye.blue}").join(" "))) == hash
   }
 }

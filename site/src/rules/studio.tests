@@ -1,32 +1,18 @@
 import fnv
 import ./dye { Dye }
 import ./grid { home_of, patch_at, side }
-import ./moves { Tool }
-import ./point { Point }
+import ./helpers { four_pleats, lifted, point }
 import ./samples { Sample }
 import ./shades { deepest_shade }
 import ./stroke { waterline_of }
-
-// This makes four leaves, each 32 columns wide.
-const four_pleats = Move { tool: :pleat, from: Point { x: -0.5 }, to: Point { x: 31.5 } }
 
 fn Studio.wait(edit self, moments: Int, shaking: F64 = 0.0) {
   for _ in 0..moments { @pass_moment(shaking: shaking) }
 }
 
-fn lifted(moves: [Move], squeezes: Int) -> Studio {
-  var studio = Studio()
-  for move in moves { studio.tie(move) }
-  studio.dip()
-  for _ in 0..squeezes { studio.squeeze() }
-  studio.wait(50)
-  studio.lift()
-  studio
-}
-
 test "a bundle comes undone a move at a time, and then all of its dye turns" {
-  fold = Move { tool: :fold, from: Point {}, to: Point { y: 127.0 } }
-  var studio = lifted([four_pleats, fold], 3)
+  fold = Move(:fold, (0.0, 0.0), (0.0, 127.0))
+  var studio = lifted([four_pleats, fold], squeezes: 3)
   wet = copy studio.cloth.dyes
   expect studio.percent_turned() == 0
 
@@ -44,15 +30,15 @@ test "a bundle comes undone a move at a time, and then all of its dye turns" {
 }
 
 test "left bundled, only the outside turns" {
-  var studio = lifted([four_pleats], 9)
+  var studio = lifted([four_pleats], squeezes: 9)
   studio.wait(300)
   expect studio.cloth.dyes[patch_at(60, 16)] == Dye { blue: 10_000 }
   expect studio.cloth.dyes[patch_at(60, 48)].blue == 0
   expect 50 < studio.percent_turned() < 75
 }
 
-test "shaking turns it sooner" {
-  var still = lifted([], 0)
+test "a cloth that's flapped turns sooner" {
+  var still = lifted([])
   still.shake_open()
   var shaken = copy still
   still.wait(30)
@@ -61,7 +47,7 @@ test "shaking turns it sooner" {
 }
 
 test "the reach counts the patches that have dye" {
-  block = Move { tool: :square, from: Point { x: 63.5, y: 63.5 }, to: Point { x: 95.5, y: 95.5 } }
+  block = Move(:square, (63.5, 63.5), (95.5, 95.5))
   expect lifted([block], 0).percent_reached() == 75
 }
 
@@ -118,7 +104,7 @@ test "undoing stops a sample, and the dip that was to follow it" {
 }
 
 test "dipping again the same way doubles the blue in every patch" {
-  var studio = lifted(Sample.moons.tying().moves, 0)
+  var studio = lifted(Sample.moons.tying().moves)
   studio.shake_open()
   studio.wait(300)
   once = copy studio.cloth.dyes
@@ -151,7 +137,7 @@ test "undoing an open cloth, or changing its plan, leaves its dye alone" {
 }
 
 test "the soonest second dip from the line adds nine tenths as much blue again" {
-  var studio = lifted([], 0)
+  var studio = lifted([])
   studio.shake_open()
   while studio.phase != :soaking {
     studio.pass_moment()
@@ -165,7 +151,7 @@ test "the soonest second dip from the line adds nine tenths as much blue again" 
 }
 
 test "a cloth that's taken down still green can be dipped at once" {
-  var studio = lifted([], 2)
+  var studio = lifted([], squeezes: 2)
   studio.shake_open()
   studio.wait(1)
   studio.take_down()
@@ -178,12 +164,12 @@ type Step = band | miss | undo | sample | wait
 // The model says, of each move that the bundle has, whether it was made by hand.
 test "only the moves that a hand made, and that are still there, are counted" (steps: [Step; 7]) {
   set_time_limit(120s)
-  band = Move { tool: :band, from: Point { x: 20.0 }, to: Point { x: 20.0, y: 9.0 } }
+  band = Move(:band, (20.0, 0.0), (20.0, 9.0))
   var studio = Studio(), model = List<Bool>()
   for step in steps {
     match step {
       :band => studio.tie(band)
-      :miss => studio.tie(Move { ..band, tool: :twist, from: Point { x: -99.0 } }) catch _ {}
+      :miss => studio.tie(Move { ..band, tool: :twist, from: point(-99.0, 0.0) }) catch _ {}
       :undo => studio.undo()
       :sample => studio.follow(Tying { moves: [four_pleats, band] })
       :wait => studio.wait(5)
@@ -196,7 +182,7 @@ test "only the moves that a hand made, and that are still there, are counted" (s
 }
 
 test "the moves that Dip it again makes weren't made by hand" {
-  var studio = lifted(Sample.moons.tying().moves, 0)
+  var studio = lifted(Sample.moons.tying().moves)
   studio.shake_open()
   studio.wait(200)
   studio.dip_again()
@@ -221,7 +207,7 @@ test "a sample that's dipped whole has exactly this dye, as it opens and once it
     (Sample.rings, 3_452_523_118, 2_022_268_725),
   )
 
-  var studio = lifted(sample.tying().moves, 0)
+  var studio = lifted(sample.tying().moves)
   studio.wait(200)
   studio.shake_open()
   studio.wait(10)
@@ -230,14 +216,9 @@ test "a sample that's dipped whole has exactly this dye, as it opens and once it
   expect studio.dye_hash() == turned
 }
 
-fn point(at: (F64, F64)) -> Point { Point { x: at.0, y: at.1 } }
-
-fn move(tool: Tool, from: (F64, F64), to: (F64, F64)) -> Move {
-  Move { tool, from: point(from), to: point(to) }
-}
-
 fn Studio.drag_waterline(edit self, from: (F64, F64), to: (F64, F64)) {
-  @set_waterline(waterline_of(point(from), point(to)) else panic("the drag is no tap"))
+  line = waterline_of(point(from.0, from.1), point(to.0, to.1)) else panic("the drag is no tap")
+  @set_waterline(line)
 }
 
 fn Studio.percent_under(self) -> Int? { @cloth.waterline?.percent_under(@cloth.bundle.layout.pile) }
@@ -353,7 +334,7 @@ test "a waterline outlasts a refusal and a binding, but not a shaping or the und
   studio.drag_waterline((63.5, 127.5), (63.5, 63.5))
   expect studio.drag_waterline((63.5, 140.0), (63.5, 130.0)) fails Refusal.none_under
   expect studio.percent_under() == 50
-  studio.tie(move(:band, (20.0, 0.0), (20.0, 9.0)))
+  studio.tie(Move(:band, (20.0, 0.0), (20.0, 9.0)))
   expect studio.percent_under() == 50
   expect studio.tie(four_pleats) fails Refusal.is_bound
   expect studio.percent_under() == 50
@@ -379,7 +360,7 @@ test "a waterline outlasts a refusal and a binding, but not a shaping or the und
 test "a bundle of 20 moves takes a waterline, and another cloth has none" {
   set_time_limit(120s)
   var studio = Studio()
-  for _ in 0..20 { studio.tie(move(:band, (20.0, 0.0), (20.0, 9.0))) }
+  for _ in 0..20 { studio.tie(Move(:band, (20.0, 0.0), (20.0, 9.0))) }
   studio.drag_waterline((63.5, 127.5), (63.5, 63.5))
   expect studio.percent_under() == 50 and studio.cloth.bundle.moves.size == 20
   studio.start_on(Cloth(), 0)
@@ -388,7 +369,7 @@ test "a bundle of 20 moves takes a waterline, and another cloth has none" {
 
 test "a dip of only a clamped corner takes no dye, and all of it can then go back for dip 2" {
   var studio = Studio()
-  studio.tie(move(:disc, (127.0, 127.0), (87.0, 127.0)))
+  studio.tie(Move(:disc, (127.0, 127.0), (87.0, 127.0)))
   studio.drag_waterline((127.0, 127.0), (115.0, 115.0))
   studio.soak()
 
@@ -402,14 +383,14 @@ test "a dip of only a clamped corner takes no dye, and all of it can then go bac
   studio.soak()
   expect studio.dips == 2
   for patch, dye in studio.cloth.dyes {
-    expect (dye.green == 0) == (home_of(patch).distance_to(point((127.0, 127.0))) <= 40.0)
+    expect (dye.green == 0) == (home_of(patch).distance_to(point(127.0, 127.0)) <= 40.0)
   }
 }
 
 test "Dip it again sets its line once the bundle is tied, unless Undo stops it" {
   var studio = Studio()
   studio.tie(four_pleats)
-  studio.tie(move(:band, (0.0, 20.0), (9.0, 20.0)))
+  studio.tie(Move(:band, (0.0, 20.0), (9.0, 20.0)))
   studio.drag_waterline((0.0, 127.5), (0.0, 95.5))
   studio.soak()
   studio.open_and_turn()
@@ -513,7 +494,7 @@ test "dripping, opening or hanging, skipping the wait gives just what 30 seconds
 }
 
 test "a wad's inside stays green through a skip, so it goes back for the same dip" {
-  var studio = lifted(Sample.clouds.tying().moves, 2)
+  var studio = lifted(Sample.clouds.tying().moves, squeezes: 2)
   studio.skip_wait()
   expect studio.percent_turned() < 50 and not studio.can_skip_wait()
   studio.dip()
