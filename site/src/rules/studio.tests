@@ -10,6 +10,163 @@ fn Studio.wait(edit self, moments: Int, shaking: F64 = 0.0) {
   for _ in 0..moments { @pass_moment(shaking: shaking) }
 }
 
+fn Studio.soak(edit self, moments: Int = 50) {
+  @dip()
+  @wait(moments)
+}
+
+fn Studio.open_and_turn(edit self) {
+  @lift()
+  @shake_open()
+  while not @is_idle() { @pass_moment() }
+}
+
+fn Studio.drag_waterline(edit self, from: (F64, F64), to: (F64, F64)) {
+  line = waterline_of(point(from.0, from.1), point(to.0, to.1)) else panic("the drag is no tap")
+  @set_waterline(line)
+}
+
+fn lifted_sample(sample: Sample) -> Studio {
+  var studio = Studio()
+  studio.follow(sample.tying())
+  studio.wait(20)
+  studio.soak()
+  studio.lift()
+  studio
+}
+
+fn Studio.percent_under(self) -> Int? { @cloth.waterline?.percent_under(@cloth.bundle.layout.pile) }
+
+fn Studio.row(self, row: Int) -> List<Dye> { @rows(row, row) }
+
+fn Studio.rows(self, first: Int, last: Int) -> List<Dye> {
+  @cloth.dyes[patch_at(first, 0)..patch_at(last + 1, 0)]
+}
+
+// This changes if a single patch's green or blue does.
+fn Studio.dye_hash(self) -> Int {
+  Int(fnv.hash_32(@cloth.dyes.map(dye => "{dye.green} {dye.blue}").join(" ")))
+}
+
+// Whether each patch has no green, and this share of a dip in blue, to within 1%.
+fn have_blue(dyes: [Dye], percent: Int) -> Bool {
+  dyes.all(dye => dye.green == 0 and (dye.blue - percent * 100).abs() <= 100)
+}
+
+fn are_white(dyes: [Dye]) -> Bool { dyes.all(dye => dye == Dye {}) }
+
+// ---- The steps of the round ----
+
+test "each step is taken only in its turn" {
+  var studio = Studio()
+  studio.squeeze()
+  studio.lift()
+  studio.shake_open()
+  expect studio.phase == :tying and studio.squeezes == 0
+
+  studio.tie(four_pleats)
+  studio.dip()
+  studio.dip()
+  studio.undo()
+  studio.tie(four_pleats)
+  studio.take_down()
+  studio.lift()
+  for _ in 0..300 { studio.squeeze() }
+  expect (studio.phase, studio.dips, studio.squeezes) == (Phase.soaking, 1, 255)
+  expect studio.cloth.bundle.moves == [four_pleats]
+
+  studio.wait(8)
+  studio.lift()
+  studio.dip()
+  expect (studio.phase, studio.dips, studio.squeezes) == (Phase.soaking, 1, 255)
+}
+
+test "the reach counts the patches that have dye" {
+  block = Move(:square, (63.5, 63.5), (95.5, 95.5))
+  expect lifted([block], 0).percent_reached() == 75
+}
+
+test "another cloth has a new version of its dye, so that it's drawn" {
+  var studio = Studio()
+  studio.start_on(Cloth.dyed(List.filled(patch_count, Dye { blue: 9000 })), 1)
+  expect studio.dye_version != Studio().dye_version and studio.is_idle()
+}
+
+test "undoing an open cloth, or changing its plan, leaves its dye alone" {
+  dyes = List.filled_by(patch_count, patch => Dye { green: patch % 9000, blue: patch })
+  var studio = Studio()
+  studio.start_on(Cloth.dyed(dyes), 1)
+  studio.undo()
+  studio.tie(four_pleats)
+  studio.follow(Sample.moons.tying())
+  studio.dip()
+  studio.undo()
+  expect studio.cloth.is_open() and studio.cloth.dyes == dyes
+}
+
+// ---- Tying by hand, and from a plan ----
+
+test "a sample replaces whatever was tied, and is then dipped if that was asked for" {
+  for sample in Sample.all {
+    var studio = Studio()
+    studio.tie(four_pleats)
+    studio.follow(sample.tying())
+
+    // Dawn has no moves to wait for.
+    if sample != :dawn { studio.tie(four_pleats) }
+    studio.dip()
+    expect studio.phase == if sample == :dawn { Phase.soaking } else { Phase.tying }
+    expect not studio.is_idle()
+    studio.wait(30)
+    expect (studio.phase, studio.dips) == (Phase.soaking, 1)
+    expect studio.cloth.bundle.moves == sample.tying().moves
+    expect studio.cloth.waterline == sample.tying().waterline
+  }
+}
+
+test "undoing stops a sample, and the dip that was to follow it" {
+  var studio = Studio()
+  studio.follow(Sample.spiderweb.tying())
+  studio.dip()
+  studio.wait(6)
+  studio.undo()
+  studio.wait(30)
+  expect studio.is_in_hand() and studio.cloth.bundle.moves == Sample.spiderweb.tying().moves[..1]
+}
+
+type Step = band | miss | undo | sample | wait
+
+// The model says, of each move that the bundle has, whether it was made by hand.
+test "only the moves that a hand made, and that are still there, are counted" (steps: [Step; 7]) {
+  set_time_limit(120s)
+  band = Move(:band, (20.0, 0.0), (20.0, 9.0))
+  var studio = Studio(), model = List<Bool>()
+  for step in steps {
+    match step {
+      :band => studio.tie(band)
+      :miss => studio.tie(Move { ..band, tool: :twist, from: point(-99.0, 0.0) }) catch _ {}
+      :undo => studio.undo()
+      :sample => studio.follow(Tying { moves: [four_pleats, band] })
+      :wait => studio.wait(5)
+    }
+
+    moves = studio.cloth.bundle.moves.size
+    model = List.filled_by(moves, i => model.get(i) else (step == :band))
+    expect studio.hand_moves == model.count(is_by_hand => is_by_hand)
+  }
+}
+
+test "the moves that Dip it again makes weren't made by hand" {
+  var studio = lifted(Sample.moons.tying().moves)
+  studio.shake_open()
+  studio.wait(200)
+  studio.dip_again()
+  studio.wait(11)
+  expect (studio.phase, studio.cloth.bundle.moves.size, studio.hand_moves) == (Phase.tying, 3, 0)
+}
+
+// ---- Turning blue ----
+
 test "a bundle comes undone a move at a time, and then all of its dye turns" {
   fold = Move(:fold, (0.0, 0.0), (0.0, 127.0))
   var studio = lifted([four_pleats, fold], squeezes: 3)
@@ -46,62 +203,7 @@ test "a cloth that's flapped turns sooner" {
   expect shaken.percent_turned() > still.percent_turned() + 20
 }
 
-test "the reach counts the patches that have dye" {
-  block = Move(:square, (63.5, 63.5), (95.5, 95.5))
-  expect lifted([block], 0).percent_reached() == 75
-}
-
-test "each step is taken only in its turn" {
-  var studio = Studio()
-  studio.squeeze()
-  studio.lift()
-  studio.shake_open()
-  expect studio.phase == :tying and studio.squeezes == 0
-
-  studio.tie(four_pleats)
-  studio.dip()
-  studio.dip()
-  studio.undo()
-  studio.tie(four_pleats)
-  studio.take_down()
-  studio.lift()
-  for _ in 0..300 { studio.squeeze() }
-  expect (studio.phase, studio.dips, studio.squeezes) == (Phase.soaking, 1, 255)
-  expect studio.cloth.bundle.moves == [four_pleats]
-
-  studio.wait(8)
-  studio.lift()
-  studio.dip()
-  expect (studio.phase, studio.dips, studio.squeezes) == (Phase.soaking, 1, 255)
-}
-
-test "a sample replaces whatever was tied, and is then dipped if that was asked for" {
-  for sample in Sample.all {
-    var studio = Studio()
-    studio.tie(four_pleats)
-    studio.follow(sample.tying())
-
-    // Dawn has no moves to wait for.
-    if sample != :dawn { studio.tie(four_pleats) }
-    studio.dip()
-    expect studio.phase == if sample == :dawn { Phase.soaking } else { Phase.tying }
-    expect not studio.is_idle()
-    studio.wait(30)
-    expect (studio.phase, studio.dips) == (Phase.soaking, 1)
-    expect studio.cloth.bundle.moves == sample.tying().moves
-    expect studio.cloth.waterline == sample.tying().waterline
-  }
-}
-
-test "undoing stops a sample, and the dip that was to follow it" {
-  var studio = Studio()
-  studio.follow(Sample.spiderweb.tying())
-  studio.dip()
-  studio.wait(6)
-  studio.undo()
-  studio.wait(30)
-  expect studio.is_in_hand() and studio.cloth.bundle.moves == Sample.spiderweb.tying().moves[..1]
-}
+// ---- Dipping again ----
 
 test "dipping again the same way doubles the blue in every patch" {
   var studio = lifted(Sample.moons.tying().moves)
@@ -116,24 +218,6 @@ test "dipping again the same way doubles the blue in every patch" {
   studio.shake_open()
   studio.wait(300)
   expect studio.cloth.dyes == once.map(dye => Dye { blue: 2 * dye.blue })
-}
-
-test "another cloth has a new version of its dye, so that it's drawn" {
-  var studio = Studio()
-  studio.start_on(Cloth.dyed(List.filled(patch_count, Dye { blue: 9000 })), 1)
-  expect studio.dye_version != Studio().dye_version and studio.is_idle()
-}
-
-test "undoing an open cloth, or changing its plan, leaves its dye alone" {
-  dyes = List.filled_by(patch_count, patch => Dye { green: patch % 9000, blue: patch })
-  var studio = Studio()
-  studio.start_on(Cloth.dyed(dyes), 1)
-  studio.undo()
-  studio.tie(four_pleats)
-  studio.follow(Sample.moons.tying())
-  studio.dip()
-  studio.undo()
-  expect studio.cloth.is_open() and studio.cloth.dyes == dyes
 }
 
 test "the soonest second dip from the line adds nine tenths as much blue again" {
@@ -159,92 +243,64 @@ test "a cloth that's taken down still green can be dipped at once" {
   expect (studio.phase, studio.dips, studio.squeezes) == (Phase.soaking, 2, 0)
 }
 
-type Step = band | miss | undo | sample | wait
+// ---- Setting a waterline ----
 
-// The model says, of each move that the bundle has, whether it was made by hand.
-test "only the moves that a hand made, and that are still there, are counted" (steps: [Step; 7]) {
-  set_time_limit(120s)
-  band = Move(:band, (20.0, 0.0), (20.0, 9.0))
-  var studio = Studio(), model = List<Bool>()
-  for step in steps {
-    match step {
-      :band => studio.tie(band)
-      :miss => studio.tie(Move { ..band, tool: :twist, from: point(-99.0, 0.0) }) catch _ {}
-      :undo => studio.undo()
-      :sample => studio.follow(Tying { moves: [four_pleats, band] })
-      :wait => studio.wait(5)
-    }
+test "a waterline outlasts a refusal and a binding, but not a shaping or the undoing of one" {
+  var studio = Studio()
+  studio.drag_waterline((63.5, 127.5), (63.5, 63.5))
+  expect studio.drag_waterline((63.5, 140.0), (63.5, 130.0)) fails Refusal.none_under
+  expect studio.percent_under() == 50
+  studio.tie(Move(:band, (20.0, 0.0), (20.0, 9.0)))
+  expect studio.percent_under() == 50
+  expect studio.tie(four_pleats) fails Refusal.is_bound
+  expect studio.percent_under() == 50
 
-    moves = studio.cloth.bundle.moves.size
-    model = List.filled_by(moves, i => model.get(i) else (step == :band))
-    expect studio.hand_moves == model.count(is_by_hand => is_by_hand)
+  // The second Undo has no move to take back.
+  for _ in 0..2 {
+    studio.undo()
+    expect studio.percent_under() == 50
   }
+
+  studio.tie(four_pleats)
+  expect studio.cloth.waterline is none
+  studio.undo()
+  expect studio.cloth.waterline is none
+
+  studio.tie(four_pleats)
+  studio.drag_waterline((0.0, 127.5), (0.0, 63.5))
+  expect studio.hand_moves == 1
+  studio.undo()
+  expect studio.cloth.is_open() and studio.cloth.waterline is none
 }
 
-test "the moves that Dip it again makes weren't made by hand" {
-  var studio = lifted(Sample.moons.tying().moves)
-  studio.shake_open()
-  studio.wait(200)
-  studio.dip_again()
-  studio.wait(11)
-  expect (studio.phase, studio.cloth.bundle.moves.size, studio.hand_moves) == (Phase.tying, 3, 0)
-}
-
-// This changes if a single patch's green or blue does.
-fn Studio.dye_hash(self) -> Int {
-  Int(fnv.hash_32(@cloth.dyes.map(dye => "{dye.green} {dye.blue}").join(" ")))
-}
-
-// The hashes pin down how each sample is tied, how thirsty its threads are, and how it soaks.
-test "a sample that's dipped whole has exactly this dye, as it opens and once it has turned" {
+test "a bundle of 20 moves takes a waterline, and another cloth has none" {
   set_time_limit(120s)
-  (sample, opening, turned) = each(
-    (Sample.clouds, 660_120_305, 3_364_464_555),
-    (Sample.spiderweb, 4_284_808_424, 285_715_793),
-    (Sample.stars, 1_980_672_012, 3_142_230_259),
-    (Sample.moons, 3_622_611_168, 1_091_075_509),
-    (Sample.whirlpool, 1_548_131_836, 12_538_689),
-    (Sample.rings, 3_452_523_118, 2_022_268_725),
-  )
-
-  var studio = lifted(sample.tying().moves)
-  studio.wait(200)
-  studio.shake_open()
-  studio.wait(10)
-  expect studio.dye_hash() == opening
-  studio.wait(300)
-  expect studio.dye_hash() == turned
+  var studio = Studio()
+  for _ in 0..20 { studio.tie(Move(:band, (20.0, 0.0), (20.0, 9.0))) }
+  studio.drag_waterline((63.5, 127.5), (63.5, 63.5))
+  expect studio.percent_under() == 50 and studio.cloth.bundle.moves.size == 20
+  studio.start_on(Cloth(), 0)
+  expect studio.cloth.waterline is none
 }
 
-fn Studio.drag_waterline(edit self, from: (F64, F64), to: (F64, F64)) {
-  line = waterline_of(point(from.0, from.1), point(to.0, to.1)) else panic("the drag is no tap")
-  @set_waterline(line)
+test "Dip it again sets its line once the bundle is tied, unless Undo stops it" {
+  var studio = Studio()
+  studio.tie(four_pleats)
+  studio.tie(Move(:band, (0.0, 20.0), (9.0, 20.0)))
+  studio.drag_waterline((0.0, 127.5), (0.0, 95.5))
+  studio.soak()
+  studio.open_and_turn()
+  studio.dip_again()
+  studio.wait(1)
+  var stopped = copy studio
+  stopped.undo()
+  stopped.wait(20)
+  studio.wait(20)
+  expect studio.phase == :soaking and studio.percent_under() == 25
+  expect stopped.is_in_hand() and stopped.cloth.waterline is none
 }
 
-fn Studio.percent_under(self) -> Int? { @cloth.waterline?.percent_under(@cloth.bundle.layout.pile) }
-fn Studio.row(self, row: Int) -> List<Dye> { @rows(row, row) }
-
-fn Studio.rows(self, first: Int, last: Int) -> List<Dye> {
-  @cloth.dyes[patch_at(first, 0)..patch_at(last + 1, 0)]
-}
-
-fn Studio.soak(edit self, moments: Int = 50) {
-  @dip()
-  @wait(moments)
-}
-
-fn Studio.open_and_turn(edit self) {
-  @lift()
-  @shake_open()
-  while not @is_idle() { @pass_moment() }
-}
-
-// Whether each patch has no green, and this share of a dip in blue, to within 1%.
-fn have_blue(dyes: [Dye], percent: Int) -> Bool {
-  dyes.all(dye => dye.green == 0 and (dye.blue - percent * 100).abs() <= 100)
-}
-
-fn are_white(dyes: [Dye]) -> Bool { dyes.all(dye => dye == Dye {}) }
+// ---- Dipping as far as a waterline ----
 
 test "a hem that's lowered into the vat comes out in a fade" {
   var studio = Studio()
@@ -329,44 +385,6 @@ test "one end turns in the air while the other soaks, and Dip it again uses the 
   expect are_white(studio.row(64))
 }
 
-test "a waterline outlasts a refusal and a binding, but not a shaping or the undoing of one" {
-  var studio = Studio()
-  studio.drag_waterline((63.5, 127.5), (63.5, 63.5))
-  expect studio.drag_waterline((63.5, 140.0), (63.5, 130.0)) fails Refusal.none_under
-  expect studio.percent_under() == 50
-  studio.tie(Move(:band, (20.0, 0.0), (20.0, 9.0)))
-  expect studio.percent_under() == 50
-  expect studio.tie(four_pleats) fails Refusal.is_bound
-  expect studio.percent_under() == 50
-
-  // The second Undo has no move to take back.
-  for _ in 0..2 {
-    studio.undo()
-    expect studio.percent_under() == 50
-  }
-
-  studio.tie(four_pleats)
-  expect studio.cloth.waterline is none
-  studio.undo()
-  expect studio.cloth.waterline is none
-
-  studio.tie(four_pleats)
-  studio.drag_waterline((0.0, 127.5), (0.0, 63.5))
-  expect studio.hand_moves == 1
-  studio.undo()
-  expect studio.cloth.is_open() and studio.cloth.waterline is none
-}
-
-test "a bundle of 20 moves takes a waterline, and another cloth has none" {
-  set_time_limit(120s)
-  var studio = Studio()
-  for _ in 0..20 { studio.tie(Move(:band, (20.0, 0.0), (20.0, 9.0))) }
-  studio.drag_waterline((63.5, 127.5), (63.5, 63.5))
-  expect studio.percent_under() == 50 and studio.cloth.bundle.moves.size == 20
-  studio.start_on(Cloth(), 0)
-  expect studio.cloth.waterline is none
-}
-
 test "a dip of only a clamped corner takes no dye, and all of it can then go back for dip 2" {
   var studio = Studio()
   studio.tie(Move(:disc, (127.0, 127.0), (87.0, 127.0)))
@@ -385,23 +403,6 @@ test "a dip of only a clamped corner takes no dye, and all of it can then go bac
   for patch, dye in studio.cloth.dyes {
     expect (dye.green == 0) == (home_of(patch).distance_to(point(127.0, 127.0)) <= 40.0)
   }
-}
-
-test "Dip it again sets its line once the bundle is tied, unless Undo stops it" {
-  var studio = Studio()
-  studio.tie(four_pleats)
-  studio.tie(Move(:band, (0.0, 20.0), (9.0, 20.0)))
-  studio.drag_waterline((0.0, 127.5), (0.0, 95.5))
-  studio.soak()
-  studio.open_and_turn()
-  studio.dip_again()
-  studio.wait(1)
-  var stopped = copy studio
-  stopped.undo()
-  stopped.wait(20)
-  studio.wait(20)
-  expect studio.phase == :soaking and studio.percent_under() == 25
-  expect stopped.is_in_hand() and stopped.cloth.waterline is none
 }
 
 test "Flowers is Stars with one corner under, and comes out as its swatch does" {
@@ -423,34 +424,7 @@ test "Flowers is Stars with one corner under, and comes out as its swatch does" 
   expect studio.cloth.dyes == Sample.flowers.swatch()
 }
 
-// The hashes pin down the weather, since each is taken while the cloth is only partly turned.
-test "with no skip, a cloth turns at exactly this pace, at the vat, on the line and on the table" {
-  set_time_limit(120s)
-  (sample, dripping, flapped, taken_down) = each(
-    (Sample.moons, 2_690_884_967, 281_049_101, 4_015_465_052),
-    (Sample.dawn, 636_467_971, 421_754_541, 3_181_372_826),
-    (Sample.flowers, 3_683_230_450, 285_567_622, 2_781_019_024),
-  )
-
-  var studio = lifted_sample(sample)
-  studio.wait(30)
-  expect studio.dye_hash() == dripping
-  studio.shake_open()
-  studio.wait(40, shaking: 0.5)
-  expect studio.dye_hash() == flapped
-  studio.take_down()
-  studio.wait(10)
-  expect studio.dye_hash() == taken_down
-}
-
-fn lifted_sample(sample: Sample) -> Studio {
-  var studio = Studio()
-  studio.follow(sample.tying())
-  studio.wait(20)
-  studio.soak()
-  studio.lift()
-  studio
-}
+// ---- Skipping the wait ----
 
 test "five dips, with the wait skipped at the vat, leave five dips of blue" {
   set_time_limit(120s)
@@ -514,4 +488,47 @@ test "there's no wait to skip in the vat or on the table, though the cloth is gr
   green = copy studio.cloth.dyes
   studio.skip_wait()
   expect green[0].green > 0 and studio.cloth.dyes == green and not studio.can_skip_wait()
+}
+
+// ---- The exact dye of every patch ----
+
+// The hashes pin down how each sample is tied, how thirsty its threads are, and how it soaks.
+test "a sample that's dipped whole has exactly this dye, as it opens and once it has turned" {
+  set_time_limit(120s)
+  (sample, opening, turned) = each(
+    (Sample.clouds, 660_120_305, 3_364_464_555),
+    (Sample.spiderweb, 4_284_808_424, 285_715_793),
+    (Sample.stars, 1_980_672_012, 3_142_230_259),
+    (Sample.moons, 3_622_611_168, 1_091_075_509),
+    (Sample.whirlpool, 1_548_131_836, 12_538_689),
+    (Sample.rings, 3_452_523_118, 2_022_268_725),
+  )
+
+  var studio = lifted(sample.tying().moves)
+  studio.wait(200)
+  studio.shake_open()
+  studio.wait(10)
+  expect studio.dye_hash() == opening
+  studio.wait(300)
+  expect studio.dye_hash() == turned
+}
+
+// The hashes pin down the weather, since each is taken while the cloth is only partly turned.
+test "with no skip, a cloth turns at exactly this pace, at the vat, on the line and on the table" {
+  set_time_limit(120s)
+  (sample, dripping, flapped, taken_down) = each(
+    (Sample.moons, 2_690_884_967, 281_049_101, 4_015_465_052),
+    (Sample.dawn, 636_467_971, 421_754_541, 3_181_372_826),
+    (Sample.flowers, 3_683_230_450, 285_567_622, 2_781_019_024),
+  )
+
+  var studio = lifted_sample(sample)
+  studio.wait(30)
+  expect studio.dye_hash() == dripping
+  studio.shake_open()
+  studio.wait(40, shaking: 0.5)
+  expect studio.dye_hash() == flapped
+  studio.take_down()
+  studio.wait(10)
+  expect studio.dye_hash() == taken_down
 }
