@@ -1,7 +1,7 @@
-import test_tabs { BoundingBox, BrowserTab, TestColor, css, wait }
+import test_tabs { BoundingBox, BrowserTab, css, wait }
 import ./helpers {
-  color, dip_and_lift, dips_on_shelf, follow, hint, hold, is_table, is_white, open_slow_workshop,
-  open_workshop, stage, tally, use_tool,
+  color, dip_and_lift, dips_on_shelf, follow, hint, hold, is_band, is_table, is_white,
+  open_slow_workshop, open_workshop, press_in_turn, stage, tally, use_tool,
 }
 
 with test_tabs
@@ -110,8 +110,6 @@ test "the keys can tie the cloth, undo it and squeeze it" {
   for _ in 0..2 { tab.press_in(stage(), "space") }
   expect tally(tab) == "Dip 1, 2 squeezes"
 }
-
-fn is_band(color: TestColor) -> Bool { color.r > color.g + 80 }
 
 test "the keys can put a band between two of the hand's long steps" {
   set_time_limit(120s)
@@ -235,11 +233,7 @@ test "in any window, at any step, the cloth's middle, the title and every contro
 
   tab = open_slow_workshop()
   follow(tab, "Dawn")
-  for button in buttons {
-    tab.click(button)
-    wait(1s)
-  }
-
+  press_in_turn(tab, buttons)
   for (width, height) in window_sizes {
     tab.resize(width, height)
     expect_clear_stage(tab)
@@ -247,7 +241,7 @@ test "in any window, at any step, the cloth's middle, the title and every contro
   }
 }
 
-test "so are the shelf's controls, and a question's" {
+test "in any window, the shelf's controls and a question's are uncovered" {
   set_time_limit(300s)
   tab = open_slow_workshop()
   dip_and_lift(tab)

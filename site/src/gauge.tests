@@ -1,52 +1,33 @@
-import test_tabs { BrowserTab, becomes_true, css, wait }
+import test_tabs { becomes_true, css, wait }
 import ./helpers {
-  color, dips_on_shelf, follow, is_all_blue, is_blue, is_green, is_white, on_flat,
-  open_slow_workshop, percent, percent_under, stage, tally, use_tool,
+  clamp_all, color, dip_and_lift, dips_on_shelf, follow, hang, is_all_blue, is_blue, is_green,
+  is_white, marked_shades, no_dye, on_flat, open_calm_workshop, open_slow_workshop, panel_fits,
+  percent, percent_under, reload, stage, tally, use_tool,
 }
 
 with test_tabs
 
 const skip = "Skip the wait"
 
-fn soak_and_lift(tab: BrowserTab, button: Str = "Dip it in the vat") {
-  tab.click(button)
-  wait(5s)
-  expect not tab.is_visible(skip)
-  tab.click("Lift it out")
-}
-
-fn hang(tab: BrowserTab) {
-  tab.click("Shake it open")
-  expect becomes_true(5s, () => tab.is_enabled("Tie it a new way"))
-}
-
-fn deepest(tab: BrowserTab) -> List<Text> { tab.texts(css(".shades [aria-current=true]")) }
-
-fn is_all_blue_on_shelf_after_reload(tab: BrowserTab) -> Bool {
-  tab.reload()
-  wait(500ms)
-  tab.click("Shelf (1)")
-  is_all_blue(tab, css(".shelf canvas"))
-}
-
-test "one press on the line turns all of the cloth, and the shelf has it so" {
+test "skipping the wait on the line turns all of the cloth, and the shelf has it so" {
   set_time_limit(120s)
-  tab = open_slow_workshop()
-  tab.set_frame_rate(4)
+  tab = open_calm_workshop()
   expect not tab.is_visible(skip)
-  soak_and_lift(tab)
+  dip_and_lift(tab)
   hang(tab)
   expect is_green(color(tab, (0.0, 0.0))) and not tab.is_focused(skip)
 
   tab.press_in(skip, "enter")
   wait(1s)
   expect [-150.0, 0.0, 150.0].all(at => is_blue(color(tab, (at, at))))
-  expect percent(tab) == 100 and tally(tab) == "After 1 dip" and deepest(tab) == ["Hanada"]
+  expect percent(tab) == 100 and tally(tab) == "After 1 dip" and marked_shades(tab) == ["Hanada"]
   expect tab.is_disabled(skip) and tab.is_focused("Dip it again")
-  expect is_all_blue_on_shelf_after_reload(tab)
+  reload(tab)
+  tab.click("Shelf (1)")
+  expect is_all_blue(tab, css(".shelf canvas"))
 }
 
-test "five dips to Kachi, with a press at the vat after each" {
+test "five dips to Kachi, with the wait skipped at the vat after each" {
   set_time_limit(180s)
   tab = open_slow_workshop()
   for dip in 1..=5 {
@@ -64,14 +45,14 @@ test "five dips to Kachi, with a press at the vat after each" {
   }
 
   hang(tab)
-  expect tally(tab) == "After 5 dips" and deepest(tab) == ["Kachi"] and tab.is_disabled(skip)
+  expect tally(tab) == "After 5 dips" and marked_shades(tab) == ["Kachi"] and tab.is_disabled(skip)
 }
 
 test "Dawn turns while it drips, and keeps its waterline" {
   set_time_limit(120s)
   tab = open_slow_workshop()
   tab.click("Dawn")
-  soak_and_lift(tab)
+  dip_and_lift(tab)
   tab.press_in(skip, "space")
   wait(1s)
   expect tab.is_visible("Dripping") and percent(tab) == 100 and percent_under(tab) == 94
@@ -82,18 +63,20 @@ test "Dawn turns while it drips, and keeps its waterline" {
 test "the shelf has a cloth that was turned at the vat" {
   set_time_limit(120s)
   tab = open_slow_workshop()
-  soak_and_lift(tab)
+  dip_and_lift(tab)
   tab.click(skip)
   wait(1s)
-  expect is_all_blue_on_shelf_after_reload(tab)
+  reload(tab)
+  tab.click("Shelf (1)")
+  expect is_all_blue(tab, css(".shelf canvas"))
 }
 
-test "a wad turns only outside at the vat, and a press as it comes undone turns the rest" {
+test "a wad turns only outside at the vat, and a skip as it comes undone turns the rest" {
   set_time_limit(120s)
   tab = open_slow_workshop()
   tab.click("Clouds")
   wait(1s)
-  soak_and_lift(tab)
+  dip_and_lift(tab)
   tab.click(skip)
   expect percent(tab) == 44 and tab.is_disabled(skip) and tab.is_focused("Shake it open")
 
@@ -103,12 +86,12 @@ test "a wad turns only outside at the vat, and a press as it comes undone turns 
   expect percent(tab) == 100 and tab.is_disabled(skip) and tab.is_focused("Dip it again")
 }
 
-test "when time disables it, the focus moves on only if it was there" {
+test "when time disables Skip the wait, the focus moves on only if it was there" {
   set_time_limit(300s)
   (is_hung, next) = each((false, "Shake it open"), (true, "Dip it again"))
   chosen = each(skip[..], stage()[..])
   tab = open_slow_workshop()
-  soak_and_lift(tab)
+  dip_and_lift(tab)
   if is_hung { hang(tab) }
   tab.focus(chosen)
   wait(14s)
@@ -123,7 +106,7 @@ test "if the last green turns as the bundle opens, Dip it again gets the focus o
   set_time_limit(300s)
   tab = open_slow_workshop()
   for _ in 0..10 { use_tool(tab, "String", (100.0, -20.0), (100.0, 20.0)) }
-  soak_and_lift(tab)
+  dip_and_lift(tab)
   while percent(tab) < 99 { wait(1s) }
   wait(5s)
   tab.click("Shake it open")
@@ -134,39 +117,29 @@ test "if the last green turns as the bundle opens, Dip it again gets the focus o
   expect tab.is_focused("Dip it again")
 }
 
-test "with no dye in the cloth, there's no button" {
+test "with no dye in the cloth, there's no wait to skip" {
   set_time_limit(120s)
   tab = open_slow_workshop()
-  use_tool(tab, "Square", (0.0, 0.0), (300.0, 300.0))
-  soak_and_lift(tab)
-  expect tab.is_visible("No dye got in. Leave some cloth unclamped.") and not tab.is_visible(skip)
+  clamp_all(tab)
+  dip_and_lift(tab)
+  expect tab.is_visible(no_dye) and not tab.is_visible(skip)
   hang(tab)
-  expect tab.is_visible("No dye got in. Leave some cloth unclamped.") and not tab.is_visible(skip)
+  expect tab.is_visible(no_dye) and not tab.is_visible(skip)
 }
 
-// The footer sticks to the bottom, so it would cover what's above it if the panel had to scroll.
-fn fits(tab: BrowserTab, height: Int) -> Bool {
-  last = tab.bounding_box(css(".panel > :nth-last-child(2)"))
-  footer = tab.bounding_box(css(".panel footer"))
-  last.y + last.height <= footer.y
-    and footer.y + footer.height <= F64(height)
-    and not tab.overflows_horizontally(css("html"))
-    and not tab.overflows_horizontally(css(".panel"))
-}
-
-test "both panels fit with the button, on a laptop and on a phone" {
+test "the vat's and the line's panels fit with Skip the wait, on a laptop and on a phone" {
   set_time_limit(120s)
   (width, height) = each((1168, 760), (390, 800))
   tab = open_slow_workshop()
   tab.resize(width, height)
   tab.click("Dawn")
-  soak_and_lift(tab)
+  dip_and_lift(tab)
   tab.click("Peek inside")
-  expect tab.is_visible(skip) and fits(tab, height)
+  expect tab.is_visible(skip) and panel_fits(tab, height)
   hang(tab)
-  expect tab.is_visible(skip) and fits(tab, height)
+  expect tab.is_visible(skip) and panel_fits(tab, height)
   tab.click(skip)
-  expect percent(tab) == 100 and fits(tab, height)
+  expect percent(tab) == 100 and panel_fits(tab, height)
 }
 
 test "Moons that's put back below 90% gathers two dips' blue in one dip" {
@@ -174,7 +147,7 @@ test "Moons that's put back below 90% gathers two dips' blue in one dip" {
   (is_put_back, shade) = each((true, "Ai"), (false, "Hanada"))
   tab = open_slow_workshop()
   follow(tab, "Moons")
-  soak_and_lift(tab)
+  dip_and_lift(tab)
   tab.click(skip)
   expect percent(tab) == 53
   if is_put_back {
@@ -186,5 +159,7 @@ test "Moons that's put back below 90% gathers two dips' blue in one dip" {
   }
 
   for button in ["Shake it open", skip] { tab.click(button) }
-  expect deepest(tab) == [shade] and tally(tab) == "After 1 dip" and dips_on_shelf(tab) == ["1 dip"]
+  expect marked_shades(tab) == [shade]
+    and tally(tab) == "After 1 dip"
+    and dips_on_shelf(tab) == ["1 dip"]
 }

@@ -1,13 +1,29 @@
 // Steps and questions that the page tests share.
-import test_tabs { BrowserTab, TestColor, css, open_blank_tab, role, wait }
+import test_tabs { BrowserTab, TestColor, becomes_true, css, open_blank_tab, role, wait }
 import ./picture/camera { Camera }
 import ./picture/mesh { bounds_of }
 import ./picture/pose { pose_of }
 import ./rules/moves { Layout }
 import ./rules/point { Point }
 
+// ---- Opening the page ----
+
 // At this size, the stage is 760 pixels high, so a pixel is one of its own units.
 pub fn open_workshop() -> BrowserTab { visit_workshop(open_blank_tab()) }
+
+// This has no wind, so a hanging cloth keeps still.
+pub fn open_calm_workshop() -> BrowserTab {
+  tab = open_blank_tab()
+  tab.set_reduced_motion(true)
+  visit_workshop(tab)
+}
+
+// This draws one frame a second, for a test that has a long time to wait.
+pub fn open_slow_workshop() -> BrowserTab {
+  tab = open_calm_workshop()
+  tab.set_frame_rate(1)
+  tab
+}
 
 fn visit_workshop(tab: BrowserTab) -> BrowserTab {
   tab.visit("/")
@@ -17,21 +33,32 @@ fn visit_workshop(tab: BrowserTab) -> BrowserTab {
   tab
 }
 
+pub fn reload(tab: BrowserTab) {
+  tab.reload()
+  wait(500ms)
+}
+
+// ---- Tying ----
+
 pub fn stage() -> Text { css(".stage > canvas") }
-pub fn hint(tab: BrowserTab) -> Text { tab.texts(role(:status))[0] }
-pub fn tally(tab: BrowserTab) -> Text { tab.texts(css(".tally"))[0] }
+
+const flat_camera = Camera.framing(bounds_of(pose_of(Layout.flat())))
+
+// Where a place on the table is on the stage, while the cloth lies flat and is drawn at this scale.
+pub fn on_flat(across: F64, down: F64, scale: F64 = 1.0) -> (F64, F64) {
+  at = flat_camera.to_stage(Point { x: across, y: down }) * scale
+  (at.x, at.y)
+}
 
 // Positions are measured from the middle of the stage. A flat cloth reaches about 257 each way.
-pub fn point(tab: BrowserTab, at: (F64, F64)) { tab.point_at(stage(), 400.0 + at.0, 380.0 + at.1) }
-
-pub fn color(tab: BrowserTab, at: (F64, F64)) -> TestColor {
-  tab.color_at(stage(), 400.0 + at.0, 380.0 + at.1)
+pub fn point_at(tab: BrowserTab, at: (F64, F64)) {
+  tab.point_at(stage(), 400.0 + at.0, 380.0 + at.1)
 }
 
 pub fn hold(tab: BrowserTab, from: (F64, F64), to: (F64, F64)) {
-  point(tab, from)
+  point_at(tab, from)
   tab.pointer_down()
-  point(tab, to)
+  point_at(tab, to)
   wait(500ms)
 }
 
@@ -42,10 +69,60 @@ pub fn use_tool(tab: BrowserTab, tool: Str, from: (F64, F64), to: (F64, F64)) {
   wait(1500ms)
 }
 
+// Drags a waterline straight up or down the middle of a flat cloth.
+pub fn set_waterline(tab: BrowserTab, from: F64, to: F64) {
+  use_tool(tab, "Waterline", on_flat(63.5, from), on_flat(63.5, to))
+}
+
+// Picks a sample, and waits until it's tied.
+pub fn follow(tab: BrowserTab, sample: Str) {
+  tab.click(sample)
+  wait(3s)
+}
+
+// Clamps a square over all of a flat cloth.
+pub fn clamp_all(tab: BrowserTab) { use_tool(tab, "Square", (0.0, 0.0), (300.0, 300.0)) }
+
+// ---- Dipping and turning ----
+
+// Dips the bundle, and leaves it dripping. There's never a wait to skip while it's in the vat.
+pub fn dip_and_lift(tab: BrowserTab, button: Str = "Dip it in the vat", soak: Duration = 5s) {
+  tab.click(button)
+  wait(soak)
+  expect not tab.is_visible("Skip the wait")
+  tab.click("Lift it out")
+}
+
+// Shakes open a bundle that has one move at most, and waits until it's on the line.
+pub fn hang(tab: BrowserTab) {
+  tab.click("Shake it open")
+  expect becomes_true(1s, () => tab.is_enabled("Tie it a new way"))
+}
+
+pub fn wait_until_turned(tab: BrowserTab) {
+  expect becomes_true(30s, () => tab.is_visible("It's done. Dip it again for a deeper blue."))
+}
+
+// Lets a second pass after each press, and as much if there's nothing to press.
+pub fn press_in_turn(tab: BrowserTab, buttons: [Text]) {
+  if buttons.is_empty() { wait(1s) }
+  for button in buttons {
+    tab.click(button)
+    wait(1s)
+  }
+}
+
+// ---- Reading the pictures ----
+
+pub fn color(tab: BrowserTab, at: (F64, F64)) -> TestColor {
+  tab.color_at(stage(), 400.0 + at.0, 380.0 + at.1)
+}
+
 pub fn is_white(color: TestColor) -> Bool { min(color.r, min(color.g, color.b)) > 170 }
 pub fn is_table(color: TestColor) -> Bool { color.b < color.g < color.r < 130 }
 pub fn is_green(color: TestColor) -> Bool { color.g > color.r and color.g > color.b + 70 }
 pub fn is_blue(color: TestColor) -> Bool { color.b > color.g + 30 and color.g > color.r }
+pub fn is_band(color: TestColor) -> Bool { color.r > color.g + 80 }
 
 // Looks at nine places, spread over a swatch.
 pub fn is_all_blue(tab: BrowserTab, swatch: Str) -> Bool {
@@ -55,49 +132,16 @@ pub fn is_all_blue(tab: BrowserTab, swatch: Str) -> Bool {
   })
 }
 
+// ---- Reading the panel ----
+
+pub const no_dye = "No dye got in. Leave some cloth unclamped."
+
+pub fn hint(tab: BrowserTab) -> Text { tab.texts(role(:status))[0] }
+pub fn tally(tab: BrowserTab) -> Text { tab.texts(css(".tally"))[0] }
+
 // The figure on the panel's gauge.
 pub fn percent(tab: BrowserTab) -> Int {
   tab.texts(css(".gauge b"))[0].strip_suffix("%")?.to_int() else panic("a gauge shows a percentage")
-}
-
-// Soaks the bundle, and shakes it open. It's on the line half a second later for each move.
-pub fn dye_and_open(tab: BrowserTab) {
-  wait(2s)
-  tab.click("Lift it out")
-  tab.click("Shake it open")
-}
-
-// Dips the bundle for five seconds, and leaves it dripping.
-pub fn dip_and_lift(tab: BrowserTab, button: Str = "Dip it in the vat") {
-  tab.click(button)
-  wait(5s)
-  tab.click("Lift it out")
-}
-
-// Picks a sample, and waits until it's tied.
-pub fn follow(tab: BrowserTab, sample: Str) {
-  tab.click(sample)
-  wait(3s)
-}
-
-// This has no wind, so a hanging cloth keeps still.
-pub fn open_calm_workshop() -> BrowserTab {
-  tab = open_blank_tab()
-  tab.set_reduced_motion(true)
-  visit_workshop(tab)
-}
-
-const flat_camera = Camera.framing(bounds_of(pose_of(Layout.flat())))
-
-// Where a place on the table is on the stage, while the cloth lies flat and is drawn at this scale.
-pub fn on_flat(across: F64, down: F64, scale: F64 = 1.0) -> (F64, F64) {
-  at = flat_camera.to_stage(Point { x: across, y: down }) * scale
-  (at.x, at.y)
-}
-
-// Drags a waterline straight up or down the middle of a flat cloth.
-pub fn set_waterline(tab: BrowserTab, from: F64, to: F64) {
-  use_tool(tab, "Waterline", on_flat(63.5, from), on_flat(63.5, to))
 }
 
 // The share that the panel says goes under, or none if it shows no waterline.
@@ -105,11 +149,21 @@ pub fn percent_under(tab: BrowserTab) -> Int? {
   (try tab.texts(css(".waterline p"))[0].strip_suffix("% goes under")).to_int()
 }
 
-pub fn open_slow_workshop() -> BrowserTab {
-  tab = open_calm_workshop()
-  tab.set_frame_rate(1)
-  tab
+pub fn marked_shades(tab: BrowserTab) -> List<Text> {
+  tab.texts(css(".shades [aria-current=true]"))
 }
+
+// The footer sticks to the bottom, so it would cover what's above it if the panel had to scroll.
+pub fn panel_fits(tab: BrowserTab, height: Int) -> Bool {
+  last = tab.bounding_box(css(".panel > :nth-last-child(2)"))
+  footer = tab.bounding_box(css(".panel footer"))
+  last.y + last.height <= footer.y
+    and footer.y + footer.height <= F64(height)
+    and not tab.overflows_horizontally(css("html"))
+    and not tab.overflows_horizontally(css(".panel"))
+}
+
+// ---- The shelf ----
 
 pub fn open_shelf(tab: BrowserTab) { tab.click(css(".cloth-buttons button:last-child")) }
 

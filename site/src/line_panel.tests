@@ -1,7 +1,8 @@
 import test_tabs { BrowserTab, becomes_true, css, wait }
 import ./helpers {
-  color, dip_and_lift, open_slow_workshop, dye_and_open, hint, hold, is_blue, is_green, is_white,
-  open_calm_workshop, percent, stage, tally, use_tool,
+  clamp_all, color, dip_and_lift, hang, hint, hold, is_blue, is_green, is_white, marked_shades,
+  no_dye, open_calm_workshop, open_slow_workshop, percent, stage, tally, use_tool,
+  wait_until_turned,
 }
 
 with test_tabs
@@ -11,8 +12,8 @@ test "an opened cloth turns from green to blue, with its white marks where the b
   tab = open_calm_workshop()
   use_tool(tab, "Fold", (-250.0, 0.0), (250.0, 0.0))
   use_tool(tab, "Disc", (20.0, -150.0), (70.0, -150.0))
-  tab.click("Dip it in the vat")
-  dye_and_open(tab)
+  dip_and_lift(tab, soak: 2s)
+  tab.click("Shake it open")
   expect hint(tab) == "Shaking it open…" and tab.is_disabled("Tie it a new way")
   wait(2s)
   expect is_green(color(tab, (0.0, -100.0))) and percent(tab) < 20
@@ -36,8 +37,8 @@ test "the cloth moves with the hand, and flapping it turns it sooner" {
   set_time_limit(180s)
   turned = [false, true].map(is_flapped => {
     tab = open_calm_workshop()
-    tab.click("Dip it in the vat")
-    dye_and_open(tab)
+    dip_and_lift(tab, soak: 2s)
+    tab.click("Shake it open")
     wait(500ms)
     for x in [200.0, -200.0, 200.0, -200.0] {
       if is_flapped { hold(tab, (x, 200.0), (0.0, 50.0)) } else { wait(500ms) }
@@ -57,23 +58,23 @@ test "a second dip is darker" {
   tab = open_calm_workshop()
   tab.set_frame_rate(2)
   blues = ["Dip it in the vat", "Dip it again"].map(button => {
-    tab.click(button)
-    dye_and_open(tab)
-    expect becomes_true(30s, () => tab.is_visible("It's done. Dip it again for a deeper blue."))
+    dip_and_lift(tab, button: button, soak: 2s)
+    tab.click("Shake it open")
+    wait_until_turned(tab)
     wait(1s)
     color(tab, (100.0, 100.0))
   })
 
   expect is_blue(blues[0]) and is_blue(blues[1]) and blues[1].b < blues[0].b - 30
-  expect tab.texts(css(".shades [aria-current=true]")) == ["Ai"] and tab.is_visible("Shelf (1)")
+  expect marked_shades(tab) == ["Ai"] and tab.is_visible("Shelf (1)")
   expect percent(tab) == 100 and tally(tab) == "After 2 dips"
 }
 
 test "a picture of the cloth can be saved" {
   set_time_limit(120s)
   tab = open_calm_workshop()
-  tab.click("Dip it in the vat")
-  dye_and_open(tab)
+  dip_and_lift(tab, soak: 2s)
+  tab.click("Shake it open")
   tab.click("Save a picture")
   expect becomes_true(5s, () => tab.downloads().size == 1)
 
@@ -88,9 +89,9 @@ test "no control but New cloth takes the dye out of the cloth" {
   tab = open_calm_workshop()
   tab.set_frame_rate(2)
   use_tool(tab, "Disc", (-130.0, -130.0), (-50.0, -130.0))
-  tab.click("Dip it in the vat")
-  dye_and_open(tab)
-  expect becomes_true(30s, () => tab.is_visible("It's done. Dip it again for a deeper blue."))
+  dip_and_lift(tab, soak: 2s)
+  tab.click("Shake it open")
+  wait_until_turned(tab)
   tab.click("Tie it a new way")
   wait(2s)
   places = [(-130.0, -130.0), (130.0, -130.0), (130.0, 130.0)]
@@ -109,11 +110,8 @@ test "no control but New cloth takes the dye out of the cloth" {
 
 test "the keys that shook the cloth open can go on to flap it" {
   set_time_limit(120s)
-  tab = open_calm_workshop()
-  tab.set_frame_rate(1)
-  tab.click("Dip it in the vat")
-  wait(1s)
-  tab.click("Lift it out")
+  tab = open_slow_workshop()
+  dip_and_lift(tab, soak: 1s)
   tab.press_in(stage(), "space")
   wait(1s)
   tab.press("space")
@@ -123,8 +121,7 @@ test "the keys that shook the cloth open can go on to flap it" {
 // A sample is dipped by itself once it's tied, and an opened cloth turns by itself.
 test "the next step takes the focus only if no other control has it" {
   set_time_limit(300s)
-  tab = open_calm_workshop()
-  tab.set_frame_rate(1)
+  tab = open_slow_workshop()
   chosen = each(none, some(stage()), some("New cloth"))
   for (buttons, next, delay) in [
     (["Moons", "Dip it in the vat"], "Squeeze", 3s),
@@ -141,11 +138,9 @@ const let_it_turn = "Let it turn blue before the next dip. Flap it to hurry it."
 
 test "Dip it again waits until the gauge reads 90%, and then darkens the cloth" {
   set_time_limit(180s)
-  tab = open_calm_workshop()
-  tab.set_frame_rate(1)
-  tab.click("Dip it in the vat")
-  wait(3s)
-  dye_and_open(tab)
+  tab = open_slow_workshop()
+  dip_and_lift(tab)
+  tab.click("Shake it open")
   wait(5s)
   expect tab.is_disabled("Dip it again") and tab.is_enabled("Tie it a new way")
   expect 45 <= percent(tab) <= 55 and hint(tab) == let_it_turn
@@ -158,26 +153,20 @@ test "Dip it again waits until the gauge reads 90%, and then darkens the cloth" 
   expect hint(tab) == "Grab the cloth and flap it. More air turns it sooner."
 
   tab.press("enter")
-  wait(3s)
-  dye_and_open(tab)
+  wait(5s)
+  for button in ["Lift it out", "Shake it open"] { tab.click(button) }
   wait(25s)
   expect percent(tab) == 100 and tally(tab) == "After 2 dips"
-  expect tab.texts(css(".shades [aria-current=true]")) == ["Ai"]
+  expect marked_shades(tab) == ["Ai"]
 }
-
-const no_dye = "No dye got in. Leave some cloth unclamped."
 
 test "a cloth that's all under a block says that no dye got in, and needn't wait" {
   set_time_limit(120s)
-  tab = open_calm_workshop()
-  tab.set_frame_rate(1)
+  tab = open_slow_workshop()
   use_tool(tab, "Disc", (0.0, 0.0), (390.0, 0.0))
-  tab.click("Dip it in the vat")
-  wait(5s)
-  tab.click("Lift it out")
+  dip_and_lift(tab)
   expect tab.is_visible(no_dye) and not tab.has_text(css(".panel"), "Turned blue")
-  tab.click("Shake it open")
-  expect becomes_true(1s, () => tab.is_enabled("Tie it a new way"))
+  hang(tab)
   expect tab.is_visible(no_dye) and tab.is_enabled("Dip it again")
 
   tab.click("Dip it again")
@@ -197,10 +186,9 @@ fn speaks_of_turning(tab: BrowserTab) -> Bool {
 // The first dip dyes the cloth or leaves it white, and the second does the other.
 test "out of the vat, the page speaks of turning just when there was wet dye to turn" {
   set_time_limit(300s)
-  tab = open_calm_workshop()
-  tab.set_frame_rate(1)
+  tab = open_slow_workshop()
   for is_clamped in each([true, false], [false, true]) {
-    if is_clamped { use_tool(tab, "Square", (0.0, 0.0), (300.0, 300.0)) }
+    if is_clamped { clamp_all(tab) }
     tab.click("Dip it in the vat")
     wait(1s)
     for button in ["Lift it out", "Shake it open"] {
@@ -220,11 +208,10 @@ test "out of the vat, the page speaks of turning just when there was wet dye to 
 test "a cloth that took no dye hangs with no shade marked, and the hint says to tie it a new way" {
   set_time_limit(120s)
   tab = open_slow_workshop()
-  use_tool(tab, "Square", (0.0, 0.0), (300.0, 300.0))
+  clamp_all(tab)
   dip_and_lift(tab)
-  tab.click("Shake it open")
-  expect becomes_true(1s, () => tab.is_enabled("Tie it a new way"))
+  hang(tab)
   expect tab.texts(css(".panel h2")) == ["In the air"] and tally(tab) == "After 1 dip"
   expect hint(tab) == "Tie it a new way, so that the dye can get in."
-  expect tab.count(css(".shades li")) == 5 and tab.count(css(".shades [aria-current=true]")) == 0
+  expect tab.count(css(".shades li")) == 5 and marked_shades(tab) == []
 }

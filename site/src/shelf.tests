@@ -2,7 +2,7 @@
 import json
 import random
 import test_tabs { BrowserTab, TestColor, css, wait }
-import ./helpers { dips_on_shelf, open_slow_workshop, take_out_newest }
+import ./helpers { dips_on_shelf, open_slow_workshop, reload, take_out_newest }
 import ./rules/dye { Dye }
 import ./rules/grid { patch_count }
 
@@ -73,8 +73,7 @@ test "each patch is shelved as blue as it is in the bluer of two tabs" {
   theirs = partly_turned(3)
   results = [wet_cloth(), theirs].map(meanwhile => {
     // Otherwise the tab would put back the blue that it gave the cloth the last time.
-    tab.reload()
-    wait(500ms)
+    reload(tab)
     store(tab, wet_cloth())
     take_out_newest(tab)
     wait(800ms)
@@ -108,7 +107,7 @@ test "a save that crosses with this tab's takes no blue from the shelf" {
   }
 }
 
-test "nor does it bring back a copy that was thrown away, or replaced by a new dip" {
+test "a crossed save doesn't bring back a copy that was thrown away, or replaced by a new dip" {
   set_time_limit(120s)
   is_dipped = each(false, true)
   tab = open_slow_workshop()

@@ -1,9 +1,9 @@
 import fnv
 import test_tabs { BrowserTab, becomes_true, css, wait }
 import ./helpers {
-  color, dip_and_lift, dips_on_shelf, dye_and_open, follow, is_all_blue, is_blue, is_green,
-  is_white, open_calm_workshop, open_shelf, open_slow_workshop, percent, take_out_newest, tally,
-  use_tool,
+  color, dip_and_lift, dips_on_shelf, follow, hang, is_all_blue, is_blue, is_green, is_white,
+  open_calm_workshop, open_shelf, open_slow_workshop, percent, press_in_turn, reload,
+  take_out_newest, tally, use_tool,
 }
 
 with test_tabs
@@ -24,8 +24,7 @@ test "a cloth that's put aside outlasts a reload, and comes back with its dye" {
   wait(1s)
   expect tally(tab) == "Lying flat" and is_white(color(tab, (130.0, 130.0)))
 
-  tab.reload()
-  wait(500ms)
+  reload(tab)
   tab.click("Shelf (1)")
   expect tab.texts(css(".shelf li p")) == ["1 dip"]
   tab.click("Dye it again")
@@ -55,8 +54,7 @@ test "a cloth is thrown away only after asking" {
 // This is the quickest way from one dip to the next.
 fn dip_from_the_table(tab: BrowserTab) {
   tab.click("Lift it out")
-  tab.click("Shake it open")
-  expect becomes_true(1s, () => tab.is_enabled("Tie it a new way"))
+  hang(tab)
   tab.click("Tie it a new way")
   tab.click("Dip it in the vat")
 }
@@ -97,8 +95,7 @@ test "two tabs that dye the same cloth both keep their work, in any order" {
     ([0, 1, 1, 0], "3 dips, 2 dips"),
   )
 
-  tabs = [open_calm_workshop(), open_calm_workshop()]
-  for tab in tabs { tab.set_frame_rate(1) }
+  tabs = [open_slow_workshop(), open_slow_workshop()]
   dip_and_put_aside(tabs[0], 1)
   for at, turn in turns {
     if turns[..at].has(turn) {
@@ -113,8 +110,7 @@ test "two tabs that dye the same cloth both keep their work, in any order" {
 
 test "a cloth that another tab has dyed comes off the shelf with that dye" {
   set_time_limit(180s)
-  (first, second) = (open_calm_workshop(), open_calm_workshop())
-  for tab in [first, second] { tab.set_frame_rate(1) }
+  (first, second) = (open_slow_workshop(), open_slow_workshop())
   dip_and_put_aside(first, 1)
   for tab in [first, second] { take_out_newest(tab) }
   dip_and_put_aside(second, 2)
@@ -125,26 +121,22 @@ test "a cloth that another tab has dyed comes off the shelf with that dye" {
 
 test "a save that fails leaves the cloth's older copy on the shelf" {
   set_time_limit(120s)
-  tab = open_calm_workshop()
-  tab.set_frame_rate(1)
+  tab = open_slow_workshop()
   dip_and_put_aside(tab, 1)
   take_out_newest(tab)
   tab.set_storage_full(true)
   dip_and_put_aside(tab, 1)
-  tab.reload()
-  wait(500ms)
+  reload(tab)
   expect dips_on_shelf(tab) == ["1 dip"]
 }
 
 test "a cloth that's still turning on the line outlasts a reload" {
   set_time_limit(120s)
-  tab = open_calm_workshop()
-  tab.set_frame_rate(1)
-  tab.click("Dip it in the vat")
-  dye_and_open(tab)
+  tab = open_slow_workshop()
+  dip_and_lift(tab, soak: 2s)
+  tab.click("Shake it open")
   wait(2s)
-  tab.reload()
-  wait(500ms)
+  reload(tab)
   expect dips_on_shelf(tab) == ["1 dip"]
 
   take_out_newest(tab)
@@ -168,27 +160,16 @@ test "at every step of the round, a reload either keeps the work or asks first" 
   ]
 
   last = each(0..round.size)
-  tab = open_calm_workshop()
-  tab.set_frame_rate(1)
+  tab = open_slow_workshop()
   for (button, _, _) in round[..last + 1] {
     if button == "Dip it again" { expect becomes_true(12s, () => tab.is_enabled(button)) }
     tab.click(button)
     wait(1200ms)
   }
 
-  tab.reload()
-  wait(500ms)
+  reload(tab)
   (_, asks, dips) = round[last]
   expect (tab.browser_messages() == ["Leave site?"], dips_on_shelf(tab).join(", ")) == (asks, dips)
-}
-
-fn hang_a_cloth() -> BrowserTab {
-  tab = open_calm_workshop()
-  tab.set_frame_rate(1)
-  tab.click("Dip it in the vat")
-  dye_and_open(tab)
-  wait(1s)
-  tab
 }
 
 fn throw_away_the_only_cloth(tab: BrowserTab, pause: Duration = 0s) {
@@ -201,21 +182,24 @@ fn throw_away_the_only_cloth(tab: BrowserTab, pause: Duration = 0s) {
 
 test "a cloth that's thrown away while it's turning stays off the shelf" {
   set_time_limit(180s)
-  tab = hang_a_cloth()
+  tab = open_slow_workshop()
+  dip_and_lift(tab, soak: 2s)
+  press_in_turn(tab, ["Shake it open"])
   throw_away_the_only_cloth(tab)
   wait(30s)
   expect dips_on_shelf(tab) == []
   tab.click("New cloth")
   wait(500ms)
   expect dips_on_shelf(tab) == []
-  tab.reload()
-  wait(500ms)
+  reload(tab)
   expect dips_on_shelf(tab) == []
 }
 
 test "a cloth that was thrown away is shelved once if it's dipped again" {
   set_time_limit(180s)
-  tab = hang_a_cloth()
+  tab = open_slow_workshop()
+  dip_and_lift(tab, soak: 2s)
+  press_in_turn(tab, ["Shake it open"])
   throw_away_the_only_cloth(tab)
   wait(30s)
   tab.click("Dip it again")
@@ -228,38 +212,32 @@ test "a cloth that was thrown away is shelved once if it's dipped again" {
 // The cloth comes off the shelf still green, so its dye is changing at each of these steps.
 test "wherever the cloth is when it's thrown away, only going into the vat brings it back" {
   set_time_limit(300s)
-  (before, after, expected) = each(
-    ("", "", ""),
-    ("", "Dip it in the vat", "2 dips"),
-    ("Dip it in the vat", "Lift it out", ""),
-    ("Dip it in the vat,Lift it out", "Shake it open", ""),
-    ("Dip it in the vat,Lift it out", "Put it back", "2 dips"),
-    ("Dip it in the vat,Lift it out,Shake it open", "Tie it a new way,Clouds", ""),
+  (before, after, expected) = each<(List<Text>, List<Text>, Str)>(
+    ([], [], ""),
+    ([], ["Dip it in the vat"], "2 dips"),
+    (["Dip it in the vat"], ["Lift it out"], ""),
+    (["Dip it in the vat", "Lift it out"], ["Shake it open"], ""),
+    (["Dip it in the vat", "Lift it out"], ["Put it back"], "2 dips"),
+    (["Dip it in the vat", "Lift it out", "Shake it open"], ["Tie it a new way", "Clouds"], ""),
   )
 
-  tab = open_calm_workshop()
-  tab.set_frame_rate(1)
+  tab = open_slow_workshop()
   dip_and_put_aside(tab, 1)
   take_out_newest(tab)
   press_in_turn(tab, before)
   throw_away_the_only_cloth(tab)
-  press_in_turn(tab, "{after},New cloth")
+  press_in_turn(tab, after)
+  press_in_turn(tab, ["New cloth"])
   expect dips_on_shelf(tab).join(", ") == expected
 }
 
-fn press_in_turn(tab: BrowserTab, buttons: Str) {
-  for button in buttons.split(',') {
-    if not button.is_empty() { tab.click(button) }
-    wait(1s)
-  }
-}
-
-test "it stays off if it turns while the question is open, or if another tab throws it away" {
+test "a cloth stays off the shelf if it turns during the question, or another tab throws it away" {
   set_time_limit(300s)
   (is_by_another, pause) = each((false, 20s), (true, 0s), (true, 20s))
-  other = open_calm_workshop()
-  other.set_frame_rate(1)
-  tab = hang_a_cloth()
+  other = open_slow_workshop()
+  tab = open_slow_workshop()
+  dip_and_lift(tab, soak: 2s)
+  press_in_turn(tab, ["Shake it open"])
   throw_away_the_only_cloth(if is_by_another { other } else { tab }, pause: pause)
   wait(21s - pause)
   expect percent(tab) == 100 and dips_on_shelf(tab) == [] and dips_on_shelf(other) == []
@@ -267,16 +245,14 @@ test "it stays off if it turns while the question is open, or if another tab thr
 
 test "the shelf has the cloth as it turned, even if it couldn't be saved when it was lifted" {
   set_time_limit(180s)
-  tab = open_calm_workshop()
-  tab.set_frame_rate(1)
+  tab = open_slow_workshop()
   tab.set_storage_full(each(false, true))
-  tab.click("Dip it in the vat")
-  dye_and_open(tab)
+  dip_and_lift(tab, soak: 2s)
+  tab.click("Shake it open")
   wait(1s)
   tab.set_storage_full(false)
   wait(21s)
-  tab.reload()
-  wait(500ms)
+  reload(tab)
   tab.click("Shelf (1)")
   expect is_blue(tab.color_at(css(".shelf canvas"), 50.0, 50.0))
 }
@@ -289,11 +265,6 @@ fn newest_picture(tab: BrowserTab) -> u64 {
   expect becomes_true(5s, () => tab.downloads().size > saved)
   tab.click("Close")
   fnv.hash_64(tab.downloads()[saved].body)
-}
-
-fn reload(tab: BrowserTab) {
-  tab.reload()
-  wait(500ms)
 }
 
 test "a cloth that turns while it drips is shelved just as Skip the wait would have left it" {
@@ -335,13 +306,13 @@ test "a wad that's thrown away as it drips stays off the shelf once its outside 
 // Putting a cloth aside shelves it as it is, so the shelf was up to date if that changes nothing.
 test "however a cloth left the vat, the shelf has it a second after the air is done with it" {
   set_time_limit(400s)
-  (sample, buttons) = each(
-    ("Dawn", ""),
-    ("Moons", ""),
-    ("Flowers", "Skip the wait,Put it back,Lift it out"),
-    ("Whirlpool", "Put it back,Lift it out"),
-    ("Clouds", "Shake it open"),
-    ("Clouds", "Skip the wait,Shake it open"),
+  (sample, buttons) = each<(Str, List<Text>)>(
+    ("Dawn", []),
+    ("Moons", []),
+    ("Flowers", ["Skip the wait", "Put it back", "Lift it out"]),
+    ("Whirlpool", ["Put it back", "Lift it out"]),
+    ("Clouds", ["Shake it open"]),
+    ("Clouds", ["Skip the wait", "Shake it open"]),
   )
 
   tab = open_slow_workshop()

@@ -1,8 +1,8 @@
 import math { pi }
 import test_tabs { BrowserTab, TestColor, css, wait }
 import ./helpers {
-  color, hint, hold, is_green, on_flat, open_slow_workshop, open_calm_workshop, open_workshop,
-  percent, point, tally, use_tool,
+  color, dip_and_lift, hint, hold, is_green, on_flat, open_calm_workshop, open_slow_workshop,
+  open_workshop, percent, point_at, tally, use_tool,
 }
 
 with test_tabs
@@ -90,10 +90,10 @@ test "the cloth follows a drag only while it's thin enough" {
 
   hold(tab, (0.0, 0.0), (40.0, 0.0))
   expect cross_section(tab) != at_rest
-  point(tab, (350.0, 0.0))
+  point_at(tab, (350.0, 0.0))
   wait(500ms)
   expect cross_section(tab) == at_rest
-  point(tab, (40.0, 0.0))
+  point_at(tab, (40.0, 0.0))
   wait(500ms)
   expect cross_section(tab) != at_rest
   tab.pointer_up()
@@ -115,7 +115,7 @@ test "the cloth follows a drag only while it's wide enough, and says when it isn
   // A crease beyond the strip turns it over, and one down its middle would halve it.
   hold(tab, (40.0, 0.0), (-100.0, 0.0))
   expect places.map(at => color(tab, at)) != at_rest
-  point(tab, (-40.0, 0.0))
+  point_at(tab, (-40.0, 0.0))
   wait(500ms)
   expect places.map(at => color(tab, at)) == at_rest
   tab.pointer_up()
@@ -148,9 +148,7 @@ test "the face of a twisted wad is dyed in the vat, and turns blue once it's lif
 fn dip_and_let_drip(tab: BrowserTab) {
   tab.set_frame_rate(1)
   wait(2s)
-  tab.click("Dip it in the vat")
-  wait(5s)
-  tab.click("Lift it out")
+  dip_and_lift(tab)
   wait(20s)
 }
 

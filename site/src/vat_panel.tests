@@ -1,7 +1,7 @@
-import test_tabs { BrowserTab, becomes_true, css, wait }
+import test_tabs { BrowserTab, css, wait }
 import ./helpers {
-  color, dip_and_lift, follow, hint, is_blue, is_green, is_white, open_slow_workshop, open_workshop,
-  percent, point, tally, use_tool,
+  clamp_all, color, dip_and_lift, follow, hang, hint, is_blue, is_green, is_white, no_dye,
+  open_slow_workshop, open_workshop, percent, point_at, tally, use_tool,
 }
 
 with test_tabs
@@ -32,7 +32,7 @@ test "a tap or the button squeezes the bundle, and the dye gets further in" {
   wait(1s)
   expect percent(tab) == unsqueezed and tally(tab) == "Dip 1, 0 squeezes"
 
-  point(tab, (0.0, 0.0))
+  point_at(tab, (0.0, 0.0))
   tab.pointer_down()
   tab.pointer_up()
   tab.double_click("Squeeze")
@@ -93,9 +93,7 @@ test "a wad never turns enough to be put back for a new dip" {
   tab.set_frame_rate(1)
   tab.click("Clouds")
   wait(1s)
-  tab.click("Dip it in the vat")
-  wait(5s)
-  tab.click("Lift it out")
+  dip_and_lift(tab)
   wait(20s)
   expect percent(tab) == 44
   tab.click("Put it back")
@@ -128,10 +126,9 @@ test "a green cloth that's clamped all over isn't said to be turning, and turns 
   set_time_limit(180s)
   tab = open_slow_workshop()
   dip_and_lift(tab)
-  tab.click("Shake it open")
-  expect becomes_true(1s, () => tab.is_enabled("Tie it a new way"))
+  hang(tab)
   tab.click("Tie it a new way")
-  use_tool(tab, "Square", (0.0, 0.0), (300.0, 300.0))
+  clamp_all(tab)
   dip_and_lift(tab)
   wait(3s)
   expect percent(tab) == 0 and tab.is_disabled("Skip the wait")
@@ -145,8 +142,8 @@ test "a green cloth that's clamped all over isn't said to be turning, and turns 
 test "if no dye got in, nothing is said about what the air can get at" {
   set_time_limit(120s)
   tab = open_slow_workshop()
-  use_tool(tab, "Square", (0.0, 0.0), (300.0, 300.0))
+  clamp_all(tab)
   dip_and_lift(tab)
-  expect tab.is_visible("No dye got in. Leave some cloth unclamped.")
+  expect tab.is_visible(no_dye)
   expect lore(tab) == "" and hint(tab) == tap_it
 }

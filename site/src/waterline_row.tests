@@ -1,7 +1,8 @@
 import test_tabs { BrowserTab, TestColor, becomes_true, css, wait }
 import ./helpers {
-  color, follow, hint, hold, is_blue, is_green, is_white, on_flat, open_slow_workshop, percent,
-  percent_under, point, set_waterline, stage, tally, use_tool,
+  color, dip_and_lift, follow, hang, hint, hold, is_blue, is_green, is_white, marked_shades, no_dye,
+  on_flat, open_slow_workshop, panel_fits, percent, percent_under, point_at, set_waterline, stage,
+  tally, use_tool, wait_until_turned,
 }
 
 with test_tabs
@@ -11,12 +12,6 @@ const none_under = "None of it would go in. Drag from the end that should."
 // The colors down the middle of a flat cloth on the table.
 fn colors_at(tab: BrowserTab, rows: [F64]) -> List<TestColor> {
   rows.map(row => color(tab, on_flat(63.5, row)))
-}
-
-fn open_and_turn(tab: BrowserTab) {
-  tab.click("Lift it out")
-  tab.click("Shake it open")
-  expect becomes_true(30s, () => tab.is_visible("It's done. Dip it again for a deeper blue."))
 }
 
 test "the table shows the line and the fade, from the drag until Dip all of it" {
@@ -64,8 +59,10 @@ test "a hem that's dipped comes out in a fade, and the next tying has no line" {
   tab.click("Dip it in the vat")
   wait(5s)
   expect percent(tab) == 42
-  open_and_turn(tab)
-  expect tab.texts(css(".shades [aria-current=true]")) == ["Hanada"]
+  tab.click("Lift it out")
+  hang(tab)
+  wait_until_turned(tab)
+  expect marked_shades(tab) == ["Hanada"]
 
   tab.click("Tie it a new way")
   wait(4s)
@@ -150,7 +147,6 @@ test "Dawn and Flowers set their own lines, and another sample leaves none" {
   }
 }
 
-// The footer sticks to the bottom, so it would cover the samples if the panel had to scroll.
 test "the table's whole panel fits, on a laptop and on a phone" {
   set_time_limit(120s)
   tab = open_slow_workshop()
@@ -158,17 +154,8 @@ test "the table's whole panel fits, on a laptop and on a phone" {
   expect percent_under(tab) == 100
   for (width, height) in [(1168, 760), (390, 800)] {
     tab.resize(width, height)
-    (samples, footer) = (tab.bounding_box(css(".samples")), tab.bounding_box(css(".panel footer")))
-    expect samples.y + samples.height <= footer.y and footer.y + footer.height <= F64(height)
-    expect not tab.overflows_horizontally(css("html"))
-      and not tab.overflows_horizontally(css(".panel"))
+    expect panel_fits(tab, height)
   }
-}
-
-fn dip_and_lift(tab: BrowserTab) {
-  tab.click("Dip it in the vat")
-  wait(5s)
-  tab.click("Lift it out")
 }
 
 // Drags straight up or down the middle of a flat cloth that has risen clear of the vat.
@@ -197,10 +184,12 @@ test "the other end can go in while the first turns blue, and is the end that's 
   expect is_blue(color_in_vat(tab, 112.0)) and is_green(color_in_vat(tab, 10.0))
   expect is_white(color_in_vat(tab, 64.0))
 
-  open_and_turn(tab)
-  tab.click("Dip it again")
-  wait(5s)
-  open_and_turn(tab)
+  tab.click("Lift it out")
+  hang(tab)
+  wait_until_turned(tab)
+  dip_and_lift(tab, button: "Dip it again")
+  hang(tab)
+  wait_until_turned(tab)
   tab.click("Tie it a new way")
   wait(4s)
   shown = colors_at(tab, [10.0, 64.0, 112.0])
@@ -269,7 +258,7 @@ test "a clamped corner takes no dye, and Dip all of it then starts dip 2" {
   use_tool(tab, "Waterline", on_flat(127.0, 127.0), on_flat(115.0, 115.0))
   expect percent_under(tab) == 2
   dip_and_lift(tab)
-  expect tab.is_visible("No dye got in. Leave some cloth unclamped.")
+  expect tab.is_visible(no_dye)
 
   tab.click("Dip all of it")
   tab.click("Put it back")
@@ -296,7 +285,7 @@ test "the share follows a drag, and goes back if that's given up or refused" {
   tab.click(button)
   hold(tab, hem, on_flat(63.5, 95.5, scale: scale))
   expect percent_under(tab) == 25 and tab.is_visible("Dip all of it")
-  point(tab, on_flat(63.5, 31.5, scale: scale))
+  point_at(tab, on_flat(63.5, 31.5, scale: scale))
   expect percent_under(tab) == 75
   tab.press("escape")
   expect percent_under(tab) == 50

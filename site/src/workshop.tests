@@ -62,7 +62,7 @@ test "nothing is asked about two folds, even if a third was undone" {
   expect_moons_unasked(tab)
 }
 
-test "nor about two folds and a waterline, which the sample removes" {
+test "nothing is asked about two folds and a waterline, which the sample removes" {
   set_time_limit(120s)
   tab = open_slow_workshop()
   fold_by_hand(tab, 2)
