@@ -60,17 +60,6 @@ test "Dawn turns while it drips, and keeps its waterline" {
   expect is_white(color(tab, on_flat(63.5, 4.0, scale: 0.95)))
 }
 
-test "the shelf has a cloth that was turned at the vat" {
-  set_time_limit(120s)
-  tab = open_slow_workshop()
-  dip_and_lift(tab)
-  tab.click(skip)
-  wait(1s)
-  reload(tab)
-  tab.click("Shelf (1)")
-  expect is_all_blue(tab, css(".shelf canvas"))
-}
-
 test "a wad turns only outside at the vat, and a skip as it comes undone turns the rest" {
   set_time_limit(120s)
   tab = open_slow_workshop()

@@ -80,6 +80,16 @@ pub fn follow(tab: BrowserTab, sample: Str) {
   wait(3s)
 }
 
+// The tests' figures depend on the pause, since the camera is still closing in on the new shape.
+pub fn drag_long(tab: BrowserTab, tool: Str, times: Int = 1) {
+  tab.click(tool)
+  for _ in 0..times {
+    hold(tab, (0.0, 0.0), (350.0, 0.0))
+    tab.pointer_up()
+    wait(1s)
+  }
+}
+
 // Clamps a square over all of a flat cloth.
 pub fn clamp_all(tab: BrowserTab) { use_tool(tab, "Square", (0.0, 0.0), (300.0, 300.0)) }
 

@@ -1,23 +1,12 @@
-import math { pi }
 import test_tabs { BrowserTab, TestColor, css, wait }
 import ./helpers {
-  color, dip_and_lift, hint, hold, is_green, on_flat, open_calm_workshop, open_slow_workshop,
-  open_workshop, percent, point_at, tally, use_tool,
+  color, drag_long, hint, hold, is_green, on_flat, open_slow_workshop, open_workshop, percent,
+  point_at, tally, use_tool,
 }
 
 with test_tabs
 
 const too_thick = "That would make it too thick. Try a shorter drag, or bind it and dip it."
-
-// The figures below depend on the pause, since the camera is still closing in on the new shape.
-fn drag_long(tab: BrowserTab, tool: Str, times: Int = 1) {
-  tab.click(tool)
-  for _ in 0..times {
-    hold(tab, (0.0, 0.0), (350.0, 0.0))
-    tab.pointer_up()
-    wait(1s)
-  }
-}
 
 // The colors along a line through the middle of the stage.
 fn cross_section(tab: BrowserTab) -> List<TestColor> {
@@ -121,68 +110,6 @@ test "the cloth follows a drag only while it's wide enough, and says when it isn
   tab.pointer_up()
   expect hint(tab) == "That would make it too narrow. Shape it another way, or bind it and dip it."
   expect tally(tab) == moves
-}
-
-// The colors at 81 places, which are all on a twice-twisted wad.
-fn face(tab: BrowserTab) -> List<TestColor> {
-  List.filled_by(81, i => color(tab, (F64(i % 9 - 4) * 10.0, F64(i / 9 - 4) * 10.0)))
-}
-
-fn has_blue_hue(color: TestColor) -> Bool { color.b > color.g > color.r and color.b > color.r * 2 }
-
-test "the face of a twisted wad is dyed in the vat, and turns blue once it's lifted" {
-  set_time_limit(180s)
-  tab = open_workshop()
-  drag_long(tab, "Twist", times: 2)
-  tab.set_frame_rate(1)
-  tab.click("Dip it in the vat")
-  wait(5s)
-
-  // The wad's hollows are dark, so this asks only for the hue.
-  expect face(tab).all(color => color.g > color.r and color.g * 2 > color.b * 3)
-  tab.click("Lift it out")
-  wait(25s)
-  expect face(tab).all(has_blue_hue)
-}
-
-fn dip_and_let_drip(tab: BrowserTab) {
-  tab.set_frame_rate(1)
-  wait(2s)
-  dip_and_lift(tab)
-  wait(20s)
-}
-
-test "a wad's face is still blue when it's shaken, until it moves" {
-  set_time_limit(180s)
-  tab = open_calm_workshop()
-  if each(true, false) { tab.click("Clouds") } else { drag_long(tab, "Twist", times: 2) }
-  dip_and_let_drip(tab)
-
-  // The first move is undone a tenth of a second after the press.
-  tab.set_frame_rate(50)
-  tab.click("Shake it open")
-  wait(60ms)
-  expect face(tab).count(has_blue_hue) * 100 / 81 >= 95
-}
-
-test "Whirlpool's face stays blue between its bands while they come off" {
-  set_time_limit(180s)
-  tab = open_calm_workshop()
-  tab.click("Whirlpool")
-  dip_and_let_drip(tab)
-  tab.set_frame_rate(4)
-  tab.click("Shake it open")
-
-  // The bands leave six wedges, outside the white where they cross.
-  wedges = List.filled_by(24, i => {
-    (angle, radius) = (F64(i % 6) * pi / 3.0, F64(90 + i / 6 * 20))
-    (radius * angle.cos(), radius * angle.sin())
-  })
-
-  for _ in 0..3 {
-    wait(500ms)
-    expect wedges.count(at => has_blue_hue(color(tab, at))) == 24
-  }
 }
 
 test "a twist has to start on the cloth, and a 21st move is refused until one is undone" {

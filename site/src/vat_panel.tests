@@ -1,7 +1,8 @@
-import test_tabs { BrowserTab, css, wait }
+import math { pi }
+import test_tabs { BrowserTab, TestColor, css, wait }
 import ./helpers {
-  clamp_all, color, dip_and_lift, follow, hang, hint, is_blue, is_green, is_white, no_dye,
-  open_slow_workshop, open_workshop, percent, point_at, tally, use_tool,
+  clamp_all, color, dip_and_lift, drag_long, follow, hang, hint, is_blue, is_green, is_white,
+  no_dye, open_calm_workshop, open_slow_workshop, open_workshop, percent, point_at, tally, use_tool,
 }
 
 with test_tabs
@@ -146,4 +147,66 @@ test "if no dye got in, nothing is said about what the air can get at" {
   dip_and_lift(tab)
   expect tab.is_visible(no_dye)
   expect lore(tab) == "" and hint(tab) == tap_it
+}
+
+// The colors at 81 places, which are all on a twice-twisted wad.
+fn face(tab: BrowserTab) -> List<TestColor> {
+  List.filled_by(81, i => color(tab, (F64(i % 9 - 4) * 10.0, F64(i / 9 - 4) * 10.0)))
+}
+
+fn has_blue_hue(color: TestColor) -> Bool { color.b > color.g > color.r and color.b > color.r * 2 }
+
+test "the face of a twisted wad is dyed in the vat, and turns blue once it's lifted" {
+  set_time_limit(180s)
+  tab = open_workshop()
+  drag_long(tab, "Twist", times: 2)
+  tab.set_frame_rate(1)
+  tab.click("Dip it in the vat")
+  wait(5s)
+
+  // The wad's hollows are dark, so this asks only for the hue.
+  expect face(tab).all(color => color.g > color.r and color.g * 2 > color.b * 3)
+  tab.click("Lift it out")
+  wait(25s)
+  expect face(tab).all(has_blue_hue)
+}
+
+fn dip_and_let_drip(tab: BrowserTab) {
+  tab.set_frame_rate(1)
+  wait(2s)
+  dip_and_lift(tab)
+  wait(20s)
+}
+
+test "a wad's face is still blue when it's shaken, until it moves" {
+  set_time_limit(180s)
+  tab = open_calm_workshop()
+  if each(true, false) { tab.click("Clouds") } else { drag_long(tab, "Twist", times: 2) }
+  dip_and_let_drip(tab)
+
+  // The first move is undone a tenth of a second after the press.
+  tab.set_frame_rate(50)
+  tab.click("Shake it open")
+  wait(60ms)
+  expect face(tab).count(has_blue_hue) * 100 / 81 >= 95
+}
+
+test "Whirlpool's face stays blue between its bands while they come off" {
+  set_time_limit(180s)
+  tab = open_calm_workshop()
+  tab.click("Whirlpool")
+  dip_and_let_drip(tab)
+  tab.set_frame_rate(4)
+  tab.click("Shake it open")
+
+  // The bands leave six wedges, outside the white where they cross.
+  wedges = List.filled_by(24, i => {
+    (angle, radius) = (F64(i % 6) * pi / 3.0, F64(90 + i / 6 * 20))
+    (radius * angle.cos(), radius * angle.sin())
+  })
+
+  for _ in 0..3 {
+    wait(500ms)
+    expect wedges.count(at => has_blue_hue(color(tab, at))) == 24
+  }
 }
