@@ -68,6 +68,11 @@ h1 { margin: 0; font-size: 1.85rem; font-weight: 500; color: var(--indigo) }
 
 #key-help { inset: 3.5rem 1rem auto }
 
+/* On a small stage, the keys' help would cover the cloth's middle. */
+@container (max-width: 19rem) or (max-height: 22rem) {
+  #key-help { inset: 2.5rem 0.5rem auto; padding: 0.3rem 0.8rem; font-size: 0.8rem }
+}
+
 .panel {
   grid-area: panel;
   display: flex;
@@ -165,30 +170,21 @@ dialog.shelf { width: min(46rem, 94vw); max-width: none; background: var(--paper
 .shelf li { display: flex; flex-wrap: wrap; align-items: center; align-content: start; gap: 0.5rem 0.25rem; margin: 0 }
 .shelf li p { margin: 0 auto 0 0; color: var(--muted-foreground) }
 
-/* The cloth goes above the panel. */
-@media ((max-width: 46rem) and (orientation: portrait)), (width < 35rem) {
-  :root { --margin: 0.85rem }
+/*
+  There are three layouts. A window gets the first of these that fits it.
 
-  .workshop { grid-template: "title" auto "stage" clamp(12rem, 48dvh, 104vw) "panel" minmax(0, 1fr) / 100% }
-  .workshop > header { padding-block: 0.5rem }
-  .samples { display: flex; justify-content: space-between; gap: 0 }
-  .sample { justify-items: center; font-size: 0.66rem }
-  .sample .swatch { width: 10vw }
-}
+  Stacked   The cloth is above the panel, with compact spacing. It's for a window that's under
+            35rem wide, or that's upright and at most 46rem wide.
+  Compact   The cloth is beside the panel, with less spacing and fewer words. It's for a window
+            that's at most 42rem wide, or at most 32rem high.
+  Roomy     The cloth is beside the panel, as the rules above have it. It's for any other window.
 
-/* The samples don't fit in one row beside a scroll bar. */
-@media (width < 22rem) {
-  .samples { display: grid; row-gap: 0.3rem }
-}
+  In src/app.tests, `window_sizes` and the test of each window's layout try both sides of the
+  limits below, at 16 pixels to the rem. If you move a limit, move those sizes with it.
+*/
 
-/* Under the cloth, the panel has too little height to scroll in, so the whole page does. */
-@media (width < 35rem) and (max-height: 25rem) {
-  .workshop { height: auto; min-height: 100dvh }
-  .panel > footer { position: static }
-  .panel > .peek { flex-basis: 12rem }
-}
-
-@media ((max-width: 46rem) and (orientation: portrait)), (max-width: 42rem), (max-height: 32rem) {
+/* Any window that isn't roomy. */
+@media (width <= 42rem), (height <= 32rem), ((width <= 46rem) and (orientation: portrait)) {
   h1 { font-size: 1.35rem }
   .workshop > header p { display: none }
   .panel { gap: 0.45rem; padding-top: 0.6rem }
@@ -203,9 +199,27 @@ dialog.shelf { width: min(46rem, 94vw); max-width: none; background: var(--paper
   .hint { inset: auto 0.5rem 0.4rem; padding: 0.3rem 0.8rem; font-size: 0.8rem }
   .cloth-buttons { inset: 0.4rem 0.4rem auto }
   .cloth-buttons button { min-height: 1.9rem; font-size: 0.8rem }
-}
 
-/* On a small stage, the keys' help would cover the cloth's middle. */
-@container (max-width: 19rem) or (max-height: 22rem) {
-  #key-help { inset: 2.5rem 0.5rem auto; padding: 0.3rem 0.8rem; font-size: 0.8rem }
+  /* Of those, the ones that are stacked. */
+  @media (width < 35rem), (orientation: portrait) {
+    :root { --margin: 0.85rem }
+
+    .workshop { grid-template: "title" auto "stage" clamp(12rem, 48dvh, 104vw) "panel" minmax(0, 1fr) / 100% }
+    .workshop > header { padding-block: 0.5rem }
+    .samples { gap: 0.3rem 0 }
+    .sample { justify-items: center; font-size: 0.66rem }
+    .sample .swatch { width: 10vw }
+
+    /* The samples go in one row, if it fits beside a scroll bar. */
+    @media (width >= 22rem) {
+      .samples { display: flex; justify-content: space-between }
+    }
+
+    /* The panel has too little height to scroll in, so the whole page does. */
+    @media (height <= 25rem) {
+      .workshop { height: auto; min-height: 100dvh }
+      .panel > footer { position: static }
+      .panel > .peek { flex-basis: 12rem }
+    }
+  }
 }

@@ -64,12 +64,41 @@ fn expect_clear_stage(tab: BrowserTab) {
   }
 }
 
-// These are the smallest windows, and those on each side of where the style sheet changes.
+// These are the smallest windows, and those on each side of the limits in site/style.css.
 const window_sizes = [
   (320, 256), (320, 320), (320, 400), (320, 401), (320, 568), (320, 1000), (402, 401), (559, 256),
   (559, 401), (559, 558), (560, 256), (560, 513), (608, 256), (672, 513), (673, 256), (673, 513),
   (736, 737), (737, 738), (1920, 256),
 ]
+
+type PageLayout = roomy | compact | stacked
+
+fn layout_of(tab: BrowserTab) -> PageLayout {
+  if tab.bounding_box(css(".panel")).x == 0.0 { return :stacked }
+  if tab.is_visible(css(".workshop > header p")) { :roomy } else { :compact }
+}
+
+test "each window gets the layout that the style sheet says, on both sides of each limit" {
+  set_time_limit(120s)
+  tab = open_slow_workshop()
+  for (width, height, layout, rows_of_samples) in [
+    (673, 513, PageLayout.roomy, 2),
+    (737, 738, PageLayout.roomy, 2),
+    (736, 735, PageLayout.roomy, 2),
+    (673, 512, PageLayout.compact, 2),
+    (672, 513, PageLayout.compact, 2),
+    (560, 559, PageLayout.compact, 2),
+    (560, 560, PageLayout.stacked, 1),
+    (559, 256, PageLayout.stacked, 1),
+    (736, 736, PageLayout.stacked, 1),
+    (352, 568, PageLayout.stacked, 1),
+    (351, 568, PageLayout.stacked, 2),
+  ] {
+    tab.resize(width, height)
+    rows = Set.of(tab.bounding_boxes(css(".sample")).map(box => box.y.to_int_clamped())).size
+    expect (width, height, layout_of(tab), rows) == (width, height, layout, rows_of_samples)
+  }
+}
 
 test "in any window, at any step, the cloth's middle, the title and every control are uncovered" {
   set_time_limit(400s)
