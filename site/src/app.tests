@@ -1,10 +1,31 @@
 import test_tabs { BoundingBox, BrowserTab, css, wait }
 import ./helpers {
-  color, dip_and_lift, dips_on_shelf, follow, is_white, open_slow_workshop, open_workshop,
-  press_in_turn, stage, tally,
+  color, dip_and_lift, dips_on_shelf, follow, is_white, marked_shades, open_slow_workshop,
+  open_workshop, percent, press_in_turn, stage, tally,
 }
 
 with test_tabs
+
+fn heading(tab: BrowserTab) -> Text { tab.texts(css(".panel h2"))[0] }
+
+// A reader may well leave the cloth in the vat for longer than five seconds.
+test "README.md's first cloth goes as it's shown" {
+  set_time_limit(180s)
+  tab = open_slow_workshop()
+  follow(tab, "Moons")
+  expect tally(tab) == "3 moves, 9 layers thick"
+  tab.click("Dip it in the vat")
+  expect heading(tab) == "In the vat" and tally(tab) == "Dip 1, 0 squeezes"
+  wait(each(5s, 30s))
+  tab.click("Lift it out")
+  expect heading(tab) == "Dripping"
+  tab.click("Skip the wait")
+  expect percent(tab) == 53
+
+  for button in ["Shake it open", "Skip the wait"] { tab.click(button) }
+  expect heading(tab) == "Indigo" and percent(tab) == 100 and tally(tab) == "After 1 dip"
+  expect marked_shades(tab) == ["Hanada"] and dips_on_shelf(tab) == ["1 dip"]
+}
 
 test "on a phone, the cloth and the next step are both in view" {
   set_time_limit(120s)
